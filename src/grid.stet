@@ -1,0 +1,111 @@
+// Draws a sheet on the terminal. The headings and the rows' labels stay put, and the cells scroll
+// to keep the cursor in view.
+import extra/tui { Frame, Style }
+import ./sheet { Cell, Cursor, Sheet, Tone }
+
+// The title and the columns' headings.
+pub const heading_rows = 2
+
+// Five digits and a space.
+const min_cell_width = 6
+const min_label_width = 12
+
+pub table tone_style(tone: Tone) -> Style {
+  :plain => Style {}
+  :muted => Style { dim: true }
+  :total => Style { bold: true }
+  :typed => Style { color: :cyan, bold: true }
+  :tight => Style { color: :yellow }
+  :short => Style { color: :red, bold: true }
+}
+
+// Where a column is on the screen.
+data Slot { column: Size, left: Int, width: Int }
+
+// A number is never cut short, so a column is as wide as its widest cell.
+fn column_width(sheet: Sheet, column: Size) -> Int {
+  var widest = tui.display_width(sheet.columns[column])
+  for row in sheet.rows {
+    widest = max(widest, tui.display_width(row.cells[column].text))
+  }
+
+  max(widest + 1, min_cell_width)
+}
+
+// Long labels give way to the cells.
+fn label_width(sheet: Sheet, spare: Int) -> Int {
+  var widest = tui.display_width(sheet.corner)
+  for row in sheet.rows { widest = max(widest, tui.display_width(row.label)) }
+  max(min(widest + 1, spare), min_label_width)
+}
+
+// Returns the columns that fit between `left` and `right`, which include the cursor's.
+fn visible_columns(widths: [Int], cursor: Size, left: Int, right: Int) -> List<Slot> {
+  var first = 0
+  while first < cursor and left + widths[first..cursor + 1].sum() > right { first += 1 }
+
+  var slots = List<Slot>(), at = left
+  for column in first..widths.size {
+    if at + widths[column] > right { break }
+    slots.push(Slot { column, left: at, width: widths[column] })
+    at += widths[column]
+  }
+
+  slots
+}
+
+// Keeps the cursor's row near the middle of a sheet that's too tall.
+fn first_visible_row(count: Size, cursor: Size, height: Int) -> Int {
+  (cursor - height / 2).clamp(0, max(count - height, 0))
+}
+
+fn put_right(edit frame: Frame, slot: Slot, line: Int, text: Str, style: Style) {
+  padding = " ".repeat(slot.width - tui.display_width(text))
+  frame.put(slot.left, line, "{padding}{text}", style)
+}
+
+fn put_cell(edit frame: Frame, slot: Slot, line: Int, cell: Cell, is_selected: Bool) {
+  put_right(edit frame, slot, line, cell.text, Style {
+    ..tone_style(cell.tone),
+    reverse: is_selected,
+  })
+}
+
+// Says which part of the sheet is showing, if some of it doesn't fit.
+fn scroll_note(sheet: Sheet, top: Int, bottom: Int, slots: [Slot]) -> Text {
+  var note = ""
+  if bottom - top < sheet.rows.size { note.add(" rows {top + 1}-{bottom} of {sheet.rows.size}") }
+  if slots.first() is some(slot) and slot.column > 0 { note.add(" ← more") }
+  if slots.last() is some(slot) and slot.column < sheet.columns.size - 1 { note.add(" more →") }
+  note
+}
+
+pub fn draw(edit frame: Frame, sheet: Sheet, cursor: Cursor, shows_cursor: Bool = true) {
+  widths = List.filled_by(sheet.columns.size, column => column_width(sheet, column))
+  labels = label_width(sheet, frame.columns - widths.sum())
+  slots = visible_columns(widths, cursor.column, labels, frame.columns)
+  height = max(frame.rows - heading_rows, 0)
+  top = first_visible_row(sheet.rows.size, cursor.row, height)
+  bottom = min(top + height, sheet.rows.size)
+
+  note = scroll_note(sheet, top, bottom, slots)
+  frame.put(0, 0, sheet.title, Style { bold: true })
+  frame.put(frame.columns - tui.display_width(note), 0, note, tone_style(:muted))
+
+  heading = Style { underline: true }
+  frame.put(0, 1, sheet.corner.pad_end(labels), heading)
+  for slot in slots {
+    put_right(edit frame, slot, 1, sheet.columns[slot.column], heading)
+  }
+
+  for index in top..bottom {
+    row = sheet.rows[index]
+    line = heading_rows + index - top
+    is_current = shows_cursor and index == cursor.row
+    frame.put(0, line, tui.truncate(row.label, labels - 1), Style { bold: is_current })
+    for slot in slots {
+      is_selected = is_current and slot.column == cursor.column
+      put_cell(edit frame, slot, line, row.cells[slot.column], is_selected)
+    }
+  }
+}

@@ -1,0 +1,53 @@
+import extra/term_ui as ui
+import ./sheet { Row }
+
+// Each cell holds its row and its column, as in 3.1.
+fn numbered(rows: Size, columns: Size) -> Sheet {
+  Sheet {
+    title: "Title",
+    corner: "Name",
+    columns: List.filled_by(columns, column => "C{column}"),
+    rows: List.filled_by(rows, row => Row {
+      label: "Row {row}",
+      cells: List.filled_by(columns, column => Cell { text: "{row}.{column}" }),
+    }),
+  }
+}
+
+fn drawn(sheet: Sheet, cursor: Cursor, size: (Int, Int)) -> Frame {
+  var frame = Frame.new(size)
+  draw(edit frame, sheet, cursor)
+  frame
+}
+
+test "cells line up under their headings, and a wide number isn't cut" {
+  var sheet = numbered(2, 2)
+  sheet.rows[1].cells[0].text = "12345678"
+  expect drawn(sheet, Cursor {}, (40, 4)).text().lines() == [
+    "Title",
+    "Name               C0    C1",
+    "Row 0             0.0   0.1",
+    "Row 1        12345678   1.1",
+  ]
+}
+
+test "a sheet that doesn't fit says so" {
+  text = drawn(numbered(30, 10), Cursor { row: 15, column: 7 }, (40, 7)).text()
+  expect text.contains("rows 14-18 of 30 ← more more →")
+}
+
+test "the cursor is always in view" (down: u8, right: u8) {
+  sheet = numbered(40, 20)
+  cursor = sheet.moved(Cursor {}, Int(down), Int(right))
+  expect ui.highlighted_text(drawn(sheet, cursor, (40, 8))).trim()
+    == "{min(down, 39)}.{min(right, 19)}"
+}
+
+test "a sheet of any size can be drawn on a screen of any size" (
+  rows: u8,
+  columns: u8,
+  size: (u8, u8),
+) {
+  sheet = numbered(rows % 8, columns % 8)
+  _ = drawn(sheet, sheet.moved(Cursor {}, 5, 5), (Int(size.0), Int(size.1)))
+}
