@@ -14,3 +14,7 @@ pub fn grade_name(grade: Grade) -> Text {
 pub fn grade_title(grade: Grade) -> Text {
   if grade == 0 { "Kindergarten" } else { "Grade {grade}" }
 }
+
+// The pupils in one grade of one neighborhood, or a number of homes or rooms. It fits a column.
+pub const max_count = 99_999
+pub type Count = Int where 0 <= it <= max_count
