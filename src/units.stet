@@ -18,3 +18,20 @@ pub fn grade_title(grade: Grade) -> Text {
 // The pupils in one grade of one neighborhood, or a number of homes or rooms. It fits a column.
 pub const max_count = 99_999
 pub type Count = Int where 0 <= it <= max_count
+
+// A school year is known by the calendar year in which it begins.
+pub type Year = Int where 1900 <= it <= 2999
+
+// How many years are projected.
+pub const horizon = 10
+
+// A year whose pupils have been counted. It leaves room for the projection that follows it.
+pub type CountedYear = Int where 1900 <= it <= 2999 - horizon
+
+// The years whose counts are used.
+pub data Period { first: CountedYear, last: CountedYear } where first <= last
+
+// A projected year's position: 0 is the year after the last count.
+pub type Step = Int where 0 <= it < horizon
+
+pub fn Period.year_at(self, step: Step) -> Year { @last + 1 + step }

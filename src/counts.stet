@@ -1,0 +1,18 @@
+// One neighborhood's pupils by year and grade, as a planner has typed them. A blank isn't a zero.
+import ./units { Count, Grade, Year, grade_count }
+
+pub data Counts { by_year: Map<Year, [Count?; grade_count]> = Map() }
+
+pub fn Counts.get(self, year: Year, grade: Grade) -> Count? { (try @by_year.get(year))[grade] }
+
+pub fn Counts.set(edit self, year: Year, grade: Grade, count: Count?) {
+  claim @get(year, grade) == count
+  claim every y: Year {
+    every g: Grade {
+      (y == year and g == grade) or @get(y, g) == (old self).get(y, g)
+    }
+  }
+
+  edit row = @by_year.get_or_insert(year, [none; grade_count])
+  row[grade] = count
+}
