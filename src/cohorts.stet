@@ -1,0 +1,172 @@
+// Moves one neighborhood's pupils up through the grades, a year at a time.
+import ./growth { Rate, Rates }
+import ./units { Count, Grade, Step, grade_count, horizon, max_count }
+
+// A group is carried from year to year in thousandths of a pupil, and rounded only to be shown and
+// housed. In whole pupils, a group of 10 that grows by 4% a year would stay at 10 for ever.
+pub const parts_per_pupil = 1000
+type Parts = Int where 0 <= it <= max_count * parts_per_pupil
+
+// These are indexed by the year's step, and then by grade.
+pub type Pupils = [[Count; grade_count]; horizon]
+pub type Overtypes = [[Count?; grade_count]; horizon]
+
+pub data Drivers {
+  // The pupils in the last counted year.
+  counted: [Count; grade_count],
+  rates: Rates,
+  // Who joins each grade each year without moving up into it, in thousandths of a pupil.
+  arrivals: [[Size; grade_count]; horizon],
+  // Pupils leave the district after this grade.
+  last_grade: Grade,
+}
+
+// The projection for this year and grade is over `max_count`.
+pub data Runaway { step: Step, grade: Grade }
+
+// What the projection means, in thousandths of a pupil. Step -1 is the last counted year.
+pub spec fn exact(drivers: Drivers, overtypes: Overtypes, step: Int, grade: Int) -> Int {
+  decreases grade
+  claim result >= 0
+
+  if not (0 <= grade <= drivers.last_grade and step < horizon) { return 0 }
+  if step < 0 { return drivers.counted[grade] * 1000 }
+  if overtypes[step][grade] is some(typed) { return typed * 1000 }
+  if grade == 0 { return drivers.arrivals[step][0] }
+  rate = drivers.rates[grade]
+  exact(drivers, overtypes, step - 1, grade - 1) * rate.after / rate.before
+    + drivers.arrivals[step][grade]
+}
+
+pub spec fn projected(drivers: Drivers, overtypes: Overtypes, step: Int, grade: Int) -> Int {
+  (exact(drivers, overtypes, step, grade) + 500) / 1000
+}
+
+fn move_up(group: Parts, rate: Rate, arrivals: Size) -> Parts? {
+  claim if result is some(parts) { parts == group * rate.after / rate.before + arrivals }
+  claim (result is none) == (group * rate.after / rate.before + arrivals > max_count * 1000)
+
+  moved = try Parts.of(try group.mul_div(rate.after, rate.before, :down))
+  Parts.of(moved + arrivals)
+}
+
+fn next_year(
+  drivers: Drivers,
+  overtypes: Overtypes,
+  step: Step,
+  previous: [Parts; grade_count],
+) -> [Parts; grade_count] {
+  proved require every g in 0..=drivers.last_grade {
+    previous[g] == exact(drivers, overtypes, step - 1, g)
+  }
+
+  claim if succeeds {
+    every g in 0..grade_count { result[g] == exact(drivers, overtypes, step, g) }
+  }
+
+  claim if fails {
+    any g in 0..grade_count { exact(drivers, overtypes, step, g) > max_count * 1000 }
+  }
+
+  var groups: [Parts; grade_count] = [0; grade_count]
+  for grade in 0..drivers.last_grade + 1 {
+    invariant every g in 0..grade { groups[g] == exact(drivers, overtypes, step, g) }
+    invariant every g in grade..grade_count { groups[g] == 0 }
+
+    arrivals = drivers.arrivals[step][grade]
+    group: Parts? = if overtypes[step][grade] is some(typed) {
+      typed * parts_per_pupil
+    } else if grade == 0 {
+      Parts.of(arrivals)
+    } else {
+      move_up(previous[grade - 1], drivers.rates[grade], arrivals)
+    }
+
+    groups[grade] = group else fail Runaway { step, grade }
+  }
+
+  groups
+}
+
+pub fn project(drivers: Drivers, overtypes: Overtypes) -> Pupils {
+  claim if succeeds {
+    every s in 0..horizon {
+      every g in 0..grade_count { result[s][g] == projected(drivers, overtypes, s, g) }
+    }
+  }
+
+  var pupils: Pupils = [[0; grade_count]; horizon]
+  var groups: [Parts; grade_count] = [0; grade_count]
+  for grade in 0..grade_count { groups[grade] = drivers.counted[grade] * parts_per_pupil }
+  for step in 0..horizon {
+    invariant every g in 0..=drivers.last_grade {
+      groups[g] == exact(drivers, overtypes, step - 1, g)
+    }
+
+    invariant every s in 0..step {
+      every g in 0..grade_count { pupils[s][g] == projected(drivers, overtypes, s, g) }
+    }
+
+    groups = next_year(drivers, overtypes, step, groups)
+    for grade in 0..grade_count {
+      pupils[step][grade] = (groups[grade] + parts_per_pupil / 2) / parts_per_pupil
+    }
+  }
+
+  pupils
+}
+
+spec fn differ_only_at(a: Overtypes, b: Overtypes, step: Step, grade: Grade) -> Bool {
+  every s in 0..horizon {
+    every g in 0..grade_count { (s == step and g == grade) or a[s][g] == b[s][g] }
+  }
+}
+
+// Typing, changing or clearing the overtype at `step` and `grade` leaves earlier years alone, and
+// every other group too.
+pub proof fn overtype_stays_in_its_group(
+  drivers: Drivers,
+  a: Overtypes,
+  b: Overtypes,
+  step: Step,
+  grade: Grade,
+  s: Int,
+  g: Int,
+) {
+  require differ_only_at(a, b, step, grade)
+  require s < step or s - step != g - grade
+  decreases g
+  claim exact(drivers, a, s, g) == exact(drivers, b, s, g)
+  claim projected(drivers, a, s, g) == projected(drivers, b, s, g)
+
+  if g > 0 and s >= 0 {
+    overtype_stays_in_its_group(drivers, a, b, step, grade, s - 1, g - 1)
+  }
+}
+
+// An overtype is shown as typed. If the group's later grades neither grow nor shrink, and nobody
+// joins it or overtypes it again, it's still that size `years` later.
+pub proof fn overtype_carries_forward(
+  drivers: Drivers,
+  overtypes: Overtypes,
+  step: Step,
+  grade: Grade,
+  typed: Count,
+  years: Size,
+) {
+  require overtypes[step][grade] == some(typed)
+  require step + years < horizon and grade + years <= drivers.last_grade
+  require every later in 1..=years {
+    drivers.rates[grade + later].after == drivers.rates[grade + later].before
+      and drivers.arrivals[step + later][grade + later] == 0
+      and overtypes[step + later][grade + later] is none
+  }
+
+  decreases years
+  claim exact(drivers, overtypes, step + years, grade + years) == typed * 1000
+  claim projected(drivers, overtypes, step + years, grade + years) == typed
+
+  if years > 0 {
+    overtype_carries_forward(drivers, overtypes, step, grade, typed, years - 1)
+  }
+}
