@@ -35,3 +35,21 @@ pub data Period { first: CountedYear, last: CountedYear } where first <= last
 pub type Step = Int where 0 <= it < horizon
 
 pub fn Period.year_at(self, step: Step) -> Year { @last + 1 + step }
+
+// A run of grades, such as K-5.
+pub data Span { first: Grade, last: Grade } where first <= last
+
+pub fn Span.has(self, grade: Grade) -> Bool { @first <= grade <= @last }
+
+pub fn Span.covers(self, other: Span) -> Bool { @first <= other.first and other.last <= @last }
+
+pub fn Span.name(self) -> Text {
+  if @first == @last { grade_name(@first) } else { "{grade_name(@first)}-{grade_name(@last)}" }
+}
+
+// A name fits on one line.
+pub type Name = Text where is_name(it), "needs some text, on one line"
+
+fn is_name(text: Str) -> Bool {
+  not text.is_blank() and not text.char_list().any(char => char < ' ' or char.is_unsafe_to_print())
+}

@@ -1,0 +1,69 @@
+const lower = Span { first: 0, last: 5 }
+const middle = Span { first: 6, last: 8 }
+const both = Span { first: 0, last: 8 }
+
+const schools: List<School> = [
+  School { name: "Ash", grades: lower, rooms: 10 },
+  School { name: "Birch", grades: both, rooms: 10 },
+  School { name: "Cedar", grades: middle, rooms: 10 },
+]
+
+fn zone_of(assignments: [(Year, Span, Size)]) -> Zone {
+  var zone = Zone {}
+  for (from, grades, school) in assignments { zone.assign(Assignment { from, grades, school }) }
+  zone
+}
+
+// The initial of the grade's school in each year from 2027 to 2030.
+fn initials(zone: Zone, grade: Grade, among: [School] = schools) -> Text {
+  var text = ""
+  for year in 2027..=2030 {
+    text.add(
+      if zone.school_for(among, year, grade) is some(at) { among[at].name[..1] } else { "-" }
+    )
+  }
+
+  text
+}
+
+test "a reassignment begins in its year, and moves only its grades" {
+  zone = zone_of([(2028, both, 1), (2030, lower, 0)])
+  expect initials(zone, 5) == "-BBA" and initials(zone, 6) == "-BBB" and initials(zone, 9) == "----"
+}
+
+test "a reassignment replaces what was planned after it" {
+  expect initials(zone_of([(2027, lower, 0), (2030, both, 1), (2029, lower, 0)]), 0) == "AAAA"
+  expect zone_of([(2030, lower, 1), (2027, lower, 0)]) == zone_of([(2027, lower, 0)])
+}
+
+test "pupils aren't placed at a school that doesn't teach their grade" {
+  expect initials(zone_of([(2027, both, 0)]), 6) == "----"
+}
+
+test "canceling brings back the earlier school, for those grades alone" {
+  var zone = zone_of([(2027, lower, 0), (2029, both, 1)])
+  zone.cancel(2030, Span { first: 2, last: 3 })
+  expect [1, 2, 3, 4].map(grade => initials(zone, grade)) == ["AABB", "AAAA", "AAAA", "AABB"]
+}
+
+test "removing a school leaves the other schools' neighborhoods where they were" {
+  var zone = zone_of([(2027, lower, 0), (2029, both, 1), (2030, middle, 2)])
+  zone.forget_school(1)
+  left = [schools[0], schools[2]]
+  expect initials(zone, 0, left) == "AAAA" and initials(zone, 6, left) == "---C"
+}
+
+test "bands break where a school or an assignment does" {
+  expect Zone {}.bands(schools, 12).map(band => band.name()) == ["K-5", "6-8", "9-12"]
+  zone = zone_of([(2027, Span { first: 0, last: 0 }, 1)])
+  expect zone.bands(schools, 7).map(band => band.name()) == ["K", "1-5", "6-7"]
+}
+
+test "pupils with no school are still counted" {
+  groups = [
+    Group { pupils: 5, school: 1 },
+    Group { pupils: 7, school: none },
+    Group { pupils: 9, school: 1 },
+  ]
+  expect place(groups, 2) == Placement { at_school: [0, 14], unplaced: 7 }
+}
