@@ -1,0 +1,95 @@
+// A district and its scenarios: all that a planner enters, and every way to change it.
+import ./district { District, Neighborhood }
+import ./outlook { Outlook }
+import ./scenario { Scenario, Wing }
+import ./units { CountedYear, Name, Period }
+import ./zoning { Assignment, School, Zone }
+
+pub type Plan { pub readonly district: District, pub readonly scenarios: List<Scenario> }
+  // No scenario lacks a neighborhood, or names a school that isn't there.
+  claim @scenarios.size > 0
+  claim every scenario in @scenarios { scenario.fits(@district) }
+
+// An empty plan, with room for five years of counts.
+pub fn Plan.new(last_counted: CountedYear) -> Plan {
+  period = Period { first: CountedYear.of(last_counted - 4) else last_counted, last: last_counted }
+  Plan { district: District { period }, scenarios: [Scenario { name: "Baseline" }] }
+}
+
+pub fn Plan.add_neighborhood(edit self, take neighborhood: Neighborhood) {
+  @district.neighborhoods.push(neighborhood)
+  for edit scenario in @scenarios {
+    scenario.outlooks.push(Outlook {})
+    scenario.zones.push(Zone {})
+  }
+}
+
+pub fn Plan.remove_neighborhood(edit self, index: Size) {
+  require index < @district.neighborhoods.size
+
+  @district.neighborhoods.remove(index)
+  for edit scenario in @scenarios {
+    scenario.outlooks.remove(index)
+    scenario.zones.remove(index)
+  }
+}
+
+pub fn Plan.add_school(edit self, take school: School) { @district.schools.push(school) }
+
+// Its wings, and the assignments to it, go from every scenario.
+pub fn Plan.remove_school(edit self, index: Size) {
+  require index < @district.schools.size
+
+  for edit scenario in @scenarios { scenario.forget_school(index, @district.schools.size) }
+  @district.schools.remove(index)
+}
+
+pub fn Plan.copy_scenario(edit self, index: Size, take name: Name) {
+  require index < @scenarios.size
+
+  @scenarios.push(Scenario { ..@scenarios[index], name })
+}
+
+pub fn Plan.remove_scenario(edit self, index: Size) {
+  require index < @scenarios.size and @scenarios.size > 1
+
+  @scenarios.remove(index)
+}
+
+// The district, and every scenario but this one, are as they were.
+spec fn Plan.differs_only_in(self, before: Plan, scenario: Size) -> Bool {
+  identical(@district, before.district)
+    and @scenarios.size == before.scenarios.size
+    and every other in 0..@scenarios.size {
+      other == scenario or identical(@scenarios[other], before.scenarios[other])
+    }
+}
+
+pub fn Plan.reassign(edit self, scenario: Size, neighborhood: Size, assignment: Assignment) {
+  require scenario < @scenarios.size and neighborhood < @district.neighborhoods.size
+  require assignment.school < @district.schools.size
+
+  claim @differs_only_in(old self, scenario)
+  claim identical(@scenarios[scenario], Scenario {
+    ..(old @scenarios)[scenario],
+    zones: @scenarios[scenario].zones,
+  })
+
+  @scenarios[scenario].zones[neighborhood].assign(assignment)
+}
+
+pub fn Plan.add_wing(edit self, scenario: Size, wing: Wing) {
+  require scenario < @scenarios.size and wing.school < @district.schools.size
+
+  claim @differs_only_in(old self, scenario)
+
+  @scenarios[scenario].wings.push(wing)
+}
+
+pub fn Plan.remove_wing(edit self, scenario: Size, index: Size) {
+  require scenario < @scenarios.size and index < @scenarios[scenario].wings.size
+
+  claim @differs_only_in(old self, scenario)
+
+  @scenarios[scenario].wings.remove(index)
+}
