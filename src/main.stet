@@ -7,6 +7,8 @@ import screen_io { ScreenIo }
 import terminal
 import extra/term_ui as ui
 import ./app { App }
+import ./figures { Figures }
+import ./sample
 import ./view
 
 // Projects school enrollment, and shows when and where classrooms run out.
@@ -30,7 +32,7 @@ fn run_on_screen(edit app: App) -> ui.Ending {
 
 fn main() -> u8 {
   _ = cli.read<Options>("enrollment") catch e { return cli.report(e) }
-  var app = App.new()
+  var app = App.new(Figures.of(sample.plan()))
   ending = run_on_screen(edit app) catch e {
     return io.report(1, "enrollment: can't use the terminal: {e}")
   }

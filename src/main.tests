@@ -16,7 +16,7 @@ test "q quits, and the terminal is put back" {
 
   Stdin.after(2s, "q")
   expect main() == 0 and Terminal.mode is :normal
-  expect Stdout.out.contains("Kindergarten")
+  expect Stdout.out.contains("classrooms")
 }
 
 test "Ctrl-C isn't a success" {

@@ -19,3 +19,5 @@ pub fn Sheet.moved(self, cursor: Cursor, down: Int, right: Int) -> Cursor {
     column: (cursor.column + right).clamp(0, max(@columns.size - 1, 0)),
   }
 }
+
+pub fn Row.followed_by(take self, take cell: Cell) -> Row { Row { ..self, cells: @cells + [cell] } }

@@ -1,16 +1,73 @@
 // What the screen shows, and what each key does.
 import extra/term_ui as ui
+import extra/tui { Run, Style }
 import ./app { App }
-import ./grid
+import ./grid { tone_style }
+import ./pages { Page }
+import ./results
+import ./sheet { Cursor, Sheet }
 
 const rows_per_page = 10
 
 // This runs again after every key, so it changes the state only inside a handler.
 pub fn show(edit app: App) {
-  ui.canvas((edit frame) => grid.draw(edit frame, app.sheet(), app.cursor))
+  page_tabs(app.focus.page)
+  headline(app)
+  ui.canvas((edit frame) => draw_sheets(edit frame, app))
   movement_keys(edit app)
+  page_keys(edit app)
   if ui.is_pressed(:char('q'), help: "quit") { ui.quit() }
   ui.key_help()
+}
+
+// The underlined initial of each page is its key.
+fn page_tabs(current: Page) {
+  var runs = List<Run>()
+  for page in Page.all {
+    style = Style { reverse: page == current, bold: page == current }
+    runs.push(Run { text: page.title[..1], style: Style { ..style, underline: true } })
+    runs.push(Run { text: page.title[1..], style })
+    runs.push(Run { text: " " })
+  }
+
+  ui.styled_text(runs, wraps: false)
+}
+
+fn headline(app: App) {
+  plan = app.figures.plan
+  forecast = app.figures.forecasts[app.focus.scenario]
+  verdict = results.verdict(plan.district, forecast)
+  ui.styled_text(
+    runs: [
+      Run { text: "{plan.scenarios[app.focus.scenario].name}  ", style: Style { bold: true } },
+      Run { text: verdict.text, style: tone_style(verdict.tone) },
+    ],
+    wraps: false,
+  )
+
+  // This line is kept when it's empty, so that the table doesn't jump.
+  ui.label(results.warnings(plan.district, forecast).join(" "), style: tone_style(:tight))
+}
+
+fn height_of(sheet: Sheet) -> Int { grid.heading_rows + sheet.rows.size }
+
+// The lower sheet gets the lines that the main one leaves, if those show enough of it.
+fn draw_sheets(edit frame: tui.Frame, app: App) {
+  sheet = app.sheet()
+  var lines = frame.rows
+  if pages.lower_sheet(app.figures.value, app.focus) is some(lower) {
+    lower_lines = min(height_of(lower), frame.rows - height_of(sheet) - 1)
+    if lower_lines >= min(height_of(lower), grid.heading_rows + 4) {
+      var pane = tui.Frame.new((frame.columns, lower_lines))
+      grid.draw(edit pane, lower, Cursor {}, shows_cursor: false)
+      frame.put_frame(0, frame.rows - lower_lines, pane)
+      lines -= lower_lines + 1
+    }
+  }
+
+  var pane = tui.Frame.new((frame.columns, lines))
+  grid.draw(edit pane, sheet, app.cursor)
+  frame.put_frame(0, 0, pane)
 }
 
 fn movement_keys(edit app: App) {
@@ -22,4 +79,16 @@ fn movement_keys(edit app: App) {
   if ui.is_pressed(:page_down) { app.move(rows_per_page, 0) }
   if ui.is_pressed(:home) { app.move(0, -app.cursor.column) }
   if ui.is_pressed(:end) { app.move(0, app.sheet().columns.size) }
+}
+
+fn page_keys(edit app: App) {
+  for page in Page.all {
+    if ui.is_pressed(:char(page.key)) { app.open(page) }
+  }
+
+  if ui.is_pressed(:tab) { app.turn_page(1) }
+  if ui.is_pressed(:tab, mods: :shift) { app.turn_page(-1) }
+  if ui.is_pressed(:char('[')) { app.turn_subject(-1) }
+  if ui.is_pressed(:char(']')) { app.turn_subject(1) }
+  if ui.is_pressed(:char('v'), help: "scenario") { app.next_scenario() }
 }

@@ -1,0 +1,164 @@
+// The sheets that show a scenario's classrooms. Nothing is typed into these.
+import ./district { District }
+import ./forecast { Forecast, YearForecast }
+import ./rooms { Balance }
+import ./scenario { Scenario }
+import ./sheet { Cell, Row, Sheet, Tone }
+import ./units { grade_title, horizon }
+
+pub fn year_columns(district: District) -> List<Text> {
+  List.filled_by(horizon, step => "{district.period.year_at(step)}")
+}
+
+pub fn number(value: Int, tone: Tone = :plain) -> Cell { Cell { text: "{value}", tone } }
+
+fn balance_cell(balance: Balance) -> Cell {
+  spare = balance.spare()
+  number(spare, if spare < 0 { :short } else if spare == 0 { :tight } else { :plain })
+}
+
+// A number that ought to be 0.
+fn trouble_cell(value: Int) -> Cell {
+  number(value, if value > 0 { :short } else { :muted })
+}
+
+fn first_year_cell(district: District, step: Size?) -> Cell {
+  first = step else return Cell { text: "-", tone: :muted }
+  number(district.period.year_at(first), :short)
+}
+
+fn yearly_row(label: Str, forecast: Forecast, cell: fn(YearForecast) -> Cell) -> Row {
+  Row { label, cells: forecast.years.map(year => cell(year)) }
+}
+
+// Every school's spare or missing classrooms, and the year from which it's short.
+pub fn rooms_sheet(district: District, forecast: Forecast) -> Sheet {
+  var rows = List<Row>()
+  for index, school in district.schools {
+    row = yearly_row(school.name, forecast, year => balance_cell(year.schools[index]))
+    rows.push(row.followed_by(first_year_cell(district, forecast.first_short(index))))
+  }
+
+  short = yearly_row("Rooms short", forecast, year => trouble_cell(year.shortage()))
+  rows.push(short.followed_by(first_year_cell(district, forecast.first_shortage())))
+
+  pupils = yearly_row("All pupils", forecast, year => number(year.pupils(), :total))
+  rows.push(pupils.followed_by(Cell { text: "" }))
+
+  if forecast.years.any(year => year.unplaced() > 0) {
+    unplaced = yearly_row("No school", forecast, year => trouble_cell(year.unplaced()))
+    rows.push(unplaced.followed_by(Cell { text: "" }))
+  }
+
+  Sheet {
+    title: "Spare classrooms (a minus is a shortage)",
+    corner: "School",
+    columns: year_columns(district) + ["Short"],
+    rows,
+  }
+}
+
+// One school's pupils and classrooms, in all.
+pub fn school_sheet(district: District, forecast: Forecast, school: Size) -> Sheet {
+  rows: List<Row> = [
+    yearly_row(
+      "All pupils",
+      forecast,
+      year => number(year.grades.sum(grade => grade.at_school[school]), :total),
+    ),
+    yearly_row("Rooms needed", forecast, year => number(year.schools[school].needed, :total)),
+    yearly_row("Rooms available", forecast, year => number(year.schools[school].available, :total)),
+    yearly_row("Spare", forecast, year => balance_cell(year.schools[school])),
+  ]
+  Sheet { title: district.schools[school].name, corner: "", columns: year_columns(district), rows }
+}
+
+// The same, after the pupils and rooms of each grade.
+pub fn classes_sheet(
+  district: District,
+  scenario: Scenario,
+  forecast: Forecast,
+  school: Size,
+) -> Sheet {
+  grades = district.schools[school].grades
+  var rows = List<Row>()
+  for grade in grades.first..=min(grades.last, district.last_grade) {
+    limit = scenario.class_limits[grade]
+    rows.push(
+      yearly_row(grade_title(grade), forecast, year => number(year.grades[grade].at_school[school]))
+    )
+    rows.push(yearly_row("  rooms of {limit}", forecast, year => {
+      number(rooms.for_grade(year.grades[grade].at_school[school], limit), :muted)
+    }))
+  }
+
+  totals = school_sheet(district, forecast, school)
+  Sheet { ..totals, title: "Classes at {totals.title}", rows: rows + totals.rows }
+}
+
+// The rooms that each scenario lacks.
+pub fn scenarios_sheet(district: District, scenarios: [Scenario], forecasts: [Forecast]) -> Sheet {
+  var rows = List<Row>()
+  for index, forecast in forecasts {
+    row = yearly_row(scenarios[index].name, forecast, year => trouble_cell(year.shortage()))
+    rows.push(row.followed_by(first_year_cell(district, forecast.first_shortage())))
+  }
+
+  Sheet {
+    title: "Rooms short in each scenario",
+    corner: "Scenario",
+    columns: year_columns(district) + ["Short"],
+    rows,
+  }
+}
+
+// When and where the classrooms first run out, in a sentence.
+pub fn verdict(district: District, forecast: Forecast) -> Cell {
+  if forecast.years.all(year => year.pupils() == 0) {
+    return Cell { text: "There are no pupils to house yet.", tone: :muted }
+  }
+
+  step = forecast.first_shortage() else {
+    last = district.period.year_at(horizon - 1)
+    return Cell { text: "No school runs short through {last}." }
+  }
+
+  var places = List<Text>()
+  for index, balance in forecast.years[step].schools {
+    if balance.shortage() > 0 {
+      places.push(
+        "{district.schools[index].name} by {balance.shortage().with_noun("room", "rooms")}"
+      )
+    }
+  }
+
+  Cell {
+    text: "First short in {district.period.year_at(step)}: {places.join(", ")}.",
+    tone: :short,
+  }
+}
+
+// What would make the verdict too hopeful.
+pub fn warnings(district: District, forecast: Forecast) -> List<Text> {
+  var found = List<Text>()
+  if forecast.years.find_where(year => year.unplaced() > 0) is some(step) {
+    pupils = forecast.years[step].unplaced().with_noun("pupil has", "pupils have")
+    found.push("{pupils} no school in {district.period.year_at(step)}.")
+  }
+
+  var blanks = 0, first: Text? = none
+  for neighborhood in district.neighborhoods {
+    for grade in 0..=district.last_grade {
+      if neighborhood.history.get(district.period.last, grade) is not none { continue }
+      blanks += 1
+      if first is none { first = neighborhood.name }
+    }
+  }
+
+  if first is some(name) {
+    counts = blanks.with_noun("blank count", "blank counts")
+    found.push("{counts} for {district.period.last} taken as 0, first in {name}.")
+  }
+
+  found
+}
