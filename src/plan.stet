@@ -1,7 +1,8 @@
 // A district and its scenarios: all that a planner enters, and every way to change it.
-import ./district { District, Neighborhood }
+import ./district { District, Fact, Neighborhood }
 import ./outlook { Outlook }
-import ./scenario { Scenario, Wing }
+import ./scenario { Assumption, Scenario, Wing }
+import ./typed
 import ./units { CountedYear, Name, Period }
 import ./zoning { Assignment, School, Zone }
 
@@ -15,6 +16,8 @@ pub fn Plan.new(last_counted: CountedYear) -> Plan {
   period = Period { first: CountedYear.of(last_counted - 4) else last_counted, last: last_counted }
   Plan { district: District { period }, scenarios: [Scenario { name: "Baseline" }] }
 }
+
+pub fn Plan.enter_fact(edit self, fact: Fact, text: Str) { @district.enter(fact, text) }
 
 pub fn Plan.add_neighborhood(edit self, take neighborhood: Neighborhood) {
   @district.neighborhoods.push(neighborhood)
@@ -44,6 +47,8 @@ pub fn Plan.remove_school(edit self, index: Size) {
   @district.schools.remove(index)
 }
 
+pub fn Plan.scenario_names(self) -> List<Name> { @scenarios.map(each => each.name) }
+
 pub fn Plan.copy_scenario(edit self, index: Size, take name: Name) {
   require index < @scenarios.size
 
@@ -63,6 +68,22 @@ spec fn Plan.differs_only_in(self, before: Plan, scenario: Size) -> Bool {
     and every other in 0..@scenarios.size {
       other == scenario or identical(@scenarios[other], before.scenarios[other])
     }
+}
+
+pub fn Plan.rename_scenario(edit self, scenario: Size, text: Str) {
+  require scenario < @scenarios.size
+
+  claim @differs_only_in(old self, scenario)
+
+  @scenarios[scenario].name = typed.name(text, @scenario_names(), scenario)
+}
+
+pub fn Plan.enter_assumption(edit self, scenario: Size, assumption: Assumption, text: Str) {
+  require scenario < @scenarios.size
+
+  claim @differs_only_in(old self, scenario)
+
+  @scenarios[scenario].enter(assumption, text)
 }
 
 pub fn Plan.reassign(edit self, scenario: Size, neighborhood: Size, assignment: Assignment) {

@@ -61,3 +61,30 @@ test "removing a neighborhood leaves the next one with its own school" {
   plan.remove_neighborhood(0)
   expect plan.district.neighborhoods[0].name == "South" and plan.school_of(0, 0) == "Birch"
 }
+
+test "an entry goes to its own cell, and a blank clears it" {
+  var plan = two_schools()
+  plan.enter_fact(:count(1, 2025, 3), "41")
+  plan.enter_assumption(0, :intake(1, 2028), "42")
+  plan.enter_assumption(0, :new_homes(1, 2029), "43")
+  plan.enter_assumption(0, :overtype(1, 2030, 4), "44")
+  expect plan.district.neighborhoods[1].history.get(2025, 3) == 41
+  expected = plan.scenarios[0].outlooks[1]
+  expect expected.intakes.get(2028) == 42 and expected.new_homes.get(2029) == 43
+  expect expected.overtypes.get(2030, 4) == 44 and plan.scenarios[0].outlooks[0] == Outlook {}
+
+  plan.enter_assumption(0, :intake(1, 2028), "")
+  expect plan.scenarios[0].outlooks[1].intakes.is_empty()
+}
+
+test "an entry that's refused changes nothing" {
+  var plan = two_schools()
+  (fact, text) = each(
+    (Fact.first_year, "2027"),
+    (:last_year, "2021"),
+    (:school_name(0), "birch"),
+    (:school_rooms(0), ""),
+  )
+  expect plan.enter_fact(fact, text) fails typed.Refusal { .. }
+  expect plan == two_schools()
+}

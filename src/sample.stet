@@ -1,7 +1,7 @@
 // A made-up district to try the program on. Its east side is growing, and its west is shrinking.
 import ./district { Neighborhood }
 import ./plan { Plan }
-import ./scenario { Wing }
+import ./scenario { Assumption, Wing }
 import ./units { Count, Span, grade_count }
 import ./zoning { Assignment, School }
 
@@ -30,6 +30,14 @@ const areas = [
   Area { name: "Orchard", kindergarten: 40, trend: 1, growth: 1, school: 2 },
 ]
 
+const assumptions: [(Assumption, Str)] = [
+  (:new_homes(1, 2028), "120"),
+  (:new_homes(1, 2029), "180"),
+  (:new_homes(1, 2031), "200"),
+  (:intake(0, 2028), "52"),
+  (:intake(3, 2029), "26"),
+]
+
 fn neighborhood(area: Area) -> Neighborhood {
   var made = Neighborhood { name: area.name }
   for year in 2022..=2026 {
@@ -51,6 +59,12 @@ pub fn plan() -> Plan {
     made.add_neighborhood(neighborhood(area))
     for school in [area.school, 3, 4] {
       made.reassign(0, index, Assignment { from: 2022, grades: schools[school].grades, school })
+    }
+  }
+
+  for (assumption, text) in assumptions {
+    made.enter_assumption(0, assumption, text) catch e {
+      panic("the sample is refused: {e.message}")
     }
   }
 

@@ -2,7 +2,8 @@
 import ./district { District }
 import ./outlook { Outlook, Yields }
 import ./rooms { ClassLimits }
-import ./units { Count, Name, Year, grade_count }
+import ./typed
+import ./units { Count, Grade, Name, Year, grade_count }
 import ./zoning { Zone }
 
 // An extension to a school, whose rooms can be used from the year that it opens.
@@ -59,4 +60,36 @@ pub fn Scenario.forget_school(edit self, school: Size, count: Size) {
   for edit wing in @wings {
     if wing.school > school { wing.school -= 1 }
   }
+}
+
+// A cell of a scenario. A neighborhood or a wing is given by its position.
+pub type Assumption =
+  | intake(neighborhood: Size, year: Year)
+  | new_homes(neighborhood: Size, year: Year)
+  | overtype(neighborhood: Size, year: Year, grade: Grade)
+  | class_limit(Grade)
+  | pupils_from_homes(Grade)
+  | wing_rooms(Size)
+  | wing_opens(Size)
+
+pub fn Scenario.enter(edit self, assumption: Assumption, text: Str) {
+  claim @outlooks.size == old @outlooks.size and identical(@zones, old @zones)
+  claim @wings.size == old @wings.size
+  claim every at in 0..@wings.size { @wings[at].school == (old @wings)[at].school }
+
+  match assumption {
+    :intake(at, year) => set_or_clear(edit @outlooks[at].intakes, year, typed.count_or_blank(text))
+    :new_homes(at, year) =>
+      set_or_clear(edit @outlooks[at].new_homes, year, typed.count_or_blank(text))
+    :overtype(at, year, grade) =>
+      @outlooks[at].overtypes.set(year, grade, typed.count_or_blank(text))
+    :class_limit(grade) => @class_limits[grade] = typed.class_limit(text)
+    :pupils_from_homes(grade) => @yields[grade] = typed.count(text)
+    :wing_rooms(at) => @wings[at].rooms = typed.count(text)
+    :wing_opens(at) => @wings[at].opens = typed.year(text)
+  }
+}
+
+fn set_or_clear(edit by_year: Map<Year, Count>, year: Year, count: Count?) {
+  if count is some(value) { by_year[year] = value } else { _ = by_year.swap_remove(year) }
 }

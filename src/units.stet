@@ -5,7 +5,8 @@ pub const grade_count = 13
 pub type Grade = Int where 0 <= it < grade_count
 
 // The most pupils that one classroom may hold.
-pub type ClassLimit = Int where 1 <= it <= 999
+pub const max_class_limit = 999
+pub type ClassLimit = Int where 1 <= it <= max_class_limit
 
 pub fn grade_name(grade: Grade) -> Text {
   if grade == 0 { "K" } else { "{grade}" }
@@ -20,13 +21,15 @@ pub const max_count = 99_999
 pub type Count = Int where 0 <= it <= max_count
 
 // A school year is known by the calendar year in which it begins.
-pub type Year = Int where 1900 <= it <= 2999
+pub const min_year = 1900
+pub const max_year = 2999
+pub type Year = Int where min_year <= it <= max_year
 
 // How many years are projected.
 pub const horizon = 10
 
 // A year whose pupils have been counted. It leaves room for the projection that follows it.
-pub type CountedYear = Int where 1900 <= it <= 2999 - horizon
+pub type CountedYear = Int where min_year <= it <= max_year - horizon
 
 // The years whose counts are used.
 pub data Period { first: CountedYear, last: CountedYear } where first <= last
