@@ -14,41 +14,50 @@ pub fn App.new(take figures: Figures) -> App { App { figures: Frozen.of(figures)
 
 pub fn App.sheet(self) -> Sheet { pages.main_sheet(@figures.value, @focus) }
 
-// Moves the cursor. The school or scenario in its row becomes the one in focus.
+// Moves the cursor. Whatever its row stands for comes into focus.
 pub fn App.move(edit self, down: Int, right: Int) {
-  @cursor = @sheet().moved(@cursor, down, right)
-  match @focus.page {
-    :rooms => if @cursor.row < @figures.plan.district.schools.size { @focus.school = @cursor.row }
-    :scenarios => @focus.scenario = @cursor.row
-    :classes => {}
-  }
+  sheet = @sheet()
+  @cursor = sheet.moved(@cursor, down, right)
+  if sheet.rows.get(@cursor.row)?.item is some(item) { @focus.select(item) }
 }
 
 // The cursor starts on whatever is in focus.
 pub fn App.open(edit self, page: Page) {
-  @focus.page = page
-  @cursor = Cursor {
-    row: match page {
-      :rooms => @focus.school
-      :scenarios => @focus.scenario
-      :classes => 0
-    },
-  }
+  @focus = Focus { ..@focus, page, shows_totals: false }
+  row = @sheet().rows.find_where(each => each.item is some(item) and @focus.is_on(item))
+  @cursor = Cursor { row: row else 0 }
 }
 
 pub fn App.turn_page(edit self, by: Int) {
-  @open(Page.all[(Int(@focus.page) + by).floor_mod(Page.all.size)])
+  @open(Page.all[turned(Int(@focus.page), by, Page.all.size)])
 }
 
-// Goes on to another school.
+fn turned(position: Size, by: Int, count: Size) -> Size {
+  if count == 0 { 0 } else { (position + by).floor_mod(count) }
+}
+
+// Goes on to another school or neighborhood, on a page that shows one at a time.
 pub fn App.turn_subject(edit self, by: Int) {
-  count = @figures.plan.district.schools.size
-  if @focus.page is :classes and count > 0 { @focus.school = (@focus.school + by).floor_mod(count) }
+  district = @figures.plan.district
+  if @focus.page is :classes {
+    @focus.school = turned(@focus.school, by, district.schools.size)
+  }
+
+  if @focus.page is :pupils | :history {
+    @focus.neighborhood = turned(@focus.neighborhood, by, district.neighborhoods.size)
+    @focus.shows_totals = false
+  }
+
+  @move(0, 0)
+}
+
+pub fn App.toggle_totals(edit self) {
+  @focus.shows_totals = not @focus.shows_totals
   @move(0, 0)
 }
 
 pub fn App.next_scenario(edit self) {
-  @focus.scenario = (@focus.scenario + 1) % @figures.plan.scenarios.size
+  @focus.scenario = turned(@focus.scenario, 1, @figures.plan.scenarios.size)
   if @focus.page is :scenarios { @cursor.row = @focus.scenario }
   @move(0, 0)
 }

@@ -26,7 +26,7 @@ data Slot { column: Size, left: Int, width: Int }
 fn column_width(sheet: Sheet, column: Size) -> Int {
   var widest = tui.display_width(sheet.columns[column])
   for row in sheet.rows {
-    widest = max(widest, tui.display_width(row.cells[column].text))
+    widest = max(widest, tui.display_width(row.cells[column].shown()))
   }
 
   max(widest + 1, min_cell_width)
@@ -65,7 +65,7 @@ fn put_right(edit frame: Frame, slot: Slot, line: Int, text: Str, style: Style) 
 }
 
 fn put_cell(edit frame: Frame, slot: Slot, line: Int, cell: Cell, is_selected: Bool) {
-  put_right(edit frame, slot, line, cell.text, Style {
+  put_right(edit frame, slot, line, cell.shown(), Style {
     ..tone_style(cell.tone),
     reverse: is_selected,
   })

@@ -1,16 +1,46 @@
 // The program's pages, and the sheets that each shows.
+import ./fields { Item }
 import ./figures { Figures }
+import ./inputs
 import ./results
 import ./sheet { Sheet }
 
 pub table Page | title: Str  | key: Char {
   rooms        | "Rooms"     | 'r'
   classes      | "Classes"   | 'c'
+  pupils       | "Pupils"    | 'p'
+  history      | "History"   | 'h'
+  buildings    | "Buildings" | 'b'
+  grades       | "Grades"    | 'g'
+  district     | "District"  | 'd'
   scenarios    | "Scenarios" | 's'
 }
 
 // What's being looked at. The positions are in the plan's lists, or 0 if a list is empty.
-pub data Focus { page: Page = :rooms, scenario: Size = 0, school: Size = 0 }
+pub data Focus {
+  page: Page = :rooms,
+  scenario: Size = 0,
+  school: Size = 0,
+  neighborhood: Size = 0,
+  // Pupils shows the whole district, in place of the neighborhood.
+  shows_totals: Bool = false,
+}
+
+pub fn Focus.select(edit self, item: Item) {
+  match item {
+    :neighborhood(at) => @neighborhood = at
+    :school(at) => @school = at
+    :scenario(at) => @scenario = at
+  }
+}
+
+pub fn Focus.is_on(self, item: Item) -> Bool {
+  match item {
+    :neighborhood(at) => @neighborhood == at
+    :school(at) => @school == at
+    :scenario(at) => @scenario == at
+  }
+}
 
 fn empty(title: Str) -> Sheet { Sheet { title, corner: "", columns: [], rows: [] } }
 
@@ -22,6 +52,14 @@ pub fn main_sheet(figures: Figures, focus: Focus) -> Sheet {
     :rooms => results.rooms_sheet(district, forecast)
     :classes if district.schools.is_empty() => empty("There are no schools yet.")
     :classes => results.classes_sheet(district, scenario, forecast, focus.school)
+    :pupils if focus.shows_totals => results.totals_sheet(district, forecast)
+    :pupils | :history if district.neighborhoods.is_empty() =>
+      empty("There are no neighborhoods yet.")
+    :pupils => inputs.pupils_sheet(district, scenario, forecast, focus.neighborhood)
+    :history => inputs.history_sheet(district, focus.neighborhood)
+    :buildings => inputs.buildings_sheet(district)
+    :grades => inputs.grades_sheet(district, scenario)
+    :district => inputs.district_sheet(district)
     :scenarios => results.scenarios_sheet(district, figures.plan.scenarios, figures.forecasts)
   }
 }

@@ -36,7 +36,8 @@ pub fn rooms_sheet(district: District, forecast: Forecast) -> Sheet {
   var rows = List<Row>()
   for index, school in district.schools {
     row = yearly_row(school.name, forecast, year => balance_cell(year.schools[index]))
-    rows.push(row.followed_by(first_year_cell(district, forecast.first_short(index))))
+    first = first_year_cell(district, forecast.first_short(index))
+    rows.push(Row { ..row.followed_by(first), item: :school(index) })
   }
 
   short = yearly_row("Rooms short", forecast, year => trouble_cell(year.shortage()))
@@ -96,12 +97,28 @@ pub fn classes_sheet(
   Sheet { ..totals, title: "Classes at {totals.title}", rows: rows + totals.rows }
 }
 
+// The whole district's pupils, by grade.
+pub fn totals_sheet(district: District, forecast: Forecast) -> Sheet {
+  var rows = List.filled_by(district.last_grade + 1, grade => {
+    yearly_row(grade_title(grade), forecast, year => number(year.grades[grade].total()))
+  })
+
+  rows.push(yearly_row("All pupils", forecast, year => number(year.pupils(), :total)))
+  Sheet {
+    title: "Projected pupils in the whole district",
+    corner: "",
+    columns: year_columns(district),
+    rows,
+  }
+}
+
 // The rooms that each scenario lacks.
 pub fn scenarios_sheet(district: District, scenarios: [Scenario], forecasts: [Forecast]) -> Sheet {
   var rows = List<Row>()
   for index, forecast in forecasts {
     row = yearly_row(scenarios[index].name, forecast, year => trouble_cell(year.shortage()))
-    rows.push(row.followed_by(first_year_cell(district, forecast.first_shortage())))
+    first = first_year_cell(district, forecast.first_shortage())
+    rows.push(Row { ..row.followed_by(first), item: :scenario(index) })
   }
 
   Sheet {

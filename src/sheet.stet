@@ -1,10 +1,19 @@
 // A table of text, as it's shown on the screen.
+import ./fields { Field, Item }
 
 // What a cell means to its reader, which decides how it's colored.
 pub type Tone = plain | muted | total | typed | tight | short
 
-pub data Cell { text: Text, tone: Tone = :plain }
-pub data Row { label: Text, cells: List<Cell> }
+// A cell with no field is worked out, and can't be typed into.
+pub data Cell { text: Text, tone: Tone = :plain, field: Field? = none }
+pub data Row { label: Text, cells: List<Cell>, item: Item? = none }
+
+// A dot shows where something can be typed. A star marks a typed value among others that are worked
+// out, for a reader who has no colors.
+pub fn Cell.shown(self) -> Text {
+  if @text.is_empty() and @field is not none { return "·" }
+  if @tone is :typed { "*{@text}" } else { @text }
+}
 
 // Each row has a cell for each of `columns`. `corner` is the heading of the rows' labels.
 pub data Sheet { title: Text, corner: Text, columns: List<Text>, rows: List<Row> }

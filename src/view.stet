@@ -90,5 +90,6 @@ fn page_keys(edit app: App) {
   if ui.is_pressed(:tab, mods: :shift) { app.turn_page(-1) }
   if ui.is_pressed(:char('[')) { app.turn_subject(-1) }
   if ui.is_pressed(:char(']')) { app.turn_subject(1) }
+  if app.focus.page is :pupils and ui.is_pressed(:char('t'), help: "totals") { app.toggle_totals() }
   if ui.is_pressed(:char('v'), help: "scenario") { app.next_scenario() }
 }

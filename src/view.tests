@@ -39,3 +39,17 @@ test "v, or the cursor on Scenarios, picks the scenario" {
   expect press(edit app, "v").lines()[1].starts_with("Oakwood wing")
   expect press(edit app, "s{up}").lines()[1].starts_with("Baseline")
 }
+
+test "Pupils and History show one neighborhood at a time, and t shows them all" {
+  var app = sample_app()
+  expect press(edit app, "p]").contains("Projected pupils in Mill Pond")
+  expect press(edit app, "t").contains("Projected pupils in the whole district")
+  expect press(edit app, "h").contains("Past enrollment in Mill Pond")
+}
+
+test "every page of the sample fits a screen of 80 by 24" {
+  var app = sample_app()
+  page = each(Page.all)
+  screen = press(edit app, "{page.key}")
+  expect app.focus.page == page and not screen.contains("more →") and not screen.contains("rows 1-")
+}
