@@ -1,18 +1,32 @@
 // The state of the interface, and what the user can do to it. There are no ports here.
+part editing
+
+import ./fields { Field }
 import ./figures { Figures }
 import ./pages { Focus, Page }
-import ./sheet { Cursor, Sheet }
+import ./plan { Plan }
+import ./sheet { Cell, Cursor, Sheet }
+import ./typed { Refusal }
 
-pub data App {
+pub type Mode = browsing | typing(Prompt)
+
+pub type App {
   // The state is copied for each key, so what's large is shared.
-  figures: Frozen<Figures>,
-  focus: Focus = Focus {},
-  cursor: Cursor = Cursor {},
+  pub readonly figures: Frozen<Figures>,
+  pub readonly focus: Focus = Focus {},
+  pub readonly cursor: Cursor = Cursor {},
+  pub mode: Mode = :browsing,
+  // The answer to the last key, which stays until the next.
+  pub notice: Cell? = none,
+  earlier: List<Version> = [],
+  later: List<Version> = [],
 }
 
 pub fn App.new(take figures: Figures) -> App { App { figures: Frozen.of(figures) } }
 
 pub fn App.sheet(self) -> Sheet { pages.main_sheet(@figures.value, @focus) }
+
+pub fn App.warn(edit self, text: Str) { @notice = Cell { text, tone: :short } }
 
 // Moves the cursor. Whatever its row stands for comes into focus.
 pub fn App.move(edit self, down: Int, right: Int) {

@@ -17,6 +17,10 @@ pub data Forecast { rates: List<Rates>, projections: List<Pupils>, years: List<Y
 // A neighborhood's projection for this year and grade is over `max_count`.
 pub data TooManyPupils { neighborhood: Text, year: Year, grade: Grade }
 
+pub fn TooManyPupils.explanation(self) -> Text {
+  "grade {units.grade_name(@grade)} in {@neighborhood} would pass {units.max_count} pupils in {@year}"
+}
+
 pub fn Forecast.of(district: District, scenario: Scenario) -> Forecast {
   require scenario.fits(district)
 

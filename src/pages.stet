@@ -5,15 +5,15 @@ import ./inputs
 import ./results
 import ./sheet { Sheet }
 
-pub table Page | title: Str  | key: Char {
-  rooms        | "Rooms"     | 'r'
-  classes      | "Classes"   | 'c'
-  pupils       | "Pupils"    | 'p'
-  history      | "History"   | 'h'
-  buildings    | "Buildings" | 'b'
-  grades       | "Grades"    | 'g'
-  district     | "District"  | 'd'
-  scenarios    | "Scenarios" | 's'
+pub table Page | title: Str  | key: Char | hint: Str {
+  rooms        | "Rooms"     | 'r'       | "Move to a school to see its totals, or press c for its classes."
+  classes      | "Classes"   | 'c'       | "Each grade is rounded up to whole rooms. [ and ] change the school."
+  pupils       | "Pupils"    | 'p'       | "Type over any number, and Del takes it back. [ and ] change the neighborhood."
+  history      | "History"   | 'h'       | "Type each grade's pupils. [ and ] change the neighborhood."
+  buildings    | "Buildings" | 'b'       | "Grades are typed as K-5 or 9-12. Every scenario shares these."
+  grades       | "Grades"    | 'g'       | "These belong to this scenario alone."
+  district     | "District"  | 'd'       | "The projection starts from the last counted year. 2026 means 2026-27."
+  scenarios    | "Scenarios" | 's'       | "The scenario under the cursor is the one that the other pages show."
 }
 
 // What's being looked at. The positions are in the plan's lists, or 0 if a list is empty.

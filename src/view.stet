@@ -14,10 +14,62 @@ pub fn show(edit app: App) {
   page_tabs(app.focus.page)
   headline(app)
   ui.canvas((edit frame) => draw_sheets(edit frame, app))
+
+  // Any key clears the notice, and then goes on to its handler.
+  ui.intercept_keys(_ => {
+    app.notice = none
+    false
+  })
+
+  notice_line(app)
+
+  match app.mode {
+    :browsing => browsing_keys(edit app)
+    :typing(_) => prompt_line(edit app)
+  }
+}
+
+fn notice_line(app: App) {
+  if app.notice is some(notice) { return ui.label(notice.text, style: tone_style(notice.tone)) }
+  hint = if app.mode is :typing(_) {
+    "Enter accepts, and Esc cancels."
+  } else {
+    app.focus.page.hint
+  }
+
+  ui.label(hint, style: tone_style(:muted))
+}
+
+fn prompt_line(edit app: App) {
+  var is_submitted = false
+  if edit app.mode is :typing(prompt) {
+    ui.row(gap: 1, () => {
+      ui.label("{prompt.title}:", style: Style { bold: true })
+      is_submitted = ui.text_input("prompt", edit prompt.text)
+    })
+  }
+
+  if is_submitted { app.submit() }
+  if ui.is_pressed(:escape) { app.mode = :browsing }
+}
+
+fn browsing_keys(edit app: App) {
   movement_keys(edit app)
+  editing_keys(edit app)
   page_keys(edit app)
   if ui.is_pressed(:char('q'), help: "quit") { ui.quit() }
   ui.key_help()
+}
+
+fn editing_keys(edit app: App) {
+  for key in "0123456789kK".chars {
+    if ui.is_pressed(:char(key)) { app.edit_cell(key) }
+  }
+
+  if ui.is_pressed(:enter) { app.edit_cell() }
+  if ui.is_pressed(:delete) or ui.is_pressed(:backspace) { app.clear_cell() }
+  if ui.is_pressed(:char('u'), help: "undo") { app.undo() }
+  if ui.is_pressed(:char('U')) { app.redo() }
 }
 
 // The underlined initial of each page is its key.

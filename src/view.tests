@@ -1,9 +1,13 @@
 // A Session runs the view with no terminal.
 import ./figures { Figures }
+import ./helpers { row_text }
 import ./sample
 
 const up = "\x1b[A"
 const down = "\x1b[B"
+const right = "\x1b[C"
+const delete = "\x1b[3~"
+const escape = "\x1b"
 const shift_tab = "\x1b[Z"
 
 fn sample_app() -> App { App.new(Figures.of(sample.plan())) }
@@ -52,4 +56,78 @@ test "every page of the sample fits a screen of 80 by 24" {
   page = each(Page.all)
   screen = press(edit app, "{page.key}")
   expect app.focus.page == page and not screen.contains("more →") and not screen.contains("rows 1-")
+}
+
+// A cell of the current sheet, as it's shown.
+fn cell(app: App, row: Size, column: Size) -> Text { app.sheet().rows[row].cells[column].shown() }
+
+test "an overtype changes only that group's later years, and Del takes it back" {
+  var app = sample_app()
+  _ = press(edit app, "p{down.repeat(5)}{right}{right}")
+  before = app.sheet()
+  screen = press(edit app, "150\r")
+  expect cell(app, 5, 2) == "*150" and cell(app, 6, 3) == "152"
+  expect screen.contains("First short in 2029: Oakwood")
+
+  for row in 0..15 {
+    for column in 0..11 {
+      is_in_group = 2 <= column < 10 and row - 5 == column - 2
+      expect (cell(app, row, column) != before.rows[row].cells[column].shown()) == is_in_group
+    }
+  }
+
+  _ = press(edit app, delete)
+  expect app.sheet() == before
+}
+
+test "a series is typed down the grades, or along the years" {
+  var app = sample_app()
+  _ = press(edit app, "h11\r12\r")
+  expect cell(app, 0, 0) == "11" and cell(app, 1, 0) == "12"
+  _ = press(edit app, "p21\r22\r")
+  expect row_text(app.sheet(), "K intake").starts_with("*21 *22 22")
+}
+
+test "a refused entry stays to be corrected, and Esc drops it" {
+  var app = sample_app()
+  screen = press(edit app, "g0\r")
+  expect screen.contains("from 1 to 999") and screen.contains("Kindergarten, Class size limit: 0")
+  expect not press(edit app, escape).contains("from 1 to 999")
+  expect app.mode is :browsing and app.figures.plan == sample.plan()
+}
+
+test "Enter edits the text that's there, and q is then just a letter" {
+  var app = sample_app()
+  expect press(edit app, "b\rq").contains("Oakwood, Grades: K-5q")
+}
+
+test "an entry that would make the projection run away is refused" {
+  var app = sample_app()
+  expect press(edit app, "p99999\r")
+    .contains("grade 2 in Eastfield would pass 99999 pupils in 2029")
+  expect app.figures.plan == sample.plan()
+}
+
+test "a worked-out cell can't be typed into" {
+  var app = sample_app()
+  expect press(edit app, "5").contains("Nothing can be typed here.") and app.mode is :browsing
+}
+
+test "undo goes back to the change, and redo makes it again" {
+  var app = sample_app()
+  expect press(edit app, "g20\rvr").contains("Spare classrooms")
+  changed = app.figures.plan
+  expect press(edit app, "u").contains("Class size limit") and app.focus.scenario == 0
+  expect app.figures.plan == sample.plan() and press(edit app, "u").contains("nothing to undo")
+  _ = press(edit app, "U")
+  expect app.figures.plan == changed
+  expect press(edit app, "u21\rU").contains("nothing to redo")
+}
+
+test "counting another year moves the projection on, and leaves plans in their years" {
+  var app = sample_app()
+  expect press(edit app, "d{down}2027\r").contains("78 blank counts for 2027")
+  _ = press(edit app, "p]")
+  expect app.sheet().columns[0] == "2028"
+    and row_text(app.sheet(), "New homes").starts_with("120 180 · 200")
 }

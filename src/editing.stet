@@ -1,0 +1,88 @@
+// The actions that change the plan. Each goes through `change`.
+part of app
+
+// How many changes can be undone.
+const max_undo = 100
+
+// A plan, and where the cursor was when it was changed.
+data Version { plan: Frozen<Plan>, focus: Focus, cursor: Cursor }
+
+fn App.version(self) -> Version {
+  Version { plan: Frozen.of(@figures.plan), focus: @focus, cursor: @cursor }
+}
+
+// Edits a copy of the plan, and forecasts it. If either fails, nothing has changed.
+fn App.change(edit self, action: fn(edit Plan) fails Refusal) {
+  var plan = copy @figures.plan
+  action(edit plan)
+  if plan == @figures.plan { return }
+  changed = Figures.of(plan) catch e {
+    fail Refusal { message: "That can't be right: {e.explanation()}." }
+  }
+
+  @earlier.push(@version())
+  if @earlier.size > max_undo { @earlier.remove(0) }
+  @later.clear()
+  @figures = Frozen.of(changed)
+}
+
+fn App.restore(edit self, version: Version) {
+  restored = Figures.of(version.plan.value) catch _ { panic("this plan was forecast before") }
+  (@figures, @focus, @cursor) = (Frozen.of(restored), version.focus, version.cursor)
+}
+
+// Goes back to where the change was made, so that the planner sees it undone.
+pub fn App.undo(edit self) {
+  version = @earlier.pop() else return @warn("There's nothing to undo.")
+  @later.push(@version())
+  @restore(version)
+}
+
+pub fn App.redo(edit self) {
+  version = @later.pop() else return @warn("There's nothing to redo.")
+  @earlier.push(@version())
+  @restore(version)
+}
+
+// A line of text that's being typed.
+pub data Prompt { title: Text, text: Text, field: Field }
+
+fn App.current_cell(self) -> Cell? {
+  (try @sheet().rows.get(@cursor.row)).cells.get(@cursor.column)
+}
+
+fn App.current_field(edit self) -> Field? {
+  field = @current_cell()?.field
+  if field is none { @warn("Nothing can be typed here.") }
+  field
+}
+
+// Starts typing into the cell under the cursor: over its text if there's a first key, or else at
+// its end.
+pub fn App.edit_cell(edit self, first_key: Char? = none) {
+  field = @current_field() else return
+  sheet = @sheet()
+  row = sheet.rows[@cursor.row]
+  title = "{row.label}, {sheet.columns[@cursor.column].trim()}"
+  text = if first_key is some(key) { "{key}" } else { row.cells[@cursor.column].text }
+  @mode = :typing(Prompt { title, text, field })
+}
+
+fn App.enter(edit self, field: Field, text: Str) {
+  scenario = @focus.scenario
+  @change((edit plan) => field.enter(edit plan, scenario, text))
+}
+
+// A refused entry stays on the screen, to be corrected.
+pub fn App.submit(edit self) {
+  :typing(prompt) = copy @mode else return
+  @enter(prompt.field, prompt.text) catch e { return @warn(e.message) }
+  @mode = :browsing
+  (down, right) = prompt.field.next_cell()
+  @move(down, right)
+}
+
+pub fn App.clear_cell(edit self) {
+  field = @current_field() else return
+  @enter(field, "") catch e { @warn(e.message) }
+}
