@@ -1,14 +1,16 @@
 // The state of the interface, and what the user can do to it. There are no ports here.
 part editing
 
-import ./fields { Field }
+import ./fields { Field, ZoneCell }
 import ./figures { Figures }
 import ./pages { Focus, Page }
 import ./plan { Plan }
 import ./sheet { Cell, Cursor, Sheet }
 import ./typed { Refusal }
+import ./units
+import ./zoning { Assignment }
 
-pub type Mode = browsing | typing(Prompt)
+pub type Mode = browsing | typing(Prompt) | choosing(Choice)
 
 pub type App {
   // The state is copied for each key, so what's large is shared.

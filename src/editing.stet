@@ -60,6 +60,7 @@ fn App.current_field(edit self) -> Field? {
 // Starts typing into the cell under the cursor: over its text if there's a first key, or else at
 // its end.
 pub fn App.edit_cell(edit self, first_key: Char? = none) {
+  if @current_cell()?.zone is some(place) { return @choose_school(place) }
   field = @current_field() else return
   sheet = @sheet()
   row = sheet.rows[@cursor.row]
@@ -83,6 +84,62 @@ pub fn App.submit(edit self) {
 }
 
 pub fn App.clear_cell(edit self) {
+  if @current_cell()?.zone is some(place) { return @cancel_assignment(place) }
   field = @current_field() else return
   @enter(field, "") catch e { @warn(e.message) }
+}
+
+// For a change that has no prompt to keep open if it's refused.
+fn App.attempt(edit self, action: fn(edit Plan) fails Refusal) {
+  @change(action) catch e { @warn(e.message) }
+}
+
+// A list of schools, given by their positions, of which one is being picked.
+pub data Choice { title: Text, schools: List<Size>, selected: Size, place: ZoneCell }
+
+fn App.choose_school(edit self, place: ZoneCell) {
+  district = @figures.plan.district
+  var schools = List<Size>()
+  for at, school in district.schools {
+    if school.grades.covers(place.grades) { schools.push(at) }
+  }
+
+  grades = place.grades.name()
+  if schools.is_empty() {
+    return @warn("No school teaches {grades}. Add one under Buildings.")
+  }
+
+  zone = @figures.plan.scenarios[@focus.scenario].zones[place.neighborhood]
+  current = zone.school_for(district.schools, place.year, place.grades.first)
+  title = "{district.neighborhoods[place.neighborhood].name} {grades}, from {place.year}"
+  selected = schools.find_where(school => some(school) == current) else 0
+  @mode = :choosing(Choice { title, schools, selected, place })
+}
+
+pub fn App.accept_choice(edit self) {
+  :choosing(choice) = replace(edit @mode, :browsing) else return
+  @reassign(choice.place, choice.schools[choice.selected])
+}
+
+fn App.reassign(edit self, place: ZoneCell, school: Size) {
+  // The first column is where a neighborhood starts out, even if the projection later begins
+  // sooner.
+  is_first = place.year == @figures.plan.district.period.year_at(0)
+  from = if is_first { units.min_year } else { place.year }
+  scenario = @focus.scenario
+  @attempt((edit plan) => plan.reassign(scenario, place.neighborhood, Assignment {
+    from,
+    grades: place.grades,
+    school,
+  }))
+
+  @move(0, 0)
+}
+
+fn App.cancel_assignment(edit self, place: ZoneCell) {
+  scenario = @focus.scenario
+  @attempt(
+    (edit plan) => plan.cancel_assignment(scenario, place.neighborhood, place.year, place.grades)
+  )
+  @move(0, 0)
 }

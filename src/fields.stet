@@ -2,6 +2,7 @@
 import ./district { Fact }
 import ./plan { Plan }
 import ./scenario { Assumption }
+import ./units { Span, Year }
 
 // What typing into a cell changes. An assumption is the current scenario's.
 pub type Field = fact(Fact) | assumption(Assumption)
@@ -22,6 +23,9 @@ pub fn Field.next_cell(self) -> (Int, Int) {
     else => (0, 0)
   }
 }
+
+// The school that some of a neighborhood's grades attend in a year. It's chosen, and not typed.
+pub data ZoneCell { neighborhood: Size, grades: Span, year: Year }
 
 // Something in one of the plan's lists.
 pub type Item = neighborhood(Size) | school(Size) | scenario(Size)

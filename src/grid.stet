@@ -1,7 +1,7 @@
 // Draws a sheet on the terminal. The headings and the rows' labels stay put, and the cells scroll
 // to keep the cursor in view.
 import extra/tui { Frame, Style }
-import ./sheet { Cell, Cursor, Sheet, Tone }
+import ./sheet { Cursor, Row, Sheet, Tone }
 
 // The title and the columns' headings.
 pub const heading_rows = 2
@@ -26,7 +26,8 @@ data Slot { column: Size, left: Int, width: Int }
 fn column_width(sheet: Sheet, column: Size) -> Int {
   var widest = tui.display_width(sheet.columns[column])
   for row in sheet.rows {
-    widest = max(widest, tui.display_width(row.cells[column].shown()))
+    cell = row.cells[column]
+    if not cell.merges() { widest = max(widest, tui.display_width(cell.shown())) }
   }
 
   max(widest + 1, min_cell_width)
@@ -64,11 +65,27 @@ fn put_right(edit frame: Frame, slot: Slot, line: Int, text: Str, style: Style) 
   frame.put(slot.left, line, "{padding}{text}", style)
 }
 
-fn put_cell(edit frame: Frame, slot: Slot, line: Int, cell: Cell, is_selected: Bool) {
-  put_right(edit frame, slot, line, cell.shown(), Style {
-    ..tone_style(cell.tone),
-    reverse: is_selected,
-  })
+// Merged cells show their text once, followed by a line. Each draws its own part of that.
+fn put_merged(edit frame: Frame, slots: [Slot], slot: Slot, line: Int, row: Row, style: Style) {
+  (first, end) = row.merged_with(slot.column)
+  shared = slots.filter(each => first <= each.column < end)
+  width = shared.sum(each => each.width)
+  name = tui.truncate(row.cells[slot.column].text, width - 1)
+  var part = Frame.new((slot.width, 1))
+  part.put(shared[0].left - slot.left, 0, " {name} {"─".repeat(width)}", style)
+  frame.put_frame(slot.left, line, part)
+}
+
+fn put_cells(edit frame: Frame, slots: [Slot], line: Int, row: Row, selected: Size?) {
+  for slot in slots {
+    cell = row.cells[slot.column]
+    style = Style { ..tone_style(cell.tone), reverse: selected == some(slot.column) }
+    if cell.merges() {
+      put_merged(edit frame, slots, slot, line, row, style)
+    } else {
+      put_right(edit frame, slot, line, cell.shown(), style)
+    }
+  }
 }
 
 // Says which part of the sheet is showing, if some of it doesn't fit.
@@ -103,9 +120,6 @@ pub fn draw(edit frame: Frame, sheet: Sheet, cursor: Cursor, shows_cursor: Bool 
     line = heading_rows + index - top
     is_current = shows_cursor and index == cursor.row
     frame.put(0, line, tui.truncate(row.label, labels - 1), Style { bold: is_current })
-    for slot in slots {
-      is_selected = is_current and slot.column == cursor.column
-      put_cell(edit frame, slot, line, row.cells[slot.column], is_selected)
-    }
+    put_cells(edit frame, slots, line, row, if is_current { cursor.column } else { none })
   }
 }

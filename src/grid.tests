@@ -1,5 +1,7 @@
 import extra/term_ui as ui
-import ./sheet { Row }
+import ./fields { ZoneCell }
+import ./sheet { Cell }
+import ./units { Span }
 
 // Each cell holds its row and its column, as in 3.1.
 fn numbered(rows: Size, columns: Size) -> Sheet {
@@ -50,4 +52,14 @@ test "a sheet of any size can be drawn on a screen of any size" (
 ) {
   sheet = numbered(rows % 8, columns % 8)
   _ = drawn(sheet, sheet.moved(Cursor {}, 5, 5), (Int(size.0), Int(size.1)))
+}
+
+test "merged cells show their text once, and a long one is cut to fit" {
+  var sheet = numbered(1, 4)
+  zone = ZoneCell { neighborhood: 0, grades: Span { first: 0, last: 5 }, year: 2027 }
+  sheet.rows[0].cells =
+    ["Oakwood", "Oakwood", "Oakwood", "Lincoln"].map(text => Cell { text, zone })
+  frame = drawn(sheet, Cursor { column: 1 }, (40, 3))
+  expect frame.text().lines()[2] == "Row 0        Oakwood ───────── Linc…"
+  expect ui.highlighted_text(frame) == "od ───"
 }

@@ -1,11 +1,12 @@
 // The sheets that a planner types into.
 import ./district { District, Fact }
+import ./fields { ZoneCell }
 import ./forecast { Forecast }
 import ./growth { Rate }
 import ./results { number, year_columns }
 import ./scenario { Assumption, Scenario }
 import ./sheet { Cell, Row, Sheet, Tone }
-import ./units { Count, grade_name, grade_title, horizon }
+import ./units { Count, grade_count, grade_name, grade_title, horizon }
 
 fn text_of(count: Count?) -> Text {
   if count is some(value) { "{value}" } else { "" }
@@ -99,6 +100,27 @@ pub fn pupils_sheet(district: District, scenario: Scenario, forecast: Forecast, 
     columns: year_columns(district) + ["Rate"],
     rows,
   }
+}
+
+// Each neighborhood's school in each year, with the youngest grades first.
+pub fn zones_sheet(district: District, scenario: Scenario) -> Sheet {
+  var by_grade: List<List<Row>> = List.filled(grade_count, [])
+  for at, zone in scenario.zones {
+    for grades in zone.bands(district.schools, district.last_grade) {
+      cells = List.filled_by(horizon, step => {
+        place = ZoneCell { neighborhood: at, grades, year: district.period.year_at(step) }
+        school = zone.school_for(district.schools, place.year, grades.first)
+          else return Cell { text: "(no school)", tone: :short, zone: place }
+        Cell { text: district.schools[school].name, zone: place }
+      })
+
+      label = "{grades.name().pad_end(4)} {district.neighborhoods[at].name}"
+      by_grade[grades.first].push(Row { label, cells, item: :neighborhood(at) })
+    }
+  }
+
+  rows = by_grade.flat_map(each => each)
+  Sheet { title: "Each neighborhood's schools", corner: "", columns: year_columns(district), rows }
 }
 
 pub fn buildings_sheet(district: District) -> Sheet {

@@ -10,6 +10,7 @@ pub table Page | title: Str  | key: Char | hint: Str {
   classes      | "Classes"   | 'c'       | "Each grade is rounded up to whole rooms. [ and ] change the school."
   pupils       | "Pupils"    | 'p'       | "Type over any number, and Del takes it back. [ and ] change the neighborhood."
   history      | "History"   | 'h'       | "Type each grade's pupils. [ and ] change the neighborhood."
+  zones        | "Zones"     | 'z'       | "Enter reassigns from this year on, and Del cancels an assignment."
   buildings    | "Buildings" | 'b'       | "Grades are typed as K-5 or 9-12. Every scenario shares these."
   grades       | "Grades"    | 'g'       | "These belong to this scenario alone."
   district     | "District"  | 'd'       | "The projection starts from the last counted year. 2026 means 2026-27."
@@ -57,6 +58,7 @@ pub fn main_sheet(figures: Figures, focus: Focus) -> Sheet {
       empty("There are no neighborhoods yet.")
     :pupils => inputs.pupils_sheet(district, scenario, forecast, focus.neighborhood)
     :history => inputs.history_sheet(district, focus.neighborhood)
+    :zones => inputs.zones_sheet(district, scenario)
     :buildings => inputs.buildings_sheet(district)
     :grades => inputs.grades_sheet(district, scenario)
     :district => inputs.district_sheet(district)

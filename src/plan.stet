@@ -3,7 +3,7 @@ import ./district { District, Fact, Neighborhood }
 import ./outlook { Outlook }
 import ./scenario { Assumption, Scenario, Wing }
 import ./typed
-import ./units { CountedYear, Name, Period }
+import ./units { CountedYear, Name, Period, Span, Year }
 import ./zoning { Assignment, School, Zone }
 
 pub type Plan { pub readonly district: District, pub readonly scenarios: List<Scenario> }
@@ -97,6 +97,24 @@ pub fn Plan.reassign(edit self, scenario: Size, neighborhood: Size, assignment: 
   })
 
   @scenarios[scenario].zones[neighborhood].assign(assignment)
+}
+
+pub fn Plan.cancel_assignment(
+  edit self,
+  scenario: Size,
+  neighborhood: Size,
+  year: Year,
+  grades: Span,
+) {
+  require scenario < @scenarios.size and neighborhood < @district.neighborhoods.size
+
+  claim @differs_only_in(old self, scenario)
+  claim identical(@scenarios[scenario], Scenario {
+    ..(old @scenarios)[scenario],
+    zones: @scenarios[scenario].zones,
+  })
+
+  @scenarios[scenario].zones[neighborhood].cancel(year, grades)
 }
 
 pub fn Plan.add_wing(edit self, scenario: Size, wing: Wing) {

@@ -11,7 +11,7 @@ const high = Span { first: 9, last: 12 }
 
 const schools: List<School> = [
   School { name: "Oakwood", grades: elementary, rooms: 21 },
-  School { name: "Lincoln", grades: elementary, rooms: 25 },
+  School { name: "Lincoln", grades: elementary, rooms: 30 },
   School { name: "Riverbend", grades: elementary, rooms: 26 },
   School { name: "Carver Middle", grades: middle, rooms: 30 },
   School { name: "Central High", grades: high, rooms: 43 },

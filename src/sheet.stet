@@ -1,11 +1,11 @@
 // A table of text, as it's shown on the screen.
-import ./fields { Field, Item }
+import ./fields { Field, Item, ZoneCell }
 
 // What a cell means to its reader, which decides how it's colored.
 pub type Tone = plain | muted | total | typed | tight | short
 
-// A cell with no field is worked out, and can't be typed into.
-pub data Cell { text: Text, tone: Tone = :plain, field: Field? = none }
+// A cell that has neither a field nor a zone is worked out, and can't be changed.
+pub data Cell { text: Text, tone: Tone = :plain, field: Field? = none, zone: ZoneCell? = none }
 pub data Row { label: Text, cells: List<Cell>, item: Item? = none }
 
 // A dot shows where something can be typed. A star marks a typed value among others that are worked
@@ -30,3 +30,22 @@ pub fn Sheet.moved(self, cursor: Cursor, down: Int, right: Int) -> Cursor {
 }
 
 pub fn Row.followed_by(take self, take cell: Cell) -> Row { Row { ..self, cells: @cells + [cell] } }
+
+// The years that a neighborhood spends at one school are shown as one cell.
+pub fn Cell.merges(self) -> Bool { @zone is not none }
+
+// The first column, and one past the last, of the cells that are shown as one with this column's.
+pub fn Row.merged_with(self, column: Size) -> (Size, Size) {
+  var first = column, end = column + 1
+  if not @cells[column].merges() { return (first, end) }
+  while first > 0 and @cells[first - 1].text == @cells[column].text { first -= 1 }
+  while end < @cells.size and @cells[end].text == @cells[column].text { end += 1 }
+  (first, end)
+}
+
+fn Row.has_trouble(self) -> Bool { @cells.any(cell => cell.tone is :short) }
+
+// For a space that's too small for every row: those with trouble come first, led by their totals.
+pub fn Sheet.worst_first(self) -> Sheet {
+  Sheet { ..self, rows: @rows.sorted_by(row => (not row.has_trouble(), row.item is not none)) }
+}

@@ -1,7 +1,7 @@
 // What the screen shows, and what each key does.
 import extra/term_ui as ui
 import extra/tui { Run, Style }
-import ./app { App }
+import ./app { App, Choice }
 import ./grid { tone_style }
 import ./pages { Page }
 import ./results
@@ -23,10 +23,11 @@ pub fn show(edit app: App) {
 
   notice_line(app)
 
-  match app.mode {
+  ui.column(height: :fixed(1), () => match copy app.mode {
     :browsing => browsing_keys(edit app)
     :typing(_) => prompt_line(edit app)
-  }
+    :choosing(choice) => choice_dialog(edit app, choice)
+  })
 }
 
 fn notice_line(app: App) {
@@ -51,6 +52,22 @@ fn prompt_line(edit app: App) {
 
   if is_submitted { app.submit() }
   if ui.is_pressed(:escape) { app.mode = :browsing }
+}
+
+fn choice_dialog(edit app: App, choice: Choice) {
+  ui.dialog("choice", choice.title, () => {
+    height = ui.Length.fixed(min(choice.schools.size, rows_per_page))
+    selected = ui.list("schools", choice.schools.size, choice.selected, height: height, row => {
+      school = app.figures.plan.district.schools[choice.schools[row]]
+      ui.label("{school.name} ({school.grades.name()})")
+    })
+
+    app.mode = :choosing(Choice { ..choice, selected })
+
+    if ui.is_pressed(:enter, help: "choose") { app.accept_choice() }
+    if ui.is_pressed(:escape, help: "cancel") { app.mode = :browsing }
+    ui.key_help()
+  })
 }
 
 fn browsing_keys(edit app: App) {
@@ -103,17 +120,26 @@ fn headline(app: App) {
 
 fn height_of(sheet: Sheet) -> Int { grid.heading_rows + sheet.rows.size }
 
-// The lower sheet gets the lines that the main one leaves, if those show enough of it.
+// The lower sheet gets the lines that the main one leaves, if those show enough of it. Where the
+// main one moves pupils or rooms between schools, the shortages always get up to half of the
+// screen.
+fn lower_lines(page: Page, main: Sheet, lower: Sheet, lines: Int) -> Int {
+  left = lines - height_of(main) - 1
+  share = min(height_of(lower), if page is :zones { max(left, lines / 2) } else { left })
+  if share >= min(height_of(lower), grid.heading_rows + 4) { share } else { 0 }
+}
+
 fn draw_sheets(edit frame: tui.Frame, app: App) {
   sheet = app.sheet()
   var lines = frame.rows
   if pages.lower_sheet(app.figures.value, app.focus) is some(lower) {
-    lower_lines = min(height_of(lower), frame.rows - height_of(sheet) - 1)
-    if lower_lines >= min(height_of(lower), grid.heading_rows + 4) {
-      var pane = tui.Frame.new((frame.columns, lower_lines))
-      grid.draw(edit pane, lower, Cursor {}, shows_cursor: false)
-      frame.put_frame(0, frame.rows - lower_lines, pane)
-      lines -= lower_lines + 1
+    share = lower_lines(app.focus.page, sheet, lower, lines)
+    if share > 0 {
+      var pane = tui.Frame.new((frame.columns, share))
+      shown = if share < height_of(lower) { lower.worst_first() } else { lower }
+      grid.draw(edit pane, shown, Cursor {}, shows_cursor: false)
+      frame.put_frame(0, lines - share, pane)
+      lines -= share + 1
     }
   }
 

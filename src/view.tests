@@ -55,7 +55,10 @@ test "every page of the sample fits a screen of 80 by 24" {
   var app = sample_app()
   page = each(Page.all)
   screen = press(edit app, "{page.key}")
-  expect app.focus.page == page and not screen.contains("more →") and not screen.contains("rows 1-")
+  expect app.focus.page == page and not screen.contains("more →")
+
+  // Zones scrolls, to leave room for the shortages.
+  expect screen.contains("rows 1-") == (page is :zones)
 }
 
 // A cell of the current sheet, as it's shown.
@@ -130,4 +133,43 @@ test "counting another year moves the projection on, and leaves plans in their y
   _ = press(edit app, "p]")
   expect app.sheet().columns[0] == "2028"
     and row_text(app.sheet(), "New homes").starts_with("120 180 · 200")
+}
+
+// The numbers in the last line that starts with this label.
+fn line_of(screen: Str, label: Str) -> Text {
+  line =
+    screen.lines().last_where(each => each.starts_with(label)) else panic("no {label} in {screen}")
+  line.trim_prefix(label).words().list().join(" ")
+}
+
+test "reassigning a neighborhood changes the shortages at once, and not the total" {
+  var app = sample_app()
+  before = press(edit app, "z{down}{right}{right}")
+  expect line_of(before, "Oakwood").ends_with(" 2029")
+
+  choices = press(edit app, "\r")
+  expect choices.contains("Mill Pond K-5, from 2029") and not choices.contains("(6-8)")
+  after = press(edit app, "{down}\r")
+  expect after.contains("K-5  Mill Pond") and after.contains("Oakwood ─── Lincoln ───")
+  expect line_of(after, "Oakwood").ends_with(" -")
+    and line_of(after, "Lincoln") != line_of(before, "Lincoln")
+  expect line_of(after, "All pupils") == line_of(before, "All pupils")
+  expect press(edit app, delete) == before
+}
+
+test "Esc leaves a neighborhood where it was" {
+  var app = sample_app()
+  _ = press(edit app, "z\r{down}{escape}")
+  expect app.mode is :browsing and app.figures.plan == sample.plan()
+}
+
+test "a neighborhood's first school still holds if the projection starts a year sooner" {
+  var app = sample_app()
+  expect not press(edit app, "z{delete}\r\rd{down}2025\r").contains("no school")
+}
+
+test "pupils whose school stops teaching their grade are pointed out" {
+  var app = sample_app()
+  expect press(edit app, "bK-4\rz").contains("pupils have no school in 2027")
+  expect row_text(app.sheet(), "5    Eastfield").starts_with("(no school)")
 }
