@@ -1,16 +1,18 @@
 // The state of the interface, and what the user can do to it. There are no ports here.
-part editing
+part editing, listing
 
-import ./fields { Field, ZoneCell }
+import ./district { Neighborhood }
+import ./fields { Field, Item, Kind, ZoneCell }
 import ./figures { Figures }
 import ./pages { Focus, Page }
 import ./plan { Plan }
+import ./scenario { Wing }
 import ./sheet { Cell, Cursor, Sheet }
 import ./typed { Refusal }
-import ./units
-import ./zoning { Assignment }
+import ./units { Span }
+import ./zoning { Assignment, School }
 
-pub type Mode = browsing | typing(Prompt) | choosing(Choice)
+pub type Mode = browsing | typing(Prompt) | choosing(Choice) | removing(Item)
 
 pub type App {
   // The state is copied for each key, so what's large is shared.

@@ -45,7 +45,8 @@ pub fn App.redo(edit self) {
 }
 
 // A line of text that's being typed.
-pub data Prompt { title: Text, text: Text, field: Field }
+pub data Prompt { title: Text, text: Text, purpose: Purpose }
+pub type Purpose = entry(Field) | new_neighborhood | new_school | new_scenario
 
 fn App.current_cell(self) -> Cell? {
   (try @sheet().rows.get(@cursor.row)).cells.get(@cursor.column)
@@ -66,7 +67,7 @@ pub fn App.edit_cell(edit self, first_key: Char? = none) {
   row = sheet.rows[@cursor.row]
   title = "{row.label}, {sheet.columns[@cursor.column].trim()}"
   text = if first_key is some(key) { "{key}" } else { row.cells[@cursor.column].text }
-  @mode = :typing(Prompt { title, text, field })
+  @mode = :typing(Prompt { title, text, purpose: :entry(field) })
 }
 
 fn App.enter(edit self, field: Field, text: Str) {
@@ -77,10 +78,21 @@ fn App.enter(edit self, field: Field, text: Str) {
 // A refused entry stays on the screen, to be corrected.
 pub fn App.submit(edit self) {
   :typing(prompt) = copy @mode else return
-  @enter(prompt.field, prompt.text) catch e { return @warn(e.message) }
+  @accept(prompt) catch e { return @warn(e.message) }
   @mode = :browsing
-  (down, right) = prompt.field.next_cell()
-  @move(down, right)
+}
+
+fn App.accept(edit self, prompt: Prompt) {
+  match prompt.purpose {
+    :entry(field) => {
+      @enter(field, prompt.text)
+      (down, right) = field.next_cell()
+      @move(down, right)
+    }
+    :new_neighborhood => @add_neighborhood(prompt.text)
+    :new_school => @add_school(prompt.text)
+    :new_scenario => @add_scenario(prompt.text)
+  }
 }
 
 pub fn App.clear_cell(edit self) {
@@ -95,7 +107,8 @@ fn App.attempt(edit self, action: fn(edit Plan) fails Refusal) {
 }
 
 // A list of schools, given by their positions, of which one is being picked.
-pub data Choice { title: Text, schools: List<Size>, selected: Size, place: ZoneCell }
+pub data Choice { title: Text, schools: List<Size>, selected: Size, purpose: ChoicePurpose }
+pub type ChoicePurpose = reassign(ZoneCell) | new_wing
 
 fn App.choose_school(edit self, place: ZoneCell) {
   district = @figures.plan.district
@@ -113,12 +126,16 @@ fn App.choose_school(edit self, place: ZoneCell) {
   current = zone.school_for(district.schools, place.year, place.grades.first)
   title = "{district.neighborhoods[place.neighborhood].name} {grades}, from {place.year}"
   selected = schools.find_where(school => some(school) == current) else 0
-  @mode = :choosing(Choice { title, schools, selected, place })
+  @mode = :choosing(Choice { title, schools, selected, purpose: :reassign(place) })
 }
 
 pub fn App.accept_choice(edit self) {
   :choosing(choice) = replace(edit @mode, :browsing) else return
-  @reassign(choice.place, choice.schools[choice.selected])
+  school = choice.schools[choice.selected]
+  match choice.purpose {
+    :reassign(place) => @reassign(place, school)
+    :new_wing => @add_wing(school)
+  }
 }
 
 fn App.reassign(edit self, place: ZoneCell, school: Size) {

@@ -4,13 +4,14 @@ import ./plan { Plan }
 import ./scenario { Assumption }
 import ./units { Span, Year }
 
-// What typing into a cell changes. An assumption is the current scenario's.
-pub type Field = fact(Fact) | assumption(Assumption)
+// What typing into a cell changes. The last two belong to the current scenario.
+pub type Field = fact(Fact) | assumption(Assumption) | scenario_name
 
 pub fn Field.enter(self, edit plan: Plan, scenario: Size, text: Str) {
   match self {
     :fact(fact) => plan.enter_fact(fact, text)
     :assumption(assumption) => plan.enter_assumption(scenario, assumption, text)
+    :scenario_name => plan.rename_scenario(scenario, text)
   }
 }
 
@@ -27,5 +28,6 @@ pub fn Field.next_cell(self) -> (Int, Int) {
 // The school that some of a neighborhood's grades attend in a year. It's chosen, and not typed.
 pub data ZoneCell { neighborhood: Size, grades: Span, year: Year }
 
-// Something in one of the plan's lists.
-pub type Item = neighborhood(Size) | school(Size) | scenario(Size)
+// Something in one of the plan's lists. A wing is in the current scenario's.
+pub type Item = neighborhood(Size) | school(Size) | wing(Size) | scenario(Size)
+pub type Kind = neighborhood | school | wing | scenario

@@ -123,6 +123,19 @@ pub fn zones_sheet(district: District, scenario: Scenario) -> Sheet {
   Sheet { title: "Each neighborhood's schools", corner: "", columns: year_columns(district), rows }
 }
 
+pub fn wings_sheet(district: District, scenario: Scenario) -> Sheet {
+  var rows = List<Row>()
+  for at, wing in scenario.wings {
+    cells: List<Cell> = [
+      assumption_cell(:wing_rooms(at), "{wing.rooms}"),
+      assumption_cell(:wing_opens(at), "{wing.opens}"),
+    ]
+    rows.push(Row { label: district.schools[wing.school].name, cells, item: :wing(at) })
+  }
+
+  Sheet { title: "Planned wings", corner: "School", columns: ["Classrooms", " Opens"], rows }
+}
+
 pub fn buildings_sheet(district: District) -> Sheet {
   var rows = List<Row>()
   for at, school in district.schools {

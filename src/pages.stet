@@ -1,5 +1,5 @@
 // The program's pages, and the sheets that each shows.
-import ./fields { Item }
+import ./fields { Item, Kind }
 import ./figures { Figures }
 import ./inputs
 import ./results
@@ -11,10 +11,20 @@ pub table Page | title: Str  | key: Char | hint: Str {
   pupils       | "Pupils"    | 'p'       | "Type over any number, and Del takes it back. [ and ] change the neighborhood."
   history      | "History"   | 'h'       | "Type each grade's pupils. [ and ] change the neighborhood."
   zones        | "Zones"     | 'z'       | "Enter reassigns from this year on, and Del cancels an assignment."
+  wings        | "Wings"     | 'w'       | "> delays this wing by a year, and < brings it forward."
   buildings    | "Buildings" | 'b'       | "Grades are typed as K-5 or 9-12. Every scenario shares these."
   grades       | "Grades"    | 'g'       | "These belong to this scenario alone."
   district     | "District"  | 'd'       | "The projection starts from the last counted year. 2026 means 2026-27."
   scenarios    | "Scenarios" | 's'       | "The scenario under the cursor is the one that the other pages show."
+}
+
+// What can be added on a page.
+pub table adds(page: Page) -> Kind? {
+  :rooms or :classes or :buildings => :school
+  :pupils or :history or :zones    => :neighborhood
+  :wings                           => :wing
+  :scenarios                       => :scenario
+  :grades or :district             => none
 }
 
 // What's being looked at. The positions are in the plan's lists, or 0 if a list is empty.
@@ -31,6 +41,7 @@ pub fn Focus.select(edit self, item: Item) {
   match item {
     :neighborhood(at) => @neighborhood = at
     :school(at) => @school = at
+    :wing(_) => {}
     :scenario(at) => @scenario = at
   }
 }
@@ -39,6 +50,7 @@ pub fn Focus.is_on(self, item: Item) -> Bool {
   match item {
     :neighborhood(at) => @neighborhood == at
     :school(at) => @school == at
+    :wing(_) => false
     :scenario(at) => @scenario == at
   }
 }
@@ -59,6 +71,7 @@ pub fn main_sheet(figures: Figures, focus: Focus) -> Sheet {
     :pupils => inputs.pupils_sheet(district, scenario, forecast, focus.neighborhood)
     :history => inputs.history_sheet(district, focus.neighborhood)
     :zones => inputs.zones_sheet(district, scenario)
+    :wings => inputs.wings_sheet(district, scenario)
     :buildings => inputs.buildings_sheet(district)
     :grades => inputs.grades_sheet(district, scenario)
     :district => inputs.district_sheet(district)

@@ -2,6 +2,7 @@
 import extra/term_ui as ui
 import extra/tui { Run, Style }
 import ./app { App, Choice }
+import ./fields { Item }
 import ./grid { tone_style }
 import ./pages { Page }
 import ./results
@@ -27,6 +28,7 @@ pub fn show(edit app: App) {
     :browsing => browsing_keys(edit app)
     :typing(_) => prompt_line(edit app)
     :choosing(choice) => choice_dialog(edit app, choice)
+    :removing(item) => removal_dialog(edit app, item)
   })
 }
 
@@ -70,8 +72,38 @@ fn choice_dialog(edit app: App, choice: Choice) {
   })
 }
 
+table removal_effect(item: Item) -> Str {
+  :neighborhood(_) => "Its past enrollment goes, and all that any scenario has for it."
+  :school(_)       => "Its wings and assignments go from every scenario."
+  :wing(_)         => "Other scenarios keep theirs."
+  :scenario(_)     => "Its intakes, homes, overtypes, zones and wings go."
+}
+
+fn removal_dialog(edit app: App, item: Item) {
+  ui.dialog("removal", "Remove {app.name_of(item)}?", () => {
+    ui.text(removal_effect(item))
+    if ui.is_pressed(:char('y'), help: "remove") { app.confirm_removal() }
+    if ui.is_pressed(:escape, help: "keep") or ui.is_pressed(:char('n')) { app.mode = :browsing }
+    ui.key_help()
+  })
+}
+
+fn listing_keys(edit app: App) {
+  if pages.adds(app.focus.page) is some(kind)
+      and ui.is_pressed(:char('a'), help: "add {kind.name}") {
+    app.start_adding(kind)
+  }
+
+  item = app.subject() else return
+  if item is not :wing(_) and ui.is_pressed(:char('n'), help: "name") { app.start_renaming(item) }
+  if ui.is_pressed(:char('x'), help: "remove") { app.start_removing(item) }
+  if ui.is_pressed(:char('>')) { app.delay_wing(1) }
+  if ui.is_pressed(:char('<')) { app.delay_wing(-1) }
+}
+
 fn browsing_keys(edit app: App) {
   movement_keys(edit app)
+  listing_keys(edit app)
   editing_keys(edit app)
   page_keys(edit app)
   if ui.is_pressed(:char('q'), help: "quit") { ui.quit() }
@@ -125,7 +157,10 @@ fn height_of(sheet: Sheet) -> Int { grid.heading_rows + sheet.rows.size }
 // screen.
 fn lower_lines(page: Page, main: Sheet, lower: Sheet, lines: Int) -> Int {
   left = lines - height_of(main) - 1
-  share = min(height_of(lower), if page is :zones { max(left, lines / 2) } else { left })
+  share = min(
+    height_of(lower),
+    if page is :zones | :wings | :buildings { max(left, lines / 2) } else { left },
+  )
   if share >= min(height_of(lower), grid.heading_rows + 4) { share } else { 0 }
 }
 

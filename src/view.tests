@@ -1,6 +1,7 @@
 // A Session runs the view with no terminal.
 import ./figures { Figures }
 import ./helpers { row_text }
+import ./plan { Plan }
 import ./sample
 
 const up = "\x1b[A"
@@ -172,4 +173,54 @@ test "pupils whose school stops teaching their grade are pointed out" {
   var app = sample_app()
   expect press(edit app, "bK-4\rz").contains("pupils have no school in 2027")
   expect row_text(app.sheet(), "5    Eastfield").starts_with("(no school)")
+}
+
+test "delaying a wing changes the shortages at once, in its own scenario" {
+  var app = sample_app()
+  expect line_of(press(edit app, "vw{down}"), "Oakwood") == "3 1 3 3 3 3 3 3 3 3 -"
+  expect line_of(press(edit app, ">>"), "Oakwood") == "3 1 -3 -3 3 3 3 3 3 3 2029"
+  expect line_of(press(edit app, "<"), "Oakwood") == "3 1 -3 3 3 3 3 3 3 3 2029"
+  expect app.figures.plan.scenarios[0] == sample.plan().scenarios[0]
+}
+
+test "a district is entered from nothing" {
+  var app = App.new(Figures.of(Plan.new(2026)))
+  expect press(edit app, "wa").contains("A wing needs a school")
+  _ = press(edit app, "d2025\r{down}{down}1\r")
+  expect press(edit app, "haNorth\r40\r40\r{up}{up}{right}50\r44\r")
+    .contains("105 pupils have no school")
+  expect press(edit app, "z\r").contains("No school teaches K-1")
+  _ = press(edit app, "baAsh\rK-1\r4\r")
+  expect press(edit app, "z\r\r").contains("First short in 2027: Ash by 1 room.")
+  expect press(edit app, "wa\r1\r").contains("No school runs short through 2036.")
+  expect press(edit app, "2030\r").contains("First short in 2027")
+}
+
+test "a new scenario is a copy of the current one, and can be renamed" {
+  var app = sample_app()
+  expect press(edit app, "vsabaseline\r").contains("The name Baseline is taken.")
+  expect press(edit app, " 2\rnb\r").lines()[1].starts_with("baseline 2b")
+  expect app.figures.plan.scenarios[2].wings == app.figures.plan.scenarios[1].wings
+}
+
+test "nothing is removed without a y, and a removal can be undone" {
+  var app = sample_app()
+  (keys, name) = each(
+    ("h[", "Orchard"),
+    ("c[", "Central High"),
+    ("w", "the wing at Carver Middle"),
+    ("vs", "Oakwood wing"),
+  )
+  expect press(edit app, "{keys}x").contains("Remove {name}?")
+  _ = press(edit app, "\rn")
+  expect app.figures.plan == sample.plan()
+  _ = press(edit app, "xy")
+  expect app.figures.plan != sample.plan()
+  _ = press(edit app, "u")
+  expect app.figures.plan == sample.plan()
+}
+
+test "the last scenario stays" {
+  var app = sample_app()
+  expect press(edit app, "sxyx").contains("A plan keeps at least one scenario.")
 }

@@ -1,0 +1,130 @@
+// The actions that add, rename and remove neighborhoods, schools, wings and scenarios.
+part of app
+
+// What `rename` and `remove` act on.
+pub fn App.subject(self) -> Item? {
+  sheet = @sheet()
+  if sheet.rows.is_empty() or @focus.shows_totals { return none }
+  match @focus.page {
+    :pupils | :history => :neighborhood(@focus.neighborhood)
+    :classes => :school(@focus.school)
+    else => sheet.rows[@cursor.row].item
+  }
+}
+
+pub fn App.name_of(self, item: Item) -> Text {
+  plan = @figures.plan
+  match item {
+    :neighborhood(at) => plan.district.neighborhoods[at].name
+    :school(at) => plan.district.schools[at].name
+    :wing(at) =>
+      "the wing at {plan.district.schools[plan.scenarios[@focus.scenario].wings[at].school].name}"
+    :scenario(at) => plan.scenarios[at].name
+  }
+}
+
+fn App.ask_name(edit self, title: Str, purpose: Purpose, text: Str = "") {
+  @mode = :typing(Prompt { title, text, purpose })
+}
+
+pub fn App.start_adding(edit self, kind: Kind) {
+  match kind {
+    :neighborhood => @ask_name("New neighborhood's name", :new_neighborhood)
+    :school => @ask_name("New school's name", :new_school)
+    :scenario =>
+      @ask_name("Name for a copy of {@name_of(:scenario(@focus.scenario))}", :new_scenario)
+    :wing => {
+      schools = List.filled_by(@figures.plan.district.schools.size, at => Size(at))
+      if schools.is_empty() {
+        return @warn("A wing needs a school. Add one under Buildings.")
+      }
+
+      @mode = :choosing(Choice {
+        title: "Add a wing to",
+        schools,
+        selected: @focus.school,
+        purpose: :new_wing,
+      })
+    }
+  }
+}
+
+fn App.add_neighborhood(edit self, text: Str) {
+  name = typed.name(text, @figures.plan.district.neighborhood_names())
+  @change((edit plan) => plan.add_neighborhood(Neighborhood { name }))
+  @focus.neighborhood = @figures.plan.district.neighborhoods.size - 1
+  @open(:history)
+}
+
+// It starts with no rooms, so that a number that's forgotten can't hide a shortage.
+fn App.add_school(edit self, text: Str) {
+  name = typed.name(text, @figures.plan.district.school_names())
+  @change((edit plan) => plan.add_school(School {
+    name,
+    grades: Span { first: 0, last: 5 },
+    rooms: 0,
+  }))
+
+  @focus.school = @figures.plan.district.schools.size - 1
+  @open(:buildings)
+}
+
+fn App.add_scenario(edit self, text: Str) {
+  name = typed.name(text, @figures.plan.scenario_names())
+  original = @focus.scenario
+  @change((edit plan) => plan.copy_scenario(original, name))
+  @focus.scenario = @figures.plan.scenarios.size - 1
+  @open(:scenarios)
+}
+
+fn App.add_wing(edit self, school: Size) {
+  scenario = @focus.scenario
+  opens = @figures.plan.district.period.year_at(0)
+  @attempt((edit plan) => plan.add_wing(scenario, Wing { school, rooms: 0, opens }))
+  @cursor = Cursor { row: @figures.plan.scenarios[scenario].wings.size - 1 }
+}
+
+// A negative delay brings the wing forward.
+pub fn App.delay_wing(edit self, years: Int) {
+  some(:wing(at)) = @subject() else return
+  opens = @figures.plan.scenarios[@focus.scenario].wings[at].opens + years
+  @enter(:assumption(:wing_opens(at)), "{opens}") catch e { @warn(e.message) }
+}
+
+pub fn App.start_renaming(edit self, item: Item) {
+  field: Field = match item {
+    :neighborhood(at) => :fact(:neighborhood_name(at))
+    :school(at) => :fact(:school_name(at))
+    :scenario(_) => :scenario_name
+    :wing(_) => return  // It goes by its school's name.
+  }
+
+  name = @name_of(item)
+  @ask_name("New name", :entry(field), name)
+}
+
+pub fn App.start_removing(edit self, item: Item) {
+  if item is :scenario(_) and @figures.plan.scenarios.size == 1 {
+    return @warn("A plan keeps at least one scenario.")
+  }
+
+  @mode = :removing(item)
+}
+
+fn within(position: Size, count: Size) -> Size { min(position, max(count - 1, 0)) }
+
+pub fn App.confirm_removal(edit self) {
+  :removing(item) = replace(edit @mode, :browsing) else return
+  scenario = @focus.scenario
+  @attempt((edit plan) => match item {
+    :neighborhood(at) => plan.remove_neighborhood(at)
+    :school(at) => plan.remove_school(at)
+    :wing(at) => plan.remove_wing(scenario, at)
+    :scenario(at) => plan.remove_scenario(at)
+  })
+
+  @focus.neighborhood = within(@focus.neighborhood, @figures.plan.district.neighborhoods.size)
+  @focus.school = within(@focus.school, @figures.plan.district.schools.size)
+  @focus.scenario = within(@focus.scenario, @figures.plan.scenarios.size)
+  @move(0, 0)
+}
