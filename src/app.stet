@@ -22,6 +22,10 @@ pub type App {
   pub mode: Mode = :browsing,
   // The answer to the last key, which stays until the next.
   pub notice: Cell? = none,
+  // Why the plan isn't in its file, for as long as that lasts.
+  pub save_problem: Text? = none,
+  // This goes up whenever the plan changes.
+  pub readonly revision: Int = 0,
   earlier: List<Version> = [],
   later: List<Version> = [],
 }

@@ -24,11 +24,13 @@ fn App.change(edit self, action: fn(edit Plan) fails Refusal) {
   if @earlier.size > max_undo { @earlier.remove(0) }
   @later.clear()
   @figures = Frozen.of(changed)
+  @revision += 1
 }
 
 fn App.restore(edit self, version: Version) {
   restored = Figures.of(version.plan.value) catch _ { panic("this plan was forecast before") }
   (@figures, @focus, @cursor) = (Frozen.of(restored), version.focus, version.cursor)
+  @revision += 1
 }
 
 // Goes back to where the change was made, so that the planner sees it undone.

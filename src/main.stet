@@ -1,27 +1,107 @@
-// enrollment
+// enrollment FILE
 //
-// Shows a screen on the terminal until the user quits.
+// Edits the plan in FILE on the terminal, and saves it as it changes.
 import cli
 import io
+import json
 import screen_io { ScreenIo }
+import system
 import terminal
+import time
 import extra/term_ui as ui
 import ./app { App }
 import ./figures { Figures }
+import ./files { PlanFile }
+import ./plan { Plan }
 import ./sample
+import ./units { CountedYear }
 import ./view
 
-// Projects school enrollment, and shows when and where classrooms run out.
-data Options is cli.Cli {}
+// Projects school enrollment, and shows when and where classrooms run out. The plan is kept in
+// FILE.
+data Options {
+  file: cli.File,
+  sample: Bool,        // start a new FILE with a made-up district
+  exports: cli.File?,  // the folder for reports, in place of ./exports
+}
+
+Options is cli.Cli { file as "FILE", exports as "--exports FOLDER" }
 
 // How long the program has to finish after a signal such as SIGTERM.
 const time_to_stop = 5s
+const save_delay = 250ms
+
+type Failure { message: LogLine }
+
+// `saved_revision` is the revision of the app's plan that needs no saving.
+type State { app: App, file: PlanFile, saved_revision: Int?, exports: Path }
+
+// Pupils are counted in the autumn, so until October the latest count is last year's.
+fn latest_counted_year() -> CountedYear {
+  today = time.date(Clock.now())
+  CountedYear.of(if today.month >= 10 { today.year } else { today.year - 1 })
+    else fail Failure { message: "the computer's date is wrong: {today}" }
+}
+
+fn load(options: Options) -> State {
+  (file, found) = files.open(options.file.path()) catch e {
+    match e {
+      io.Error(reason) => fail Failure { message: "can't read the plan: {reason}" }
+      json.Error(reason) => fail Failure { message: "{options.file} doesn't hold a plan: {reason}" }
+    }
+  }
+
+  if options.sample and found is not none {
+    fail Failure { message: "{options.file} already holds a plan, so leave out --sample" }
+  }
+
+  start = found else if options.sample { sample.plan() } else { Plan.new(latest_counted_year()) }
+  app = App.new(Figures.of(start) catch e {
+    fail Failure { message: "can't project that plan: {system.unquoted_line(e.explanation())}" }
+  })
+
+  // An empty plan isn't saved until it's changed, so a mistyped name leaves no file behind.
+  saved_revision: Int? = if options.sample { none } else { app.revision }
+  exports: Path = if options.exports is some(folder) { folder.path() } else { "exports" }
+  State { app, file, saved_revision, exports }
+}
+
+fn State.is_saved(self) -> Bool { @saved_revision == some(@app.revision) }
+
+fn State.save(edit self) {
+  if @is_saved() { return }
+  @file.save(@app.figures.plan)
+  (@saved_revision, @app.save_problem) = (@app.revision, none)
+}
+
+// After a failure the planner can work on, and the save is tried again.
+fn autosave(edit state: State) {
+  if not state.is_saved() and ui.every("save", save_delay) {
+    state.save() catch e { state.app.save_problem = "NOT SAVED: {e}" }
+  }
+}
+
+// Work that can't go in its own file goes in a new one, or failing that to standard output.
+fn save_at_end(edit state: State) {
+  state.save() catch e {
+    contents = files.encode(state.app.figures.plan)
+    rescued = files.save_unused(state.exports, "unsaved-plan", "json", contents) catch _ {
+      Console.print(json.encode(state.app.figures.plan))
+      fail Failure { message: "can't save the plan, so it's printed above: {e}" }
+    }
+
+    fail Failure { message: "can't save the plan, so it's in {rescued.display()}: {e}" }
+  }
+}
 
 // Takes over the terminal, runs the view until it ends, and then puts the terminal back.
-fn run_on_screen(edit app: App) -> ui.Ending {
+fn run_on_screen(edit state: State) -> ui.Ending {
+  // The mouse is left to the terminal, for selecting numbers to copy.
+  options = ui.Options { uses_mouse: false, uses_alt: false }
   (ending, received) = terminal.full_screen(time_to_stop, screen => with ScreenIo = screen.io() {
-    ui.run(edit app, (edit draft, edit provider) => with ui.View = edit provider {
-      view.show(edit draft)
+    ui.run(edit state, options, (edit draft, edit provider) => with ui.View = edit provider {
+      view.show(edit draft.app)
+      autosave(edit draft)
     })
   })
 
@@ -30,16 +110,21 @@ fn run_on_screen(edit app: App) -> ui.Ending {
   ending
 }
 
-fn main() -> u8 {
-  _ = cli.read<Options>("enrollment") catch e { return cli.report(e) }
-  var app = App.new(Figures.of(sample.plan()))
-  ending = run_on_screen(edit app) catch e {
-    return io.report(1, "enrollment: can't use the terminal: {e}")
+fn run(options: Options) -> u8 {
+  var state = load(options)
+  ending = run_on_screen(edit state) catch e {
+    if state.app.revision > 0 { save_at_end(edit state) }
+    fail Failure { message: "can't use the terminal: {e}" }
   }
 
-  // Save the user's work however it ended, but act on what they chose only after a quit.
+  save_at_end(edit state)
   match ending {
     :quit => 0
     :interrupted => 130  // as a shell reports Ctrl-C
   }
+}
+
+fn main() -> u8 {
+  options = cli.read<Options>("enrollment") catch e { return cli.report(e) }
+  run(options) catch failure { io.report(1, "enrollment: {failure.message}") }
 }

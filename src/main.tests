@@ -1,38 +1,134 @@
-// These tests run the real main on a fake terminal. Time is simulated, so waiting takes no time.
-import sockets { FakeSignals }
-import system { FakeEnv, FakeLog, FakeStdin, FakeStdout }
-import unix { FakeTerminal }
-
-with Env = FakeEnv.new(),
-  Log = FakeLog.new(),
-  Signals = FakeSignals.new(),
-  Stdin = FakeStdin { input: [], stays_open: true },
-  Stdout, Console = FakeStdout.new(),
-  Terminal = FakeTerminal.new()
-
-test "q quits, and the terminal is put back" {
-  // If the q were lost, the program would rightly keep running.
-  run_as_written()
-
-  Stdin.after(2s, "q")
-  expect main() == 0 and Terminal.mode is :normal
-  expect Stdout.out.contains("classrooms")
+// These tests run the real main on a simulated machine, so waiting takes no time.
+import tasks
+import extra/tui
+import server/scenarios {
+  HostProcess, becomes_true, main_host, read_file, run_command, start_command, write_file,
 }
 
-test "Ctrl-C isn't a success" {
-  run_as_written()
-  Stdin.after(1s, "\x03")
-  expect main() == 130
+fn screen(program: HostProcess) -> Text {
+  var pane = tui.Pane.new(80, 24, 0)
+  _ = pane.push(program.terminal_output().bytes)
+  pane.frame(0).text()
 }
 
-test "the terminal is put back after SIGTERM" {
-  run_as_written()  // If the signal were lost, the program would rightly keep running.
-  Signals.after(1s, :term)
-  _ = main()
-  expect Terminal.mode is :normal and Signals.exit_signal == :term
+// Types the keys, and waits for the screen to show the text.
+fn press(program: HostProcess, keys: Str, expected: Str) {
+  program.type_text(keys)
+  expect becomes_true(2s, () => screen(program).contains(expected))
 }
 
-test "it says so if there's no terminal" {
-  Terminal.attached = false
-  expect main() == 1 and Log.lines.any(line => line.contains("can't use the terminal"))
+fn start(arguments: Str = "plan.json") -> HostProcess {
+  program = start_command(arguments, has_terminal: true)
+  press(program, "", "Spare classrooms")
+  program
+}
+
+fn quit(program: HostProcess) -> Int? {
+  program.type_text("q")
+  program.wait_for_exit(5s)
+}
+
+fn plan_in(path: Str) -> Plan? { json.try_decode<Plan>(try read_file(path)) }
+
+fn neighborhoods_in(path: Str) -> Text? {
+  (try plan_in(path)).district.neighborhood_names().join(" ")
+}
+
+test "the sample is saved, and comes back as it was" with scenarios {
+  scenarios.run(main, autostart: false, () => {
+    expect quit(start("plan.json --sample")) == 0 and plan_in("plan.json") == sample.plan()
+    press(start(), "", "First short in 2029: Oakwood by 3 rooms.")
+  })
+}
+
+test "a change is saved however the program ends" with scenarios {
+  ending = each("q", "\x03", "term", "hup", "kill")
+  scenarios.run(main, autostart: false, () => {
+    program = start()
+    press(program, "haNorth\r", "Past enrollment in North")
+    match ending {
+      "term" => program.signal(:term)
+      "hup" => program.signal(:hup)
+      "kill" => {
+        _ = tasks.sleep(1s)
+        program.signal(:kill)
+      }
+      else => program.type_text(ending)
+    }
+
+    expect becomes_true(5s, () => neighborhoods_in("plan.json") == "North")
+  })
+}
+
+test "looking at an empty plan makes no file" with scenarios {
+  scenarios.run(main, autostart: false, () => {
+    expect quit(start()) == 0 and read_file("plan.json") is none
+  })
+}
+
+test "of two windows on one plan, neither loses its work" with scenarios {
+  scenarios.run(main, autostart: false, () => {
+    (first, second) = (start(), start())
+    first.type_text("haNorth\r")
+    second.type_text("haSouth\r")
+    expect becomes_true(
+      5s,
+      () => [first, second].any(window => screen(window).contains("NOT SAVED")),
+    )
+    codes = [quit(first), quit(second)]
+    expect codes.has(0) and codes.has(1)
+    kept = [neighborhoods_in("plan.json"), neighborhoods_in("exports/unsaved-plan.json")]
+    expect kept.has("North") and kept.has("South")
+  })
+}
+
+test "a full disk is reported, and the save is made once there's room" with scenarios {
+  scenarios.run(main, autostart: false, () => {
+    program = start()
+    main_host().edit_disk(disk => disk.free_bytes = 0)
+    press(program, "haNorth\r", "NOT SAVED")
+    main_host().edit_disk(disk => disk.free_bytes = 1 << 30)
+    expect becomes_true(2s, () => not screen(program).contains("NOT SAVED"))
+    expect neighborhoods_in("plan.json") == "North"
+  })
+}
+
+test "a plan that can't be saved anywhere is printed" with scenarios {
+  scenarios.run(main, autostart: false, () => {
+    program = start()
+    main_host().edit_disk(disk => disk.free_bytes = 0)
+    press(program, "haNorth\r", "NOT SAVED")
+    expect quit(program) == 1 and program.terminal_output().contains(`"name":"North"`)
+  })
+}
+
+test "a file that isn't a sound plan is refused, and left alone" with scenarios {
+  good = json.encode(sample.plan())
+  text = each(
+    "shopping list",
+    good.replace(`"school":4`, `"school":5`),
+    good.replace(`"wings"`, `"wigs"`),
+  )
+  scenarios.run(main, autostart: false, () => {
+    write_file("plan.json", text)
+    ran = run_command("plan.json")
+    expect ran.exit_code == 1 and ran.stderr.contains("doesn't hold a plan")
+    expect read_file("plan.json") == text
+  })
+}
+
+test "the sample doesn't replace a plan" with scenarios {
+  scenarios.run(main, autostart: false, () => {
+    write_file("plan.json", files.encode(Plan.new(2020)))
+    expect run_command("plan.json --sample").stderr.contains("already holds a plan")
+    expect plan_in("plan.json") == Plan.new(2020)
+  })
+}
+
+test "it says so if there's no terminal" with scenarios {
+  scenarios.run(main, autostart: false, () => {
+    ran = run_command("plan.json --sample")
+    expect ran.exit_code == 1 and ran.stderr.contains("can't use the terminal")
+    expect read_file("plan.json") is none
+  })
 }

@@ -1,4 +1,5 @@
 // A district and its scenarios: all that a planner enters, and every way to change it.
+import json { Json }
 import ./district { District, Fact, Neighborhood }
 import ./outlook { Outlook }
 import ./scenario { Assumption, Scenario, Wing }
@@ -10,6 +11,8 @@ pub type Plan { pub readonly district: District, pub readonly scenarios: List<Sc
   // No scenario lacks a neighborhood, or names a school that isn't there.
   claim @scenarios.size > 0
   claim every scenario in @scenarios { scenario.fits(@district) }
+
+pub Plan is Json { is_saved = true }
 
 // An empty plan, with room for five years of counts.
 pub fn Plan.new(last_counted: CountedYear) -> Plan {

@@ -146,6 +146,8 @@ fn headline(app: App) {
     wraps: false,
   )
 
+  if app.save_problem is some(problem) { return ui.label(problem, style: tone_style(:short)) }
+
   // This line is kept when it's empty, so that the table doesn't jump.
   ui.label(results.warnings(plan.district, forecast).join(" "), style: tone_style(:tight))
 }
