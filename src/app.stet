@@ -34,6 +34,8 @@ pub fn App.new(take figures: Figures) -> App { App { figures: Frozen.of(figures)
 
 pub fn App.sheet(self) -> Sheet { pages.main_sheet(@figures.value, @focus) }
 
+pub fn App.tell(edit self, text: Str) { @notice = Cell { text, tone: :total } }
+
 pub fn App.warn(edit self, text: Str) { @notice = Cell { text, tone: :short } }
 
 // Moves the cursor. Whatever its row stands for comes into focus.

@@ -13,6 +13,7 @@ import ./app { App }
 import ./figures { Figures }
 import ./files { PlanFile }
 import ./plan { Plan }
+import ./report
 import ./sample
 import ./units { CountedYear }
 import ./view
@@ -81,6 +82,18 @@ fn autosave(edit state: State) {
   }
 }
 
+fn export(edit state: State) {
+  figures = state.app.figures
+  scenario = state.app.focus.scenario
+  name = report.file_name(figures.plan.scenarios[scenario].name)
+  page = report.page(figures.value, scenario, time.date(Clock.now()))
+  path = files.save_unused(state.exports, name, "html", page.text()) catch e {
+    return state.app.warn("Not exported: {e}")
+  }
+
+  state.app.tell("Exported to {path.display()}")
+}
+
 // Work that can't go in its own file goes in a new one, or failing that to standard output.
 fn save_at_end(edit state: State) {
   state.save() catch e {
@@ -101,6 +114,10 @@ fn run_on_screen(edit state: State) -> ui.Ending {
   (ending, received) = terminal.full_screen(time_to_stop, screen => with ScreenIo = screen.io() {
     ui.run(edit state, options, (edit draft, edit provider) => with ui.View = edit provider {
       view.show(edit draft.app)
+      if draft.app.mode is :browsing and ui.is_pressed(:char('e'), help: "export") {
+        export(edit draft)
+      }
+
       autosave(edit draft)
     })
   })

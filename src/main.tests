@@ -132,3 +132,22 @@ test "it says so if there's no terminal" with scenarios {
     expect read_file("plan.json") is none
   })
 }
+
+test "e exports the current scenario as it stands, and keeps earlier exports" with scenarios {
+  scenarios.run(main, autostart: false, () => {
+    program = start("plan.json --sample --exports board")
+    press(program, "ve", "Exported to board/Oakwood-wing.html")
+    press(program, "w\x1b[B>e", "Exported to board/Oakwood-wing-2.html")
+    expect read_file("board/Oakwood-wing.html") is some(first)
+      and first.contains("First short in 2036")
+    expect read_file("board/Oakwood-wing-2.html") is some(second)
+      and second.contains("First short in 2029")
+  })
+}
+
+test "an export that fails says so" with scenarios {
+  scenarios.run(main, autostart: false, () => {
+    write_file("exports", "not a folder")
+    press(start(), "e", "Not exported")
+  })
+}
