@@ -67,7 +67,7 @@ pub fn App.edit_cell(edit self, first_key: Char? = none) {
   field = @current_field() else return
   sheet = @sheet()
   row = sheet.rows[@cursor.row]
-  title = "{row.label}, {sheet.columns[@cursor.column].trim()}"
+  title = sheet.place(@cursor.row, @cursor.column)
   text = if first_key is some(key) { "{key}" } else { row.cells[@cursor.column].text }
   @mode = :typing(Prompt { title, text, purpose: :entry(field) })
 }
@@ -160,5 +160,24 @@ fn App.cancel_assignment(edit self, place: ZoneCell) {
   @attempt(
     (edit plan) => plan.cancel_assignment(scenario, place.neighborhood, place.year, place.grades)
   )
+  @move(0, 0)
+}
+
+// Enters a block that was copied from a spreadsheet, with its top left at the cursor. It's one
+// change, so either all of it goes in or none does.
+pub fn App.paste(edit self, text: Str) {
+  entries = @sheet().fields_under(@cursor, typed.block(text)) catch e { return @warn(e.message) }
+  scenario = @focus.scenario
+  @change(
+    (edit plan) => for entry in entries {
+      entry.field.enter(edit plan, scenario, entry.text) catch e {
+        fail Refusal { message: "{entry.place}: {e.message}" }
+      }
+    }
+  ) catch e {
+    return @warn("Nothing was pasted. {e.message}")
+  }
+
+  @tell("Pasted {entries.size.with_noun("cell", "cells")}.")
   @move(0, 0)
 }

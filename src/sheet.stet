@@ -1,5 +1,6 @@
 // A table of text, as it's shown on the screen.
 import ./fields { Field, Item, ZoneCell }
+import ./typed { Refusal }
 
 // What a cell means to its reader, which decides how it's colored.
 pub type Tone = plain | muted | total | typed | tight | short
@@ -48,4 +49,28 @@ fn Row.has_trouble(self) -> Bool { @cells.any(cell => cell.tone is :short) }
 // For a space that's too small for every row: those with trouble come first, led by their totals.
 pub fn Sheet.worst_first(self) -> Sheet {
   Sheet { ..self, rows: @rows.sorted_by(row => (not row.has_trouble(), row.item is not none)) }
+}
+
+// Names a cell, as in "Grade 3, 2029".
+pub fn Sheet.place(self, row: Size, column: Size) -> Text {
+  "{@rows[row].label}, {@columns[column].trim()}"
+}
+
+pub data Entry { field: Field, text: Text, place: Text }
+
+// Lays a block of texts over the sheet from the cursor, and pairs each with the field below it.
+pub fn Sheet.fields_under(self, cursor: Cursor, block: [List<Text>]) -> List<Entry> {
+  var entries = List<Entry>()
+  for down, line in block {
+    for right, text in line {
+      (row, column) = (cursor.row + down, cursor.column + right)
+      field = @rows.get(row)?.cells.get(column)?.field else fail Refusal {
+        message: "Nothing was pasted. It runs past the cells that can be typed into.",
+      }
+
+      entries.push(Entry { field, text, place: @place(row, column) })
+    }
+  }
+
+  entries
 }

@@ -62,3 +62,9 @@ pub fn name(text: Str, names: [Name], own: Size? = none) -> Name {
 
   found
 }
+
+// Splits what a spreadsheet copies into rows of cells. A terminal may end the lines in CR.
+pub fn block(text: Str) -> List<List<Text>> {
+  lines = text.replace("\r\n", "\n").replace("\r", "\n")
+  lines.lines().map(line => line.split('\t').map(cell => "{cell}"))
+}

@@ -24,3 +24,8 @@ test "a name is trimmed, and can't be blank or another's" {
   expect name(" Cedar ", names) == "Cedar" and name("ASH", names, 0) == "ASH"
   expect name(each("ash ", " ", "a\nb", "\x1b[2J"), names, 1) fails Refusal { .. }
 }
+
+test "a block keeps its blank cells and rows, whatever its lines end in" {
+  end = each("\n", "\r", "\r\n")
+  expect block("1\t\t3{end}{end}4{end}").map(row => row.join("|")) == ["1||3", "", "4"]
+}

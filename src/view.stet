@@ -115,6 +115,12 @@ fn editing_keys(edit app: App) {
     if ui.is_pressed(:char(key)) { app.edit_cell(key) }
   }
 
+  ui.on_event(event => {
+    :paste(text) = event else return false
+    app.paste(text)
+    true
+  })
+
   if ui.is_pressed(:enter) { app.edit_cell() }
   if ui.is_pressed(:delete) or ui.is_pressed(:backspace) { app.clear_cell() }
   if ui.is_pressed(:char('u'), help: "undo") { app.undo() }
