@@ -12,7 +12,7 @@ import ./typed { Refusal }
 import ./units { Span }
 import ./zoning { Assignment, School }
 
-pub type Mode = browsing | typing(Prompt) | choosing(Choice) | removing(Item)
+pub type Mode = browsing | typing(Prompt) | choosing(Choice) | removing(Item) | reading_help
 
 pub type App {
   // The state is copied for each key, so what's large is shared.

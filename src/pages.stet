@@ -63,11 +63,12 @@ pub fn main_sheet(figures: Figures, focus: Focus) -> Sheet {
   forecast = figures.forecasts[focus.scenario]
   match focus.page {
     :rooms => results.rooms_sheet(district, forecast)
-    :classes if district.schools.is_empty() => empty("There are no schools yet.")
+    :classes if district.schools.is_empty() =>
+      empty("There are no schools yet. Press a to add one.")
     :classes => results.classes_sheet(district, scenario, forecast, focus.school)
     :pupils if focus.shows_totals => results.totals_sheet(district, forecast)
     :pupils | :history if district.neighborhoods.is_empty() =>
-      empty("There are no neighborhoods yet.")
+      empty("There are no neighborhoods yet. Press a to add one.")
     :pupils => inputs.pupils_sheet(district, scenario, forecast, focus.neighborhood)
     :history => inputs.history_sheet(district, focus.neighborhood)
     :zones => inputs.zones_sheet(district, scenario)

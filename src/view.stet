@@ -29,6 +29,7 @@ pub fn show(edit app: App) {
     :typing(_) => prompt_line(edit app)
     :choosing(choice) => choice_dialog(edit app, choice)
     :removing(item) => removal_dialog(edit app, item)
+    :reading_help => help_dialog(edit app)
   })
 }
 
@@ -88,9 +89,40 @@ fn removal_dialog(edit app: App, item: Item) {
   })
 }
 
+const help = """
+  To begin: set the years under District, add schools under Buildings,
+  add neighborhoods under History, and give them schools under Zones.
+
+  r c p h z w b g d s   go to the page with that initial (or Tab)
+  arrows, Home, End     move
+  [ ]                   previous or next neighborhood, or school
+  0-9, Enter, Del       type over, edit or clear a cell (or paste a block)
+  a n x                 add, rename or remove what the page shows
+  < >                   bring a wing forward, or delay it
+  t                     under Pupils, show the whole district
+  v e                   switch scenario, export it for the board
+  u U                   undo, redo
+  q                     quit (changes are saved as you go)
+
+  *52 was typed. ~101.0% is a rate from the whole district, or 100% if
+  there's nothing to learn from. · is a blank.
+  """
+
+fn help_dialog(edit app: App) {
+  ui.dialog("help", "Help", width: :fixed(78), () => {
+    for line in help.lines() { ui.label(line) }
+    if ui.is_pressed(:escape, help: "close")
+        or ui.is_pressed(:char('?'))
+        or ui.is_pressed(:char('q')) {
+      app.mode = :browsing
+    }
+
+    ui.key_help()
+  })
+}
+
 fn listing_keys(edit app: App) {
-  if pages.adds(app.focus.page) is some(kind)
-      and ui.is_pressed(:char('a'), help: "add {kind.name}") {
+  if pages.adds(app.focus.page) is some(kind) and ui.is_pressed(:char('a'), help: "add") {
     app.start_adding(kind)
   }
 
@@ -102,6 +134,7 @@ fn listing_keys(edit app: App) {
 }
 
 fn browsing_keys(edit app: App) {
+  if ui.is_pressed(:char('?'), help: "help") { app.mode = :reading_help }
   movement_keys(edit app)
   listing_keys(edit app)
   editing_keys(edit app)

@@ -245,3 +245,70 @@ test "a block with a bad cell, or that doesn't fit, changes nothing" {
   )
   expect press(edit app, "h{pasted(block)}").contains(message) and app.figures.plan == sample.plan()
 }
+
+test "? shows the keys, and Esc puts them away" {
+  var app = sample_app()
+  expect press(edit app, "?").contains("switch scenario")
+    and not press(edit app, escape).contains("switch scenario")
+}
+
+fn render(edit session: ui.Session, edit app: App) {
+  _ = session.render((edit provider) => with ui.View = edit provider { show(edit app) })
+}
+
+// Single keys seldom get through a prompt, so these mix in whole actions.
+const moves: [Str] = [
+  "r",
+  "c",
+  "p",
+  "h",
+  "z",
+  "w",
+  "b",
+  "g",
+  "d",
+  "s",
+  "t",
+  "v",
+  "[",
+  "]",
+  "u",
+  "U",
+  "<",
+  ">",
+  "\r",
+  up,
+  down,
+  right,
+  "\x1b[6~",
+  "\x1b[F",
+  delete,
+  escape,
+  "xy",
+  "xyxyxyxyxyxy",
+  "aNew\r",
+  "n2\r",
+  "0\r",
+  "7\r",
+  "99999\r",
+  "K-8\r",
+  "2025\r",
+  "\r\x1b[B\r",
+  "\x1b[200~1\t2\r3\t4\x1b[201~",
+]
+
+test "no keys break the screen, and undo takes them all back" (
+  choices: List<u8>,
+  size: (u8, u8),
+  is_empty: Bool,
+) {
+  start = if is_empty { Plan.new(2026) } else { sample.plan() }
+  var app = App.new(Figures.of(start)), session = ui.Session.new((size.0 % 100, size.1 % 30))
+  for choice in choices.first_items(16) {
+    session.send_keys(moves[choice % moves.size])
+    render(edit session, edit app)
+  }
+
+  for _ in 0..app.revision { app.undo() }
+  expect app.figures.plan == start
+}
