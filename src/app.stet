@@ -82,6 +82,6 @@ pub fn App.toggle_totals(edit self) {
 
 pub fn App.next_scenario(edit self) {
   @focus.scenario = turned(@focus.scenario, 1, @figures.plan.scenarios.size)
-  if @focus.page is :scenarios { @cursor.row = @focus.scenario }
+  if @focus.page is :scenarios { @open(:scenarios) }
   @move(0, 0)
 }

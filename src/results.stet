@@ -31,6 +31,12 @@ fn yearly_row(label: Str, forecast: Forecast, cell: fn(YearForecast) -> Cell) ->
   Row { label, cells: forecast.years.map(year => cell(year)) }
 }
 
+// The pupils who have no school, if there ever are any.
+fn unplaced_row(label: Str, forecast: Forecast) -> Row? {
+  if forecast.years.all(year => year.unplaced() == 0) { return none }
+  yearly_row(label, forecast, year => trouble_cell(year.unplaced())).followed_by(Cell { text: "" })
+}
+
 // Every school's spare or missing classrooms, and the year from which it's short.
 pub fn rooms_sheet(district: District, forecast: Forecast) -> Sheet {
   var rows = List<Row>()
@@ -46,10 +52,7 @@ pub fn rooms_sheet(district: District, forecast: Forecast) -> Sheet {
   pupils = yearly_row("All pupils", forecast, year => number(year.pupils(), :total))
   rows.push(pupils.followed_by(Cell { text: "" }))
 
-  if forecast.years.any(year => year.unplaced() > 0) {
-    unplaced = yearly_row("No school", forecast, year => trouble_cell(year.unplaced()))
-    rows.push(unplaced.followed_by(Cell { text: "" }))
-  }
+  if unplaced_row("No school", forecast) is some(unplaced) { rows.push(unplaced) }
 
   Sheet {
     title: "Spare classrooms (a minus is a shortage)",
@@ -119,6 +122,11 @@ pub fn scenarios_sheet(district: District, scenarios: [Scenario], forecasts: [Fo
     row = yearly_row(scenarios[index].name, forecast, year => trouble_cell(year.shortage()))
     first = first_year_cell(district, forecast.first_shortage())
     rows.push(Row { ..row.followed_by(first), item: :scenario(index) })
+
+    // Otherwise a scenario would look better for leaving pupils out.
+    if unplaced_row("  no school", forecast) is some(unplaced) {
+      rows.push(Row { ..unplaced, item: :scenario(index) })
+    }
   }
 
   Sheet {

@@ -312,3 +312,10 @@ test "no keys break the screen, and undo takes them all back" (
   for _ in 0..app.revision { app.undo() }
   expect app.figures.plan == start
 }
+
+test "a scenario doesn't look better for leaving pupils out" {
+  var app = sample_app()
+  screen = press(edit app, "z{delete}s")
+  expect line_of(screen, "  no school").starts_with("276 ")
+  expect press(edit app, "v").lines()[1].starts_with("Oakwood wing") and app.cursor.row == 2
+}
