@@ -13,3 +13,21 @@
 5. The shortages on the screen, and in an export, are those of the plan as it stands now.
 6. Trying something in one scenario doesn't change another.
 7. A planner's work isn't lost or overwritten without a word.
+
+## Other rules
+- Grades run from K to the district's last, which is 12 at most. Pupils leave after it. A year is named for its autumn, so 2026 is 2026-27.
+- A new plan has five counted years, ending with the latest whose October has come. It has classes of 25, and 30 pupils in each grade from 1,000 new homes.
+- A blank count isn't a zero, and teaches no rate. In the last counted year it's projected as 0, with a warning on the screen and in the export.
+- If the whole district has nothing to learn a rate from, the rate is 100%.
+- A blank intake repeats the year before it, starting from the last counted kindergarten. An overtyped kindergarten is one group, and doesn't repeat.
+- Groups are carried in thousandths of a pupil. Each neighborhood's grade is rounded to the nearest pupil, and totals and rooms come from those whole numbers.
+- Enter on a projected number, and Enter again, fixes it as an overtype. An overtype stays when the history or the housing changes.
+- Intakes, homes, overtypes, assignments and wings keep their years when another year is counted. Intakes, homes and overtypes of a counted year are then ignored, while assignments and wings still hold. Counts outside the counted years are kept, and not used.
+- A reassignment moves all of those grades' pupils from its year on, and replaces what was planned for them later. It doesn't change the neighborhood's rates.
+- Pupils whose grade has no school, or whose school no longer teaches it, stay in the total and are shown as having no school. They need no rooms until they have one.
+- A new school or wing starts with no rooms. A new neighborhood starts with no school, in every scenario.
+- A typed count is at most 99,999, and so is a projected grade of one neighborhood. A change that would take any scenario past that is refused. A class holds 1 to 999, and years run from 1900 to 2999.
+- Two schools, neighborhoods or scenarios can't be given the same name, whatever its case.
+- A paste goes in whole or not at all. The last 100 changes can be undone, until the program ends.
+- A change is saved within about a quarter of a second. If something else has changed the file, or the disk fails, the screen says so and the file is left alone. What's still unsaved at the end goes to unsaved-plan.json in the exports folder, or failing that is printed, and the exit code is 1.
+- An export never replaces a file. A second one is named NAME-2.html, and so on.
