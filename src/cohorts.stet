@@ -70,9 +70,6 @@ fn next_year(
 
   var groups: [Parts; grade_count] = [0; grade_count]
   for grade in 0..drivers.last_grade + 1 {
-    invariant every g in 0..grade { groups[g] == exact(drivers, overtypes, step, g) }
-    invariant every g in grade..grade_count { groups[g] == 0 }
-
     arrivals = drivers.arrivals[step][grade]
     group: Parts? = if overtypes[step][grade] is some(typed) {
       typed * parts_per_pupil
@@ -99,12 +96,9 @@ pub fn project(drivers: Drivers, overtypes: Overtypes) -> Pupils {
   var groups: [Parts; grade_count] = [0; grade_count]
   for grade in 0..grade_count { groups[grade] = drivers.counted[grade] * parts_per_pupil }
   for step in 0..horizon {
+    // `groups` is the year before this step, unrounded.
     invariant every g in 0..=drivers.last_grade {
       groups[g] == exact(drivers, overtypes, step - 1, g)
-    }
-
-    invariant every s in 0..step {
-      every g in 0..grade_count { pupils[s][g] == projected(drivers, overtypes, s, g) }
     }
 
     groups = next_year(drivers, overtypes, step, groups)

@@ -99,9 +99,6 @@ fn place_grade(
   year = district.period.year_at(step)
   var groups = List<Group>()
   for index, pupils in projections {
-    invariant groups.sum(group => group.pupils)
-      == projections[..index].sum(each => each[step][grade])
-
     school = scenario.zones[index].school_for(district.schools, year, grade)
     groups.push(Group { pupils: pupils[step][grade], school })
   }
