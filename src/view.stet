@@ -35,13 +35,16 @@ pub fn show(edit app: App) {
 
 fn notice_line(app: App) {
   if app.notice is some(notice) { return ui.label(notice.text, style: tone_style(notice.tone)) }
-  hint = if app.mode is :typing(_) {
-    "Enter accepts, and Esc cancels."
-  } else {
-    app.focus.page.hint
+  ui.label(hint(app), style: tone_style(:muted))
+}
+
+fn hint(app: App) -> Text {
+  if app.mode is :typing(_) { return "Enter accepts, and Esc cancels." }
+  if app.focus.page is :rooms and app.figures.plan.district.schools.is_empty() {
+    return "There are no schools yet. Press ? to see how to begin."
   }
 
-  ui.label(hint, style: tone_style(:muted))
+  app.focus.page.hint
 }
 
 fn prompt_line(edit app: App) {

@@ -185,6 +185,7 @@ test "delaying a wing changes the shortages at once, in its own scenario" {
 
 test "a district is entered from nothing" {
   var app = App.new(Figures.of(Plan.new(2026)))
+  expect press(edit app, "").contains("Press ? to see how to begin.")
   expect press(edit app, "wa").contains("A wing needs a school")
   _ = press(edit app, "d2025\r{down}{down}1\r")
   expect press(edit app, "haNorth\r40\r40\r{up}{up}{right}50\r44\r")
