@@ -23,32 +23,43 @@ pub fn Zone.school_for(self, schools: [School], year: Year, grade: Grade) -> Siz
   if (try schools.get(school)).grades.has(grade) { school } else { none }
 }
 
-// This replaces whatever was planned for those grades in later years.
+// What's left of an assignment when these grades are taken out of it.
+fn Assignment.apart_from(self, grades: Span) -> List<Assignment> {
+  var parts = List<Assignment>()
+  if @grades.first < grades.first {
+    below = Span { first: @grades.first, last: min(@grades.last, grades.first - 1) }
+    parts.push(Assignment { ..self, grades: below })
+  }
+
+  if grades.last < @grades.last {
+    above = Span { first: max(@grades.first, grades.last + 1), last: @grades.last }
+    parts.push(Assignment { ..self, grades: above })
+  }
+
+  parts
+}
+
+// This replaces whatever was planned for those grades in later years. It's removed and not just
+// overruled, or it would come back when this one was canceled.
 pub fn Zone.assign(edit self, assignment: Assignment) {
-  @assignments.retain(
-    each => each.from < assignment.from or not assignment.grades.covers(each.grades)
-  )
-  @assignments.push(assignment)
+  var kept = List<Assignment>()
+  for each in @assignments {
+    if each.from < assignment.from {
+      kept.push(each)
+    } else {
+      kept.append(each.apart_from(assignment.grades))
+    }
+  }
+
+  kept.push(assignment)
+  @assignments = kept
 }
 
 // Cancels the assignment that's in effect, for these grades alone, so that the one before it
 // carries on.
 pub fn Zone.cancel(edit self, year: Year, grades: Span) {
   at = @position_in_effect(year, grades.first) else return
-  canceled = @assignments.remove(at)
-  if canceled.grades.first < grades.first {
-    @assignments.insert(at, Assignment {
-      ..canceled,
-      grades: Span { first: canceled.grades.first, last: grades.first - 1 },
-    })
-  }
-
-  if grades.last < canceled.grades.last {
-    @assignments.insert(at, Assignment {
-      ..canceled,
-      grades: Span { first: grades.last + 1, last: canceled.grades.last },
-    })
-  }
+  @assignments = @assignments[..at] + @assignments[at].apart_from(grades) + @assignments[at + 1..]
 }
 
 // Follows the removal of a school from the district's list.

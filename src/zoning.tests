@@ -36,6 +36,17 @@ test "a reassignment replaces what was planned after it" {
   expect zone_of([(2030, lower, 1), (2027, lower, 0)]) == zone_of([(2027, lower, 0)])
 }
 
+test "what a reassignment replaced doesn't come back, even if it was for more grades" {
+  var zone = zone_of([(2027, lower, 0), (2030, both, 1), (2029, Span { first: 2, last: 3 }, 2)])
+  if each(true, false) {
+    zone.cancel(2029, Span { first: 2, last: 3 })
+  } else {
+    zone.forget_school(2)
+  }
+
+  expect [1, 2, 3, 4].map(grade => initials(zone, grade)) == ["AAAB", "AAAA", "AAAA", "AAAB"]
+}
+
 test "pupils aren't placed at a school that doesn't teach their grade" {
   expect initials(zone_of([(2027, both, 0)]), 6) == "----"
 }
