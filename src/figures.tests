@@ -1,192 +1,270 @@
-// Compares the whole program's arithmetic with a plain model, which keeps a value for every cell,
-// follows one group at a time, and fills classrooms a pupil at a time. The model calls none of the
-// program's code.
+// Makes every kind of change to both a plan and a plain model, and compares their forecasts.
 import ./district { Neighborhood }
-import ./scenario { Wing }
+import ./model { Building, Extension, Future, Model, Move }
+import ./scenario { Assumption, Wing }
 import ./units { Span }
 import ./zoning { Assignment, School }
 
-// The district is small, so that the changes often overlap. It has grades K to 3, and was counted
-// from 2024 to 2026. The ranges keep its projection well below the largest count.
-type Area = Int where 0 <= it < 2
-type Building = Int where 0 <= it < 3
+// The district is small, so that the changes often overlap. It starts with grades K to 3, and with
+// counts from 2024 to 2026. A Pick is a position, which wraps round its list.
+const longest_list = 4
+type Pick = Int where 0 <= it < longest_list
 type Level = Int where 0 <= it < 4
-type Past = Int where 0 <= it < 3
-type Ahead = Int where 0 <= it < 10
+type Past = Int where 2023 <= it <= 2028
+type Ahead = Int where 2026 <= it <= 2037
 type Few = Int where 0 <= it <= 40
-type Counted = Int where 10 <= it <= 40
+type Limit = Int where 1 <= it <= 40
 
 type Change =
-  | count(Area, Past, Level, Counted?)
-  | intake(Area, Ahead, Few?)
-  | homes(Area, Ahead, Few?)
-  | overtype(Area, Ahead, Level, Few?)
-  | class_limit(Level, Counted)
+  | count(area: Pick, Past, Level, Few?)
+  | count_between(Past, Past)
+  | last_grade(Level)
+  | add_area
+  | remove_area(Pick)
+  | add_school(Level, Level, Few)
+  | alter_school(Pick, Level, Level, Few)
+  | remove_school(Pick)
+  | copy_scenario(Pick)
+  | remove_scenario(Pick)
+  | assume(scenario: Pick, area: Pick, Guess)
+  | rezone(scenario: Pick, area: Pick, Rezoning)
+  | build(scenario: Pick, Works)
+
+type Guess =
+  | intake(Ahead, Few?)
+  | homes(Ahead, Few?)
+  | overtype(Ahead, Level, Few?)
+  | class_limit(Level, Limit)
   | pupils_from_homes(Level, u8)
-  | reassign(Area, Ahead, Level, Level, Building)
-  | wing(Building, Ahead, Few)
 
-type Model {
-  counts: Map<(Int, Int, Int), Int?> = Map(),
-  intakes: Map<(Int, Int), Int?> = Map(),
-  homes: Map<(Int, Int), Int?> = Map(),
-  overtypes: Map<(Int, Int, Int), Int?> = Map(),
-  schools: Map<(Int, Int, Int), Int> = Map(),
-  limits: [Int; 4] = [25; 4],
-  yields: [Int; 4] = [30; 4],
-  rooms: [[Int; 10]; 3] = [[2; 10]; 3],
-}
+type Rezoning = reassign(Ahead, Level, Level, school: Pick) | cancel(Ahead, Level)
+type Works = add(school: Pick, Ahead, Few) | alter(Pick, Ahead, Few) | remove(Pick)
 
-fn Model.apply(edit self, change: Change) {
-  match change {
-    :count(area, year, level, pupils) => @counts[(area, year, level)] = pupils
-    :intake(area, year, pupils) => @intakes[(area, year)] = pupils
-    :homes(area, year, homes) => @homes[(area, year)] = homes
-    :overtype(area, year, level, pupils) => @overtypes[(area, year, level)] = pupils
-    :class_limit(level, limit) => @limits[level] = limit
-    :pupils_from_homes(level, pupils) => @yields[level] = pupils
-    :reassign(area, from, a, b, school) => for year in from..10 {
-      for level in min(a, b)..=max(a, b) { @schools[(area, year, level)] = school }
-    }
-    :wing(school, opens, rooms) => for year in opens..10 { @rooms[school][year] += rooms }
-  }
-}
+// `named` is how many names have been given out.
+type Twins { plan: Plan = Plan.new(2026), model: Model = Model {}, named: Int = 0 }
 
-fn Model.count(self, area: Int, year: Int, level: Int) -> Int? {
-  try @counts.get((area, year, level))
-}
-
-fn Model.new_homes(self, area: Int, year: Int) -> Int {
-  (@homes.get((area, year)) else none) else 0
-}
-
-// How many there were before and after moving up into this level.
-fn Model.moved(self, areas: [Int], level: Int) -> (Int, Int) {
-  var before = 0, after = 0
-  for area in areas {
-    for year in 0..2 {
-      if @count(area, year, level - 1) is some(was)
-          and @count(area, year + 1, level) is some(became) {
-        before += was
-        after += became
-      }
-    }
-  }
-
-  (before, after)
-}
-
-fn Model.thousandths(self, area: Int, year: Int, level: Int) -> Int {
-  if year < 0 { return 1000 * (@count(area, 2, level) else 0) }
-  if @overtypes.get((area, year, level)) is some(some(typed)) { return 1000 * typed }
-  if level == 0 {
-    var intake = @count(area, 2, 0) else 0, homes = 0
-    for earlier in 0..=year {
-      if @intakes.get((area, earlier)) is some(some(typed)) { intake = typed }
-      homes += @new_homes(area, earlier)
-    }
-
-    return 1000 * intake + homes * @yields[0]
-  }
-
-  var rate = @moved([area], level)
-  if rate.0 < 30 { rate = @moved([0, 1], level) }
-  if rate.0 == 0 { rate = (1, 1) }
-  @thousandths(area, year - 1, level - 1) * rate.1 / rate.0
-    + @new_homes(area, year) * @yields[level]
-}
-
-fn Model.pupils(self, area: Int, year: Int, level: Int) -> Int {
-  (@thousandths(area, year, level) + 500) / 1000
-}
-
-fn Model.rooms_needed(self, school: Int, year: Int) -> Int {
-  var rooms = 0
-  for level in 0..4 {
-    var free_seats = 0
-    for area in 0..2 {
-      if @schools.get((area, year, level)) != some(school) { continue }
-      for _ in 0..@pupils(area, year, level) {
-        if free_seats == 0 { (rooms, free_seats) = (rooms + 1, @limits[level]) }
-        free_seats -= 1
-      }
-    }
-  }
-
-  rooms
+fn Twins.new_name(edit self, kind: Str) -> Text {
+  @named += 1
+  "{kind} {@named}"
 }
 
 fn text_of(number: Int?) -> Text {
   if number is some(value) { "{value}" } else { "" }
 }
 
-fn Plan.apply(edit self, change: Change) {
+fn span_of(a: Level, b: Level) -> Span { Span { first: min(a, b), last: max(a, b) } }
+
+fn Twins.apply(edit self, change: Change) {
+  (areas, schools, futures) = (@model.areas.size, @model.schools.size, @model.futures.size)
   match change {
-    :count(area, year, level, pupils) =>
-      @enter_fact(:count(area, 2024 + year, level), text_of(pupils))
-    :intake(area, year, pupils) => @enter_assumption(0, :intake(area, 2027 + year), text_of(pupils))
-    :homes(area, year, homes) => @enter_assumption(0, :new_homes(area, 2027 + year), text_of(homes))
-    :overtype(area, year, level, pupils) =>
-      @enter_assumption(0, :overtype(area, 2027 + year, level), text_of(pupils))
-    :class_limit(level, limit) => @enter_assumption(0, :class_limit(level), "{limit}")
-    :pupils_from_homes(level, pupils) => @enter_assumption(0, :pupils_from_homes(level), "{pupils}")
-    :reassign(area, year, a, b, school) => {
-      grades = Span { first: min(a, b), last: max(a, b) }
-      @reassign(0, area, Assignment { from: 2027 + year, grades, school })
+    :count(area, year, level, pupils) => if areas > 0 {
+      @plan.enter_fact(:count(area % areas, year, level), text_of(pupils))
+      @model.counts[(@model.areas[area % areas], year, level)] = pupils
     }
-    :wing(school, year, rooms) => @add_wing(0, Wing { school, rooms, opens: 2027 + year })
+    :count_between(a, b) => {
+      @plan.enter_fact(:first_year, "1900")
+      @plan.enter_fact(:last_year, "{max(a, b)}")
+      @plan.enter_fact(:first_year, "{min(a, b)}")
+      (@model.first_year, @model.last_year) = (min(a, b), max(a, b))
+    }
+    :last_grade(level) => {
+      @plan.enter_fact(:last_grade, "{level}")
+      @model.last_grade = level
+    }
+    :add_area => if areas < longest_list {
+      name = @new_name("Area")
+      @plan.add_neighborhood(Neighborhood { name })
+      @model.areas.push(name)
+    }
+    :remove_area(area) => if areas > 0 {
+      @plan.remove_neighborhood(area % areas)
+      @model.areas.remove(area % areas)
+    }
+    :add_school(a, b, rooms) => if schools < longest_list {
+      name = @new_name("School")
+      @plan.add_school(School { name, grades: span_of(a, b), rooms })
+      @model.schools.push(Building { name, first: min(a, b), last: max(a, b), rooms })
+    }
+    :alter_school(school, a, b, rooms) => if schools > 0 {
+      @plan.enter_fact(:school_grades(school % schools), "{min(a, b)}-{max(a, b)}")
+      @plan.enter_fact(:school_rooms(school % schools), "{rooms}")
+      edit building = @model.schools[school % schools]
+      (building.first, building.last, building.rooms) = (min(a, b), max(a, b), rooms)
+    }
+    :remove_school(school) => if schools > 0 {
+      @plan.remove_school(school % schools)
+      @model.close(@model.schools[school % schools].name)
+    }
+    :copy_scenario(scenario) => if futures < longest_list {
+      name = @new_name("Scenario")
+      @plan.copy_scenario(scenario % futures, name)
+      @model.futures.push(Future { ..@model.futures[scenario % futures], name })
+    }
+    :remove_scenario(scenario) => if futures > 1 {
+      @plan.remove_scenario(scenario % futures)
+      @model.futures.remove(scenario % futures)
+    }
+    :assume(scenario, area, guess) => if areas > 0 {
+      @assume(scenario % futures, area % areas, guess)
+    }
+    :rezone(scenario, area, rezoning) => if areas > 0 and schools > 0 {
+      @rezone(scenario % futures, area % areas, rezoning)
+    }
+    :build(scenario, works) => if schools > 0 { @build(scenario % futures, works) }
   }
 }
 
-fn blank_plan() -> Plan {
-  var plan = Plan.new(2026)
-  plan.enter_fact(:last_grade, "3")
-  for area in 0..2 { plan.add_neighborhood(Neighborhood { name: "Area {area}" }) }
+fn Twins.assume(edit self, scenario: Size, at: Size, guess: Guess) {
+  area = @model.areas[at]
+  edit future = @model.futures[scenario]
+  match guess {
+    :intake(year, pupils) => future.intakes[(area, year)] = pupils
+    :homes(year, homes) => future.homes[(area, year)] = homes
+    :overtype(year, level, pupils) => future.overtypes[(area, year, level)] = pupils
+    :class_limit(level, limit) => future.limits[level] = limit
+    :pupils_from_homes(level, pupils) => future.yields[level] = pupils
+  }
+
+  entry: (Assumption, Text) = match guess {
+    :intake(year, pupils) => (:intake(at, year), text_of(pupils))
+    :homes(year, homes) => (:new_homes(at, year), text_of(homes))
+    :overtype(year, level, pupils) => (:overtype(at, year, level), text_of(pupils))
+    :class_limit(level, limit) => (:class_limit(level), "{limit}")
+    :pupils_from_homes(level, pupils) => (:pupils_from_homes(level), "{pupils}")
+  }
+
+  @plan.enter_assumption(scenario, entry.0, entry.1)
+}
+
+fn Twins.rezone(edit self, scenario: Size, at: Size, rezoning: Rezoning) {
+  area = @model.areas[at]
+  edit future = @model.futures[scenario]
+  match rezoning {
+    :reassign(from, a, b, pick) => {
+      school = pick % @model.schools.size
+      @plan.reassign(scenario, at, Assignment { from, grades: span_of(a, b), school })
+      for grade in min(a, b)..=max(a, b) {
+        future.reassign(area, grade, Move { from, school: @model.schools[school].name })
+      }
+    }
+    :cancel(year, level) => {
+      // A planner cancels a row of Zones, which is one band of grades.
+      bands = @plan.scenarios[scenario].zones[at].bands(@plan.district.schools, 3)
+      band = bands.first_where(each => each.has(level)) else panic("grade {level} has no row")
+      @plan.cancel_assignment(scenario, at, year, band)
+      for grade in band.first..=band.last { future.cancel(area, year, grade) }
+    }
+  }
+}
+
+fn Twins.build(edit self, scenario: Size, works: Works) {
+  edit wings = @model.futures[scenario].wings
+  match works {
+    :add(pick, opens, rooms) => {
+      school = pick % @model.schools.size
+      @plan.add_wing(scenario, Wing { school, rooms, opens })
+      wings.push(Extension { school: @model.schools[school].name, rooms, opens })
+    }
+    :alter(pick, opens, rooms) => if wings.size > 0 {
+      at = pick % wings.size
+      @plan.enter_assumption(scenario, :wing_opens(at), "{opens}")
+      @plan.enter_assumption(scenario, :wing_rooms(at), "{rooms}")
+      wings[at] = Extension { ..wings[at], opens, rooms }
+    }
+    :remove(pick) => if wings.size > 0 {
+      @plan.remove_wing(scenario, pick % wings.size)
+      wings.remove(pick % wings.size)
+    }
+  }
+}
+
+// Two neighborhoods' counts, by year and grade.
+type History = [[[Few?; 4]; 3]; 2]
+
+// Each neighborhood has a school of its own, and each of three schools has a wing. There are two
+// scenarios.
+fn twins_after(history: History, changes: [Change]) -> Twins {
+  var twins = Twins {}
+  twins.apply(:last_grade(3))
   for school in 0..3 {
-    plan.add_school(School {
-      name: "School {school}",
-      grades: Span { first: 0, last: 3 },
-      rooms: 2,
-    })
+    twins.apply(:add_school(0, 3, 2))
+    twins.apply(:build(0, :add(school, 2029 + school, 1 + school)))
   }
 
-  plan
-}
-
-test "pupils and rooms match a plain model" (
-  history: [[[Counted?; 4]; 3]; 2],
-  changes: List<Change>,
-) {
-  var all_changes: List<Change> = [:reassign(0, 0, 0, 3, 0)]
   for area in 0..2 {
+    twins.apply(:add_area)
+    twins.apply(:rezone(0, area, :reassign(2027, 0, 3, 2 * area)))
     for year in 0..3 {
       for level in 0..4 {
-        all_changes.push(:count(area, year, level, history[area][year][level]))
+        twins.apply(:count(area, 2024 + year, level, history[area][year][level]))
       }
     }
   }
 
-  var plan = blank_plan(), model = Model {}
-  for change in all_changes + changes {
-    plan.apply(change)
-    model.apply(change)
-  }
+  twins.apply(:copy_scenario(0))
+  for change in changes { twins.apply(change) }
+  twins
+}
 
-  figures = Figures.of(plan)
-  for step, year in figures.forecasts[0].years {
+fn expect_same_forecast(model: Model, future: Future, forecast: Forecast) {
+  expect forecast.years.size == 10 and forecast.projections.size == model.areas.size
+  for step, year in model.years() {
+    found = forecast.years[step]
     var total = 0
-    for area in 0..2 {
-      for level in 0..4 {
-        expect figures.forecasts[0].projections[area][step][level]
-          == model.pupils(area, step, level)
-        total += model.pupils(area, step, level)
-      }
+    for grade in 0..4 {
+      pupils = model.areas.map(area => model.pupils(future, area, year, grade))
+      expect forecast.projections.map(each => Int(each[step][grade])) == pupils
+      expect found.grades[grade].at_school.map(each => Int(each))
+        == model.schools.map(school => model.pupils_at(future, school.name, year, grade))
+      expect found.grades[grade].unplaced == model.pupils_at(future, none, year, grade)
+      total += pupils.sum()
     }
 
-    expect year.pupils() == total
-    for school, balance in year.schools {
-      expect balance.needed == model.rooms_needed(school, step)
-        and balance.available == model.rooms[school][step]
-    }
+    expect found.pupils() == total
+    expect found.schools.map(each => (each.needed, each.available)) == model.schools.map(
+      school => (model.rooms_needed(future, school, year), future.rooms_available(school, year))
+    )
   }
+}
+
+fn Twins.expect_agreement(self) {
+  if @model.futures.any(future => @model.has_too_many(future)) {
+    expect Figures.of(@plan) fails forecast.TooManyPupils { .. }
+    return
+  }
+
+  figures = Figures.of(@plan)
+  expect figures.plan.scenario_names().join(",") == @model.futures.map(each => each.name).join(",")
+  for index, future in @model.futures {
+    expect_same_forecast(@model, future, figures.forecasts[index])
+  }
+}
+
+test "pupils and rooms match a plain model" (history: History, changes: List<Change>) {
+  twins_after(history, changes).expect_agreement()
+}
+
+// Among all the kinds of change, these two would seldom meet the same cell twice.
+test "so do many guesses about one neighborhood" (
+  history: History,
+  guesses: [Guess; 12],
+  last: Past,
+) {
+  twins_after(
+    history,
+    guesses.map(guess => Change.assume(1, 1, guess)) + [:count_between(2023, last)],
+  ).expect_agreement()
+}
+
+test "so do many reassignments of one neighborhood" (rezonings: [Rezoning; 10], closed: Pick?) {
+  var changes = rezonings.map(rezoning => Change.rezone(1, 1, rezoning))
+  if closed is some(school) { changes.push(:remove_school(school)) }
+  twins_after([[[20; 4]; 3]; 2], changes).expect_agreement()
+}
+
+test "a projection that runs away is refused, in any scenario" {
+  sparse: [[Few?; 4]; 3] = [[none; 4], [1; 4], [0, 40, 40, 40]]
+  twins = twins_after([sparse, [[none; 4]; 3]], [:assume(1, 0, :intake(2030, 2))])
+  expect twins.model.futures.map(future => twins.model.has_too_many(future)) == [false, true]
+  twins.expect_agreement()
 }

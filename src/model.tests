@@ -1,0 +1,139 @@
+// A plain model of a plan, written from SPEC.md and NOTES.md. It calls none of the program's code.
+// It keeps a value for every cell, follows one group at a time, and fills one classroom at a time.
+// Neighborhoods and schools go by their names, so nothing is renumbered when one is removed.
+
+pub data Building { name: Text, first: Int, last: Int, rooms: Int }
+pub data Extension { school: Text, rooms: Int, opens: Int }
+pub data Move { from: Int, school: Text }
+
+// A scenario. Its cells are keyed by neighborhood, and then by year and grade.
+pub data Future {
+  name: Text,
+  intakes: Map<(Text, Int), Int?> = Map(),
+  homes: Map<(Text, Int), Int?> = Map(),
+  overtypes: Map<(Text, Int, Int), Int?> = Map(),
+  // Each grade has its own moves, with the earliest first.
+  moves: Map<(Text, Int), List<Move>> = Map(),
+  limits: [Int; 13] = [25; 13],
+  yields: [Int; 13] = [30; 13],
+  wings: List<Extension> = [],
+}
+
+pub data Model {
+  first_year: Int = 2022,
+  last_year: Int = 2026,
+  last_grade: Int = 12,
+  areas: List<Text> = [],
+  schools: List<Building> = [],
+  counts: Map<(Text, Int, Int), Int?> = Map(),
+  futures: List<Future> = [Future { name: "Baseline" }],
+}
+
+pub fn Future.reassign(edit self, area: Text, grade: Int, move: Move) {
+  edit moves = @moves.get_or_insert((area, grade), [])
+  moves.retain(each => each.from < move.from)
+  moves.push(move)
+}
+
+pub fn Future.cancel(edit self, area: Text, year: Int, grade: Int) {
+  edit moves = @moves.get_or_insert((area, grade), [])
+  begun = moves.count(each => each.from <= year)
+  if begun > 0 { moves.remove(begun - 1) }
+}
+
+pub fn Model.close(edit self, school: Text) {
+  @schools.retain(each => each.name != school)
+  for edit future in @futures {
+    future.wings.retain(wing => wing.school != school)
+    for key in future.moves.keys() { future.moves[key].retain(move => move.school != school) }
+  }
+}
+
+fn Model.count(self, area: Text, year: Int, grade: Int) -> Int? {
+  try @counts.get((area, year, grade))
+}
+
+fn Future.new_homes(self, area: Text, year: Int) -> Int {
+  (@homes.get((area, year)) else none) else 0
+}
+
+// How many there were before and after moving up into this grade.
+fn Model.moved(self, areas: [Text], grade: Int) -> (Int, Int) {
+  var before = 0, after = 0
+  for area in areas {
+    for year in @first_year..@last_year {
+      if @count(area, year, grade - 1) is some(was)
+          and @count(area, year + 1, grade) is some(became) {
+        before += was
+        after += became
+      }
+    }
+  }
+
+  (before, after)
+}
+
+pub fn Model.thousandths(self, future: Future, area: Text, year: Int, grade: Int) -> Int {
+  if grade > @last_grade { return 0 }
+  if year == @last_year { return 1000 * (@count(area, year, grade) else 0) }
+  if future.overtypes.get((area, year, grade)) is some(some(typed)) { return 1000 * typed }
+  if grade == 0 {
+    var intake = @count(area, @last_year, 0) else 0, homes = 0
+    for earlier in @last_year + 1..=year {
+      if future.intakes.get((area, earlier)) is some(some(typed)) { intake = typed }
+      homes += future.new_homes(area, earlier)
+    }
+
+    return 1000 * intake + homes * future.yields[0]
+  }
+
+  var rate = @moved([area], grade)
+  if rate.0 < 30 { rate = @moved(@areas, grade) }
+  if rate.0 == 0 { rate = (1, 1) }
+  @thousandths(future, area, year - 1, grade - 1) * rate.1 / rate.0
+    + future.new_homes(area, year) * future.yields[grade]
+}
+
+pub fn Model.pupils(self, future: Future, area: Text, year: Int, grade: Int) -> Int {
+  (@thousandths(future, area, year, grade) + 500) / 1000
+}
+
+pub fn Model.years(self) -> List<Int> { List.filled_by(10, ahead => @last_year + 1 + ahead) }
+
+pub fn Model.grades(self) -> List<Int> { List.filled_by(@last_grade + 1, grade => grade) }
+
+pub fn Model.has_too_many(self, future: Future) -> Bool {
+  @areas.any(area => @years()
+    .any(year => @grades().any(grade => { @thousandths(future, area, year, grade) > 99_999_000 })))
+}
+
+pub fn Model.school_of(self, future: Future, area: Text, year: Int, grade: Int) -> Text? {
+  move = try (try future.moves.get((area, grade))).last_where(each => each.from <= year)
+  school = try @schools.first_where(each => each.name == move.school)
+  if school.first <= grade <= school.last { school.name } else { none }
+}
+
+// With no school, these are the pupils who have none.
+pub fn Model.pupils_at(self, future: Future, school: Text?, year: Int, grade: Int) -> Int {
+  @areas
+    .filter(area => @school_of(future, area, year, grade) == school)
+    .sum(area => @pupils(future, area, year, grade))
+}
+
+pub fn Model.rooms_needed(self, future: Future, school: Building, year: Int) -> Int {
+  var rooms = 0
+  for grade in @grades() {
+    var standing = @pupils_at(future, school.name, year, grade)
+    while standing > 0 {
+      (rooms, standing) = (rooms + 1, standing - future.limits[grade])
+    }
+  }
+
+  rooms
+}
+
+pub fn Future.rooms_available(self, school: Building, year: Int) -> Int {
+  school.rooms + @wings
+    .filter(wing => wing.school == school.name and wing.opens <= year)
+    .sum(wing => wing.rooms)
+}
