@@ -11,12 +11,38 @@ pub data Assignment { from: Year, grades: Span, school: Size }
 // One neighborhood's assignments. Where they overlap, the later in the list wins.
 pub data Zone { assignments: List<Assignment> = [] }
 
+// The school that a grade is assigned to in a year.
+pub spec fn assigned(assignments: [Assignment], year: Year, grade: Grade) -> Size? {
+  last = assignments.last() else return none
+  if last.from <= year and last.grades.first <= grade <= last.grades.last { return last.school }
+  assigned(assignments[..assignments.size - 1], year, grade)
+}
+
+// The school that a grade goes to, which is the one that it's assigned to if that teaches it.
+pub spec fn attended(zone: Zone, schools: [School], year: Year, grade: Grade) -> Size? {
+  school = assigned(zone.assignments, year, grade) else return none
+  found = schools.get(school) else return none
+  if found.grades.first <= grade <= found.grades.last { school } else { none }
+}
+
+proof fn assigned_in_join(a: [Assignment], b: [Assignment], year: Year, grade: Grade) {
+  about assigned(a + b, year, grade)
+  claim assigned(a + b, year, grade) == (assigned(b, year, grade) else assigned(a, year, grade))
+}
+
 fn Zone.position_in_effect(self, year: Year, grade: Grade) -> Size? {
+  claim if result is some(at) {
+    at < @assignments.size and assigned(@assignments, year, grade) == @assignments[at].school
+  } else {
+    assigned(@assignments, year, grade) is none
+  }
+
   @assignments.find_last_where(each => each.from <= year and each.grades.has(grade))
 }
 
 // Returns none if the grade isn't assigned, or if its school no longer teaches it.
 pub fn Zone.school_for(self, schools: [School], year: Year, grade: Grade) -> Size? {
+  claim result == attended(self, schools, year, grade)
   claim if result is some(school) { school < schools.size and schools[school].grades.has(grade) }
 
   school = @assignments[try @position_in_effect(year, grade)].school
@@ -25,6 +51,19 @@ pub fn Zone.school_for(self, schools: [School], year: Year, grade: Grade) -> Siz
 
 // What's left of an assignment when these grades are taken out of it.
 fn Assignment.apart_from(self, grades: Span) -> List<Assignment> {
+  claim every year: Year {
+    every grade: Grade {
+      assigned(result, year, grade)
+        == if grades.has(grade) { none } else { assigned([self], year, grade) }
+    }
+  }
+
+  claim every part in result {
+    part.school == @school
+      and part.from == @from
+      and (part.grades.last < grades.first or grades.last < part.grades.first)
+  }
+
   var parts = List<Assignment>()
   if @grades.first < grades.first {
     below = Span { first: @grades.first, last: min(@grades.last, grades.first - 1) }
@@ -42,8 +81,35 @@ fn Assignment.apart_from(self, grades: Span) -> List<Assignment> {
 // This replaces whatever was planned for those grades in later years. It's removed and not just
 // overruled, or it would come back when this one was canceled.
 pub fn Zone.assign(edit self, assignment: Assignment) {
+  // Those grades go to that school from that year on. Earlier years and other grades stay put.
+  claim every year: Year {
+    every grade: Grade {
+      assigned(@assignments, year, grade)
+        == if year >= assignment.from and assignment.grades.has(grade) {
+          assignment.school
+        } else {
+          assigned(old @assignments, year, grade)
+        }
+    }
+  }
+
+  // Nothing that it replaced is left to come back.
+  claim @assignments.last() == assignment
+  claim every each in @assignments[..@assignments.size - 1] {
+    each.from < assignment.from
+      or each.grades.last < assignment.grades.first
+      or assignment.grades.last < each.grades.first
+  }
+
   var kept = List<Assignment>()
-  for each in @assignments {
+  for at, each in @assignments {
+    invariant every year: Year {
+      every grade: Grade {
+        (year >= assignment.from and assignment.grades.has(grade))
+          or assigned(kept, year, grade) == assigned(@assignments[..at], year, grade)
+      }
+    }
+
     if each.from < assignment.from {
       kept.push(each)
     } else {
@@ -58,7 +124,25 @@ pub fn Zone.assign(edit self, assignment: Assignment) {
 // Cancels the assignment that's in effect, for these grades alone, so that the one before it
 // carries on.
 pub fn Zone.cancel(edit self, year: Year, grades: Span) {
+  // Those grades go where they would if it had never been made, and the others stay put.
+  claim if (old self).position_in_effect(year, grades.first) is some(at) {
+    every y: Year {
+      every grade: Grade {
+        assigned(@assignments, y, grade)
+          == if grades.has(grade) {
+            assigned((old @assignments).without(at), y, grade)
+          } else {
+            assigned(old @assignments, y, grade)
+          }
+      }
+    }
+  } else {
+    identical(self, old self)
+  }
+
   at = @position_in_effect(year, grades.first) else return
+  prove @assignments == @assignments[..at] + [@assignments[at]] + @assignments[at + 1..]
+  prove @assignments.without(at) == @assignments[..at] + @assignments[at + 1..]
   @assignments = @assignments[..at] + @assignments[at].apart_from(grades) + @assignments[at + 1..]
 }
 
@@ -70,19 +154,79 @@ pub fn Zone.forget_school(edit self, school: Size) {
   }
 }
 
+spec fn is_one_band(zone: Zone, schools: [School], band: Span) -> Bool {
+  (every school in schools { is_undivided(band, school.grades) })
+    and every each in zone.assignments { is_undivided(band, each.grades) }
+}
+
+// The band is all inside the span, or all outside it.
+spec fn is_undivided(band: Span, span: Span) -> Bool {
+  not (band.first < span.first <= band.last) and not (band.first <= span.last < band.last)
+}
+
+proof fn band_is_assigned_together(
+  assignments: [Assignment],
+  band: Span,
+  year: Year,
+  grade: Grade,
+) {
+  require band.has(grade) and every each in assignments { is_undivided(band, each.grades) }
+  claim assigned(assignments, year, grade) == assigned(assignments, year, band.first)
+}
+
 // Splits the grades into the longest runs that no school and no assignment divides, such as K-5,
 // 6-8 and 9-12. All the grades of a run go to the same school in any year.
 pub fn Zone.bands(self, schools: [School], last_grade: Grade) -> List<Span> {
+  // Each grade is in one band.
+  claim result.size > 0 and result[0].first == 0 and result[result.size - 1].last == last_grade
+  claim every at in 1..result.size { result[at].first == result[at - 1].last + 1 }
+  claim every band in result { is_one_band(self, schools, band) }
+
   spans = schools.map(school => school.grades) + @assignments.map(each => each.grades)
   var bands = List<Span>(), first = 0
-  for grade in 0..=last_grade {
+  for grade in 0..last_grade + 1 {
+    invariant first <= grade and (grade <= last_grade or first == grade)
+    invariant if bands.last() is some(band) {
+      bands[0].first == 0 and first == band.last + 1
+    } else {
+      first == 0
+    }
+
+    invariant every span in spans {
+      not (first < span.first <= grade) and not (first <= span.last < grade)
+    }
+
+    invariant every band in bands {
+      every span in spans { is_undivided(band, span) }
+    }
+
     if grade == last_grade or spans.any(span => span.last == grade or span.first == grade + 1) {
       bands.push(Span { first, last: grade })
       first = grade + 1
     }
   }
 
+  prove every at in 0..schools.size { spans[at] == schools[at].grades }
+  prove every at in 0..@assignments.size { spans[schools.size + at] == @assignments[at].grades }
   bands
+}
+
+// Zones shows a band's first grade, and that stands for all of them.
+pub proof fn a_band_goes_to_one_school(
+  zone: Zone,
+  schools: [School],
+  last_grade: Grade,
+  at: Size,
+  year: Year,
+  grade: Grade,
+) {
+  claim if zone.bands(schools, last_grade).get(at) is some(band) and band.has(grade) {
+    attended(zone, schools, year, grade) == attended(zone, schools, year, band.first)
+  }
+
+  if zone.bands(schools, last_grade).get(at) is some(band) and band.has(grade) {
+    band_is_assigned_together(zone.assignments, band, year, grade)
+  }
 }
 
 // One neighborhood's pupils in one grade and year.
