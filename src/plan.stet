@@ -23,6 +23,20 @@ pub fn Plan.new(last_counted: CountedYear) -> Plan {
 pub fn Plan.enter_fact(edit self, fact: Fact, text: Str) { @district.enter(fact, text) }
 
 pub fn Plan.add_neighborhood(edit self, take neighborhood: Neighborhood) {
+  // It comes last, and every scenario has nothing for it yet.
+  claim identical(@district, District { ..old @district, neighborhoods: @district.neighborhoods })
+  claim identical(@district.neighborhoods, old @district.neighborhoods + [old neighborhood])
+  claim @scenarios.size == old @scenarios.size
+  claim every at, was in old @scenarios {
+    identical(@scenarios[at], Scenario {
+      ..was,
+      outlooks: @scenarios[at].outlooks,
+      zones: @scenarios[at].zones,
+    })
+      and identical(@scenarios[at].outlooks, was.outlooks + [Outlook {}])
+      and @scenarios[at].zones == was.zones + [Zone {}]
+  }
+
   @district.neighborhoods.push(neighborhood)
   for edit scenario in @scenarios {
     scenario.outlooks.push(Outlook {})
@@ -33,6 +47,21 @@ pub fn Plan.add_neighborhood(edit self, take neighborhood: Neighborhood) {
 pub fn Plan.remove_neighborhood(edit self, index: Size) {
   require index < @district.neighborhoods.size
 
+  // The others keep their own counts, outlooks and zones, in every scenario.
+  claim identical(@district, District {
+    ..old @district,
+    neighborhoods: (old @district.neighborhoods).without(index),
+  })
+
+  claim @scenarios.size == old @scenarios.size
+  claim every at, was in old @scenarios {
+    identical(@scenarios[at], Scenario {
+      ..was,
+      outlooks: was.outlooks.without(index),
+      zones: was.zones.without(index),
+    })
+  }
+
   @district.neighborhoods.remove(index)
   for edit scenario in @scenarios {
     scenario.outlooks.remove(index)
@@ -40,11 +69,25 @@ pub fn Plan.remove_neighborhood(edit self, index: Size) {
   }
 }
 
-pub fn Plan.add_school(edit self, take school: School) { @district.schools.push(school) }
+pub fn Plan.add_school(edit self, take school: School) {
+  claim identical(@scenarios, old @scenarios)
+  claim identical(@district, District { ..old @district, schools: @district.schools })
+  claim @district.schools == old @district.schools + [old school]
+
+  @district.schools.push(school)
+}
 
 // Its wings, and the assignments to it, go from every scenario.
 pub fn Plan.remove_school(edit self, index: Size) {
   require index < @district.schools.size
+
+  claim identical(@district, District {
+    ..old @district,
+    schools: (old @district.schools).without(index),
+  })
+
+  claim @scenarios.size == old @scenarios.size
+  claim every at, was in old @scenarios { @scenarios[at].is_without_school(was, index) }
 
   for edit scenario in @scenarios { scenario.forget_school(index, @district.schools.size) }
   @district.schools.remove(index)
@@ -55,11 +98,20 @@ pub fn Plan.scenario_names(self) -> List<Name> { @scenarios.map(each => each.nam
 pub fn Plan.copy_scenario(edit self, index: Size, take name: Name) {
   require index < @scenarios.size
 
+  claim identical(@district, old @district)
+  claim identical(
+    @scenarios,
+    old @scenarios + [Scenario { ..(old @scenarios)[index], name: old name }],
+  )
+
   @scenarios.push(Scenario { ..@scenarios[index], name })
 }
 
 pub fn Plan.remove_scenario(edit self, index: Size) {
   require index < @scenarios.size and @scenarios.size > 1
+
+  claim identical(@district, old @district)
+    and identical(@scenarios, (old @scenarios).without(index))
 
   @scenarios.remove(index)
 }

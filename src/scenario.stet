@@ -31,14 +31,16 @@ fn Scenario.has_only_schools_below(self, count: Int) -> Bool {
     and @zones.all(zone => zone.assignments.all(each => each.school < count))
 }
 
+// A wing adds nothing before it opens, or to another school.
+pub spec fn wing_rooms(wings: [Wing], school: Size, year: Year) -> Int {
+  wings.filter(wing => wing.school == school and wing.opens <= year).sum(wing => wing.rooms)
+}
+
 // The classrooms that a school has in a year.
 pub fn Scenario.rooms_at(self, district: District, school: Size, year: Year) -> Int {
   require school < district.schools.size
 
-  // A wing adds nothing before it opens, or to another school.
-  claim result
-    == district.schools[school].rooms
-      + @wings.filter(wing => wing.school == school and wing.opens <= year).sum(wing => wing.rooms)
+  claim result == district.schools[school].rooms + wing_rooms(@wings, school, year)
 
   var rooms: Int = district.schools[school].rooms
   for wing in @wings {
@@ -48,12 +50,52 @@ pub fn Scenario.rooms_at(self, district: District, school: Size, year: Year) -> 
   rooms
 }
 
+// This is `before` without a school's wings and assignments. The rest follow their own schools.
+pub spec fn Scenario.is_without_school(self, before: Scenario, removed: Size) -> Bool {
+  identical(self, Scenario { ..before, zones: @zones, wings: @wings })
+    and @wings == before.wings
+      .filter(wing => wing.school != removed)
+      .map(wing => Wing { ..wing, school: zoning.renumbered(wing.school, removed) })
+    and @zones.size == before.zones.size
+    and every at in 0..@zones.size {
+      @zones[at].assignments == zoning.without_school(before.zones[at].assignments, removed)
+    }
+}
+
+// Removing a school takes no rooms and no pupils from another, and gives it no rooms.
+pub proof fn another_school_is_left_alone(
+  district: District,
+  before: Scenario,
+  after: Scenario,
+  removed: Size,
+  school: Size,
+  at: Size,
+  year: Year,
+  grade: Grade,
+) {
+  require removed < district.schools.size and school < district.schools.size and school != removed
+  require after.is_without_school(before, removed)
+
+  claim wing_rooms(after.wings, zoning.renumbered(school, removed), year)
+    == wing_rooms(before.wings, school, year)
+  claim if at < before.zones.size
+      and zoning.attended(before.zones[at], district.schools, year, grade) == school {
+    zoning.attended(after.zones[at], district.schools.without(removed), year, grade)
+      == zoning.renumbered(school, removed)
+  }
+
+  if at < before.zones.size {
+    zoning.other_schools_keep_their_grades(before.zones[at].assignments, removed, year, grade)
+  }
+}
+
 // Follows the removal of a school from the district's list of `count`.
 pub fn Scenario.forget_school(edit self, school: Size, count: Size) {
   require school < count and @has_only_schools_below(count)
 
   claim @has_only_schools_below(count - 1)
   claim @outlooks.size == old @outlooks.size and @zones.size == old @zones.size
+  claim @is_without_school(old self, school)
 
   for edit zone in @zones { zone.forget_school(school) }
   @wings.retain(wing => wing.school != school)

@@ -146,8 +146,37 @@ pub fn Zone.cancel(edit self, year: Year, grades: Span) {
   @assignments = @assignments[..at] + @assignments[at].apart_from(grades) + @assignments[at + 1..]
 }
 
+// Where a school is in the list, once another has been removed from it.
+pub spec fn renumbered(school: Size, removed: Size) -> Size {
+  if school > removed { school - 1 } else { school }
+}
+
+// The assignments to the other schools, in their order.
+pub spec fn without_school(assignments: [Assignment], removed: Size) -> [Assignment] {
+  assignments
+    .filter(each => each.school != removed)
+    .map(each => Assignment { ..each, school: renumbered(each.school, removed) })
+}
+
+// A grade that's assigned to another school stays with it, and one that has none gets none.
+pub proof fn other_schools_keep_their_grades(
+  assignments: [Assignment],
+  removed: Size,
+  year: Year,
+  grade: Grade,
+) {
+  claim if assigned(assignments, year, grade) is some(school) {
+    school == removed
+      or assigned(without_school(assignments, removed), year, grade) == renumbered(school, removed)
+  } else {
+    assigned(without_school(assignments, removed), year, grade) is none
+  }
+}
+
 // Follows the removal of a school from the district's list.
 pub fn Zone.forget_school(edit self, school: Size) {
+  claim @assignments == without_school(old @assignments, school)
+
   @assignments.retain(each => each.school != school)
   for edit each in @assignments {
     if each.school > school { each.school -= 1 }
