@@ -5,13 +5,15 @@ pub data Counts { by_year: Map<Year, [Count?; grade_count]> = Map() }
 
 pub fn Counts.get(self, year: Year, grade: Grade) -> Count? { (try @by_year.get(year))[grade] }
 
-pub fn Counts.set(edit self, year: Year, grade: Grade, count: Count?) {
-  claim @get(year, grade) == count
-  claim every y: Year {
-    every g: Grade {
-      (y == year and g == grade) or @get(y, g) == (old self).get(y, g)
-    }
+// This is `before`, except that one cell holds `count`.
+pub spec fn Counts.is_with(self, before: Counts, year: Year, grade: Grade, count: Count?) -> Bool {
+  @get(year, grade) == count and every y: Year {
+    every g: Grade { (y == year and g == grade) or @get(y, g) == before.get(y, g) }
   }
+}
+
+pub fn Counts.set(edit self, year: Year, grade: Grade, count: Count?) {
+  claim @is_with(old self, year, grade, count)
 
   edit row = @by_year.get_or_insert(year, [none; grade_count])
   row[grade] = count

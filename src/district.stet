@@ -28,7 +28,58 @@ pub fn District.neighborhood_names(self) -> List<Name> { @neighborhoods.map(each
 
 pub fn District.school_names(self) -> List<Name> { @schools.map(each => each.name) }
 
+spec fn District.is_with_neighborhood(
+  self,
+  before: District,
+  at: Size,
+  neighborhood: Neighborhood,
+) -> Bool {
+  at < before.neighborhoods.size and identical(self, District {
+    ..before,
+    neighborhoods: before.neighborhoods.with_item_at(at, neighborhood),
+  })
+}
+
+spec fn District.is_with_school(self, before: District, at: Size, school: School) -> Bool {
+  at < before.schools.size
+    and identical(self, District { ..before, schools: before.schools.with_item_at(at, school) })
+}
+
+// This is `before`, except that one cell holds what was typed. It doesn't say what a name becomes.
+pub spec fn District.has_entered(self, before: District, fact: Fact, text: Str) -> Bool {
+  match fact {
+    :count(at, year, grade) => typed.count_or_blank(text) returns count
+      and before.neighborhoods.get(at) is some(was)
+      and @neighborhoods.get(at) is some(now)
+      and @is_with_neighborhood(before, at, Neighborhood { ..was, history: now.history })
+      and now.history.is_with(was.history, year, grade, count)
+    :neighborhood_name(at) => before.neighborhoods.get(at) is some(was)
+      and @neighborhoods.get(at) is some(now)
+      and @is_with_neighborhood(before, at, Neighborhood { ..was, name: now.name })
+    :school_name(at) => before.schools.get(at) is some(was)
+      and @schools.get(at) is some(now)
+      and @is_with_school(before, at, School { ..was, name: now.name })
+    :school_grades(at) => typed.span(text) returns grades
+      and before.schools.get(at) is some(was)
+      and @is_with_school(before, at, School { ..was, grades })
+    :school_rooms(at) => typed.count(text) returns rooms
+      and before.schools.get(at) is some(was)
+      and @is_with_school(before, at, School { ..was, rooms })
+    :first_year => typed.counted_year(text) returns first
+      and identical(self, District { ..before, period: @period })
+      and @period.first == first
+      and @period.last == before.period.last
+    :last_year => typed.counted_year(text) returns last
+      and identical(self, District { ..before, period: @period })
+      and @period.first == before.period.first
+      and @period.last == last
+    :last_grade =>
+      typed.grade(text) returns last_grade and identical(self, District { ..before, last_grade })
+  }
+}
+
 pub fn District.enter(edit self, fact: Fact, text: Str) {
+  claim if succeeds { @has_entered(old self, fact, text) } else { identical(self, old self) }
   claim @neighborhoods.size == old @neighborhoods.size and @schools.size == old @schools.size
 
   match fact {

@@ -20,7 +20,17 @@ pub fn Plan.new(last_counted: CountedYear) -> Plan {
   Plan { district: District { period }, scenarios: [Scenario { name: "Baseline" }] }
 }
 
-pub fn Plan.enter_fact(edit self, fact: Fact, text: Str) { @district.enter(fact, text) }
+pub fn Plan.enter_fact(edit self, fact: Fact, text: Str) {
+  claim if succeeds {
+    @district.has_entered(old @district, fact, text)
+  } else {
+    identical(self, old self)
+  }
+
+  claim identical(@scenarios, old @scenarios)
+
+  @district.enter(fact, text)
+}
 
 pub fn Plan.add_neighborhood(edit self, take neighborhood: Neighborhood) {
   // It comes last, and every scenario has nothing for it yet.
@@ -129,6 +139,10 @@ pub fn Plan.rename_scenario(edit self, scenario: Size, text: Str) {
   require scenario < @scenarios.size
 
   claim @differs_only_in(old self, scenario)
+  claim identical(@scenarios[scenario], Scenario {
+    ..(old @scenarios)[scenario],
+    name: @scenarios[scenario].name,
+  })
 
   @scenarios[scenario].name = typed.name(text, @scenario_names(), scenario)
 }
@@ -137,19 +151,37 @@ pub fn Plan.enter_assumption(edit self, scenario: Size, assumption: Assumption, 
   require scenario < @scenarios.size
 
   claim @differs_only_in(old self, scenario)
+  claim if succeeds {
+    @scenarios[scenario].has_entered((old @scenarios)[scenario], assumption, text)
+  } else {
+    identical(self, old self)
+  }
+
+  // An overtype is only refused if it's neither a count nor a blank.
+  claim if assumption is :overtype(_, _, _) and typed.count_or_blank(text) returns _ { succeeds }
 
   @scenarios[scenario].enter(assumption, text)
+}
+
+// Nothing has changed but this neighborhood's zone in this scenario.
+spec fn Plan.differs_only_in_zone(self, before: Plan, scenario: Size, neighborhood: Size) -> Bool {
+  was = before.scenarios.get(scenario) else return false
+  now = @scenarios.get(scenario) else return false
+  zone = now.zones.get(neighborhood) else return false
+  @differs_only_in(before, scenario)
+    and neighborhood < was.zones.size
+    and identical(now, Scenario { ..was, zones: was.zones.with_item_at(neighborhood, zone) })
 }
 
 pub fn Plan.reassign(edit self, scenario: Size, neighborhood: Size, assignment: Assignment) {
   require scenario < @scenarios.size and neighborhood < @district.neighborhoods.size
   require assignment.school < @district.schools.size
 
-  claim @differs_only_in(old self, scenario)
-  claim identical(@scenarios[scenario], Scenario {
-    ..(old @scenarios)[scenario],
-    zones: @scenarios[scenario].zones,
-  })
+  claim @differs_only_in_zone(old self, scenario, neighborhood)
+  claim @scenarios[scenario].zones[neighborhood].is_reassigned(
+    (old @scenarios)[scenario].zones[neighborhood],
+    assignment,
+  )
 
   @scenarios[scenario].zones[neighborhood].assign(assignment)
 }
@@ -163,11 +195,12 @@ pub fn Plan.cancel_assignment(
 ) {
   require scenario < @scenarios.size and neighborhood < @district.neighborhoods.size
 
-  claim @differs_only_in(old self, scenario)
-  claim identical(@scenarios[scenario], Scenario {
-    ..(old @scenarios)[scenario],
-    zones: @scenarios[scenario].zones,
-  })
+  claim @differs_only_in_zone(old self, scenario, neighborhood)
+  claim @scenarios[scenario].zones[neighborhood].is_canceled(
+    (old @scenarios)[scenario].zones[neighborhood],
+    year,
+    grades,
+  )
 
   @scenarios[scenario].zones[neighborhood].cancel(year, grades)
 }
@@ -176,6 +209,12 @@ pub fn Plan.add_wing(edit self, scenario: Size, wing: Wing) {
   require scenario < @scenarios.size and wing.school < @district.schools.size
 
   claim @differs_only_in(old self, scenario)
+  claim identical(@scenarios[scenario], Scenario {
+    ..(old @scenarios)[scenario],
+    wings: @scenarios[scenario].wings,
+  })
+
+  claim @scenarios[scenario].wings == (old @scenarios)[scenario].wings + [wing]
 
   @scenarios[scenario].wings.push(wing)
 }
@@ -184,6 +223,10 @@ pub fn Plan.remove_wing(edit self, scenario: Size, index: Size) {
   require scenario < @scenarios.size and index < @scenarios[scenario].wings.size
 
   claim @differs_only_in(old self, scenario)
+  claim identical(@scenarios[scenario], Scenario {
+    ..(old @scenarios)[scenario],
+    wings: (old @scenarios)[scenario].wings.without(index),
+  })
 
   @scenarios[scenario].wings.remove(index)
 }

@@ -114,7 +114,88 @@ pub type Assumption =
   | wing_rooms(Size)
   | wing_opens(Size)
 
+// This is `before`, except that one neighborhood's overtype for one year and grade is `count`.
+pub spec fn Scenario.is_overtyped(
+  self,
+  before: Scenario,
+  at: Size,
+  year: Year,
+  grade: Grade,
+  count: Count?,
+) -> Bool {
+  @differs_only_in_outlook(before, at)
+    and identical(@outlooks[at], Outlook {
+      ..before.outlooks[at],
+      overtypes: @outlooks[at].overtypes,
+    })
+    and @outlooks[at].overtypes.is_with(before.outlooks[at].overtypes, year, grade, count)
+}
+
+spec fn Scenario.differs_only_in_outlook(self, before: Scenario, at: Size) -> Bool {
+  at < @outlooks.size and at < before.outlooks.size and identical(self, Scenario {
+    ..before,
+    outlooks: before.outlooks.with_item_at(at, @outlooks[at]),
+  })
+}
+
+spec fn is_with(
+  after: Map<Year, Count>,
+  before: Map<Year, Count>,
+  year: Year,
+  count: Count?,
+) -> Bool {
+  every y: Year {
+    after.get(y) == if y == year { count } else { before.get(y) }
+  }
+}
+
+// This is `before`, except that one cell holds what was typed.
+pub spec fn Scenario.has_entered(
+  self,
+  before: Scenario,
+  assumption: Assumption,
+  text: Str,
+) -> Bool {
+  match assumption {
+    :intake(at, year) => typed.count_or_blank(text) returns count
+      and @differs_only_in_outlook(before, at)
+      and identical(@outlooks[at], Outlook {
+        ..before.outlooks[at],
+        intakes: @outlooks[at].intakes,
+      })
+      and is_with(@outlooks[at].intakes, before.outlooks[at].intakes, year, count)
+    :new_homes(at, year) => typed.count_or_blank(text) returns count
+      and @differs_only_in_outlook(before, at)
+      and identical(@outlooks[at], Outlook {
+        ..before.outlooks[at],
+        new_homes: @outlooks[at].new_homes,
+      })
+      and is_with(@outlooks[at].new_homes, before.outlooks[at].new_homes, year, count)
+    :overtype(at, year, grade) =>
+      typed.count_or_blank(text) returns count and @is_overtyped(before, at, year, grade, count)
+    :class_limit(grade) => typed.class_limit(text) returns limit
+      and identical(self, Scenario { ..before, class_limits: @class_limits })
+      and @class_limits[..] == before.class_limits[..].with_item_at(grade, limit)
+    :pupils_from_homes(grade) => typed.count(text) returns count
+      and identical(self, Scenario { ..before, yields: @yields })
+      and @yields[..] == before.yields[..].with_item_at(grade, count)
+    :wing_rooms(at) => typed.count(text) returns rooms
+      and at < before.wings.size
+      and identical(self, Scenario {
+        ..before,
+        wings: before.wings.with_item_at(at, Wing { ..before.wings[at], rooms }),
+      })
+    :wing_opens(at) => typed.year(text) returns opens
+      and at < before.wings.size
+      and identical(self, Scenario {
+        ..before,
+        wings: before.wings.with_item_at(at, Wing { ..before.wings[at], opens }),
+      })
+  }
+}
+
 pub fn Scenario.enter(edit self, assumption: Assumption, text: Str) {
+  claim if succeeds { @has_entered(old self, assumption, text) } else { identical(self, old self) }
   claim @outlooks.size == old @outlooks.size and identical(@zones, old @zones)
   claim @wings.size == old @wings.size
   claim every at in 0..@wings.size { @wings[at].school == (old @wings)[at].school }
@@ -133,5 +214,7 @@ pub fn Scenario.enter(edit self, assumption: Assumption, text: Str) {
 }
 
 fn set_or_clear(edit by_year: Map<Year, Count>, year: Year, count: Count?) {
+  claim is_with(by_year, old by_year, year, count)
+
   if count is some(value) { by_year[year] = value } else { _ = by_year.swap_remove(year) }
 }

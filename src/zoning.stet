@@ -78,20 +78,21 @@ fn Assignment.apart_from(self, grades: Span) -> List<Assignment> {
   parts
 }
 
+// Those grades go to that school from that year on. Earlier years and other grades stay put.
+pub spec fn Zone.is_reassigned(self, before: Zone, assignment: Assignment) -> Bool {
+  every year: Year {
+    every grade: Grade {
+      moves = year >= assignment.from and assignment.grades.first <= grade <= assignment.grades.last
+      assigned(@assignments, year, grade)
+        == if moves { assignment.school } else { assigned(before.assignments, year, grade) }
+    }
+  }
+}
+
 // This replaces whatever was planned for those grades in later years. It's removed and not just
 // overruled, or it would come back when this one was canceled.
 pub fn Zone.assign(edit self, assignment: Assignment) {
-  // Those grades go to that school from that year on. Earlier years and other grades stay put.
-  claim every year: Year {
-    every grade: Grade {
-      assigned(@assignments, year, grade)
-        == if year >= assignment.from and assignment.grades.has(grade) {
-          assignment.school
-        } else {
-          assigned(old @assignments, year, grade)
-        }
-    }
-  }
+  claim @is_reassigned(old self, assignment)
 
   // Nothing that it replaced is left to come back.
   claim @assignments.last() == assignment
@@ -121,24 +122,28 @@ pub fn Zone.assign(edit self, assignment: Assignment) {
   @assignments = kept
 }
 
+// Those grades go where they would if the assignment that was in effect had never been made. The
+// other grades stay put.
+pub spec fn Zone.is_canceled(self, before: Zone, year: Year, grades: Span) -> Bool {
+  at = before.assignments.find_last_where(
+    each => each.from <= year and each.grades.first <= grades.first <= each.grades.last
+  ) else return identical(self, before)
+  every y: Year {
+    every grade: Grade {
+      assigned(@assignments, y, grade)
+        == if grades.first <= grade <= grades.last {
+          assigned(before.assignments.without(at), y, grade)
+        } else {
+          assigned(before.assignments, y, grade)
+        }
+    }
+  }
+}
+
 // Cancels the assignment that's in effect, for these grades alone, so that the one before it
 // carries on.
 pub fn Zone.cancel(edit self, year: Year, grades: Span) {
-  // Those grades go where they would if it had never been made, and the others stay put.
-  claim if (old self).position_in_effect(year, grades.first) is some(at) {
-    every y: Year {
-      every grade: Grade {
-        assigned(@assignments, y, grade)
-          == if grades.has(grade) {
-            assigned((old @assignments).without(at), y, grade)
-          } else {
-            assigned(old @assignments, y, grade)
-          }
-      }
-    }
-  } else {
-    identical(self, old self)
-  }
+  claim @is_canceled(old self, year, grades)
 
   at = @position_in_effect(year, grades.first) else return
   prove @assignments == @assignments[..at] + [@assignments[at]] + @assignments[at + 1..]
