@@ -4,9 +4,9 @@ import ./district { District }
 import ./growth { Rates }
 import ./outlook { Outlook, Yields }
 import ./rooms { Balance }
-import ./scenario { Scenario }
+import ./scenario { Scenario, wing_rooms }
 import ./units { Grade, Step, Year, grade_count, horizon }
-import ./zoning { Group, Placement }
+import ./zoning { Group, Placement, Zone }
 
 // One projected year. It has a placement for each grade, and a balance for each school.
 pub data YearForecast { grades: List<Placement>, schools: List<Balance> }
@@ -31,6 +31,13 @@ pub fn Forecast.of(district: District, scenario: Scenario) -> Forecast {
     }
   }
 
+  // Each school has its own pupils, the rooms that they need and the rooms that it has that year.
+  claim if succeeds {
+    every step in 0..horizon {
+      is_housed(result.years[step], district, scenario, result.projections, step)
+    }
+  }
+
   claim if succeeds {
     result.projections
       == project(district, learn_rates(district), scenario.outlooks, scenario.yields)
@@ -42,6 +49,9 @@ pub fn Forecast.of(district: District, scenario: Scenario) -> Forecast {
   for step in 0..horizon {
     invariant years.size == step
     invariant every done in 0..step { counts_everyone_once(years[done], projections, done) }
+    invariant every done in 0..step {
+      is_housed(years[done], district, scenario, projections, done)
+    }
 
     years.push(house(district, scenario, projections, step))
   }
@@ -87,6 +97,63 @@ spec fn counts_everyone_once(year: YearForecast, projections: [Pupils], step: St
   }
 }
 
+// The pupils of one grade whose neighborhoods go to this school in this year.
+spec fn pupils_at(
+  district: District,
+  zones: [Zone],
+  projections: [Pupils],
+  step: Step,
+  grade: Grade,
+  school: Size,
+) -> Int {
+  year = district.period.last + 1 + step
+  range_list(0, min(zones.size, projections.size)).sum(at => {
+    if zoning.attended(zones[at], district.schools, year, grade) == school {
+      projections[at][step][grade]
+    } else {
+      0
+    }
+  })
+}
+
+spec fn is_placed(
+  placement: Placement,
+  district: District,
+  zones: [Zone],
+  projections: [Pupils],
+  step: Step,
+  grade: Grade,
+) -> Bool {
+  placement.at_school.size == district.schools.size and every school in 0..district.schools.size {
+    placement.at_school[school] == pupils_at(district, zones, projections, step, grade, school)
+  }
+}
+
+spec fn is_housed(
+  year: YearForecast,
+  district: District,
+  scenario: Scenario,
+  projections: [Pupils],
+  step: Step,
+) -> Bool {
+  year.grades.size == grade_count
+    and year.schools.size == district.schools.size
+    and (every grade in 0..grade_count {
+      is_placed(year.grades[grade], district, scenario.zones, projections, step, grade)
+    })
+    and every school in 0..district.schools.size {
+      year.schools[school].needed == range_list(0, grade_count).sum(
+        grade => rooms.for_grade(
+          year.grades[grade].at_school.get(school) else 0,
+          scenario.class_limits[grade],
+        )
+      )
+        and year.schools[school].available
+          == district.schools[school].rooms
+            + wing_rooms(scenario.wings, school, district.period.last + 1 + step)
+    }
+}
+
 fn place_grade(
   district: District,
   scenario: Scenario,
@@ -94,6 +161,9 @@ fn place_grade(
   step: Step,
   grade: Grade,
 ) -> Placement {
+  require projections.size == scenario.zones.size
+
+  claim is_placed(result, district, scenario.zones, projections, step, grade)
   claim result.at_school.sum() + result.unplaced == projections.sum(pupils => pupils[step][grade])
 
   year = district.period.year_at(step)
@@ -112,6 +182,9 @@ fn house(
   projections: [Pupils],
   step: Step,
 ) -> YearForecast {
+  require projections.size == scenario.zones.size
+
+  claim is_housed(result, district, scenario, projections, step)
   claim counts_everyone_once(result, projections, step)
 
   grades =
@@ -144,16 +217,45 @@ pub proof fn zones_never_change_the_total(
   }
 }
 
-pub fn YearForecast.pupils(self) -> Int { @grades.sum(grade => grade.total()) }
+pub fn YearForecast.pupils(self) -> Int {
+  claim result == @grades.sum(grade => grade.at_school.sum() + grade.unplaced)
+
+  @grades.sum(grade => grade.total())
+}
 
 pub fn YearForecast.unplaced(self) -> Int { @grades.sum(grade => grade.unplaced) }
 
-pub fn YearForecast.shortage(self) -> Int { rooms.total_shortage(@schools) }
+pub fn YearForecast.shortage(self) -> Int {
+  claim result == @schools.sum(school => max(school.needed - school.available, 0))
+  claim (result > 0) == @schools.any(balance => is_short(balance))
+
+  rooms.total_shortage(@schools)
+}
+
+pub spec fn is_short(balance: Balance) -> Bool { balance.needed > balance.available }
 
 // The first year in which a school is short.
 pub fn Forecast.first_short(self, school: Size) -> Size? {
+  require @years.all(year => school < year.schools.size)
+
+  claim if result is some(first) {
+    first < @years.size and is_short(@years[first].schools[school])
+  }
+
+  claim every year in @years[..result else @years.size] { not is_short(year.schools[school]) }
+
   @years.find_where(year => year.schools[school].shortage() > 0)
 }
 
 // The first year in which any school is short.
-pub fn Forecast.first_shortage(self) -> Size? { @years.find_where(year => year.shortage() > 0) }
+pub fn Forecast.first_shortage(self) -> Size? {
+  claim if result is some(first) {
+    first < @years.size and @years[first].schools.any(balance => is_short(balance))
+  }
+
+  claim every year in @years[..result else @years.size] {
+    every balance in year.schools { not is_short(balance) }
+  }
+
+  @years.find_where(year => year.shortage() > 0)
+}

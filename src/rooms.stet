@@ -25,9 +25,18 @@ pub fn for_school(pupils: [Size; grade_count], limits: ClassLimits) -> Int {
 pub data Balance { needed: Int, available: Int }
 
 // This is negative if the school is short.
-pub fn Balance.spare(self) -> Int { @available - @needed }
+pub fn Balance.spare(self) -> Int {
+  claim @needed + result == @available
 
-pub fn Balance.shortage(self) -> Int { max(@needed - @available, 0) }
+  @available - @needed
+}
+
+// The fewest rooms that would have to be added.
+pub fn Balance.shortage(self) -> Int {
+  claim if @needed > @available { @available + result == @needed } else { result == 0 }
+
+  max(@needed - @available, 0)
+}
 
 // The rooms that the district lacks. A spare room can't be carried to another school.
 pub fn total_shortage(schools: [Balance]) -> Int {
