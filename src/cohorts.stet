@@ -42,6 +42,12 @@ pub spec fn projected(drivers: Drivers, overtypes: Overtypes, step: Int, grade: 
   (exact(drivers, overtypes, step, grade) + 500) / 1000
 }
 
+pub spec fn runs_away(drivers: Drivers, overtypes: Overtypes) -> Bool {
+  any s in 0..horizon {
+    any g in 0..grade_count { exact(drivers, overtypes, s, g) > 99_999_000 }
+  }
+}
+
 fn move_up(group: Parts, rate: Rate, arrivals: Size) -> Parts? {
   claim if result is some(parts) { parts == group * rate.after / rate.before + arrivals }
   claim (result is none) == (group * rate.after / rate.before + arrivals > max_count * 1000)
@@ -91,6 +97,9 @@ pub fn project(drivers: Drivers, overtypes: Overtypes) -> Pupils {
       every g in 0..grade_count { result[s][g] == projected(drivers, overtypes, s, g) }
     }
   }
+
+  // It's only refused if a grade would pass the largest count.
+  claim if fails { runs_away(drivers, overtypes) }
 
   var pupils: Pupils = [[0; grade_count]; horizon]
   var groups: [Parts; grade_count] = [0; grade_count]

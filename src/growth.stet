@@ -18,8 +18,61 @@ pub const steady = Rate { before: 1, after: 1, source: :assumed }
 
 data Evidence { before: Size = 0, after: Size = 0 }
 
+// Whether a group was counted both in this year, in the grade below, and in the next, in `grade`.
+spec fn was_followed(history: Counts, year: Int, grade: Int) -> Bool {
+  count_in(history, year, grade - 1) is not none and count_in(history, year + 1, grade) is not none
+}
+
+spec fn count_in(history: Counts, year: Int, grade: Int) -> Int? {
+  if not (units.min_year <= year <= units.max_year and 0 <= grade < grade_count) { return none }
+  count = history.get(year, grade) else return none
+  count
+}
+
+spec fn moved_from(history: Counts, period: Period, grade: Grade) -> Int {
+  range_list(period.first, period.last).sum(year => if was_followed(history, year, grade) {
+    count_in(history, year, grade - 1) else 0
+  } else {
+    0
+  })
+}
+
+spec fn moved_into(history: Counts, period: Period, grade: Grade) -> Int {
+  range_list(period.first, period.last).sum(year => if was_followed(history, year, grade) {
+    count_in(history, year + 1, grade) else 0
+  } else {
+    0
+  })
+}
+
+// The rate is the neighborhood's own once that rests on 30 pupils, and until then the district's.
+// With nothing to learn from, it's 100%.
+pub spec fn is_learned(
+  rate: Rate,
+  own: Counts,
+  histories: [Counts],
+  period: Period,
+  grade: Grade,
+) -> Bool {
+  district = histories.sum(history => moved_from(history, period, grade))
+  if moved_from(own, period, grade) >= 30 {
+    rate.source is :neighborhood
+      and rate.before == moved_from(own, period, grade)
+      and rate.after == moved_into(own, period, grade)
+  } else if district > 0 {
+    rate.source is :district
+      and rate.before == district
+      and rate.after == histories.sum(history => moved_into(history, period, grade))
+  } else {
+    rate.source is :assumed and rate.before == rate.after
+  }
+}
+
 // Adds up the groups that were counted both in `grade` and, a year earlier, in the grade below.
 fn evidence(history: Counts, period: Period, grade: Grade) -> Evidence {
+  claim result.before == moved_from(history, period, grade)
+  claim result.after == moved_into(history, period, grade)
+
   var total = Evidence {}
   if grade == 0 { return total }
   for year in period.first..period.last {
@@ -45,12 +98,34 @@ fn choose(own: Evidence, district: Evidence) -> Rate {
 // Returns the rates of each neighborhood.
 pub fn learn(histories: [Counts], period: Period) -> List<Rates> {
   claim result.size == histories.size
+  claim every at, own in histories {
+    every grade in 1..grade_count { is_learned(result[at][grade], own, histories, period, grade) }
+  }
 
   var rates: List<Rates> = List.filled(histories.size, [steady; grade_count])
   for grade in 1..grade_count {
+    invariant rates.size == histories.size
+    invariant every at, own in histories {
+      every done in 1..grade { is_learned(rates[at][done], own, histories, period, done) }
+    }
+
     found = histories.map(history => evidence(history, period, grade))
     district = Evidence { before: found.sum(own => own.before), after: found.sum(own => own.after) }
-    for index, own in found { rates[index][grade] = choose(own, district) }
+    prove district.before == histories.sum(history => moved_from(history, period, grade))
+    prove district.after == histories.sum(history => moved_into(history, period, grade))
+    spec earlier = rates
+    for index, own in found {
+      invariant rates.size == histories.size
+      invariant every at in 0..histories.size {
+        every done in 1..grade { rates[at][done] == earlier[at][done] }
+      }
+
+      invariant every at in 0..index {
+        is_learned(rates[at][grade], histories[at], histories, period, grade)
+      }
+
+      rates[index][grade] = choose(own, district)
+    }
   }
 
   rates

@@ -16,9 +16,36 @@ pub data Outlook {
   overtypes: Counts = Counts {},
 }
 
+// Step -1 is the last counted year.
+spec fn Outlook.intake_in(self, history: Counts, period: Period, step: Int) -> Int {
+  if not (0 <= step < horizon) { return history.get(period.last, 0) else 0 }
+  if @intakes.get(period.last + 1 + step) is some(typed) { return typed }
+  @intake_in(history, period, step - 1)
+}
+
+spec fn Outlook.homes_in(self, period: Period, step: Int) -> Int {
+  if 0 <= step < horizon { @new_homes.get(period.last + 1 + step) else 0 } else { 0 }
+}
+
+// Who joins a grade without moving up into it, in thousandths of a pupil.
+spec fn Outlook.joining(
+  self,
+  history: Counts,
+  yields: Yields,
+  period: Period,
+  step: Step,
+  grade: Grade,
+) -> Int {
+  if grade > 0 { return @homes_in(period, step) * yields[grade] }
+  @intake_in(history, period, step) * 1000
+    + range_list(0, step + 1).sum(s => @homes_in(period, s)) * yields[0]
+}
+
 // The kindergartners expected from the homes that are already there. A blank year repeats the year
 // before it.
 pub fn Outlook.intake(self, history: Counts, period: Period, step: Step) -> Count {
+  claim result == @intake_in(history, period, step)
+
   for earlier in reverse 0..step + 1 {
     if @intakes.get(period.year_at(earlier)) is some(intake) { return intake }
   }
@@ -34,6 +61,14 @@ pub fn Outlook.drivers(
   period: Period,
   last_grade: Grade,
 ) -> Drivers {
+  claim result.rates == rates and result.last_grade == last_grade
+  claim every g in 0..grade_count { result.counted[g] == (history.get(period.last, g) else 0) }
+  claim every s in 0..horizon {
+    every g in 0..grade_count {
+      result.arrivals[s][g] == @joining(history, yields, period, s, g)
+    }
+  }
+
   // The screen warns of blanks in the last counted year, since they're taken as nobody.
   var counted: [Count; grade_count] = [0; grade_count]
   for grade in 0..grade_count { counted[grade] = history.get(period.last, grade) else 0 }
@@ -42,10 +77,24 @@ pub fn Outlook.drivers(
   // kindergarten every year from then on.
   var arrivals: [[Size; grade_count]; horizon] = [[0; grade_count]; horizon], homes_so_far = 0
   for step in 0..horizon {
+    invariant homes_so_far == range_list(0, step).sum(s => @homes_in(period, s))
+    invariant every s in 0..step {
+      every g in 0..grade_count { arrivals[s][g] == @joining(history, yields, period, s, g) }
+    }
+
     homes = @new_homes.get(period.year_at(step)) else 0
     homes_so_far += homes
     arrivals[step][0] = @intake(history, period, step) * parts_per_pupil + homes_so_far * yields[0]
-    for grade in 1..grade_count { arrivals[step][grade] = homes * yields[grade] }
+    prove homes_so_far == range_list(0, step + 1).sum(s => @homes_in(period, s))
+    spec earlier = arrivals
+    for grade in 1..grade_count {
+      invariant every s in 0..step { arrivals[s] == earlier[s] }
+      invariant every g in 0..grade {
+        arrivals[step][g] == @joining(history, yields, period, step, g)
+      }
+
+      arrivals[step][grade] = homes * yields[grade]
+    }
   }
 
   Drivers { counted, rates, arrivals, last_grade }
