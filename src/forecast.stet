@@ -1,5 +1,5 @@
 // Ten years of pupils and classrooms, for one scenario.
-import ./cohorts { Pupils }
+import ./cohorts { Drivers, Pupils }
 import ./district { District }
 import ./growth { Rates }
 import ./outlook { Outlook, Yields }
@@ -43,6 +43,29 @@ pub fn Forecast.of(district: District, scenario: Scenario) -> Forecast {
       == project(district, learn_rates(district), scenario.outlooks, scenario.yields)
   }
 
+  // Each neighborhood is projected from its own counts, rates and outlook.
+  claim if succeeds { result.rates == learn_rates(district) }
+  claim if succeeds {
+    result.projections.size == district.neighborhoods.size
+      and every at in 0..district.neighborhoods.size {
+        is_projected(
+          result.projections[at],
+          district,
+          at,
+          result.rates,
+          scenario.outlooks,
+          scenario.yields,
+        )
+      }
+  }
+
+  // It's only refused if a grade would pass the largest count.
+  claim if fails {
+    any at in 0..district.neighborhoods.size {
+      runs_away(district, at, learn_rates(district), scenario.outlooks, scenario.yields)
+    }
+  }
+
   rates = learn_rates(district)
   projections = project(district, rates, scenario.outlooks, scenario.yields)
   var years = List<YearForecast>()
@@ -60,7 +83,65 @@ pub fn Forecast.of(district: District, scenario: Scenario) -> Forecast {
 }
 
 fn learn_rates(district: District) -> List<Rates> {
+  claim result.size == district.neighborhoods.size
+  claim every at, own in district.neighborhoods {
+    every grade in 1..grade_count {
+      growth.is_learned(
+        result[at][grade],
+        own.history,
+        district.neighborhoods.map(each => each.history),
+        district.period,
+        grade,
+      )
+    }
+  }
+
   growth.learn(district.neighborhoods.map(each => each.history), district.period)
+}
+
+spec fn drivers_of(
+  district: District,
+  at: Size,
+  rates: [Rates],
+  outlooks: [Outlook],
+  yields: Yields,
+) -> Drivers? {
+  history = (try district.neighborhoods.get(at)).history
+  (try outlooks.get(at)).drivers(
+    history,
+    try rates.get(at),
+    yields,
+    district.period,
+    district.last_grade,
+  )
+}
+
+spec fn is_projected(
+  pupils: Pupils,
+  district: District,
+  at: Size,
+  rates: [Rates],
+  outlooks: [Outlook],
+  yields: Yields,
+) -> Bool {
+  drivers = drivers_of(district, at, rates, outlooks, yields) else return false
+  overtypes = outlooks[at].overtypes_after(district.period)
+  every step in 0..horizon {
+    every grade in 0..grade_count {
+      pupils[step][grade] == cohorts.projected(drivers, overtypes, step, grade)
+    }
+  }
+}
+
+spec fn runs_away(
+  district: District,
+  at: Size,
+  rates: [Rates],
+  outlooks: [Outlook],
+  yields: Yields,
+) -> Bool {
+  drivers = drivers_of(district, at, rates, outlooks, yields) else return false
+  cohorts.runs_away(drivers, outlooks[at].overtypes_after(district.period))
 }
 
 fn project(
@@ -69,6 +150,16 @@ fn project(
   outlooks: [Outlook],
   yields: Yields,
 ) -> List<Pupils> {
+  claim if succeeds {
+    result.size == district.neighborhoods.size and every at in 0..district.neighborhoods.size {
+      is_projected(result[at], district, at, rates, outlooks, yields)
+    }
+  }
+
+  claim if fails {
+    any at in 0..district.neighborhoods.size { runs_away(district, at, rates, outlooks, yields) }
+  }
+
   var projections = List<Pupils>()
   for index, neighborhood in district.neighborhoods {
     expected = outlooks[index]
