@@ -1,12 +1,14 @@
 // Ten years of pupils and classrooms, for one scenario.
+part guarantees
+
 import ./cohorts { Drivers, Pupils }
 import ./district { District }
 import ./growth { Rates }
 import ./outlook { Outlook, Yields }
 import ./rooms { Balance }
 import ./scenario { Scenario, wing_rooms }
-import ./units { Grade, Step, Year, grade_count, horizon }
-import ./zoning { Group, Placement, Zone }
+import ./units { Count, Grade, Step, Year, grade_count, horizon }
+import ./zoning { Assignment, Group, Placement, Zone }
 
 // One projected year. It has a placement for each grade, and a balance for each school.
 pub data YearForecast { grades: List<Placement>, schools: List<Balance> }
@@ -290,22 +292,6 @@ fn house(
   })
 
   YearForecast { grades, schools }
-}
-
-// Two scenarios that differ only in their zones have the same pupils in each grade in each year.
-pub proof fn zones_never_change_the_total(
-  district: District,
-  a: Scenario,
-  b: Scenario,
-  step: Step,
-  grade: Grade,
-) {
-  require a.fits(district) and b.fits(district)
-  require identical(b, Scenario { ..a, zones: b.zones })
-
-  claim if Forecast.of(district, a) returns before and Forecast.of(district, b) returns after {
-    before.years[step].grades[grade].total() == after.years[step].grades[grade].total()
-  }
 }
 
 pub fn YearForecast.pupils(self) -> Int {

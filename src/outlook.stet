@@ -100,6 +100,31 @@ pub fn Outlook.drivers(
   Drivers { counted, rates, arrivals, last_grade }
 }
 
+pub proof fn drivers_ignore_overtypes(
+  a: Outlook,
+  b: Outlook,
+  history: Counts,
+  rates: Rates,
+  yields: Yields,
+  period: Period,
+  last_grade: Grade,
+) {
+  require identical(b, Outlook { ..a, overtypes: b.overtypes })
+
+  claim a.drivers(history, rates, yields, period, last_grade)
+    == b.drivers(history, rates, yields, period, last_grade)
+
+  prove every s in 0..horizon {
+    a.intake_in(history, period, s) == b.intake_in(history, period, s)
+  }
+
+  prove every s in 0..horizon {
+    every g in 0..grade_count {
+      a.joining(history, yields, period, s, g) == b.joining(history, yields, period, s, g)
+    }
+  }
+}
+
 pub fn Outlook.overtypes_after(self, period: Period) -> Overtypes {
   claim every s in 0..horizon {
     every g in 0..grade_count { result[s][g] == @overtypes.get(period.last + 1 + s, g) }

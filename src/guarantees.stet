@@ -1,0 +1,206 @@
+// What a planner can rely on, proved of whole forecasts. Nothing here runs.
+part of forecast
+
+// Two scenarios that differ only in their zones have the same pupils in each grade in each year.
+pub proof fn zones_never_change_the_total(
+  district: District,
+  a: Scenario,
+  b: Scenario,
+  step: Step,
+  grade: Grade,
+) {
+  require a.fits(district) and b.fits(district)
+  require identical(b, Scenario { ..a, zones: b.zones })
+
+  claim if Forecast.of(district, a) returns before and Forecast.of(district, b) returns after {
+    before.years[step].grades[grade].total() == after.years[step].grades[grade].total()
+  }
+}
+
+// Reassigning a neighborhood takes its pupils from their old school and gives them to the new one.
+// No other school's pupils change, and nor do earlier years or other grades.
+pub proof fn a_reassignment_moves_just_its_pupils(
+  district: District,
+  a: Scenario,
+  b: Scenario,
+  at: Size,
+  assignment: Assignment,
+  step: Step,
+  grade: Grade,
+  school: Size,
+) {
+  require a.fits(district) and b.fits(district)
+  require at < a.zones.size
+    and school < district.schools.size
+    and assignment.school < district.schools.size
+  require identical(b, Scenario { ..a, zones: a.zones.with_item_at(at, b.zones[at]) })
+  require b.zones[at].is_reassigned(a.zones[at], assignment)
+  require district.schools[assignment.school].grades.covers(assignment.grades)
+
+  spec year = district.period.last + 1 + step
+  claim if Forecast.of(district, a) returns before and Forecast.of(district, b) returns after {
+    moved = if year >= assignment.from and assignment.grades.has(grade) {
+      before.projections[at][step][grade]
+    } else {
+      0
+    }
+
+    left = if zoning.attended(a.zones[at], district.schools, year, grade) == school {
+      moved
+    } else {
+      0
+    }
+
+    came = if assignment.school == school { moved } else { 0 }
+    after.years[step].grades[grade].at_school[school]
+      == before.years[step].grades[grade].at_school[school] - left + came
+  }
+
+  if Forecast.of(district, a) returns before and Forecast.of(district, b) returns after {
+    prove after.projections == before.projections
+    prove is_housed(before.years[step], district, a, before.projections, step)
+    prove is_housed(after.years[step], district, b, before.projections, step)
+    only_one_zone_differs(district, a.zones, b.zones, before.projections, at, step, grade, school)
+  }
+}
+
+proof fn only_one_zone_differs(
+  district: District,
+  a: [Zone],
+  b: [Zone],
+  projections: [Pupils],
+  at: Size,
+  step: Step,
+  grade: Grade,
+  school: Size,
+) {
+  require at < a.size and a.size == b.size and a.size == projections.size
+  require every other in 0..a.size { other == at or a[other] == b[other] }
+
+  spec year = district.period.last + 1 + step
+  claim pupils_at(district, b, projections, step, grade, school)
+      - pupils_at(district, a, projections, step, grade, school)
+    == (if zoning.attended(b[at], district.schools, year, grade) == school {
+      projections[at][step][grade]
+    } else {
+      0
+    })
+      - (if zoning.attended(a[at], district.schools, year, grade) == school {
+        projections[at][step][grade]
+      } else {
+        0
+      })
+
+  sum_differs_at(
+    range_list(0, a.size),
+    at,
+    each => if zoning.attended(a[each], district.schools, year, grade) == school {
+      projections[each][step][grade]
+    } else {
+      0
+    },
+    each => if zoning.attended(b[each], district.schools, year, grade) == school {
+      projections[each][step][grade]
+    } else {
+      0
+    },
+  )
+}
+
+// Typing, changing or clearing an overtype changes no earlier year, no other group and no other
+// neighborhood.
+pub proof fn an_overtype_stays_in_its_group(
+  district: District,
+  a: Scenario,
+  b: Scenario,
+  at: Size,
+  step: Step,
+  grade: Grade,
+  count: Count?,
+  other: Size,
+  s: Step,
+  g: Grade,
+) {
+  require a.fits(district) and b.fits(district) and other < district.neighborhoods.size
+  require b.is_overtyped(a, at, district.period.year_at(step), grade, count)
+  require other != at or s < step or s - step != g - grade
+
+  claim if Forecast.of(district, a) returns before and Forecast.of(district, b) returns after {
+    after.projections[other][s][g] == before.projections[other][s][g]
+  }
+
+  if Forecast.of(district, a) returns before and Forecast.of(district, b) returns after {
+    prove before.rates == after.rates
+    prove is_projected(
+      before.projections[other],
+      district,
+      other,
+      before.rates,
+      a.outlooks,
+      a.yields,
+    )
+    prove is_projected(
+      after.projections[other],
+      district,
+      other,
+      before.rates,
+      b.outlooks,
+      a.yields,
+    )
+    if other == at
+        and drivers_of(district, at, before.rates, a.outlooks, a.yields) is some(drivers) {
+      outlook.drivers_ignore_overtypes(
+        a.outlooks[at],
+        b.outlooks[at],
+        district.neighborhoods[at].history,
+        before.rates[at],
+        a.yields,
+        district.period,
+        district.last_grade,
+      )
+      prove drivers_of(district, at, before.rates, b.outlooks, a.yields) == drivers
+      cohorts.overtype_stays_in_its_group(
+        drivers,
+        a.outlooks[at].overtypes_after(district.period),
+        b.outlooks[at].overtypes_after(district.period),
+        step,
+        grade,
+        s,
+        g,
+      )
+    }
+  }
+}
+
+// An overtype is shown as typed, and the group's next year is worked out from it.
+pub proof fn an_overtype_is_used(
+  district: District,
+  scenario: Scenario,
+  at: Size,
+  step: Step,
+  grade: Grade,
+  count: Count,
+) {
+  require scenario.fits(district)
+    and at < district.neighborhoods.size
+    and grade <= district.last_grade
+
+  spec expected = scenario.outlooks[at]
+  spec year = district.period.last + 1 + step
+
+  require expected.overtypes.get(year, grade) == count
+
+  claim if Forecast.of(district, scenario) returns made {
+    made.projections[at][step][grade] == count
+  }
+
+  claim if Forecast.of(district, scenario) returns made
+      and step + 1 < horizon
+      and grade < district.last_grade
+      and expected.overtypes.get(year + 1, grade + 1) is none {
+    rate = made.rates[at][grade + 1]
+    newcomers = (expected.new_homes.get(year + 1) else 0) * scenario.yields[grade + 1]
+    made.projections[at][step + 1][grade + 1]
+      == (count * 1000 * rate.after / rate.before + newcomers + 500) / 1000
+  }
+}
