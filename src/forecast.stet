@@ -6,7 +6,7 @@ import ./district { District }
 import ./growth { Rates }
 import ./outlook { Outlook, Yields }
 import ./rooms { Balance }
-import ./scenario { Scenario, wing_rooms }
+import ./scenario { Scenario, Wing, wing_rooms }
 import ./units { Count, Grade, Step, Year, grade_count, horizon }
 import ./zoning { Assignment, Group, Placement, Zone }
 

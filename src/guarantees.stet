@@ -204,3 +204,95 @@ pub proof fn an_overtype_is_used(
       == (count * 1000 * rate.after / rate.before + newcomers + 500) / 1000
   }
 }
+
+// However a school shares out its rooms, with one grade to a room, it can't seat everyone in fewer
+// than it's said to need. So a shortage is never a false alarm.
+pub proof fn no_room_is_asked_for_needlessly(
+  district: District,
+  scenario: Scenario,
+  step: Step,
+  school: Size,
+  given: [Size; grade_count],
+) {
+  require scenario.fits(district) and school < district.schools.size
+
+  claim if Forecast.of(district, scenario) returns made
+      and seats_everyone(given, made.years[step], school, scenario.class_limits) {
+    made.years[step].schools[school].needed <= range_list(0, grade_count).sum(grade => given[grade])
+  }
+}
+
+// In every year before the one that's named as the first shortage, each school can seat all its
+// pupils in its own rooms and the wings that have opened.
+pub proof fn no_shortage_is_hidden(
+  district: District,
+  scenario: Scenario,
+  step: Step,
+  school: Size,
+) {
+  require scenario.fits(district) and school < district.schools.size
+
+  claim if Forecast.of(district, scenario) returns made
+      and step < (made.first_shortage() else horizon) {
+    given = rooms_by_grade(made.years[step], school, scenario.class_limits)
+    seats_everyone(given, made.years[step], school, scenario.class_limits)
+      and given.sum()
+        <= district.schools[school].rooms
+          + wing_rooms(scenario.wings, school, district.period.last + 1 + step)
+  }
+}
+
+spec fn rooms_by_grade(year: YearForecast, school: Size, limits: rooms.ClassLimits) -> [Size] {
+  range_list(0, grade_count).map(
+    grade => rooms.for_grade(year.grades.get(grade)?.at_school.get(school) else 0, limits[grade])
+  )
+}
+
+// `given` has the rooms of each grade.
+spec fn seats_everyone(
+  given: [Size],
+  year: YearForecast,
+  school: Size,
+  limits: rooms.ClassLimits,
+) -> Bool {
+  given.size == grade_count and year.grades.size == grade_count and every grade in 0..grade_count {
+    year.grades[grade].at_school.get(school) is some(pupils)
+      and pupils <= given[grade] * limits[grade]
+  }
+}
+
+// Delaying a wing takes its rooms from its own school until it opens, and changes nothing else.
+pub proof fn a_delay_takes_just_the_wings_rooms(
+  district: District,
+  a: Scenario,
+  b: Scenario,
+  at: Size,
+  opens: Year,
+  step: Step,
+  school: Size,
+) {
+  require a.fits(district) and b.fits(district) and school < district.schools.size
+  require at < a.wings.size and opens >= a.wings[at].opens
+  require identical(b, Scenario {
+    ..a,
+    wings: a.wings.with_item_at(at, Wing { ..a.wings[at], opens }),
+  })
+
+  spec wing = a.wings[at]
+  spec is_missed = wing.school == school and wing.opens <= district.period.last + 1 + step < opens
+  claim if Forecast.of(district, a) returns before and Forecast.of(district, b) returns after {
+    (was, now) = (before.years[step].schools[school], after.years[step].schools[school])
+    now.needed == was.needed
+      and now.available == was.available - if is_missed { wing.rooms } else { 0 }
+  }
+
+  if Forecast.of(district, a) returns before and Forecast.of(district, b) returns after {
+    prove after.projections == before.projections
+    prove is_housed(before.years[step], district, a, before.projections, step)
+    prove is_housed(after.years[step], district, b, before.projections, step)
+    prove every grade in 0..grade_count {
+      after.years[step].grades[grade].at_school.get(school)
+        == before.years[step].grades[grade].at_school.get(school)
+    }
+  }
+}
