@@ -11,6 +11,8 @@ pub type Figures { pub readonly plan: Plan, pub readonly forecasts: List<Forecas
   }
 
 pub fn Figures.of(take plan: Plan) -> Figures {
+  claim if succeeds { identical(result.plan, old plan) }
+
   var forecasts = List<Forecast>()
   for scenario in plan.scenarios { forecasts.push(Forecast.of(plan.district, scenario)) }
   Figures { plan, forecasts }

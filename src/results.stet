@@ -1,6 +1,6 @@
 // The sheets that show a scenario's classrooms. Nothing is typed into these.
 import ./district { District }
-import ./forecast { Forecast, YearForecast }
+import ./forecast { Forecast, YearForecast, is_short }
 import ./rooms { Balance }
 import ./scenario { Scenario }
 import ./sheet { Cell, Row, Sheet, Tone }
@@ -12,7 +12,15 @@ pub fn year_columns(district: District) -> List<Text> {
 
 pub fn number(value: Int, tone: Tone = :plain) -> Cell { Cell { text: "{value}", tone } }
 
+// The cell has the spare rooms, and is marked just when that's a shortage.
+spec fn shows_balance(cell: Cell, balance: Balance) -> Bool {
+  cell.text.bytes == signed_decimal(balance.available - balance.needed)
+    and (cell.tone is :short) == is_short(balance)
+}
+
 fn balance_cell(balance: Balance) -> Cell {
+  claim shows_balance(result, balance)
+
   spare = balance.spare()
   number(spare, if spare < 0 { :short } else if spare == 0 { :tight } else { :plain })
 }
@@ -37,10 +45,37 @@ fn unplaced_row(label: Str, forecast: Forecast) -> Row? {
   yearly_row(label, forecast, year => trouble_cell(year.unplaced())).followed_by(Cell { text: "" })
 }
 
+// The row has the school's name, its balance in each year, and then the first year that it's short.
+spec fn shows_school(row: Row, district: District, forecast: Forecast, school: Size) -> Bool {
+  district.schools.get(school)?.name == row.label
+    and row.cells.size == forecast.years.size + 1
+    and (every step, year in forecast.years {
+      year.schools.get(school) is some(balance) and shows_balance(row.cells[step], balance)
+    })
+    and row.cells[forecast.years.size].text.bytes
+      == if forecast.years.find_where(
+        year => year.schools.get(school) is some(balance) and is_short(balance)
+      ) is some(step) {
+        signed_decimal(district.period.last + 1 + step)
+      } else {
+        "-".bytes
+      }
+}
+
 // Every school's spare or missing classrooms, and the year from which it's short.
 pub fn rooms_sheet(district: District, forecast: Forecast) -> Sheet {
+  claim result.rows.size > district.schools.size
+  claim every school in 0..district.schools.size {
+    shows_school(result.rows[school], district, forecast, school)
+  }
+
+  claim every step in 0..horizon { result.columns[step] == "{district.period.last + 1 + step}" }
+
   var rows = List<Row>()
   for index, school in district.schools {
+    invariant rows.size == index
+    invariant every done in 0..index { shows_school(rows[done], district, forecast, done) }
+
     row = yearly_row(school.name, forecast, year => balance_cell(year.schools[index]))
     first = first_year_cell(district, forecast.first_short(index))
     rows.push(Row { ..row.followed_by(first), item: :school(index) })
@@ -139,11 +174,18 @@ pub fn scenarios_sheet(district: District, scenarios: [Scenario], forecasts: [Fo
 
 // When and where the classrooms first run out, in a sentence.
 pub fn verdict(district: District, forecast: Forecast) -> Cell {
-  if forecast.years.all(year => year.pupils() == 0) {
-    return Cell { text: "There are no pupils to house yet.", tone: :muted }
+  // It raises the alarm just when some school is short in some year, and it names the first.
+  claim (result.tone is :short)
+    == forecast.years.any(year => year.schools.any(balance => is_short(balance)))
+  claim if forecast.first_shortage() is some(step) {
+    result.text.starts_with("First short in {district.period.last + 1 + step}: ")
   }
 
   step = forecast.first_shortage() else {
+    if forecast.years.all(year => year.pupils() == 0) {
+      return Cell { text: "There are no pupils to house yet.", tone: :muted }
+    }
+
     last = district.period.year_at(horizon - 1)
     return Cell { text: "No school runs short through {last}." }
   }
@@ -165,6 +207,11 @@ pub fn verdict(district: District, forecast: Forecast) -> Cell {
 
 // What would make the verdict too hopeful.
 pub fn warnings(district: District, forecast: Forecast) -> List<Text> {
+  // Pupils with no school need no rooms, so they mustn't go unmentioned.
+  claim if forecast.years.any(year => year.grades.any(grade => grade.unplaced > 0)) {
+    result.size > 0
+  }
+
   var found = List<Text>()
   if forecast.years.find_where(year => year.unplaced() > 0) is some(step) {
     pupils = forecast.years[step].unplaced().with_noun("pupil has", "pupils have")
