@@ -1,7 +1,13 @@
-// Makes every kind of change to both a plan and a plain model, and compares their forecasts.
+// Makes every kind of change to both a plan and a plain model, and compares their forecasts, and
+// the pages and exports that are made from those.
+import time
 import ./district { Neighborhood }
 import ./model { Building, Extension, Future, Model, Move }
+import ./pages { Focus }
+import ./report
+import ./results
 import ./scenario { Assumption, Wing }
+import ./sheet { Sheet }
 import ./units { Span }
 import ./zoning { Assignment, School }
 
@@ -227,6 +233,62 @@ fn expect_same_forecast(model: Model, future: Future, forecast: Forecast) {
   }
 }
 
+// A row as its label and its cells, with spaces between them.
+fn lines_of(sheet: Sheet) -> List<Text> {
+  sheet.rows.map(row => "{row.label} {row.cells.map(cell => cell.text).join(" ")}".trim())
+}
+
+fn without_tags(html: Str) -> Text {
+  html.split('<').map(part => "{part.cut('>').1 else ""}").join(" ").words().list().join(" ")
+}
+
+fn expect_same_pages(model: Model, figures: Figures, scenario: Size) {
+  future = model.futures[scenario]
+  focus = Focus { scenario }
+  rooms = model.rooms_page(future)
+  expect lines_of(pages.main_sheet(figures, focus)) == rooms
+  expect lines_of(pages.main_sheet(figures, Focus { ..focus, page: :scenarios }))
+    == model.scenarios_page()
+  if pages.lower_sheet(figures, Focus { ..focus, page: :zones }) is some(lower) {
+    expect lines_of(lower) == rooms
+  }
+
+  verdict = model.verdict(future)
+  expect results.verdict(figures.plan.district, figures.forecasts[scenario]).text == verdict
+
+  exported =
+    without_tags(report.page(figures, scenario, time.Date { year: 2027, month: 1, day: 8 }).text())
+  expect exported.contains(verdict) and exported.contains(rooms.join(" "))
+  expect exported.contains("no school in")
+    == model.years().any(year => model.without_school(future, year) > 0)
+
+  for school, building in model.schools {
+    classes = model.classes_page(future, building)
+    expect lines_of(pages.main_sheet(figures, Focus { ..focus, page: :classes, school })) == classes
+    expect exported.contains(classes.join(" "))
+  }
+
+  // Every grade of a row of Zones goes to the school that the row shows.
+  zones = pages.main_sheet(figures, Focus { ..focus, page: :zones })
+  expect zones.rows.sum(row => if row.cells[0].zone is some(place) {
+    place.grades.last - place.grades.first + 1
+  } else {
+    0
+  }) == model.areas.size * model.grades().size
+
+  for row in zones.rows {
+    for step, year in model.years() {
+      place = row.cells[step].zone else panic("a cell of Zones has no place")
+      area = model.areas[place.neighborhood]
+      expect row.label.ends_with(area) and place.year == year
+      for grade in place.grades.first..=place.grades.last {
+        expect row.cells[step].text
+          == (model.school_of(future, area, year, grade) else "(no school)")
+      }
+    }
+  }
+}
+
 fn Twins.expect_agreement(self) {
   if @model.futures.any(future => @model.has_too_many(future)) {
     expect Figures.of(@plan) fails forecast.TooManyPupils { .. }
@@ -237,6 +299,7 @@ fn Twins.expect_agreement(self) {
   expect figures.plan.scenario_names().join(",") == @model.futures.map(each => each.name).join(",")
   for index, future in @model.futures {
     expect_same_forecast(@model, future, figures.forecasts[index])
+    expect_same_pages(@model, figures, index)
   }
 }
 

@@ -137,3 +137,94 @@ pub fn Future.rooms_available(self, school: Building, year: Int) -> Int {
     .filter(wing => wing.school == school.name and wing.opens <= year)
     .sum(wing => wing.rooms)
 }
+
+fn Model.spare(self, future: Future, school: Building, year: Int) -> Int {
+  future.rooms_available(school, year) - @rooms_needed(future, school, year)
+}
+
+fn Model.lacking(self, future: Future, year: Int) -> Int {
+  @schools.sum(school => max(0, -@spare(future, school, year)))
+}
+
+fn Model.everyone(self, future: Future, year: Int) -> Int {
+  @areas.sum(area => @grades().sum(grade => @pupils(future, area, year, grade)))
+}
+
+pub fn Model.without_school(self, future: Future, year: Int) -> Int {
+  @grades().sum(grade => @pupils_at(future, none, year, grade))
+}
+
+// The pages are modeled as a line of text for each row.
+fn Model.line(self, label: Str, value: fn(Int) -> Int) -> Text {
+  "{label} {@years().map(year => "{value(year)}").join(" ")}".trim()
+}
+
+fn Model.first_year_that(self, holds: fn(Int) -> Bool) -> Text {
+  if @years().first_where(holds) is some(year) { "{year}" } else { "-" }
+}
+
+fn Model.lacking_line(self, label: Str, future: Future) -> Text {
+  "{@line(label, year => @lacking(future, year))} {@first_year_that(year => @lacking(future, year) > 0)}"
+}
+
+fn Model.no_school_lines(self, label: Str, future: Future) -> List<Text> {
+  if @years().all(year => @without_school(future, year) == 0) { return [] }
+  [@line(label, year => @without_school(future, year))]
+}
+
+pub fn Model.rooms_page(self, future: Future) -> List<Text> {
+  var lines = @schools.map(school => {
+    first = @first_year_that(year => @spare(future, school, year) < 0)
+    "{@line(school.name, year => @spare(future, school, year))} {first}"
+  })
+
+  lines.push(@lacking_line("Rooms short", future))
+  lines.push(@line("All pupils", year => @everyone(future, year)))
+  lines + @no_school_lines("No school", future)
+}
+
+pub fn Model.scenarios_page(self) -> List<Text> {
+  @futures.flat_map(
+    future => [@lacking_line(future.name, future)] + @no_school_lines("no school", future)
+  )
+}
+
+pub fn Model.classes_page(self, future: Future, school: Building) -> List<Text> {
+  var lines = List<Text>()
+  for grade in @grades().filter(grade => school.first <= grade <= school.last) {
+    limit = future.limits[grade]
+    title = if grade == 0 { "Kindergarten" } else { "Grade {grade}" }
+    lines.push(@line(title, year => @pupils_at(future, school.name, year, grade)))
+    lines.push(
+      @line(
+        "rooms of {limit}",
+        year => (@pupils_at(future, school.name, year, grade) + limit - 1) / limit,
+      )
+    )
+  }
+
+  lines + [
+    @line(
+      "All pupils",
+      year => @grades().sum(grade => @pupils_at(future, school.name, year, grade)),
+    ),
+    @line("Rooms needed", year => @rooms_needed(future, school, year)),
+    @line("Rooms available", year => future.rooms_available(school, year)),
+    @line("Spare", year => @spare(future, school, year)),
+  ]
+}
+
+pub fn Model.verdict(self, future: Future) -> Text {
+  if @years().all(year => @everyone(future, year) == 0) {
+    return "There are no pupils to house yet."
+  }
+
+  year = @years().first_where(each => @lacking(future, each) > 0)
+    else return "No school runs short through {@last_year + 10}."
+  places = @schools.filter(school => @spare(future, school, year) < 0).map(school => {
+    lacking = -@spare(future, school, year)
+    "{school.name} by {lacking.with_commas()} {if lacking == 1 { "room" } else { "rooms" }}"
+  })
+
+  "First short in {year}: {places.join(", ")}."
+}
