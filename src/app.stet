@@ -29,6 +29,10 @@ pub type App {
   earlier: List<Version> = [],
   later: List<Version> = [],
 }
+  // Saving goes by the revision, so a change that kept it would be lost.
+  claim every method {
+    @revision > old @revision or (@revision == old @revision and identical(@figures, old @figures))
+  }
 
 pub fn App.new(take figures: Figures) -> App { App { figures: Frozen.of(figures) } }
 

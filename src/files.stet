@@ -31,6 +31,9 @@ fn holds(version: Frozen<List<u8>>?, contents: [u8]) -> Bool {
 
 // Refuses to write over what another planner, or another window, has saved.
 pub fn PlanFile.save(edit self, plan: Plan) {
+  claim never uses files except [io.update]
+  claim if succeeds { io.update returned _ }
+
   contents = Frozen.of(encode(plan))
   io.update(@path, wait: 2s, current => {
     if current is some(found) {
@@ -48,6 +51,12 @@ pub fn PlanFile.save(edit self, plan: Plan) {
 // Saves as NAME.EXTENSION in the folder, or as NAME-2.EXTENSION and so on if that's taken, and
 // returns the path.
 pub fn save_unused(folder: Path, name: Str, extension: Str, contents: [u8]) -> Path {
+  // It can't replace a file, and it only succeeds once it has saved one.
+  claim never uses files except [io.make_folders, io.save_new]
+  claim if succeeds {
+    any io.save_new(_, saved) returned _ { saved == contents }
+  }
+
   io.make_folders(folder)
   var number = 0
   loop {

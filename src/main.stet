@@ -28,6 +28,9 @@ data Options {
 
 Options is cli.Cli { file as "FILE", exports as "--exports FOLDER" }
 
+// Nothing is written except by the two functions that take care not to write over anyone's work.
+claim never uses files except [files.read, PlanFile.save, files.save_unused]
+
 // How long the program has to finish after a signal such as SIGTERM.
 const time_to_stop = 5s
 const save_delay = 250ms
@@ -70,6 +73,14 @@ fn load(options: Options) -> State {
 fn State.is_saved(self) -> Bool { @saved_revision == some(@app.revision) }
 
 fn State.save(edit self) {
+  // The plan counts as saved only once the file has taken it.
+  claim if succeeds { @is_saved() } else { @saved_revision == old @saved_revision }
+  claim if succeeds and not (old self).is_saved() {
+    any PlanFile.save(_, saved) returned _ { identical(saved, @app.figures.plan) }
+  }
+
+  claim identical(@app.figures, old @app.figures) and @app.revision == old @app.revision
+
   if @is_saved() { return }
   @file.save(@app.figures.plan)
   (@saved_revision, @app.save_problem) = (@app.revision, none)
@@ -96,6 +107,12 @@ fn export(edit state: State) {
 
 // Work that can't go in its own file goes in a new one, or failing that to standard output.
 fn save_at_end(edit state: State) {
+  claim if succeeds {
+    state.is_saved()
+  } else {
+    files.save_unused returned _ or Console.print called
+  }
+
   state.save() catch e {
     contents = files.encode(state.app.figures.plan)
     rescued = files.save_unused(state.exports, "unsaved-plan", "json", contents) catch _ {
@@ -128,6 +145,8 @@ fn run_on_screen(edit state: State) -> ui.Ending {
 }
 
 fn run(options: Options) -> u8 {
+  claim if succeeds { save_at_end returned _ }
+
   var state = load(options)
   ending = run_on_screen(edit state) catch e {
     if state.app.revision > 0 { save_at_end(edit state) }
