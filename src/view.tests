@@ -1,8 +1,12 @@
 // A Session runs the view with no terminal.
+import json
+import ./fields { Field }
 import ./figures { Figures }
+import ./files
 import ./helpers { row_text }
 import ./plan { Plan }
 import ./sample
+import ./units { Grade, Year }
 
 const up = "\x1b[A"
 const down = "\x1b[B"
@@ -319,4 +323,127 @@ test "a scenario doesn't look better for leaving pupils out" {
   screen = press(edit app, "z{delete}s")
   expect line_of(screen, "  no school").starts_with("276 ")
   expect press(edit app, "v").lines()[1].starts_with("Oakwood wing") and app.cursor.row == 2
+}
+
+// The keys that reach a cell in the sample's second scenario, what to type there, and its field.
+// Pupils and History show the third neighborhood.
+fn cell_case(page: Page, row: Size, column: Size) -> (Text, Text, Field) {
+  keys = "vp]]{page.key}{down.repeat(row)}{right.repeat(column)}"
+  ahead = Year(2027 + column)
+  match (page, row, column) {
+    (:pupils, 0, _) => (keys, "77", :assumption(:intake(2, ahead)))
+    (:pupils, 1, _) => (keys, "77", :assumption(:new_homes(2, ahead)))
+    (:pupils, _, _) => (keys, "77", :assumption(:overtype(2, ahead, Grade(row - 2))))
+    (:history, _, _) => (keys, "77", :fact(:count(2, Year(2022 + column), Grade(row))))
+    (:grades, _, 0) => (keys, "77", :assumption(:class_limit(Grade(row))))
+    (:grades, _, _) => (keys, "77", :assumption(:pupils_from_homes(Grade(row))))
+    (:wings, _, 0) => (keys, "77", :assumption(:wing_rooms(row)))
+    (:wings, _, _) => (keys, "2033", :assumption(:wing_opens(row)))
+    (:buildings, _, 0) => (keys, "1-4", :fact(:school_grades(row)))
+    (:buildings, _, _) => (keys, "77", :fact(:school_rooms(row)))
+    (:district, 0, _) => (keys, "2023", :fact(:first_year))
+    (:district, 1, _) => (keys, "2025", :fact(:last_year))
+    (:district, _, _) => (keys, "8", :fact(:last_grade))
+    else => panic("nothing is typed into {page.title}")
+  }
+}
+
+test "what's typed goes to the cell under the cursor, in the current scenario, and shows there" {
+  (page, rows, columns) = each(
+    (Page.pupils, 15, 10),
+    (:history, 13, 5),
+    (:grades, 13, 2),
+    (:wings, 2, 2),
+    (:buildings, 5, 2),
+    (:district, 3, 1),
+  )
+  (row, column) = (Size(each(0, 1, 2, rows - 1) % rows), Size(each(0, 1, columns - 1) % columns))
+  (keys, text, field) = cell_case(page, row, column)
+
+  var app = sample_app(), expected = sample.plan()
+  _ = press(edit app, "{keys}{text}\r")
+  field.enter(edit expected, 1, text)
+  expect app.figures.plan == expected and app.sheet().rows[row].cells[column].text == text
+}
+
+test "n renames the neighborhood or school that's shown, and nothing else" {
+  (keys, field, name) = each(
+    ("h]", Field.fact(:neighborhood_name(1)), "Mill Pond 2"),
+    ("c]", :fact(:school_name(1)), "Lincoln 2"),
+  )
+  var app = sample_app(), expected = sample.plan()
+  field.enter(edit expected, 0, name)
+  expect press(edit app, "{keys}n 2\r").contains(name) and app.figures.plan == expected
+}
+
+test "the last 100 changes can be undone, and an entry that changes nothing isn't one" {
+  var app = App.new(Figures.of(Plan.new(2026)))
+  app.open(:grades)
+  for limit in 101..=202 {
+    app.paste("{limit}")
+    app.paste("{limit}")
+  }
+
+  for _ in 0..100 { app.undo() }
+  expect cell(app, 0, 0) == "102"
+  expect press(edit app, "u").contains("nothing to undo")
+}
+
+fn yearly_pupils(app: App) -> List<Int> {
+  app.figures.forecasts.flat_map(forecast => forecast.years.map(year => year.pupils()))
+}
+
+// Looks at one change that was made from `before`, which wasn't an undo or a redo.
+fn expect_rules_kept(before: App, after: App) {
+  (was, now) = (before.figures.plan, after.figures.plan)
+  if before.focus.page is :zones
+      and now.district.neighborhoods.size == was.district.neighborhoods.size {
+    expect yearly_pupils(after) == yearly_pupils(before)
+  }
+
+  if now.district == was.district {
+    for at, scenario in was.scenarios {
+      expect at == before.focus.scenario or now.scenarios.has(scenario)
+    }
+  }
+}
+
+// Each of these makes one change at most.
+const edits: [Str] = [
+  "7\r",
+  "2030\r",
+  "\r\r",
+  "\r\x1b[B\r",
+  delete,
+  ">",
+  "xy",
+  "aNew\r",
+  "n2\r",
+  "u",
+  "U",
+]
+
+type Visit { page: Page, switches_scenario: Bool, down: u8, right: u8, edit_keys: u8 }
+
+test "whatever is edited, the rules hold on the screen and the plan reads back" (
+  visits: [Visit; 6],
+) {
+  var app = sample_app()
+  for visit in visits {
+    if visit.switches_scenario { app.next_scenario() }
+    app.open(visit.page)
+    app.move(visit.down % 8, visit.right % 8)
+
+    before = copy app
+    keys = edits[visit.edit_keys % edits.size]
+    _ = press(edit app, keys)
+    screen = press(edit app, escape)
+    if keys != "u" and keys != "U" { expect_rules_kept(before, app) }
+
+    plan = json.decode_saved<Plan>(files.encode(app.figures.plan))
+    scenario = plan.scenarios[app.focus.scenario]
+    verdict = results.verdict(plan.district, Figures.of(plan).forecasts[app.focus.scenario])
+    expect plan == app.figures.plan
+    expect screen.lines()[1].starts_with("{scenario.name}  {verdict.text}".first_bytes(70).trim())
+  }
 }
