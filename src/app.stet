@@ -34,6 +34,12 @@ pub type App {
     @revision > old @revision or (@revision == old @revision and identical(@figures, old @figures))
   }
 
+  // An action changes no scenario but the one on the screen. Those that are left out either go back
+  // to an earlier plan, or carry out another's change.
+  claim every method except [undo, redo, restore, change, attempt] {
+    @figures.plan.keeps_other_scenarios(old @figures.plan, old @focus.scenario)
+  }
+
 pub fn App.new(take figures: Figures) -> App { App { figures: Frozen.of(figures) } }
 
 pub fn App.sheet(self) -> Sheet { pages.main_sheet(@figures.value, @focus) }

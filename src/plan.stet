@@ -135,6 +135,20 @@ spec fn Plan.differs_only_in(self, before: Plan, scenario: Size) -> Bool {
     }
 }
 
+// Every scenario but this one is as it was, unless a neighborhood, a school or a scenario has come
+// or gone.
+pub spec fn Plan.keeps_other_scenarios(self, before: Plan, scenario: Size) -> Bool {
+  not @has_sizes_of(before) or every other in 0..@scenarios.size {
+    other == scenario or identical(@scenarios[other], before.scenarios[other])
+  }
+}
+
+pub spec fn Plan.has_sizes_of(self, other: Plan) -> Bool {
+  @district.neighborhoods.size == other.district.neighborhoods.size
+    and @district.schools.size == other.district.schools.size
+    and @scenarios.size == other.scenarios.size
+}
+
 pub fn Plan.rename_scenario(edit self, scenario: Size, text: Str) {
   require scenario < @scenarios.size
 
