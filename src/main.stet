@@ -144,17 +144,25 @@ fn run_on_screen(edit state: State) -> ui.Ending {
   ending
 }
 
-fn run(options: Options) -> u8 {
-  claim if succeeds { save_at_end returned _ }
+fn run_and_save(edit state: State) -> ui.Ending {
+  // Changes go to be saved even if the terminal fails.
+  claim save_at_end called or (fails and state.app.revision <= 0)
+  claim if succeeds { state.is_saved() }
 
-  var state = load(options)
   ending = run_on_screen(edit state) catch e {
     if state.app.revision > 0 { save_at_end(edit state) }
     fail Failure { message: "can't use the terminal: {e}" }
   }
 
   save_at_end(edit state)
-  match ending {
+  ending
+}
+
+fn run(options: Options) -> u8 {
+  claim if succeeds { run_and_save returned _ }
+
+  var state = load(options)
+  match run_and_save(edit state) {
     :quit => 0
     :interrupted => 130  // as a shell reports Ctrl-C
   }
