@@ -268,8 +268,17 @@ fn expect_same_pages(model: Model, figures: Figures, scenario: Size) {
     expect exported.contains(classes.join(" "))
   }
 
+  totals = model.totals_page(future)
+  expect lines_of(pages.main_sheet(figures, Focus { ..focus, page: :pupils, shows_totals: true }))
+    == totals
+  expect exported.contains(totals.join(" "))
+}
+
+fn expect_same_zones(model: Model, figures: Figures, scenario: Size) {
+  future = model.futures[scenario]
+
   // Every grade of a row of Zones goes to the school that the row shows.
-  zones = pages.main_sheet(figures, Focus { ..focus, page: :zones })
+  zones = pages.main_sheet(figures, Focus { scenario, page: :zones })
   expect zones.rows.sum(row => if row.cells[0].zone is some(place) {
     place.grades.last - place.grades.first + 1
   } else {
@@ -300,6 +309,7 @@ fn Twins.expect_agreement(self) {
   for index, future in @model.futures {
     expect_same_forecast(@model, future, figures.forecasts[index])
     expect_same_pages(@model, figures, index)
+    expect_same_zones(@model, figures, index)
   }
 }
 

@@ -189,12 +189,21 @@ pub fn Model.scenarios_page(self) -> List<Text> {
   )
 }
 
+fn title_of(grade: Int) -> Text {
+  if grade == 0 { "Kindergarten" } else { "Grade {grade}" }
+}
+
+pub fn Model.totals_page(self, future: Future) -> List<Text> {
+  @grades().map(
+    grade => @line(title_of(grade), year => @areas.sum(area => @pupils(future, area, year, grade)))
+  ) + [@line("All pupils", year => @everyone(future, year))]
+}
+
 pub fn Model.classes_page(self, future: Future, school: Building) -> List<Text> {
   var lines = List<Text>()
   for grade in @grades().filter(grade => school.first <= grade <= school.last) {
     limit = future.limits[grade]
-    title = if grade == 0 { "Kindergarten" } else { "Grade {grade}" }
-    lines.push(@line(title, year => @pupils_at(future, school.name, year, grade)))
+    lines.push(@line(title_of(grade), year => @pupils_at(future, school.name, year, grade)))
     lines.push(
       @line(
         "rooms of {limit}",

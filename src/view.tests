@@ -162,6 +162,17 @@ test "reassigning a neighborhood changes the shortages at once, and not the tota
   expect press(edit app, delete) == before
 }
 
+test "a reassignment begins in the cursor's year, for the cursor's row alone" {
+  var app = sample_app()
+  column = each(0..10)
+  _ = press(edit app, "vz{down}{right.repeat(column)}")
+  before = app.sheet()
+  _ = press(edit app, "\r{down}\r")
+  expect row_text(app.sheet(), "K-5  Mill Pond")
+    == "{"Oakwood ".repeat(column)}{"Lincoln ".repeat(10 - column)}".trim()
+  for at, row in app.sheet().rows { expect at == 1 or row == before.rows[at] }
+}
+
 test "Esc leaves a neighborhood where it was" {
   var app = sample_app()
   _ = press(edit app, "z\r{down}{escape}")
@@ -223,6 +234,14 @@ test "nothing is removed without a y, and a removal can be undone" {
   expect app.figures.plan != sample.plan()
   _ = press(edit app, "u")
   expect app.figures.plan == sample.plan()
+}
+
+test "the wing that's removed is the one under the cursor, and a new one is at the chosen school" {
+  var app = sample_app()
+  _ = press(edit app, "vw{down}xy")
+  expect app.sheet().rows.map(row => row.label) == ["Carver Middle"]
+  _ = press(edit app, "a{down}\r5\r")
+  expect row_text(app.sheet(), "Lincoln") == "5 2027"
 }
 
 test "the last scenario stays" {
