@@ -208,8 +208,9 @@ pub fn verdict(district: District, forecast: Forecast) -> Cell {
 // What would make the verdict too hopeful.
 pub fn warnings(district: District, forecast: Forecast) -> List<Text> {
   // Pupils with no school need no rooms, so they mustn't go unmentioned.
-  claim if forecast.years.any(year => year.grades.any(grade => grade.unplaced > 0)) {
-    result.size > 0
+  claim if forecast.years.find_where(year => year.grades.any(grade => grade.unplaced > 0))
+      is some(step) {
+    result.size > 0 and result[0].ends_with(" no school in {district.period.last + 1 + step}.")
   }
 
   var found = List<Text>()
