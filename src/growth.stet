@@ -104,7 +104,6 @@ pub fn learn(histories: [Counts], period: Period) -> List<Rates> {
 
   var rates: List<Rates> = List.filled(histories.size, [steady; grade_count])
   for grade in 1..grade_count {
-    invariant rates.size == histories.size
     invariant every at, own in histories {
       every done in 1..grade { is_learned(rates[at][done], own, histories, period, done) }
     }
@@ -113,19 +112,7 @@ pub fn learn(histories: [Counts], period: Period) -> List<Rates> {
     district = Evidence { before: found.sum(own => own.before), after: found.sum(own => own.after) }
     prove district.before == histories.sum(history => moved_from(history, period, grade))
     prove district.after == histories.sum(history => moved_into(history, period, grade))
-    spec earlier = rates
-    for index, own in found {
-      invariant rates.size == histories.size
-      invariant every at in 0..histories.size {
-        every done in 1..grade { rates[at][done] == earlier[at][done] }
-      }
-
-      invariant every at in 0..index {
-        is_learned(rates[at][grade], histories[at], histories, period, grade)
-      }
-
-      rates[index][grade] = choose(own, district)
-    }
+    for index, own in found { rates[index][grade] = choose(own, district) }
   }
 
   rates

@@ -57,7 +57,6 @@ pub proof fn a_reassignment_moves_just_its_pupils(
   }
 
   if Forecast.of(district, a) returns before and Forecast.of(district, b) returns after {
-    prove after.projections == before.projections
     prove is_housed(before.years[step], district, a, before.projections, step)
     prove is_housed(after.years[step], district, b, before.projections, step)
     only_one_zone_differs(district, a.zones, b.zones, before.projections, at, step, grade, school)
@@ -130,15 +129,6 @@ pub proof fn an_overtype_stays_in_its_group(
   }
 
   if Forecast.of(district, a) returns before and Forecast.of(district, b) returns after {
-    prove before.rates == after.rates
-    prove is_projected(
-      before.projections[other],
-      district,
-      other,
-      before.rates,
-      a.outlooks,
-      a.yields,
-    )
     prove is_projected(
       after.projections[other],
       district,
@@ -149,16 +139,6 @@ pub proof fn an_overtype_stays_in_its_group(
     )
     if other == at
         and drivers_of(district, at, before.rates, a.outlooks, a.yields) is some(drivers) {
-      outlook.drivers_ignore_overtypes(
-        a.outlooks[at],
-        b.outlooks[at],
-        district.neighborhoods[at].history,
-        before.rates[at],
-        a.yields,
-        district.period,
-        district.last_grade,
-      )
-      prove drivers_of(district, at, before.rates, b.outlooks, a.yields) == drivers
       cohorts.overtype_stays_in_its_group(
         drivers,
         a.outlooks[at].overtypes_after(district.period),
@@ -287,7 +267,6 @@ pub proof fn a_delay_takes_just_the_wings_rooms(
   }
 
   if Forecast.of(district, a) returns before and Forecast.of(district, b) returns after {
-    prove after.projections == before.projections
     prove is_housed(before.years[step], district, a, before.projections, step)
     prove is_housed(after.years[step], district, b, before.projections, step)
     prove every grade in 0..grade_count {

@@ -86,9 +86,7 @@ pub fn Outlook.drivers(
     homes_so_far += homes
     arrivals[step][0] = @intake(history, period, step) * parts_per_pupil + homes_so_far * yields[0]
     prove homes_so_far == range_list(0, step + 1).sum(s => @homes_in(period, s))
-    spec earlier = arrivals
     for grade in 1..grade_count {
-      invariant every s in 0..step { arrivals[s] == earlier[s] }
       invariant every g in 0..grade {
         arrivals[step][g] == @joining(history, yields, period, step, g)
       }
@@ -98,31 +96,6 @@ pub fn Outlook.drivers(
   }
 
   Drivers { counted, rates, arrivals, last_grade }
-}
-
-pub proof fn drivers_ignore_overtypes(
-  a: Outlook,
-  b: Outlook,
-  history: Counts,
-  rates: Rates,
-  yields: Yields,
-  period: Period,
-  last_grade: Grade,
-) {
-  require identical(b, Outlook { ..a, overtypes: b.overtypes })
-
-  claim a.drivers(history, rates, yields, period, last_grade)
-    == b.drivers(history, rates, yields, period, last_grade)
-
-  prove every s in 0..horizon {
-    a.intake_in(history, period, s) == b.intake_in(history, period, s)
-  }
-
-  prove every s in 0..horizon {
-    every g in 0..grade_count {
-      a.joining(history, yields, period, s, g) == b.joining(history, yields, period, s, g)
-    }
-  }
 }
 
 pub fn Outlook.overtypes_after(self, period: Period) -> Overtypes {

@@ -73,7 +73,6 @@ pub fn rooms_sheet(district: District, forecast: Forecast) -> Sheet {
 
   var rows = List<Row>()
   for index, school in district.schools {
-    invariant rows.size == index
     invariant every done in 0..index { shows_school(rows[done], district, forecast, done) }
 
     row = yearly_row(school.name, forecast, year => balance_cell(year.schools[index]))

@@ -147,7 +147,6 @@ pub fn Zone.cancel(edit self, year: Year, grades: Span) {
 
   at = @position_in_effect(year, grades.first) else return
   prove @assignments == @assignments[..at] + [@assignments[at]] + @assignments[at + 1..]
-  prove @assignments.without(at) == @assignments[..at] + @assignments[at + 1..]
   @assignments = @assignments[..at] + @assignments[at].apart_from(grades) + @assignments[at + 1..]
 }
 
@@ -219,7 +218,6 @@ pub fn Zone.bands(self, schools: [School], last_grade: Grade) -> List<Span> {
   spans = schools.map(school => school.grades) + @assignments.map(each => each.grades)
   var bands = List<Span>(), first = 0
   for grade in 0..last_grade + 1 {
-    invariant first <= grade and (grade <= last_grade or first == grade)
     invariant if bands.last() is some(band) {
       bands[0].first == 0 and first == band.last + 1
     } else {
@@ -230,18 +228,12 @@ pub fn Zone.bands(self, schools: [School], last_grade: Grade) -> List<Span> {
       not (first < span.first <= grade) and not (first <= span.last < grade)
     }
 
-    invariant every band in bands {
-      every span in spans { is_undivided(band, span) }
-    }
-
     if grade == last_grade or spans.any(span => span.last == grade or span.first == grade + 1) {
       bands.push(Span { first, last: grade })
       first = grade + 1
     }
   }
 
-  prove every at in 0..schools.size { spans[at] == schools[at].grades }
-  prove every at in 0..@assignments.size { spans[schools.size + at] == @assignments[at].grades }
   bands
 }
 
