@@ -23,7 +23,8 @@
 - Groups are carried in thousandths of a pupil. Each neighborhood's grade is rounded to the nearest pupil, and totals and rooms come from those whole numbers.
 - Enter on a projected number, and Enter again, fixes it as an overtype. An overtype stays when the history or the housing changes.
 - Intakes, homes, overtypes, assignments and wings keep their years when another year is counted. Intakes, homes and overtypes of a counted year are then ignored, while assignments and wings still hold. Counts outside the counted years are kept, and not used.
-- A reassignment moves all of those grades' pupils from its year on, and replaces what was planned for them later. It doesn't change the neighborhood's rates.
+- A reassignment moves all of those grades' pupils from its year on, and replaces what was planned for them from then. It doesn't change the neighborhood's rates. One that's made in the first projected year also holds for all earlier years, and so replaces everything.
+- If an assignment is canceled, or its school is removed, the one from an earlier year carries on. What it replaced doesn't come back, except by undo.
 - Pupils whose grade has no school, or whose school no longer teaches it, stay in the total and are shown as having no school. They need no rooms until they have one.
 - A new school or wing starts with no rooms. A new neighborhood starts with no school, in every scenario.
 - A typed count is at most 99,999, and so is a projected grade of one neighborhood. A change that would take any scenario past that is refused. A class holds 1 to 999, and years run from 1900 to 2999.
