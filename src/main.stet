@@ -70,7 +70,12 @@ fn load(options: Options) -> State {
   State { app, file, saved_revision, exports }
 }
 
-fn State.is_saved(self) -> Bool { @saved_revision == some(@app.revision) }
+fn State.is_saved(self) -> Bool {
+  // The claims on saving rest on this.
+  claim result == (@saved_revision is some(saved) and saved == @app.revision)
+
+  @saved_revision == some(@app.revision)
+}
 
 fn State.save(edit self) {
   // The plan counts as saved only once the file has taken it.
@@ -110,7 +115,9 @@ fn save_at_end(edit state: State) {
   claim if succeeds {
     state.is_saved()
   } else {
-    files.save_unused returned _ or Console.print called
+    (any files.save_unused(_, _, _, saved) returned _ {
+      saved == files.encode(state.app.figures.plan)
+    }) or any Console.print(line) returned _ { line == json.encode(state.app.figures.plan) }
   }
 
   state.save() catch e {
