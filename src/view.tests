@@ -466,3 +466,11 @@ test "whatever is edited, the rules hold on the screen and the plan reads back" 
     expect screen.lines()[1].starts_with("{scenario.name}  {verdict.text}".first_bytes(70).trim())
   }
 }
+
+test "a warning stays on the screen while the plan can't be saved" {
+  var app = sample_app()
+  app.save_problem = "NOT SAVED: the disk is full"
+  screen = press(edit app, "d{down}2027\r")
+  expect screen.contains("No school runs short") and screen.contains("NOT SAVED")
+  expect screen.contains("78 blank counts for 2027 taken as 0")
+}
