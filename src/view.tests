@@ -474,3 +474,35 @@ test "a warning stays on the screen while the plan can't be saved" {
   expect screen.contains("No school runs short") and screen.contains("NOT SAVED")
   expect screen.contains("78 blank counts for 2027 taken as 0")
 }
+
+// Whether all of the text is on the screen, wherever its lines break.
+fn shows(screen: Str, text: Str) -> Bool {
+  screen.words().list().join("").contains(text.words().list().join(""))
+}
+
+fn expect_every_message(app: App, screen: Str) {
+  district = app.figures.plan.district
+  forecast = app.figures.forecasts[app.focus.scenario]
+  expect shows(screen, results.verdict(district, forecast).text)
+  for warning in results.warnings(district, forecast) { expect shows(screen, warning) }
+  if app.save_problem is some(problem) { expect shows(screen, problem) }
+  if app.notice is some(notice) { expect shows(screen, notice.text) }
+}
+
+type Troubles { has_blank: Bool, lacks_school: Bool, is_unsaved: Bool }
+
+fn app_with(take plan: Plan, troubles: Troubles) -> App {
+  if troubles.has_blank { plan.enter_fact(:count(0, 2026, 3), "") }
+  if troubles.lacks_school { plan.remove_school(4) }
+
+  var app = App.new(Figures.of(plan))
+  if troubles.is_unsaved { app.save_problem = "NOT SAVED: the disk is full" }
+  app
+}
+
+test "no message takes another's place" (troubles: Troubles, page: Page, is_refused: Bool) {
+  var app = app_with(sample.plan(), troubles)
+  app.open(page)
+  screen = press(edit app, if is_refused { "1x\r" } else { "" })
+  expect_every_message(app, screen)
+}
