@@ -9,6 +9,7 @@ import ./results
 import ./sheet { Cursor, Sheet }
 
 const rows_per_page = 10
+const max_message_lines = 3
 
 // This runs again after every key, so it changes the state only inside a handler.
 pub fn show(edit app: App) {
@@ -188,10 +189,17 @@ fn headline(app: App) {
     wraps: false,
   )
 
-  if app.save_problem is some(problem) { return ui.label(problem, style: tone_style(:short)) }
-
   // This line is kept when it's empty, so that the table doesn't jump.
-  ui.label(results.warnings(plan.district, forecast).join(" "), style: tone_style(:tight))
+  warnings = results.warnings(plan.district, forecast).join(" ")
+  message([Run { text: warnings, style: tone_style(:tight) }])
+  if app.save_problem is some(problem) {
+    message([Run { text: problem, style: tone_style(:short) }])
+  }
+}
+
+// It wraps, but leaves room for the table.
+fn message(take runs: List<Run>) {
+  ui.column(height: :at_most(max_message_lines), () => ui.styled_text(runs))
 }
 
 fn height_of(sheet: Sheet) -> Int { grid.heading_rows + sheet.rows.size }

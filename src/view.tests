@@ -61,6 +61,7 @@ test "every page of the sample fits a screen of 80 by 24" {
   page = each(Page.all)
   screen = press(edit app, "{page.key}")
   expect app.focus.page == page and not screen.contains("more →")
+  expect screen.lines()[2].is_blank() and screen.lines()[3].starts_with(app.sheet().title)
 
   // Zones scrolls, to leave room for the shortages.
   expect screen.contains("rows 1-") == (page is :zones)
