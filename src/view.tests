@@ -507,3 +507,12 @@ test "no message takes another's place" (troubles: Troubles, page: Page, is_refu
   screen = press(edit app, if is_refused { "1x\r" } else { "" })
   expect_every_message(app, screen)
 }
+
+const long_name = "Mill Pond to Lincoln in 2029, with the Oakwood wing put off to 2031"
+
+test "a scenario's long name leaves room for its verdict, and for naming a copy" {
+  var app = sample_app()
+  screen = press(edit app, "sa{long_name}\rp")
+  expect shows(screen, long_name) and shows(screen, "First short in 2029: Oakwood by 3 rooms.")
+  expect press(edit app, "saPlan C").contains("Plan C")
+}
