@@ -516,3 +516,26 @@ test "a scenario's long name leaves room for its verdict, and for naming a copy"
   expect shows(screen, long_name) and shows(screen, "First short in 2029: Oakwood by 3 rooms.")
   expect press(edit app, "saPlan C").contains("Plan C")
 }
+
+fn sample_with_names(name: Str) -> Plan {
+  var plan = sample.plan()
+  plan.rename_scenario(0, name)
+  plan.enter_fact(:neighborhood_name(0), name)
+  plan.enter_fact(:school_name(0), name)
+  plan
+}
+
+type Words = Int where 1 <= it <= 20
+
+test "long names push no message off the screen" (words: Words, troubles: Troubles) {
+  var app = app_with(sample_with_names("Name ".repeat(words)), troubles)
+  screen = press(edit app, "p99999\r")
+  expect app.notice is not none
+  expect_every_message(app, screen)
+}
+
+test "long names don't hide what's being typed or chosen" (words: Words) {
+  (keys, text) = each(("saPlan C", "Plan C"), ("b{right}4321", "4321"), ("z\r", "K-5, from 2027"))
+  var app = App.new(Figures.of(sample_with_names("Name ".repeat(words))))
+  expect press(edit app, keys).contains(text)
+}
