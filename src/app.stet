@@ -1,6 +1,7 @@
 // The state of the interface, and what the user can do to it. There are no ports here.
 part editing, listing
 
+import extra/tui
 import ./district { Neighborhood }
 import ./fields { Field, Item, Kind, ZoneCell }
 import ./figures { Figures }

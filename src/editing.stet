@@ -112,6 +112,9 @@ fn App.attempt(edit self, action: fn(edit Plan) fails Refusal) {
 pub data Choice { title: Text, schools: List<Size>, selected: Size, purpose: ChoicePurpose }
 pub type ChoicePurpose = reassign(ZoneCell) | new_wing
 
+// This leaves room in a dialog's title for the grades and the year.
+const max_choice_name_columns = 28
+
 fn App.choose_school(edit self, place: ZoneCell) {
   district = @figures.plan.district
   var schools = List<Size>()
@@ -126,7 +129,8 @@ fn App.choose_school(edit self, place: ZoneCell) {
 
   zone = @figures.plan.scenarios[@focus.scenario].zones[place.neighborhood]
   current = zone.school_for(district.schools, place.year, place.grades.first)
-  title = "{district.neighborhoods[place.neighborhood].name} {grades}, from {place.year}"
+  name = tui.truncate(district.neighborhoods[place.neighborhood].name, max_choice_name_columns)
+  title = "{name} {grades}, from {place.year}"
   selected = schools.find_where(school => some(school) == current) else 0
   @mode = :choosing(Choice { title, schools, selected, purpose: :reassign(place) })
 }

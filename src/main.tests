@@ -151,3 +151,9 @@ test "an export that fails says so" with scenarios {
     press(start(), "e", "Not exported")
   })
 }
+
+test "a second export's number is shown, however long its name is" with scenarios {
+  scenarios.run(main, autostart: false, () => {
+    press(start(), "sn{" and more".repeat(20)}\ree", "-2.html")
+  })
+}

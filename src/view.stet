@@ -11,6 +11,10 @@ import ./sheet { Cursor, Sheet }
 const rows_per_page = 10
 const max_message_lines = 3
 
+// On a screen of 80 columns, these leave room for the verdict, and for what's typed.
+const max_name_columns = 78
+const max_prompt_columns = 50
+
 // This runs again after every key, so it changes the state only inside a handler.
 pub fn show(edit app: App) {
   page_tabs(app.focus.page)
@@ -35,7 +39,10 @@ pub fn show(edit app: App) {
 }
 
 fn notice_line(app: App) {
-  if app.notice is some(notice) { return ui.label(notice.text, style: tone_style(notice.tone)) }
+  if app.notice is some(notice) {
+    return message([Run { text: notice.text, style: tone_style(notice.tone) }])
+  }
+
   ui.label(hint(app), style: tone_style(:muted))
 }
 
@@ -52,7 +59,7 @@ fn prompt_line(edit app: App) {
   var is_submitted = false
   if edit app.mode is :typing(prompt) {
     ui.row(gap: 1, () => {
-      ui.label("{prompt.title}:", style: Style { bold: true })
+      ui.label("{tui.truncate(prompt.title, max_prompt_columns)}:", style: Style { bold: true })
       is_submitted = ui.text_input("prompt", edit prompt.text)
     })
   }
@@ -181,13 +188,11 @@ fn headline(app: App) {
   plan = app.figures.plan
   forecast = app.figures.forecasts[app.focus.scenario]
   verdict = results.verdict(plan.district, forecast)
-  ui.styled_text(
-    runs: [
-      Run { text: "{plan.scenarios[app.focus.scenario].name}  ", style: Style { bold: true } },
-      Run { text: verdict.text, style: tone_style(verdict.tone) },
-    ],
-    wraps: false,
-  )
+  name = tui.truncate(plan.scenarios[app.focus.scenario].name, max_name_columns)
+  message([
+    Run { text: "{name}  ", style: Style { bold: true } },
+    Run { text: verdict.text, style: tone_style(verdict.tone) },
+  ])
 
   // This line is kept when it's empty, so that the table doesn't jump.
   warnings = results.warnings(plan.district, forecast).join(" ")
