@@ -539,3 +539,9 @@ test "long names don't hide what's being typed or chosen" (words: Words) {
   var app = App.new(Figures.of(sample_with_names("Name ".repeat(words))))
   expect press(edit app, keys).contains(text)
 }
+
+test "a minus or a point before a number isn't dropped" {
+  var app = sample_app()
+  expect press(edit app, "p{down}{each("-200", ".5", "<5")}\r").contains("Expected a whole number")
+  expect app.figures.plan == sample.plan()
+}
