@@ -545,3 +545,16 @@ test "a minus or a point before a number isn't dropped" {
   expect press(edit app, "p{down}{each("-200", ".5", "<5")}\r").contains("Expected a whole number")
   expect app.figures.plan == sample.plan()
 }
+
+test "typing a text does to the plan what pasting it does" (marks: [u8; 2], number: u8) {
+  // These are the keys that aren't letters or commands.
+  keys = `!"#$%&'()*+,-./:;<=>@\^_{|}~−≈½0123456789`.char_list()
+  page = each("p", "h", "g", "b")
+  start = marks[..each(1, 2)].map(mark => "{keys[mark % keys.size]}").join("")
+  text = "{start}{number % 13}"
+
+  var by_keys = sample_app(), by_paste = copy by_keys
+  _ = press(edit by_keys, "{page}{text}\r")
+  _ = press(edit by_paste, "{page}{pasted(text)}")
+  expect by_keys.figures.plan == by_paste.figures.plan
+}
