@@ -140,28 +140,32 @@ fn listing_keys(edit app: App) {
   item = app.subject() else return
   if item is not :wing(_) and ui.is_pressed(:char('n'), help: "name") { app.start_renaming(item) }
   if ui.is_pressed(:char('x'), help: "remove") { app.start_removing(item) }
-  if ui.is_pressed(:char('>')) { app.delay_wing(1) }
-  if ui.is_pressed(:char('<')) { app.delay_wing(-1) }
+  if item is :wing(_) and ui.is_pressed(:char('>')) { app.delay_wing(1) }
+  if item is :wing(_) and ui.is_pressed(:char('<')) { app.delay_wing(-1) }
 }
 
 fn browsing_keys(edit app: App) {
   if ui.is_pressed(:char('?'), help: "help") { app.mode = :reading_help }
   movement_keys(edit app)
   listing_keys(edit app)
-  editing_keys(edit app)
   page_keys(edit app)
+  editing_keys(edit app)  // This takes the punctuation that those above leave.
   if ui.is_pressed(:char('q'), help: "quit") { ui.quit() }
   ui.key_help()
 }
 
-fn editing_keys(edit app: App) {
-  for key in "0123456789kK".chars {
-    if ui.is_pressed(:char(key)) { app.edit_cell(key) }
-  }
+// Letters are kept for commands, apart from kindergarten's. A sign or a point can't be ignored, or
+// -200 would be entered as 200.
+fn starts_entry(key: Char) -> Bool { key is 'k' | 'K' or key is not 'a'..='z' | 'A'..='Z' | ' ' }
 
+fn editing_keys(edit app: App) {
   ui.on_event(event => {
-    :paste(text) = event else return false
-    app.paste(text)
+    match event {
+      :key(:char(key), :plain) if starts_entry(key) => app.edit_cell(key)
+      :paste(text) => app.paste(text)
+      else => return false
+    }
+
     true
   })
 
