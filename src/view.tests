@@ -558,3 +558,11 @@ test "typing a text does to the plan what pasting it does" (marks: [u8; 2], numb
   _ = press(edit by_paste, "{page}{pasted(text)}")
   expect by_keys.figures.plan == by_paste.figures.plan
 }
+
+test "Del on a projected number, or choosing the same school, leaves a change to be redone" {
+  var app = sample_app()
+  _ = press(edit app, "g20\r")
+  changed = app.figures.plan
+  _ = press(edit app, "u{each("p{down}{down}{delete}", "z{right}\r\r")}U")
+  expect app.figures.plan == changed
+}
