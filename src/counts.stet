@@ -15,6 +15,9 @@ pub spec fn Counts.is_with(self, before: Counts, year: Year, grade: Grade, count
 pub fn Counts.set(edit self, year: Year, grade: Grade, count: Count?) {
   claim @is_with(old self, year, grade, count)
 
+  // Plans are compared to tell whether there's anything to undo or save.
+  claim if (old self).get(year, grade) == count { identical(self, old self) }
+
   edit row = @by_year.get_or_insert(year, [none; grade_count])
   row[grade] = count
 }

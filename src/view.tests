@@ -566,3 +566,12 @@ test "Del on a projected number, or choosing the same school, leaves a change to
   _ = press(edit app, "u{each("p{down}{down}{delete}", "z{right}\r\r")}U")
   expect app.figures.plan == changed
 }
+
+test "an edit counts as a change just when it changes the table" {
+  var app = sample_app()
+  app.open(each(Page.all))
+  app.move(each(0, 3), each(0, 1))
+  before = app.sheet()
+  _ = press(edit app, edits[each(0..edits.size)])
+  expect (app.revision > 0) == (app.sheet() != before)
+}
