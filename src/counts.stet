@@ -18,6 +18,7 @@ pub fn Counts.set(edit self, year: Year, grade: Grade, count: Count?) {
   // Plans are compared to tell whether there's anything to undo or save.
   claim if (old self).get(year, grade) == count { identical(self, old self) }
 
+  if @get(year, grade) == count { return }
   edit row = @by_year.get_or_insert(year, [none; grade_count])
   row[grade] = count
 }

@@ -145,6 +145,11 @@ pub fn App.accept_choice(edit self) {
 }
 
 fn App.reassign(edit self, place: ZoneCell, school: Size) {
+  zone = @figures.plan.scenarios[@focus.scenario].zones[place.neighborhood]
+  if zone.stays_at(@figures.plan.district.schools, place.year, place.grades.first, school) {
+    return
+  }
+
   // The first column is where a neighborhood starts out, even if the projection later begins
   // sooner.
   is_first = place.year == @figures.plan.district.period.year_at(0)

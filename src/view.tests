@@ -174,6 +174,14 @@ test "a reassignment begins in the cursor's year, for the cursor's row alone" {
   for at, row in app.sheet().rows { expect at == 1 or row == before.rows[at] }
 }
 
+test "choosing the school that a neighborhood has still replaces a later move" {
+  var app = sample_app()
+  _ = press(edit app, "z\x1b[F\r{down}\r")
+  expect row_text(app.sheet(), "K-5  Eastfield").ends_with("Oakwood Lincoln")
+  _ = press(edit app, "z{right}\r\r")
+  expect row_text(app.sheet(), "K-5  Eastfield") == "Oakwood ".repeat(10).trim()
+}
+
 test "Esc leaves a neighborhood where it was" {
   var app = sample_app()
   _ = press(edit app, "z\r{down}{escape}")
@@ -437,7 +445,7 @@ const edits: [Str] = [
   delete,
   ">",
   "xy",
-  "aNew\r",
+  "aNEW\r",
   "n2\r",
   "u",
   "U",

@@ -49,6 +49,18 @@ pub fn Zone.school_for(self, schools: [School], year: Year, grade: Grade) -> Siz
   if (try schools.get(school)).grades.has(grade) { school } else { none }
 }
 
+// Whether a grade goes to this school in this year, and in every later one.
+pub fn Zone.stays_at(self, schools: [School], year: Year, grade: Grade, school: Size) -> Bool {
+  claim result
+    == every later in year..=units.max_year { attended(self, schools, later, grade) == school }
+
+  for later in year..units.max_year + 1 {
+    if @school_for(schools, later, grade) != school { return false }
+  }
+
+  true
+}
+
 // What's left of an assignment when these grades are taken out of it.
 fn Assignment.apart_from(self, grades: Span) -> List<Assignment> {
   claim every year: Year {
