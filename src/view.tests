@@ -583,3 +583,9 @@ test "an edit counts as a change just when it changes the table" {
   _ = press(edit app, edits[each(0..edits.size)])
   expect (app.revision > 0) == (app.sheet() != before)
 }
+
+test "redo shows the change that it makes" {
+  var app = sample_app()
+  expect press(edit app, "g20\rvruU").contains("Class size limit")
+  expect app.focus.scenario == 0 and cell(app, 0, 0) == "20"
+}
