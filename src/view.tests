@@ -589,3 +589,25 @@ test "redo shows the change that it makes" {
   expect press(edit app, "g20\rvruU").contains("Class size limit")
   expect app.focus.scenario == 0 and cell(app, 0, 0) == "20"
 }
+
+test "undo and redo go to the change, wherever they're pressed" {
+  var app = sample_app()
+  page = each(Page.all)
+
+  // This is the last scenario, neighborhood and school, so a removal leaves nothing in its place.
+  _ = press(edit app, "vh[c[{page.key}")
+  before = copy app
+  _ = press(edit app, edits[each(0..edits.size)])
+  if app.revision == 0 { return }
+  changed = app.figures.plan
+
+  for _ in 0..2 {
+    _ = press(edit app, "vh]\tu")
+    expect app.figures.plan == before.figures.plan
+    expect app.focus == before.focus and app.cursor == before.cursor
+
+    _ = press(edit app, "vh]\tU")
+    expect app.figures.plan == changed and app.focus.page == page
+    expect app.focus.scenario == min(before.focus.scenario, changed.scenarios.size - 1)
+  }
+}
