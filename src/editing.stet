@@ -7,8 +7,8 @@ const max_undo = 100
 // A plan, and where the cursor was when it was changed.
 data Version { plan: Frozen<Plan>, focus: Focus, cursor: Cursor }
 
-fn App.version(self) -> Version {
-  Version { plan: Frozen.of(@figures.plan), focus: @focus, cursor: @cursor }
+fn App.version(self, focus: Focus, cursor: Cursor) -> Version {
+  Version { plan: Frozen.of(@figures.plan), focus, cursor }
 }
 
 // Edits a copy of the plan, and forecasts it. If either fails, nothing has changed.
@@ -20,29 +20,30 @@ fn App.change(edit self, action: fn(edit Plan) fails Refusal) {
     fail Refusal { message: "That can't be right: {e.explanation()}." }
   }
 
-  @earlier.push(@version())
+  @earlier.push(@version(@focus, @cursor))
   if @earlier.size > max_undo { @earlier.remove(0) }
   @later.clear()
   @figures = Frozen.of(changed)
   @revision += 1
 }
 
+// Goes back to where the change was made, so that the planner sees it undone or redone.
 fn App.restore(edit self, version: Version) {
   restored = Figures.of(version.plan.value) catch _ { panic("this plan was forecast before") }
   (@figures, @focus, @cursor) = (Frozen.of(restored), version.focus, version.cursor)
   @revision += 1
+  @keep_focus_in_plan()
 }
 
-// Goes back to where the change was made, so that the planner sees it undone.
 pub fn App.undo(edit self) {
   version = @earlier.pop() else return @warn("There's nothing to undo.")
-  @later.push(@version())
+  @later.push(@version(version.focus, version.cursor))
   @restore(version)
 }
 
 pub fn App.redo(edit self) {
   version = @later.pop() else return @warn("There's nothing to redo.")
-  @earlier.push(@version())
+  @earlier.push(@version(version.focus, version.cursor))
   @restore(version)
 }
 

@@ -123,6 +123,11 @@ pub fn App.confirm_removal(edit self) {
     :scenario(at) => plan.remove_scenario(at)
   })
 
+  @keep_focus_in_plan()
+}
+
+// What was in focus may have been removed.
+fn App.keep_focus_in_plan(edit self) {
   @focus.neighborhood = within(@focus.neighborhood, @figures.plan.district.neighborhoods.size)
   @focus.school = within(@focus.school, @figures.plan.district.schools.size)
   @focus.scenario = within(@focus.scenario, @figures.plan.scenarios.size)
