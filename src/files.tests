@@ -1,7 +1,9 @@
 import sim
 import system { FakeDisk }
 import tasks
-import ./units { CountedYear }
+import ./district { Neighborhood }
+import ./units { CountedYear, Span }
+import ./zoning { Assignment, School }
 
 with Fs, Disk, FileInfo, FileControl = FakeDisk.new()
 
@@ -56,4 +58,33 @@ test "a file that something else has changed is left alone, and one that's gone 
   io.remove("plan.json")
   file.save(Plan.new(2021))
   expect open("plan.json").1 == Plan.new(2021)
+}
+
+// Opens a file that has three schools, and one neighborhood with just these assignments.
+fn open_with(assignments: [Assignment]) -> Plan {
+  var plan = Plan.new(2026)
+  plan.add_neighborhood(Neighborhood { name: "North" })
+  for name in ["Ash", "Birch", "Cedar"] {
+    plan.add_school(School { name, grades: Span { first: 0, last: 12 }, rooms: 9 })
+  }
+
+  listed = assignments.map(each => {
+    grades = "\{\"first\":{each.grades.first},\"last\":{each.grades.last}}"
+    "\{\"from\":{each.from},\"grades\":{grades},\"school\":{each.school}}"
+  })
+
+  text = json.encode(plan).replace(`"assignments":[]`, "\"assignments\":[{listed.join(",")}]")
+  io.save("plan.json", text)
+  open("plan.json").1 else panic("the file is gone")
+}
+
+test "an assignment that was overruled in a file doesn't come back" {
+  (lower, every_grade) = (Span { first: 0, last: 5 }, Span { first: 0, last: 12 })
+  var plan = open_with([
+    Assignment { from: 2027, grades: every_grade, school: 0 },
+    Assignment { from: 2032, grades: every_grade, school: 1 },
+    Assignment { from: 2029, grades: lower, school: 2 },
+  ])
+  plan.cancel_assignment(0, 0, 2029, lower)
+  expect plan.scenarios[0].zones[0].school_for(plan.district.schools, 2032, 0) == 0
 }
