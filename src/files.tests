@@ -3,7 +3,7 @@ import system { FakeDisk }
 import tasks
 import ./district { Neighborhood }
 import ./units { CountedYear, Span }
-import ./zoning { Assignment, School }
+import ./zoning { Assignment, School, Zone }
 
 with Fs, Disk, FileInfo, FileControl = FakeDisk.new()
 
@@ -87,4 +87,27 @@ test "an assignment that was overruled in a file doesn't come back" {
   ])
   plan.cancel_assignment(0, 0, 2029, lower)
   expect plan.scenarios[0].zones[0].school_for(plan.district.schools, 2032, 0) == 0
+}
+
+type Soon = Int where 2027 <= it <= 2030
+type Pick = Int where 0 <= it < 3
+
+test "a file's zones open as they were, with nothing hidden in them" (
+  drawn: [(Soon, Span, Pick); 5],
+) {
+  written = Zone {
+    assignments: drawn.map(((from, grades, school)) => Assignment { from, grades, school }),
+  }
+
+  plan = open_with(written.assignments)
+  (zone, schools) = (plan.scenarios[0].zones[0], plan.district.schools)
+  for grade in 0..13 {
+    for year in 2026..=2031 {
+      expect zone.school_for(schools, year, grade) == written.school_for(schools, year, grade)
+    }
+
+    // Each of a grade's assignments holds for at least a year.
+    starts = zone.assignments.filter(each => each.grades.has(grade)).map(each => each.from)
+    for at in 1..starts.size { expect starts[at - 1] < starts[at] }
+  }
 }
