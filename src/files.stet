@@ -19,7 +19,8 @@ pub fn open(path: Path) -> (PlanFile, Plan?) {
     return (PlanFile { path, known: none }, none)
   }
 
-  found = json.decode_saved<Plan>(contents)
+  var found = json.decode_saved<Plan>(contents)
+  found.drop_overruled_assignments()
   (PlanFile { path, known: Frozen.of(contents) }, found)
 }
 

@@ -219,6 +219,13 @@ pub fn Plan.cancel_assignment(
   @scenarios[scenario].zones[neighborhood].cancel(year, grades)
 }
 
+// A file can hold assignments that are overruled, which would come back when another was canceled.
+pub fn Plan.drop_overruled_assignments(edit self) {
+  for edit scenario in @scenarios {
+    for edit zone in scenario.zones { zone.drop_overruled() }
+  }
+}
+
 pub fn Plan.add_wing(edit self, scenario: Size, wing: Wing) {
   require scenario < @scenarios.size and wing.school < @district.schools.size
 

@@ -106,6 +106,11 @@ pub spec fn Zone.is_reassigned(self, before: Zone, assignment: Assignment) -> Bo
 pub fn Zone.assign(edit self, assignment: Assignment) {
   claim @is_reassigned(old self, assignment)
 
+  // It brings in no other school.
+  claim every each in @assignments {
+    each.school == assignment.school or (old @assignments).any(was => was.school == each.school)
+  }
+
   // Nothing that it replaced is left to come back.
   claim @assignments.last() == assignment
   claim every each in @assignments[..@assignments.size - 1] {
@@ -132,6 +137,21 @@ pub fn Zone.assign(edit self, assignment: Assignment) {
 
   kept.push(assignment)
   @assignments = kept
+}
+
+// Removes what later assignments have overruled, by making each in turn.
+pub fn Zone.drop_overruled(edit self) {
+  claim every year: Year {
+    every grade: Grade {
+      assigned(@assignments, year, grade) == assigned(old @assignments, year, grade)
+    }
+  }
+
+  claim every each in @assignments { (old @assignments).any(was => was.school == each.school) }
+
+  var remade = Zone {}
+  for each in @assignments { remade.assign(each) }
+  self = remade
 }
 
 // Those grades go where they would if the assignment that was in effect had never been made. The
