@@ -11,8 +11,15 @@ fn App.version(self, focus: Focus, cursor: Cursor) -> Version {
   Version { plan: Frozen.of(@figures.plan), focus, cursor }
 }
 
+spec fn ends_with_plan(versions: [Version], plan: Plan) -> Bool {
+  versions.last() is some(version) and identical(version.plan.value, plan)
+}
+
 // Edits a copy of the plan, and forecasts it. If either fails, nothing has changed.
 fn App.change(edit self, action: fn(edit Plan) fails Refusal) {
+  claim if fails { identical(self, old self) }
+  claim if @revision > old @revision { ends_with_plan(@earlier, old @figures.plan) }
+
   var plan = copy @figures.plan
   action(edit plan)
   if plan == @figures.plan { return }
@@ -36,12 +43,24 @@ fn App.restore(edit self, version: Version) {
 }
 
 pub fn App.undo(edit self) {
+  claim if (old @earlier).is_empty() {
+    identical(@figures, old @figures)
+  } else {
+    ends_with_plan(old @earlier, @figures.plan) and ends_with_plan(@later, old @figures.plan)
+  }
+
   version = @earlier.pop() else return @warn("There's nothing to undo.")
   @later.push(@version(version.focus, version.cursor))
   @restore(version)
 }
 
 pub fn App.redo(edit self) {
+  claim if (old @later).is_empty() {
+    identical(@figures, old @figures)
+  } else {
+    ends_with_plan(old @later, @figures.plan) and ends_with_plan(@earlier, old @figures.plan)
+  }
+
   version = @later.pop() else return @warn("There's nothing to redo.")
   @earlier.push(@version(version.focus, version.cursor))
   @restore(version)

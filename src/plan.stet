@@ -153,10 +153,12 @@ pub fn Plan.rename_scenario(edit self, scenario: Size, text: Str) {
   require scenario < @scenarios.size
 
   claim @differs_only_in(old self, scenario)
-  claim identical(@scenarios[scenario], Scenario {
-    ..(old @scenarios)[scenario],
-    name: @scenarios[scenario].name,
-  })
+  claim if succeeds {
+    typed.name(text, (old self).scenario_names(), scenario) returns name
+      and identical(@scenarios[scenario], Scenario { ..(old @scenarios)[scenario], name })
+  } else {
+    identical(self, old self)
+  }
 
   @scenarios[scenario].name = typed.name(text, @scenario_names(), scenario)
 }
