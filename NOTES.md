@@ -1,8 +1,11 @@
 # Notes
 
 ## Open questions about the spec
+- **Should pupils be rounded in each neighborhood, or only once they're added up at a school?** They're rounded in each neighborhood, so that every table adds up. But that can hide a shortage: 16 new homes in each of 20 steady neighborhoods add no pupils at all, where the same 320 homes in one add 130.
+- **Should past building count as growth?** It does, since only the counts are known. A new estate whose grades went from 0 to 40 and then stayed at 40 learns 200% for every grade, and its 520 pupils become 163,800. Blanking the year of zeros avoids that. The alternatives are to leave out groups that started from nobody, to limit rates, or to let a planner type one.
 - **Is a grade's growth learned for the district, or for each neighborhood?** The spec says "each grade". Neighborhoods differ, and the question is *where* rooms run out, so a neighborhood uses its own rate once that rests on 30 pupils, and the district's until then.
-- **Do expected intakes already include new housing?** They're taken not to, so the kindergartners of new homes are added on top. A planner whose intakes include them should set kindergarten's pupils per 1,000 homes to 0.
+- **Do expected intakes already include new housing?** They're taken not to, so the kindergartners of new homes are added on top. A planner whose intakes include them should set kindergarten's pupils per 1,000 homes to 0. Once a year is counted, its homes are no longer added, so intakes that were typed for later years have to be raised by hand. The alternative is to go on adding them.
+- **Should a reassignment in the first projected year leave earlier years alone?** It's taken as where the neighborhood starts out, so it replaces everything, and Del then leaves those grades with no school. The alternative is to keep the old school, which Del would bring back, as it does in later years.
 - **What does the board want to receive?** It gets one printable web page for each scenario.
 
 ## Rules that must always hold
@@ -23,12 +26,14 @@
 - Groups are carried in thousandths of a pupil. Each neighborhood's grade is rounded to the nearest pupil, and totals and rooms come from those whole numbers.
 - Enter on a projected number, and Enter again, fixes it as an overtype. An overtype stays when the history or the housing changes.
 - Intakes, homes, overtypes, assignments and wings keep their years when another year is counted. Intakes, homes and overtypes of a counted year are then ignored, while assignments and wings still hold. Counts outside the counted years are kept, and not used.
-- A reassignment moves all of those grades' pupils from its year on, and replaces what was planned for them from then. It doesn't change the neighborhood's rates. One that's made in the first projected year also holds for all earlier years, and so replaces everything.
-- If an assignment is canceled, or its school is removed, the one from an earlier year carries on. What it replaced doesn't come back, except by undo.
+- A reassignment moves all of those grades' pupils from its year on, and replaces what was planned for them from then. It doesn't change the neighborhood's rates. One that's made in the first projected year also holds for all earlier years. Choosing the school that's already planned from then on changes nothing.
+- If an assignment is canceled, or its school is removed, the one from an earlier year carries on. What it replaced doesn't come back, except by undo. Two assignments in a row to one school look like one, and take a Del each.
 - Pupils whose grade has no school, or whose school no longer teaches it, stay in the total and are shown as having no school. They need no rooms until they have one.
 - A new school or wing starts with no rooms. A new neighborhood starts with no school, in every scenario.
 - A typed count is at most 99,999, and so is a projected grade of one neighborhood. A change that would take any scenario past that is refused. A class holds 1 to 999, and years run from 1900 to 2999.
-- Two schools, neighborhoods or scenarios can't be given the same name, whatever its case.
-- A paste goes in whole or not at all. The last 100 changes can be undone, until the program ends.
+- Two schools, neighborhoods or scenarios can't be given the same name, whatever its case. That isn't checked in a file that was edited by hand.
+- Any key but a letter, a space or a command starts an entry, so -200 and .5 are refused.
+- The verdict, the warnings, a failed save and a notice each have up to three lines. A table shortens long names to fit, so two that begin alike may look the same until the terminal is wider. An export has them in full.
+- A paste goes in whole or not at all. The last 100 changes can be undone, until the program ends. Undo and redo go to where the change was made.
 - A change is saved within about a quarter of a second. If something else has changed the file, or the disk fails, the screen says so and the file is left alone. What's still unsaved at the end goes to unsaved-plan.json in the exports folder, or failing that is printed, and the exit code is 1.
 - An export never replaces a file. A second one is named NAME-2.html, and so on.
