@@ -104,6 +104,7 @@ pub fn learn(histories: [Counts], period: Period) -> List<Rates> {
 
   var rates: List<Rates> = List.filled(histories.size, [steady; grade_count])
   for grade in 1..grade_count {
+    // Every neighborhood has its rates for the grades below this one.
     invariant every at, own in histories {
       every done in 1..grade { is_learned(rates[at][done], own, histories, period, done) }
     }
