@@ -1,7 +1,31 @@
+import ./district { Neighborhood }
+import ./plan { Plan }
 import ./sheet { Sheet }
+import ./units { Count, Span }
+import ./zoning { Assignment, School }
 
 // The cells of the first row that has this label, with spaces between them.
 pub fn row_text(sheet: Sheet, label: Str) -> Text {
   row = sheet.rows.first_where(row => row.label == label) else panic("there's no row {label}")
   row.cells.map(cell => cell.shown()).join(" ").trim()
+}
+
+// A K-5 district that's counted from 2022 to 2026. Each of Area 1, Area 2 and so on has one of
+// these sizes in every count. They all go to Oak, which has 24 rooms.
+pub fn steady_plan(sizes: [Count]) -> Plan {
+  grades = Span { first: 0, last: 5 }
+  var plan = Plan.new(2026)
+  plan.enter_fact(:last_grade, "5")
+  plan.add_school(School { name: "Oak", grades, rooms: 24 })
+  for at, size in sizes {
+    var area = Neighborhood { name: "Area {at + 1}" }
+    for year in 2022..=2026 {
+      for grade in 0..=5 { area.history.set(year, grade, size) }
+    }
+
+    plan.add_neighborhood(area)
+    plan.reassign(0, at, Assignment { from: 2022, grades, school: 0 })
+  }
+
+  plan
 }

@@ -1,12 +1,14 @@
 // A Session runs the view with no terminal.
 import json
+import time
 import ./fields { Field }
 import ./figures { Figures }
 import ./files
-import ./helpers { row_text }
+import ./helpers { row_text, steady_plan }
 import ./plan { Plan }
+import ./report
 import ./sample
-import ./units { Grade, Year }
+import ./units { Count, Grade, Year }
 
 const up = "\x1b[A"
 const down = "\x1b[B"
@@ -609,5 +611,44 @@ test "undo and redo go to the change, wherever they're pressed" {
     _ = press(edit app, "vh]\tU")
     expect app.figures.plan == changed and app.focus.page == page
     expect app.focus.scenario == min(before.focus.scenario, changed.scenarios.size - 1)
+  }
+}
+
+fn every_year(text: Str) -> Text { "{text} ".repeat(10).trim() }
+
+// Twenty neighborhoods just fill Oak, and then each gains 0.48 of a pupil in every grade.
+fn twenty_small_neighborhoods() -> App {
+  var plan = steady_plan(List.filled(20, Count(5)))
+  for at in 0..20 { plan.enter_assumption(0, :new_homes(at, 2027), "16") }
+  App.new(Figures.of(plan))
+}
+
+test "a few homes in each of many neighborhoods add up to a shortage" {
+  var app = twenty_small_neighborhoods()
+  expect press(edit app, "r").contains("First short in 2027: Oak by 6 rooms.")
+  expect row_text(app.sheet(), "Oak") == "{every_year("-6")} 2027"
+  expect row_text(app.sheet(), "All pupils") == every_year("660")
+
+  for (key, in_grade, in_all) in [("c", "110", "660"), ("p", "5", "30"), ("t", "110", "660")] {
+    _ = press(edit app, key)
+    expect row_text(app.sheet(), "Grade 3").starts_with(every_year(in_grade))
+    expect row_text(app.sheet(), "All pupils") == every_year(in_all)
+  }
+}
+
+test "schools are rounded one by one, and the district's total doesn't follow them" {
+  var app = twenty_small_neighborhoods()
+  _ = press(edit app, "baElm\r{right}12\rz{right}{right}{"\r{down}\r{down}".repeat(7)}r")
+  expect row_text(app.sheet(), "Oak") == "-6 -6 6 6 6 6 6 6 6 6 2027"
+  expect row_text(app.sheet(), "Elm") == "12 12 0 0 0 0 0 0 0 0 -"
+  expect row_text(app.sheet(), "All pupils") == every_year("660")
+
+  exported = report.page(app.figures.value, 0, time.Date { year: 2027, month: 1, day: 8 })
+  expect exported.text().contains("<td class='total'>660</td>".repeat(10))
+  for (keys, before, after) in [("r{up}c", 110, 71), ("]", 0, 38), ("pt", 110, 110)] {
+    _ = press(edit app, keys)
+    pupils = List.filled(2, before) + List.filled(8, after)
+    expect row_text(app.sheet(), "Grade 3") == pupils.map(each => "{each}").join(" ")
+    expect exported.text().contains(pupils.map(each => "<td class='plain'>{each}</td>").join(""))
   }
 }
