@@ -218,12 +218,12 @@ fn expect_same_forecast(model: Model, future: Future, forecast: Forecast) {
     found = forecast.years[step]
     var total = 0
     for grade in 0..4 {
-      pupils = model.areas.map(area => model.pupils(future, area, year, grade))
+      pupils = model.areas.map(area => model.pupils(future, [area], year, grade))
       expect forecast.projections.map(each => Int(each[step][grade])) == pupils
       expect found.grades[grade].at_school.map(each => Int(each))
         == model.schools.map(school => model.pupils_at(future, school.name, year, grade))
       expect found.grades[grade].unplaced == model.pupils_at(future, none, year, grade)
-      total += pupils.sum()
+      total += model.pupils(future, model.areas, year, grade)
     }
 
     expect found.pupils() == total

@@ -94,8 +94,10 @@ pub fn Model.thousandths(self, future: Future, area: Text, year: Int, grade: Int
     + future.new_homes(area, year) * future.yields[grade]
 }
 
-pub fn Model.pupils(self, future: Future, area: Text, year: Int, grade: Int) -> Int {
-  (@thousandths(future, area, year, grade) + 500) / 1000
+// These neighborhoods are added up first, and then rounded once, with halves up.
+pub fn Model.pupils(self, future: Future, areas: [Text], year: Int, grade: Int) -> Int {
+  sum = areas.sum(area => @thousandths(future, area, year, grade))
+  if sum % 1000 < 500 { sum / 1000 } else { sum / 1000 + 1 }
 }
 
 pub fn Model.years(self) -> List<Int> { List.filled_by(10, ahead => @last_year + 1 + ahead) }
@@ -115,9 +117,8 @@ pub fn Model.school_of(self, future: Future, area: Text, year: Int, grade: Int) 
 
 // With no school, these are the pupils who have none.
 pub fn Model.pupils_at(self, future: Future, school: Text?, year: Int, grade: Int) -> Int {
-  @areas
-    .filter(area => @school_of(future, area, year, grade) == school)
-    .sum(area => @pupils(future, area, year, grade))
+  areas = @areas.filter(area => @school_of(future, area, year, grade) == school)
+  @pupils(future, areas, year, grade)
 }
 
 pub fn Model.rooms_needed(self, future: Future, school: Building, year: Int) -> Int {
@@ -147,7 +148,7 @@ fn Model.lacking(self, future: Future, year: Int) -> Int {
 }
 
 fn Model.everyone(self, future: Future, year: Int) -> Int {
-  @areas.sum(area => @grades().sum(grade => @pupils(future, area, year, grade)))
+  @grades().sum(grade => @pupils(future, @areas, year, grade))
 }
 
 pub fn Model.without_school(self, future: Future, year: Int) -> Int {
@@ -194,9 +195,8 @@ fn title_of(grade: Int) -> Text {
 }
 
 pub fn Model.totals_page(self, future: Future) -> List<Text> {
-  @grades().map(
-    grade => @line(title_of(grade), year => @areas.sum(area => @pupils(future, area, year, grade)))
-  ) + [@line("All pupils", year => @everyone(future, year))]
+  @grades().map(grade => @line(title_of(grade), year => @pupils(future, @areas, year, grade)))
+    + [@line("All pupils", year => @everyone(future, year))]
 }
 
 pub fn Model.classes_page(self, future: Future, school: Building) -> List<Text> {

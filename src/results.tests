@@ -1,8 +1,8 @@
 import ./district { Neighborhood }
-import ./helpers { row_text }
+import ./helpers { row_text, steady_plan }
 import ./plan { Plan }
 import ./scenario { Wing }
-import ./units { Span }
+import ./units { Count, Span }
 import ./zoning { Assignment, School }
 
 // Kindergarten has 30 and grade 1 has 10, so Ash needs 3 rooms now and 4 from next year. It has 3.
@@ -44,4 +44,25 @@ test "pupils with no school, and blank counts, are pointed out" {
   expect row_text(rooms_sheet(plan.district, forecast), "No school").starts_with("10 40 70")
   expect warnings(plan.district, forecast)
     == ["10 pupils have no school in 2027.", "11 blank counts for 2026 taken as 0, first in North."]
+}
+
+type Area { pupils: u8, homes: u8 }
+
+test "rounding moves a school's grade by half a pupil at most, however many areas feed it" (
+  areas: List<Area>,
+) {
+  var plan = steady_plan(areas.map(area => Count(area.pupils)))
+  for at, area in areas {
+    plan.enter_assumption(0, :new_homes(at, 2027), "{area.homes}")
+  }
+
+  thousandths = areas.sum(area => 1000 * Int(area.pupils) + 30 * Int(area.homes))
+
+  forecast = Forecast.of(plan.district, plan.scenarios[0])
+  classes = classes_sheet(plan.district, plan.scenarios[0], forecast, 0)
+  for grade in 0..=5 {
+    for cell in row_text(classes, grade_title(grade)).words() {
+      expect cell.to_int() is some(shown) and -500 < 1000 * shown - thousandths <= 500
+    }
+  }
 }
