@@ -1,7 +1,7 @@
 # Notes
 
 ## Open questions about the spec
-- **Should pupils be rounded in each neighborhood, or only once they're added up at a school?** They're rounded in each neighborhood, so that every table adds up. But that can hide a shortage: 16 new homes in each of 20 steady neighborhoods add no pupils at all, where the same 320 homes in one add 130.
+- **Are thousandths of a pupil "unrounded" enough?** They're taken to be. A group still drops what's below a thousandth each time that it moves up, so three groups of 4⅙ make 12.498, which is shown as 12. A school fed by 20 neighborhoods loses under 0.02 of a pupil that way for each year projected. The alternative is to carry more places.
 - **Should past building count as growth?** It does, since only the counts are known. A new estate whose grades went from 0 to 40 and then stayed at 40 learns 200% for every grade, and its 520 pupils become 163,800. Blanking the year of zeros avoids that. The alternatives are to leave out groups that started from nobody, to limit rates, or to let a planner type one.
 - **Is a grade's growth learned for the district, or for each neighborhood?** The spec says "each grade". Neighborhoods differ, and the question is *where* rooms run out, so a neighborhood uses its own rate once that rests on 30 pupils, and the district's until then.
 - **Do expected intakes already include new housing?** They're taken not to, so the kindergartners of new homes are added on top. A planner whose intakes include them should set kindergarten's pupils per 1,000 homes to 0. Once a year is counted, its homes are no longer added, so intakes that were typed for later years have to be raised by hand. The alternative is to go on adding them.
@@ -9,13 +9,14 @@
 - **What does the board want to receive?** It gets one printable web page for each scenario.
 
 ## Rules that must always hold
-1. Reassigning a neighborhood never changes the district's total number of pupils. Every pupil is counted once, at a school or as having none.
+1. Reassigning a neighborhood never changes the district's total number of pupils. Before rounding, every pupil is counted exactly once, at a school or as having none.
 2. Rooms are counted separately for each grade, rounding up. No class is over its limit, and no room is asked for that isn't needed.
 3. An overtyped projection carries into that group's later years. It leaves earlier years, and every other group, alone.
 4. A shortage is never hidden: not by spare rooms at another school, nor by an extension that hasn't opened.
 5. The shortages on the screen, and in an export, are those of the plan as it stands now.
 6. Trying something in one scenario doesn't change another.
 7. A planner's work isn't lost or overwritten without a word.
+8. Rounding moves a school's grade by half a pupil at most, however many neighborhoods feed it.
 
 ## Other rules
 - Grades run from K to the district's last, which is 12 at most. Pupils leave after it. A year is named for its autumn, so 2026 is 2026-27.
@@ -23,7 +24,7 @@
 - A blank count isn't a zero, and teaches no rate. In the last counted year it's projected as 0, with a warning on the screen and in the export.
 - If the whole district has nothing to learn a rate from, the rate is 100%.
 - A blank intake repeats the year before it, starting from the last counted kindergarten. An overtyped kindergarten is one group, and doesn't repeat.
-- Groups are carried in thousandths of a pupil. Each neighborhood's grade is rounded to the nearest pupil, and totals and rooms come from those whole numbers.
+- Groups are carried in thousandths of a pupil. Less than half a pupil with no school in a grade rounds to none, and brings no warning.
 - Enter on a projected number, and Enter again, fixes it as an overtype. An overtype stays when the history or the housing changes.
 - Intakes, homes, overtypes, assignments and wings keep their years when another year is counted. Intakes, homes and overtypes of a counted year are then ignored, while assignments and wings still hold. Counts outside the counted years are kept, and not used.
 - A reassignment moves all of those grades' pupils from its year on, and replaces what was planned for them from then. It doesn't change the neighborhood's rates. One that's made in the first projected year also holds for all earlier years. Choosing the school that's already planned from then on changes nothing.

@@ -1,14 +1,9 @@
 // Moves one neighborhood's pupils up through the grades, a year at a time.
 import ./growth { Rate, Rates }
-import ./units { Count, Grade, Step, grade_count, horizon, max_count }
-
-// A group is carried from year to year in thousandths of a pupil, and rounded only to be shown and
-// housed. In whole pupils, a group of 10 that grows by 4% a year would stay at 10 for ever.
-pub const parts_per_pupil = 1000
-type Parts = Int where 0 <= it <= max_count * parts_per_pupil
+import ./units { Count, Grade, Parts, Step, grade_count, horizon, max_count, parts_per_pupil }
 
 // These are indexed by the year's step, and then by grade.
-pub type Pupils = [[Count; grade_count]; horizon]
+pub type Projection = [[Parts; grade_count]; horizon]
 pub type Overtypes = [[Count?; grade_count]; horizon]
 
 pub data Drivers {
@@ -36,10 +31,6 @@ pub spec fn exact(drivers: Drivers, overtypes: Overtypes, step: Int, grade: Int)
   rate = drivers.rates[grade]
   exact(drivers, overtypes, step - 1, grade - 1) * rate.after / rate.before
     + drivers.arrivals[step][grade]
-}
-
-pub spec fn projected(drivers: Drivers, overtypes: Overtypes, step: Int, grade: Int) -> Int {
-  (exact(drivers, overtypes, step, grade) + 500) / 1000
 }
 
 pub spec fn runs_away(drivers: Drivers, overtypes: Overtypes) -> Bool {
@@ -91,29 +82,27 @@ fn next_year(
   groups
 }
 
-pub fn project(drivers: Drivers, overtypes: Overtypes) -> Pupils {
+pub fn project(drivers: Drivers, overtypes: Overtypes) -> Projection {
   claim if succeeds {
     every s in 0..horizon {
-      every g in 0..grade_count { result[s][g] == projected(drivers, overtypes, s, g) }
+      every g in 0..grade_count { result[s][g] == exact(drivers, overtypes, s, g) }
     }
   }
 
   // It's only refused if a grade would pass the largest count.
   claim if fails { runs_away(drivers, overtypes) }
 
-  var pupils: Pupils = [[0; grade_count]; horizon]
+  var pupils: Projection = [[0; grade_count]; horizon]
   var groups: [Parts; grade_count] = [0; grade_count]
   for grade in 0..grade_count { groups[grade] = drivers.counted[grade] * parts_per_pupil }
   for step in 0..horizon {
-    // `groups` is the year before this step, unrounded.
+    // `groups` is the year before this step.
     invariant every g in 0..=drivers.last_grade {
       groups[g] == exact(drivers, overtypes, step - 1, g)
     }
 
     groups = next_year(drivers, overtypes, step, groups)
-    for grade in 0..grade_count {
-      pupils[step][grade] = (groups[grade] + parts_per_pupil / 2) / parts_per_pupil
-    }
+    pupils[step] = groups
   }
 
   pupils
@@ -140,7 +129,6 @@ pub proof fn overtype_stays_in_its_group(
   require s < step or s - step != g - grade
   decreases g
   claim exact(drivers, a, s, g) == exact(drivers, b, s, g)
-  claim projected(drivers, a, s, g) == projected(drivers, b, s, g)
 
   if g > 0 and s >= 0 {
     overtype_stays_in_its_group(drivers, a, b, step, grade, s - 1, g - 1)
@@ -167,7 +155,6 @@ pub proof fn overtype_carries_forward(
 
   decreases years
   claim exact(drivers, overtypes, step + years, grade + years) == typed * 1000
-  claim projected(drivers, overtypes, step + years, grade + years) == typed
 
   if years > 0 {
     overtype_carries_forward(drivers, overtypes, step, grade, typed, years - 1)

@@ -1,3 +1,5 @@
+import ./units { whole_pupils }
+
 const no_overtypes: Overtypes = [[none; grade_count]; horizon]
 
 // Every grade has `size` pupils and grows by `percent` on moving up, and kindergarten takes 20.
@@ -13,8 +15,8 @@ fn even_drivers(size: Count, percent: Size) -> Drivers {
 }
 
 // Follows the group that's in `grade` in the first projected year.
-fn follow(pupils: Pupils, grade: Grade, years: Size) -> List<Int> {
-  List.filled_by(years, step => Int(pupils[step][grade + step]))
+fn follow(pupils: Projection, grade: Grade, years: Size) -> List<Int> {
+  List.filled_by(years, step => Int(whole_pupils(pupils[step][grade + step])))
 }
 
 test "each group moves up a grade a year, at that grade's rate" {
@@ -42,6 +44,6 @@ test "an overtype grows with its group until the next one, and earlier years sta
 }
 
 test "a projection that outgrows a count is refused, and not capped" {
-  expect project(even_drivers(max_count, 0), no_overtypes)[9][12] == max_count
+  expect project(even_drivers(max_count, 0), no_overtypes)[9][12] == max_count * 1000
   expect project(even_drivers(10_000, 200), no_overtypes) fails Runaway { step: 2, grade: 3 }
 }

@@ -218,11 +218,11 @@ fn expect_same_forecast(model: Model, future: Future, forecast: Forecast) {
     found = forecast.years[step]
     var total = 0
     for grade in 0..4 {
-      pupils = model.areas.map(area => model.pupils(future, [area], year, grade))
-      expect forecast.projections.map(each => Int(each[step][grade])) == pupils
-      expect found.grades[grade].at_school.map(each => Int(each))
+      expect forecast.projections.map(each => Int(each[step][grade]))
+        == model.areas.map(area => model.thousandths(future, area, year, grade))
+      expect List.filled_by(found.schools.size, at => Int(found.grades[grade].at_school(at)))
         == model.schools.map(school => model.pupils_at(future, school.name, year, grade))
-      expect found.grades[grade].unplaced == model.pupils_at(future, none, year, grade)
+      expect found.grades[grade].unplaced() == model.pupils_at(future, none, year, grade)
       total += model.pupils(future, model.areas, year, grade)
     }
 
@@ -266,6 +266,13 @@ fn expect_same_pages(model: Model, figures: Figures, scenario: Size) {
     classes = model.classes_page(future, building)
     expect lines_of(pages.main_sheet(figures, Focus { ..focus, page: :classes, school })) == classes
     expect exported.contains(classes.join(" "))
+  }
+
+  for neighborhood, area in model.areas {
+    shown = lines_of(pages.main_sheet(figures, Focus { ..focus, page: :pupils, neighborhood }))
+    for row, line in model.projection_lines(future, area) {
+      expect shown[row + 2].starts_with(line)
+    }
   }
 
   totals = model.totals_page(future)

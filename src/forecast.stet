@@ -1,20 +1,20 @@
 // Ten years of pupils and classrooms, for one scenario.
 part guarantees
 
-import ./cohorts { Drivers, Pupils }
+import ./cohorts { Drivers, Projection }
 import ./district { District }
 import ./growth { Rates }
 import ./outlook { Outlook, Yields }
 import ./rooms { Balance }
 import ./scenario { Scenario, Wing, wing_rooms }
-import ./units { Count, Grade, Step, Year, grade_count, horizon }
+import ./units { Count, Grade, Step, Year, grade_count, horizon, rounds_to, whole_pupils }
 import ./zoning { Assignment, Group, Placement, Zone }
 
 // One projected year. It has a placement for each grade, and a balance for each school.
 pub data YearForecast { grades: List<Placement>, schools: List<Balance> }
 
 // It has rates and a projection for each neighborhood, and a year for each step.
-pub data Forecast { rates: List<Rates>, projections: List<Pupils>, years: List<YearForecast> }
+pub data Forecast { rates: List<Rates>, projections: List<Projection>, years: List<YearForecast> }
 
 // A neighborhood's projection for this year and grade is over `max_count`.
 pub data TooManyPupils { neighborhood: Text, year: Year, grade: Grade }
@@ -26,7 +26,7 @@ pub fn TooManyPupils.explanation(self) -> Text {
 pub fn Forecast.of(district: District, scenario: Scenario) -> Forecast {
   require scenario.fits(district)
 
-  // The schools' pupils, with those who have no school, are exactly the neighborhoods' pupils.
+  // Before rounding, the schools' pupils and those with no school are exactly the neighborhoods'.
   claim if succeeds {
     result.years.size == horizon and every step in 0..horizon {
       counts_everyone_once(result.years[step], result.projections, step)
@@ -119,7 +119,7 @@ spec fn drivers_of(
 }
 
 spec fn is_projected(
-  pupils: Pupils,
+  pupils: Projection,
   district: District,
   at: Size,
   rates: [Rates],
@@ -130,7 +130,7 @@ spec fn is_projected(
   overtypes = outlooks[at].overtypes_after(district.period)
   every step in 0..horizon {
     every grade in 0..grade_count {
-      pupils[step][grade] == cohorts.projected(drivers, overtypes, step, grade)
+      pupils[step][grade] == cohorts.exact(drivers, overtypes, step, grade)
     }
   }
 }
@@ -151,7 +151,7 @@ fn project(
   rates: [Rates],
   outlooks: [Outlook],
   yields: Yields,
-) -> List<Pupils> {
+) -> List<Projection> {
   claim if succeeds {
     result.size == district.neighborhoods.size and every at in 0..district.neighborhoods.size {
       is_projected(result[at], district, at, rates, outlooks, yields)
@@ -162,7 +162,7 @@ fn project(
     any at in 0..district.neighborhoods.size { runs_away(district, at, rates, outlooks, yields) }
   }
 
-  var projections = List<Pupils>()
+  var projections = List<Projection>()
   for index, neighborhood in district.neighborhoods {
     expected = outlooks[index]
     drivers = expected.drivers(
@@ -183,21 +183,21 @@ fn project(
   projections
 }
 
-spec fn counts_everyone_once(year: YearForecast, projections: [Pupils], step: Step) -> Bool {
+spec fn counts_everyone_once(year: YearForecast, projections: [Projection], step: Step) -> Bool {
   year.grades.size == grade_count and every grade in 0..grade_count {
-    year.grades[grade].at_school.sum() + year.grades[grade].unplaced
+    year.grades[grade].school_parts.sum() + year.grades[grade].unplaced_parts
       == projections.sum(pupils => pupils[step][grade])
   }
 }
 
-// The pupils of one grade whose neighborhoods go to this school in this year.
-spec fn pupils_at(
+// The groups of one grade that go to this school in this year, or to none, added up.
+spec fn parts_at(
   district: District,
   zones: [Zone],
-  projections: [Pupils],
+  projections: [Projection],
   step: Step,
   grade: Grade,
-  school: Size,
+  school: Size?,
 ) -> Int {
   year = district.period.last + 1 + step
   range_list(0, min(zones.size, projections.size)).sum(at => {
@@ -213,20 +213,22 @@ spec fn is_placed(
   placement: Placement,
   district: District,
   zones: [Zone],
-  projections: [Pupils],
+  projections: [Projection],
   step: Step,
   grade: Grade,
 ) -> Bool {
-  placement.at_school.size == district.schools.size and every school in 0..district.schools.size {
-    placement.at_school[school] == pupils_at(district, zones, projections, step, grade, school)
-  }
+  placement.unplaced_parts == parts_at(district, zones, projections, step, grade, none)
+    and placement.school_parts.size == district.schools.size
+    and every school in 0..district.schools.size {
+      placement.school_parts[school] == parts_at(district, zones, projections, step, grade, school)
+    }
 }
 
 spec fn is_housed(
   year: YearForecast,
   district: District,
   scenario: Scenario,
-  projections: [Pupils],
+  projections: [Projection],
   step: Step,
 ) -> Bool {
   year.grades.size == grade_count
@@ -237,7 +239,7 @@ spec fn is_housed(
     and every school in 0..district.schools.size {
       year.schools[school].needed == range_list(0, grade_count).sum(
         grade => rooms.for_grade(
-          year.grades[grade].at_school.get(school) else 0,
+          whole_pupils(year.grades[grade].school_parts.get(school) else 0),
           scenario.class_limits[grade],
         )
       )
@@ -250,20 +252,21 @@ spec fn is_housed(
 fn place_grade(
   district: District,
   scenario: Scenario,
-  projections: [Pupils],
+  projections: [Projection],
   step: Step,
   grade: Grade,
 ) -> Placement {
   require projections.size == scenario.zones.size
 
   claim is_placed(result, district, scenario.zones, projections, step, grade)
-  claim result.at_school.sum() + result.unplaced == projections.sum(pupils => pupils[step][grade])
+  claim result.school_parts.sum() + result.unplaced_parts
+    == projections.sum(pupils => pupils[step][grade])
 
   year = district.period.year_at(step)
   var groups = List<Group>()
   for index, pupils in projections {
     school = scenario.zones[index].school_for(district.schools, year, grade)
-    groups.push(Group { pupils: pupils[step][grade], school })
+    groups.push(Group { parts: pupils[step][grade], school })
   }
 
   zoning.place(groups, district.schools.size)
@@ -272,7 +275,7 @@ fn place_grade(
 fn house(
   district: District,
   scenario: Scenario,
-  projections: [Pupils],
+  projections: [Projection],
   step: Step,
 ) -> YearForecast {
   require projections.size == scenario.zones.size
@@ -284,7 +287,7 @@ fn house(
     List.filled_by(grade_count, grade => place_grade(district, scenario, projections, step, grade))
   schools = List.filled_by(district.schools.size, school => {
     var pupils: [Size; grade_count] = [0; grade_count]
-    for grade in 0..grade_count { pupils[grade] = grades[grade].at_school[school] }
+    for grade in 0..grade_count { pupils[grade] = grades[grade].at_school(school) }
     Balance {
       needed: rooms.for_school(pupils, scenario.class_limits),
       available: scenario.rooms_at(district, school, district.period.year_at(step)),
@@ -295,12 +298,13 @@ fn house(
 }
 
 pub fn YearForecast.pupils(self) -> Int {
-  claim result == @grades.sum(grade => grade.at_school.sum() + grade.unplaced)
+  claim result
+    == @grades.sum(grade => (grade.school_parts.sum() + grade.unplaced_parts + 500) / 1000)
 
   @grades.sum(grade => grade.total())
 }
 
-pub fn YearForecast.unplaced(self) -> Int { @grades.sum(grade => grade.unplaced) }
+pub fn YearForecast.unplaced(self) -> Int { @grades.sum(grade => grade.unplaced()) }
 
 pub fn YearForecast.shortage(self) -> Int {
   claim result == @schools.sum(school => max(school.needed - school.available, 0))

@@ -12,8 +12,41 @@ pub proof fn zones_never_change_the_total(
   require a.fits(district) and b.fits(district)
   require identical(b, Scenario { ..a, zones: b.zones })
 
-  claim if Forecast.of(district, a) returns before and Forecast.of(district, b) returns after {
-    before.years[step].grades[grade].total() == after.years[step].grades[grade].total()
+  claim if Forecast.of(district, a) returns before
+      and Forecast.of(district, b) returns after
+      and before.years[step].grades[grade].total() returns was
+      and after.years[step].grades[grade].total() returns now {
+    now == was
+  }
+}
+
+// However many neighborhoods are added up, rounding moves a grade by half a pupil at most: at a
+// school, among the pupils with no school, and in the district.
+pub proof fn a_grade_is_rounded_once(
+  district: District,
+  scenario: Scenario,
+  step: Step,
+  grade: Grade,
+) {
+  require scenario.fits(district)
+
+  claim if Forecast.of(district, scenario) returns made {
+    placement = made.years[step].grades[grade]
+    rounds_to(
+      parts_at(district, scenario.zones, made.projections, step, grade, none),
+      placement.unplaced(),
+    )
+      and every school in 0..district.schools.size {
+        rounds_to(
+          parts_at(district, scenario.zones, made.projections, step, grade, school),
+          placement.at_school(school),
+        )
+      }
+  }
+
+  claim if Forecast.of(district, scenario) returns made
+      and made.years[step].grades[grade].total() returns total {
+    rounds_to(made.projections.sum(each => each[step][grade]), total)
   }
 }
 
@@ -52,8 +85,8 @@ pub proof fn a_reassignment_moves_just_its_pupils(
     }
 
     came = if assignment.school == school { moved } else { 0 }
-    after.years[step].grades[grade].at_school[school]
-      == before.years[step].grades[grade].at_school[school] - left + came
+    after.years[step].grades[grade].school_parts[school]
+      == before.years[step].grades[grade].school_parts[school] - left + came
   }
 
   if Forecast.of(district, a) returns before and Forecast.of(district, b) returns after {
@@ -67,7 +100,7 @@ proof fn only_one_zone_differs(
   district: District,
   a: [Zone],
   b: [Zone],
-  projections: [Pupils],
+  projections: [Projection],
   at: Size,
   step: Step,
   grade: Grade,
@@ -77,8 +110,8 @@ proof fn only_one_zone_differs(
   require every other in 0..a.size { other == at or a[other] == b[other] }
 
   spec year = district.period.last + 1 + step
-  claim pupils_at(district, b, projections, step, grade, school)
-      - pupils_at(district, a, projections, step, grade, school)
+  claim parts_at(district, b, projections, step, grade, school)
+      - parts_at(district, a, projections, step, grade, school)
     == (if zoning.attended(b[at], district.schools, year, grade) == school {
       projections[at][step][grade]
     } else {
@@ -171,7 +204,7 @@ pub proof fn an_overtype_is_used(
   require expected.overtypes.get(year, grade) == count
 
   claim if Forecast.of(district, scenario) returns made {
-    made.projections[at][step][grade] == count
+    made.projections[at][step][grade] == count * 1000
   }
 
   claim if Forecast.of(district, scenario) returns made
@@ -180,8 +213,7 @@ pub proof fn an_overtype_is_used(
       and expected.overtypes.get(year + 1, grade + 1) is none {
     rate = made.rates[at][grade + 1]
     newcomers = (expected.new_homes.get(year + 1) else 0) * scenario.yields[grade + 1]
-    made.projections[at][step + 1][grade + 1]
-      == (count * 1000 * rate.after / rate.before + newcomers + 500) / 1000
+    made.projections[at][step + 1][grade + 1] == count * 1000 * rate.after / rate.before + newcomers
   }
 }
 
@@ -224,7 +256,10 @@ pub proof fn no_shortage_is_hidden(
 
 spec fn rooms_by_grade(year: YearForecast, school: Size, limits: rooms.ClassLimits) -> [Size] {
   range_list(0, grade_count).map(
-    grade => rooms.for_grade(year.grades.get(grade)?.at_school.get(school) else 0, limits[grade])
+    grade => rooms.for_grade(
+      whole_pupils(year.grades.get(grade)?.school_parts.get(school) else 0),
+      limits[grade],
+    )
   )
 }
 
@@ -236,8 +271,8 @@ spec fn seats_everyone(
   limits: rooms.ClassLimits,
 ) -> Bool {
   given.size == grade_count and year.grades.size == grade_count and every grade in 0..grade_count {
-    year.grades[grade].at_school.get(school) is some(pupils)
-      and pupils <= given[grade] * limits[grade]
+    year.grades[grade].school_parts.get(school) is some(parts)
+      and whole_pupils(parts) <= given[grade] * limits[grade]
   }
 }
 
@@ -270,8 +305,8 @@ pub proof fn a_delay_takes_just_the_wings_rooms(
     prove is_housed(before.years[step], district, a, before.projections, step)
     prove is_housed(after.years[step], district, b, before.projections, step)
     prove every grade in 0..grade_count {
-      after.years[step].grades[grade].at_school.get(school)
-        == before.years[step].grades[grade].at_school.get(school)
+      after.years[step].grades[grade].school_parts.get(school)
+        == before.years[step].grades[grade].school_parts.get(school)
     }
   }
 }

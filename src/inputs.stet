@@ -6,7 +6,7 @@ import ./growth { Rate }
 import ./results { number, year_columns }
 import ./scenario { Assumption, Scenario }
 import ./sheet { Cell, Row, Sheet, Tone }
-import ./units { Count, grade_count, grade_name, grade_title, horizon }
+import ./units { Count, grade_count, grade_name, grade_title, horizon, whole_pupils }
 
 fn text_of(count: Count?) -> Text {
   if count is some(value) { "{value}" } else { "" }
@@ -85,14 +85,14 @@ pub fn pupils_sheet(district: District, scenario: Scenario, forecast: Forecast, 
     cells = List.filled_by(horizon, step => {
       year = period.year_at(step)
       tone: Tone = if expected.overtypes.get(year, grade) is none { :plain } else { :typed }
-      assumption_cell(:overtype(at, year, grade), "{pupils[step][grade]}", tone)
+      assumption_cell(:overtype(at, year, grade), "{whole_pupils(pupils[step][grade])}", tone)
     })
 
     rate = if grade == 0 { no_rate } else { rate_cell(forecast.rates[at][grade]) }
     rows.push(Row { label: "Grade {grade_name(grade)}", cells: cells + [rate] })
   }
 
-  totals = pupils.map(year => number(year.sum(), :total))
+  totals = pupils.map(year => number(year.sum(parts => whole_pupils(parts)), :total))
   rows.push(Row { label: "All pupils", cells: totals + [no_rate] })
   Sheet {
     title: "Projected pupils in {neighborhood.name}",

@@ -199,6 +199,14 @@ pub fn Model.totals_page(self, future: Future) -> List<Text> {
     + [@line("All pupils", year => @everyone(future, year))]
 }
 
+// The rows of Pupils that are below the intakes and the homes.
+pub fn Model.projection_lines(self, future: Future, area: Text) -> List<Text> {
+  @grades().map(grade => {
+    label = if grade == 0 { "Grade K" } else { "Grade {grade}" }
+    @line(label, year => @pupils(future, [area], year, grade))
+  }) + [@line("All pupils", year => @grades().sum(grade => @pupils(future, [area], year, grade)))]
+}
+
 pub fn Model.classes_page(self, future: Future, school: Building) -> List<Text> {
   var lines = List<Text>()
   for grade in @grades().filter(grade => school.first <= grade <= school.last) {

@@ -1,9 +1,9 @@
 // What a scenario expects of one neighborhood: its kindergarten intakes, its new homes and the
 // projections that a planner has overtyped.
-import ./cohorts { Drivers, Overtypes, parts_per_pupil }
+import ./cohorts { Drivers, Overtypes }
 import ./counts { Counts }
 import ./growth { Rates }
-import ./units { Count, Grade, Period, Step, Year, grade_count, horizon }
+import ./units { Count, Grade, Period, Step, Year, grade_count, horizon, parts_per_pupil }
 
 // The pupils in each grade who come with 1,000 new homes. That's also the thousandths of a pupil
 // who come with one.

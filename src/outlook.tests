@@ -4,7 +4,7 @@ import ./growth
 const period = Period { first: 2025, last: 2026 }
 
 // Projects a neighborhood with 40 pupils in each grade, where 100 homes bring 3 more to each.
-fn project(outlook: Outlook) -> cohorts.Pupils {
+fn project(outlook: Outlook) -> cohorts.Projection {
   var history = Counts {}
   for grade in 0..grade_count { history.set(2026, grade, 40) }
   drivers = outlook.drivers(history, [growth.steady; grade_count], [30; grade_count], period, 12)
@@ -13,7 +13,7 @@ fn project(outlook: Outlook) -> cohorts.Pupils {
 
 // The first five years of a grade.
 fn grade_row(outlook: Outlook, grade: Grade) -> List<Int> {
-  project(outlook)[..5].map(year => Int(year[grade]))
+  project(outlook)[..5].map(year => Int(units.whole_pupils(year[grade])))
 }
 
 test "a blank intake repeats the year before it" {

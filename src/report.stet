@@ -92,6 +92,8 @@ pub fn page(figures: Figures, index: Size, today: time.Date) -> Html {
     {table_html(results.rooms_sheet(district, forecast))}
     <p>Rooms are counted separately for each grade, rounding up under its class size limit. Spare rooms
     at one school aren't set against a shortage at another.</p>
+    <p>Each grade is added up first, and then rounded to the nearest pupil. So schools or neighborhoods
+    may not add up exactly to the district.</p>
     <h2>What this scenario assumes</h2>
     {wings}
     {table_html(inputs.zones_sheet(district, scenario))}

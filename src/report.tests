@@ -24,7 +24,8 @@ test "the board is told of pupils with no school, and of overtypes" {
   plan.remove_school(4)
   plan.enter_assumption(0, :overtype(0, 2030, 3), "777")
   text = page_text(plan, 0)
-  high_school = Figures.of(plan).forecasts[0].projections.sum(pupils => pupils[0][9..].sum())
+  projections = Figures.of(plan).forecasts[0].projections
+  high_school = [9, 10, 11, 12].sum(grade => (projections.sum(each => each[0][grade]) + 500) / 1000)
   expect text.contains("Caution: {high_school} pupils have no school in 2027.")
     and text.contains(">*777<")
 }
@@ -35,4 +36,8 @@ test "a name can't become markup, or choose a folder" {
   expect not page_text(plan, 0).contains("<b>")
   expect file_name("../Plan B: École 2/3") == "Plan-B-École-2-3" and file_name("...") == "scenario"
   expect file_name("é".repeat(300)).size == 100
+}
+
+test "the board is told why the tables may not add up" {
+  expect page_text(sample.plan(), 0).contains("may not add up exactly to the district.")
 }

@@ -102,7 +102,7 @@ pub fn school_sheet(district: District, forecast: Forecast, school: Size) -> She
     yearly_row(
       "All pupils",
       forecast,
-      year => number(year.grades.sum(grade => grade.at_school[school]), :total),
+      year => number(year.grades.sum(grade => grade.at_school(school)), :total),
     ),
     yearly_row("Rooms needed", forecast, year => number(year.schools[school].needed, :total)),
     yearly_row("Rooms available", forecast, year => number(year.schools[school].available, :total)),
@@ -123,10 +123,10 @@ pub fn classes_sheet(
   for grade in grades.first..=min(grades.last, district.last_grade) {
     limit = scenario.class_limits[grade]
     rows.push(
-      yearly_row(grade_title(grade), forecast, year => number(year.grades[grade].at_school[school]))
+      yearly_row(grade_title(grade), forecast, year => number(year.grades[grade].at_school(school)))
     )
     rows.push(yearly_row("  rooms of {limit}", forecast, year => {
-      number(rooms.for_grade(year.grades[grade].at_school[school], limit), :muted)
+      number(rooms.for_grade(year.grades[grade].at_school(school), limit), :muted)
     }))
   }
 
@@ -207,7 +207,7 @@ pub fn verdict(district: District, forecast: Forecast) -> Cell {
 // What would make the verdict too hopeful.
 pub fn warnings(district: District, forecast: Forecast) -> List<Text> {
   // Pupils with no school need no rooms, so they mustn't go unmentioned.
-  claim if forecast.years.find_where(year => year.grades.any(grade => grade.unplaced > 0))
+  claim if forecast.years.find_where(year => year.grades.any(grade => grade.unplaced_parts >= 500))
       is some(step) {
     result.size > 0 and result[0].ends_with(" no school in {district.period.last + 1 + step}.")
   }

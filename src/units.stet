@@ -20,6 +20,21 @@ pub fn grade_title(grade: Grade) -> Text {
 pub const max_count = 99_999
 pub type Count = Int where 0 <= it <= max_count
 
+// A group is carried from year to year, and added to others, in thousandths of a pupil. In whole
+// pupils, a group of 10 that grows by 4% a year would stay at 10 for ever.
+pub const parts_per_pupil = 1000
+pub type Parts = Int where 0 <= it <= max_count * parts_per_pupil
+
+// To the nearest pupil, with halves up.
+pub spec fn rounds_to(parts: Int, pupils: Int) -> Bool { -500 < pupils * 1000 - parts <= 500 }
+
+// Add groups up before rounding them, or what each one loses could hide a shortage.
+pub fn whole_pupils(parts: Size) -> Size {
+  claim rounds_to(parts, result)
+
+  (parts + parts_per_pupil / 2) / parts_per_pupil
+}
+
 // A school year is known by the calendar year in which it begins.
 pub const min_year = 1900
 pub const max_year = 2999

@@ -117,6 +117,8 @@ const help = """
 
   *52 was typed. ~101.0% is a rate from the whole district, or 100% if
   there's nothing to learn from. · is a blank.
+  Each grade is added up first and then rounded, so schools or
+  neighborhoods may not add up exactly to the district.
   """
 
 fn help_dialog(edit app: App) {

@@ -652,3 +652,8 @@ test "schools are rounded one by one, and the district's total doesn't follow th
     expect exported.text().contains(pupils.map(each => "<td class='plain'>{each}</td>").join(""))
   }
 }
+
+test "the help says why the tables may not add up" {
+  var app = sample_app()
+  expect press(edit app, "?").contains("may not add up exactly to the district.")
+}

@@ -1,6 +1,6 @@
 // Which school a neighborhood's pupils attend. A school is known by its place in the district's
 // list.
-import ./units { Count, Grade, Name, Span, Year }
+import ./units { Count, Grade, Name, Parts, Span, Year, whole_pupils }
 
 // `rooms` doesn't include the wings that a scenario adds.
 pub data School { name: Name, grades: Span, rooms: Count }
@@ -288,12 +288,17 @@ pub proof fn a_band_goes_to_one_school(
 }
 
 // One neighborhood's pupils in one grade and year.
-pub data Group { pupils: Count, school: Size? }
+pub data Group { parts: Parts, school: Size? }
 
-// Where the district's pupils are, in one grade and year.
-pub data Placement { at_school: List<Size>, unplaced: Size }
+// Where the district's pupils are, in one grade and year. It holds thousandths of a pupil, and each
+// of its methods rounds one sum of those.
+pub data Placement { school_parts: List<Size>, unplaced_parts: Size }
 
-pub fn Placement.total(self) -> Int { @at_school.sum() + @unplaced }
+pub fn Placement.at_school(self, school: Size) -> Size { whole_pupils(@school_parts[school]) }
+
+pub fn Placement.unplaced(self) -> Size { whole_pupils(@unplaced_parts) }
+
+pub fn Placement.total(self) -> Size { whole_pupils(@school_parts.sum() + @unplaced_parts) }
 
 pub fn place(groups: [Group], school_count: Size) -> Placement {
   require every group in groups {
@@ -301,21 +306,23 @@ pub fn place(groups: [Group], school_count: Size) -> Placement {
   }
 
   // Every pupil is counted once, and at their own school.
-  claim result.at_school.sum() + result.unplaced == groups.sum(group => group.pupils)
-  claim result.at_school.size == school_count
+  claim result.school_parts.sum() + result.unplaced_parts == groups.sum(group => group.parts)
+  claim result.unplaced_parts
+    == groups.sum(group => if group.school is none { group.parts } else { 0 })
+  claim result.school_parts.size == school_count
   claim every school in 0..school_count {
-    result.at_school[school]
-      == groups.sum(group => if group.school == some(school) { group.pupils } else { 0 })
+    result.school_parts[school]
+      == groups.sum(group => if group.school == some(school) { group.parts } else { 0 })
   }
 
   var at_school: List<Size> = List.filled(school_count, 0), unplaced: Size = 0
   for group in groups {
     if group.school is some(school) {
-      at_school[school] += group.pupils
+      at_school[school] += group.parts
     } else {
-      unplaced += group.pupils
+      unplaced += group.parts
     }
   }
 
-  Placement { at_school, unplaced }
+  Placement { school_parts: at_school, unplaced_parts: unplaced }
 }

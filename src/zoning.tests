@@ -72,9 +72,9 @@ test "bands break where a school or an assignment does" {
 
 test "pupils with no school are still counted" {
   groups = [
-    Group { pupils: 5, school: 1 },
-    Group { pupils: 7, school: none },
-    Group { pupils: 9, school: 1 },
+    Group { parts: 5, school: 1 },
+    Group { parts: 7, school: none },
+    Group { parts: 9, school: 1 },
   ]
-  expect place(groups, 2) == Placement { at_school: [0, 14], unplaced: 7 }
+  expect place(groups, 2) == Placement { school_parts: [0, 14], unplaced_parts: 7 }
 }
