@@ -6,7 +6,7 @@ import ./growth { Rate }
 import ./results { number, year_columns }
 import ./scenario { Assumption, Scenario }
 import ./sheet { Cell, Row, Sheet, Tone }
-import ./units { Count, grade_count, grade_name, grade_title, horizon, whole_pupils }
+import ./units { Count, Year, grade_count, grade_name, grade_title, horizon, whole_pupils }
 
 fn text_of(count: Count?) -> Text {
   if count is some(value) { "{value}" } else { "" }
@@ -18,8 +18,12 @@ fn assumption_cell(assumption: Assumption, text: Str, tone: Tone = :plain) -> Ce
   Cell { text, tone, field: :assumption(assumption) }
 }
 
-// One neighborhood's past enrollment.
-pub fn history_sheet(district: District, at: Size) -> Sheet {
+fn homes_cell(scenario: Scenario, at: Size, year: Year) -> Cell {
+  assumption_cell(:new_homes(at, year), text_of(scenario.outlooks[at].new_homes.get(year)))
+}
+
+// One neighborhood's past enrollment, and the homes that this scenario has for those years.
+pub fn history_sheet(district: District, scenario: Scenario, at: Size) -> Sheet {
   neighborhood = district.neighborhoods[at]
   years = List.filled_by(
     district.period.last - district.period.first + 1,
@@ -39,6 +43,7 @@ pub fn history_sheet(district: District, at: Size) -> Sheet {
   }
 
   rows.push(Row { label: "All pupils", cells: totals.map(total => number(total, :total)) })
+  rows.push(Row { label: "New homes", cells: years.map(year => homes_cell(scenario, at, year)) })
   Sheet {
     title: "Past enrollment in {neighborhood.name}",
     corner: "",
@@ -71,10 +76,7 @@ pub fn pupils_sheet(district: District, scenario: Scenario, forecast: Forecast, 
     )
   })
 
-  homes = List.filled_by(horizon, step => {
-    year = period.year_at(step)
-    assumption_cell(:new_homes(at, year), text_of(expected.new_homes.get(year)))
-  })
+  homes = List.filled_by(horizon, step => homes_cell(scenario, at, period.year_at(step)))
 
   var rows: List<Row> = [
     Row { label: "K intake", cells: intakes + [no_rate] },

@@ -15,8 +15,9 @@ fn north() -> Plan {
 }
 
 test "history shows blanks apart from counts, and adds up each year" {
-  table = history_sheet(north().district, 0)
-  expect table.columns == ["2025", "2026"] and table.rows.size == 4
+  plan = north()
+  table = history_sheet(plan.district, plan.scenarios[0], 0)
+  expect table.columns == ["2025", "2026"] and table.rows.size == 5
   expect row_text(table, "Grade 1") == "· 44" and row_text(table, "All pupils") == "40 94"
 }
 

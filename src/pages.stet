@@ -9,7 +9,7 @@ pub table Page | title: Str  | key: Char | hint: Str {
   rooms        | "Rooms"     | 'r'       | "Move to a school to see its totals, or press c for its classes."
   classes      | "Classes"   | 'c'       | "Each grade is rounded up to whole rooms. [ and ] change the school."
   pupils       | "Pupils"    | 'p'       | "Type over any number, and Del takes it back. [ and ] change the neighborhood."
-  history      | "History"   | 'h'       | "Type each grade's pupils. [ and ] change the neighborhood."
+  history      | "History"   | 'h'       | "Type pupils. New homes belong to this scenario. [ and ] change the neighborhood."
   zones        | "Zones"     | 'z'       | "Enter reassigns from this year on, and Del cancels an assignment."
   wings        | "Wings"     | 'w'       | "> delays this wing by a year, and < brings it forward."
   buildings    | "Buildings" | 'b'       | "Grades are typed as K-5 or 9-12. Every scenario shares these."
@@ -70,7 +70,7 @@ pub fn main_sheet(figures: Figures, focus: Focus) -> Sheet {
     :pupils | :history if district.neighborhoods.is_empty() =>
       empty("There are no neighborhoods yet. Press a to add one.")
     :pupils => inputs.pupils_sheet(district, scenario, forecast, focus.neighborhood)
-    :history => inputs.history_sheet(district, focus.neighborhood)
+    :history => inputs.history_sheet(district, scenario, focus.neighborhood)
     :zones => inputs.zones_sheet(district, scenario)
     :wings => inputs.wings_sheet(district, scenario)
     :buildings => inputs.buildings_sheet(district)

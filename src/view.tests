@@ -657,3 +657,18 @@ test "the help says why the tables may not add up" {
   var app = sample_app()
   expect press(edit app, "?").contains("may not add up exactly to the district.")
 }
+
+test "History has the scenario's own homes, under All pupils" {
+  var app = sample_app()
+  screen = press(edit app, "vh]{down.repeat(14)}{right}10\r20\r{pasted("30\t40")}{delete}")
+  expect screen.contains("New homes belong to this scenario. [ and ] change the neighborhood.")
+  expect app.sheet().rows[13..].map(row => row.label) == ["All pupils", "New homes"]
+  expect line_of(screen, "New homes") == "· 10 20 · 40"
+  expect app.figures.plan.scenarios[1].outlooks[1].new_homes.get(2023) == 10
+  expect line_of(press(edit app, each("v", "]")), "New homes") == "· · · · ·"
+}
+
+test "homes that were planned for a year are in History once it's counted" {
+  var app = sample_app()
+  expect line_of(press(edit app, "d{down}2028\rh]"), "New homes") == "· · · · · · 120"
+}
