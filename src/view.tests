@@ -672,3 +672,45 @@ test "homes that were planned for a year are in History once it's counted" {
   var app = sample_app()
   expect line_of(press(edit app, "d{down}2028\rh]"), "New homes") == "· · · · · · 120"
 }
+
+// The rates of grades 1 to 5 on Pupils, without repeats.
+fn rates_shown(app: App) -> Text {
+  Set.of(List.filled_by(5, at => cell(app, 3 + at, 10))).keys().join(" ")
+}
+
+// Each grade has 24 pupils, and 300 homes bring it 9 more in 2027.
+fn before_an_estate() -> App {
+  var app = App.new(Figures.of(steady_plan([24])))
+  _ = press(edit app, "p{down}300\r")
+  app
+}
+
+test "homes in a counted year aren't learned as growth, in the scenario that has them" {
+  var app = before_an_estate()
+  screen = press(edit app, "d{down}2027\rh{right.repeat(5)}{"33\r".repeat(6)}")
+  expect line_of(screen, "New homes") == "· · · · · 300"
+  original = press(edit app, "p")
+  expect rates_shown(app) == "100.0%" and row_text(app.sheet(), "All pupils") == every_year("198")
+
+  _ = press(edit app, "saCopy\rh{down.repeat(7)}{right.repeat(5)}{delete}p")
+  expect rates_shown(app) == "107.5%" and cell(app, 8, 4) == "238"
+  expect press(edit app, "v") == original
+}
+
+test "an estate's first pupils aren't learned as growth" {
+  var app = App.new(Figures.of(steady_plan([40])))
+  _ = press(edit app, "h{pasted("\t\t0\r".repeat(6))}")
+  expect row_text(app.sheet(), "Grade 5") == "· · 0 40 40"
+  _ = press(edit app, "p")
+  expect rates_shown(app) == "100.0%" and row_text(app.sheet(), "All pupils") == every_year("240")
+}
+
+test "homes take a count down to 0 at most, for the district's rate too" {
+  var app = App.new(Figures.of(steady_plan([10, 5])))
+  _ = press(edit app, "h{down.repeat(7)}{right.repeat(4)}1,000\rp")
+  expect rates_shown(app) == "75.0%"
+  _ = press(edit app, "]")
+  expect rates_shown(app) == "~83.3%"
+  _ = press(edit app, "t")
+  expect row_text(app.sheet(), "All pupils").starts_with("75 ")
+}
