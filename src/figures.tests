@@ -39,6 +39,7 @@ type Change =
 type Guess =
   | intake(Ahead, Few?)
   | homes(Ahead, Few?)
+  | past_homes(Past, u8)
   | overtype(Ahead, Level, Few?)
   | class_limit(Level, Limit)
   | pupils_from_homes(Level, u8)
@@ -126,6 +127,7 @@ fn Twins.assume(edit self, scenario: Size, at: Size, guess: Guess) {
   match guess {
     :intake(year, pupils) => future.intakes[(area, year)] = pupils
     :homes(year, homes) => future.homes[(area, year)] = homes
+    :past_homes(year, homes) => future.homes[(area, year)] = Int(homes)
     :overtype(year, level, pupils) => future.overtypes[(area, year, level)] = pupils
     :class_limit(level, limit) => future.limits[level] = limit
     :pupils_from_homes(level, pupils) => future.yields[level] = pupils
@@ -134,6 +136,7 @@ fn Twins.assume(edit self, scenario: Size, at: Size, guess: Guess) {
   entry: (Assumption, Text) = match guess {
     :intake(year, pupils) => (:intake(at, year), text_of(pupils))
     :homes(year, homes) => (:new_homes(at, year), text_of(homes))
+    :past_homes(year, homes) => (:new_homes(at, year), "{homes}")
     :overtype(year, level, pupils) => (:overtype(at, year, level), text_of(pupils))
     :class_limit(level, limit) => (:class_limit(level), "{limit}")
     :pupils_from_homes(level, pupils) => (:pupils_from_homes(level), "{pupils}")
@@ -340,6 +343,20 @@ test "so do many reassignments of one neighborhood" (rezonings: [Rezoning; 10], 
   var changes = rezonings.map(rezoning => Change.rezone(1, 1, rezoning))
   if closed is some(school) { changes.push(:remove_school(school)) }
   twins_after([[[20; 4]; 3]; 2], changes).expect_agreement()
+}
+
+test "so does a year with nobody in the grades that are taught" (
+  history: History,
+  year: Past,
+  last_grade: Level,
+  blanks: [Bool; 4],
+) {
+  var changes: List<Change> = [:last_grade(last_grade)]
+  for level in 0..=last_grade {
+    changes.push(:count(0, year, level, if blanks[level] { none } else { 0 }))
+  }
+
+  twins_after(history, changes).expect_agreement()
 }
 
 test "a projection that runs away is refused, in any scenario" {

@@ -1,4 +1,5 @@
 import ./district { Neighborhood }
+import ./helpers { steady_plan }
 import ./plan { Plan }
 import ./scenario { Wing }
 import ./units { Count, Span }
@@ -63,4 +64,34 @@ test "a closed school's pupils stay in the total" {
 
 test "an empty plan has an empty forecast" {
   expect forecast_of(Plan.new(2026)).years.all(year => year.pupils() == 0 and year.shortage() == 0)
+}
+
+type Digit = Int where 0 <= it <= 9
+
+// Hundreds of homes, at tens of pupils to the thousand, bring whole pupils who can be counted.
+test "counting years just as they were projected changes no later year, whatever was built" (
+  size: u8,
+  hundreds: [Digit; 3],
+  tens: [Digit; 6],
+) {
+  var plan = steady_plan([size])
+  for step in 0..3 {
+    plan.enter_assumption(0, :new_homes(0, 2027 + step), "{100 * hundreds[step]}")
+  }
+
+  for grade in 0..6 {
+    plan.enter_assumption(0, :pupils_from_homes(grade), "{10 * tens[grade]}")
+  }
+
+  first = Forecast.of(plan.district, plan.scenarios[0]).projections[0]
+
+  for step in 0..3 {
+    plan.enter_fact(:last_year, "{2027 + step}")
+    for grade in 0..6 {
+      plan.enter_fact(:count(0, 2027 + step, grade), "{first[step][grade] / 1000}")
+    }
+
+    again = Forecast.of(plan.district, plan.scenarios[0]).projections[0]
+    expect again[..horizon - step - 1] == first[step + 1..]
+  }
 }

@@ -57,15 +57,17 @@ fn Future.new_homes(self, area: Text, year: Int) -> Int {
   (@homes.get((area, year)) else none) else 0
 }
 
-// How many there were before and after moving up into this grade.
-fn Model.moved(self, areas: [Text], grade: Int) -> (Int, Int) {
+// The thousandths that there were before and after moving up into this grade, without those whom
+// new homes brought to it.
+fn Model.moved(self, future: Future, areas: [Text], grade: Int) -> (Int, Int) {
   var before = 0, after = 0
   for area in areas {
     for year in @first_year..@last_year {
+      if @grades().sum(taught => @count(area, year, taught) else 0) == 0 { continue }
       if @count(area, year, grade - 1) is some(was)
           and @count(area, year + 1, grade) is some(became) {
-        before += was
-        after += became
+        before += 1000 * was
+        after += max(0, 1000 * became - future.new_homes(area, year + 1) * future.yields[grade])
       }
     }
   }
@@ -87,8 +89,8 @@ pub fn Model.thousandths(self, future: Future, area: Text, year: Int, grade: Int
     return 1000 * intake + homes * future.yields[0]
   }
 
-  var rate = @moved([area], grade)
-  if rate.0 < 30 { rate = @moved(@areas, grade) }
+  var rate = @moved(future, [area], grade)
+  if rate.0 < 30_000 { rate = @moved(future, @areas, grade) }
   if rate.0 == 0 { rate = (1, 1) }
   @thousandths(future, area, year - 1, grade - 1) * rate.1 / rate.0
     + future.new_homes(area, year) * future.yields[grade]
