@@ -2,7 +2,6 @@
 
 ## Open questions about the spec
 - **Are thousandths of a pupil "unrounded" enough?** They're taken to be. A group still drops what's below a thousandth each time that it moves up, so three groups of 4⅙ make 12.498, which is shown as 12. A school fed by 20 neighborhoods loses under 0.02 of a pupil that way for each year projected. The alternative is to carry more places.
-- **Should past building count as growth?** It does, since only the counts are known. A new estate whose grades went from 0 to 40 and then stayed at 40 learns 200% for every grade, and its 520 pupils become 163,800. Blanking the year of zeros avoids that. The alternatives are to leave out groups that started from nobody, to limit rates, or to let a planner type one.
 - **Is a grade's growth learned for the district, or for each neighborhood?** The spec says "each grade". Neighborhoods differ, and the question is *where* rooms run out, so a neighborhood uses its own rate once that rests on 30 pupils, and the district's until then.
 - **Do expected intakes already include new housing?** They're taken not to, so the kindergartners of new homes are added on top. A planner whose intakes include them should set kindergarten's pupils per 1,000 homes to 0. Once a year is counted, its homes are no longer added, so intakes that were typed for later years have to be raised by hand. The alternative is to go on adding them.
 - **Should a reassignment in the first projected year leave earlier years alone?** It's taken as where the neighborhood starts out, so it replaces everything, and Del then leaves those grades with no school. The alternative is to keep the old school, which Del would bring back, as it does in later years.
@@ -22,11 +21,12 @@
 - Grades run from K to the district's last, which is 12 at most. Pupils leave after it. A year is named for its autumn, so 2026 is 2026-27.
 - A new plan has five counted years, ending with the latest whose October has come. It has classes of 25, and 30 pupils in each grade from 1,000 new homes.
 - A blank count isn't a zero, and teaches no rate. In the last counted year it's projected as 0, with a warning on the screen and in the export.
+- A neighborhood has no pupils in a year if each taught grade is 0 or blank. Homes in the first counted year change nothing, since no step leads into it.
 - If the whole district has nothing to learn a rate from, the rate is 100%.
 - A blank intake repeats the year before it, starting from the last counted kindergarten. An overtyped kindergarten is one group, and doesn't repeat.
 - Groups are carried in thousandths of a pupil. Less than half a pupil with no school in a grade rounds to none, and brings no warning.
 - Enter on a projected number, and Enter again, fixes it as an overtype. An overtype stays when the history or the housing changes.
-- Intakes, homes, overtypes, assignments and wings keep their years when another year is counted. Intakes, homes and overtypes of a counted year are then ignored, while assignments and wings still hold. Counts outside the counted years are kept, and not used.
+- Intakes, homes, overtypes, assignments and wings keep their years when another year is counted. Intakes and overtypes of a counted year are then ignored, its homes only go into the rates, and assignments and wings still hold. Counts outside the counted years are kept, and not used.
 - A reassignment moves all of those grades' pupils from its year on, and replaces what was planned for them from then. It doesn't change the neighborhood's rates. One that's made in the first projected year also holds for all earlier years. Choosing the school that's already planned from then on changes nothing.
 - If an assignment is canceled, or its school is removed, the one from an earlier year carries on. What it replaced doesn't come back, except by undo. Two assignments in a row to one school look like one, and take a Del each.
 - Pupils whose grade has no school, or whose school no longer teaches it, stay in the total and are shown as having no school. They need no rooms until they have one.

@@ -3,7 +3,7 @@ part guarantees
 
 import ./cohorts { Drivers, Projection }
 import ./district { District }
-import ./growth { Rates }
+import ./growth { Past, Rates, Terms }
 import ./outlook { Outlook, Yields }
 import ./rooms { Balance }
 import ./scenario { Scenario, Wing, wing_rooms }
@@ -41,12 +41,19 @@ pub fn Forecast.of(district: District, scenario: Scenario) -> Forecast {
   }
 
   claim if succeeds {
-    result.projections
-      == project(district, learn_rates(district), scenario.outlooks, scenario.yields)
+    result.projections == project(
+      district,
+      learn_rates(district, scenario.outlooks, scenario.yields),
+      scenario.outlooks,
+      scenario.yields,
+    )
   }
 
   // Each neighborhood is projected from its own counts, rates and outlook.
-  claim if succeeds { result.rates == learn_rates(district) }
+  claim if succeeds {
+    result.rates == learn_rates(district, scenario.outlooks, scenario.yields)
+  }
+
   claim if succeeds {
     result.projections.size == district.neighborhoods.size
       and every at in 0..district.neighborhoods.size {
@@ -64,11 +71,17 @@ pub fn Forecast.of(district: District, scenario: Scenario) -> Forecast {
   // It's only refused if a grade would pass the largest count.
   claim if fails {
     any at in 0..district.neighborhoods.size {
-      runs_away(district, at, learn_rates(district), scenario.outlooks, scenario.yields)
+      runs_away(
+        district,
+        at,
+        learn_rates(district, scenario.outlooks, scenario.yields),
+        scenario.outlooks,
+        scenario.yields,
+      )
     }
   }
 
-  rates = learn_rates(district)
+  rates = learn_rates(district, scenario.outlooks, scenario.yields)
   projections = project(district, rates, scenario.outlooks, scenario.yields)
   var years = List<YearForecast>()
   for step in 0..horizon {
@@ -84,21 +97,38 @@ pub fn Forecast.of(district: District, scenario: Scenario) -> Forecast {
   Forecast { rates, projections, years }
 }
 
-fn learn_rates(district: District) -> List<Rates> {
+fn pasts_of(district: District, outlooks: [Outlook]) -> List<Past> {
+  require outlooks.size == district.neighborhoods.size
+
   claim result.size == district.neighborhoods.size
   claim every at, own in district.neighborhoods {
+    identical(result[at], Past { history: own.history, new_homes: outlooks[at].new_homes })
+  }
+
+  List.filled_by(outlooks.size, at => Past {
+    history: district.neighborhoods[at].history,
+    new_homes: outlooks[at].new_homes,
+  })
+}
+
+fn learn_rates(district: District, outlooks: [Outlook], yields: Yields) -> List<Rates> {
+  require outlooks.size == district.neighborhoods.size
+
+  claim result.size == district.neighborhoods.size
+  claim every at, own in pasts_of(district, outlooks) {
     every grade in 1..grade_count {
       growth.is_learned(
         result[at][grade],
-        own.history,
-        district.neighborhoods.map(each => each.history),
-        district.period,
+        own,
+        pasts_of(district, outlooks),
+        Terms { period: district.period, last_grade: district.last_grade, yields },
         grade,
       )
     }
   }
 
-  growth.learn(district.neighborhoods.map(each => each.history), district.period)
+  terms = Terms { period: district.period, last_grade: district.last_grade, yields }
+  growth.learn(pasts_of(district, outlooks), terms)
 }
 
 spec fn drivers_of(

@@ -1,6 +1,6 @@
 // Learns how each grade grows or shrinks on moving up.
 import ./counts { Counts }
-import ./units { Grade, Period, grade_count }
+import ./units { Count, Grade, Period, Year, grade_count, parts_per_pupil }
 
 // A neighborhood's own rate is used once it rests on this many pupils. With fewer, one family that
 // moved in would be multiplied through ten years.
@@ -8,7 +8,7 @@ pub const min_own_evidence = 30
 
 pub type Source = neighborhood | district | assumed
 
-// Groups of `before` pupils in all became `after` pupils on moving up into a grade.
+// Groups of `before` in all became `after` on moving up into a grade, in thousandths of a pupil.
 pub data Rate { before: Size, after: Size, source: Source } where before > 0
 
 // There's a rate into each grade. Nobody moves up into kindergarten, so its rate isn't used.
@@ -16,11 +16,20 @@ pub type Rates = [Rate; grade_count]
 
 pub const steady = Rate { before: 1, after: 1, source: :assumed }
 
+// One neighborhood's counts, and the homes that a scenario has for it.
+pub data Past { history: Counts, new_homes: Map<Year, Count> = Map() }
+
+// What's the same for every neighborhood. `yields` has the pupils from 1,000 new homes.
+pub data Terms { period: Period, last_grade: Grade, yields: [Count; grade_count] }
+
 data Evidence { before: Size = 0, after: Size = 0 }
 
 // Whether a group was counted both in this year, in the grade below, and in the next, in `grade`.
-spec fn was_followed(history: Counts, year: Int, grade: Int) -> Bool {
-  count_in(history, year, grade - 1) is not none and count_in(history, year + 1, grade) is not none
+// There's nobody to follow from a year in which the neighborhood had no pupils.
+spec fn was_followed(history: Counts, last_grade: Grade, year: Int, grade: Int) -> Bool {
+  count_in(history, year, grade - 1) is not none
+    and count_in(history, year + 1, grade) is not none
+    and history.has_pupils(year, last_grade)
 }
 
 spec fn count_in(history: Counts, year: Int, grade: Int) -> Int? {
@@ -29,64 +38,70 @@ spec fn count_in(history: Counts, year: Int, grade: Int) -> Int? {
   count
 }
 
-spec fn moved_from(history: Counts, period: Period, grade: Grade) -> Int {
-  range_list(period.first, period.last).sum(year => if was_followed(history, year, grade) {
-    count_in(history, year, grade - 1) else 0
-  } else {
-    0
+spec fn moved_from(past: Past, terms: Terms, grade: Grade) -> Int {
+  range_list(terms.period.first, terms.period.last).sum(year => {
+    if was_followed(past.history, terms.last_grade, year, grade) {
+      (count_in(past.history, year, grade - 1) else 0) * 1000
+    } else {
+      0
+    }
   })
 }
 
-spec fn moved_into(history: Counts, period: Period, grade: Grade) -> Int {
-  range_list(period.first, period.last).sum(year => if was_followed(history, year, grade) {
-    count_in(history, year + 1, grade) else 0
-  } else {
-    0
-  })
+// What a group became on moving up from this year: its next count, without the pupils whom that
+// year's homes brought, and stopping at 0.
+spec fn became(past: Past, terms: Terms, year: Int, grade: Grade) -> Int {
+  if not was_followed(past.history, terms.last_grade, year, grade) { return 0 }
+  brought = (past.new_homes.get(year + 1) else 0) * terms.yields[grade]
+  max((count_in(past.history, year + 1, grade) else 0) * 1000 - brought, 0)
+}
+
+spec fn moved_into(past: Past, terms: Terms, grade: Grade) -> Int {
+  range_list(terms.period.first, terms.period.last).sum(year => became(past, terms, year, grade))
 }
 
 // The rate is the neighborhood's own once that rests on 30 pupils, and until then the district's.
 // With nothing to learn from, it's 100%.
-pub spec fn is_learned(
-  rate: Rate,
-  own: Counts,
-  histories: [Counts],
-  period: Period,
-  grade: Grade,
-) -> Bool {
-  district = histories.sum(history => moved_from(history, period, grade))
-  if moved_from(own, period, grade) >= 30 {
+pub spec fn is_learned(rate: Rate, own: Past, pasts: [Past], terms: Terms, grade: Grade) -> Bool {
+  district = pasts.sum(past => moved_from(past, terms, grade))
+  if moved_from(own, terms, grade) >= 30_000 {
     rate.source is :neighborhood
-      and rate.before == moved_from(own, period, grade)
-      and rate.after == moved_into(own, period, grade)
+      and rate.before == moved_from(own, terms, grade)
+      and rate.after == moved_into(own, terms, grade)
   } else if district > 0 {
     rate.source is :district
       and rate.before == district
-      and rate.after == histories.sum(history => moved_into(history, period, grade))
+      and rate.after == pasts.sum(past => moved_into(past, terms, grade))
   } else {
     rate.source is :assumed and rate.before == rate.after
   }
 }
 
 // Adds up the groups that were counted both in `grade` and, a year earlier, in the grade below.
-fn evidence(history: Counts, period: Period, grade: Grade) -> Evidence {
-  claim result.before == moved_from(history, period, grade)
-  claim result.after == moved_into(history, period, grade)
+// Pupils who came with new homes, or to an empty neighborhood, aren't growth.
+fn evidence(past: Past, terms: Terms, grade: Grade) -> Evidence {
+  claim result.before == moved_from(past, terms, grade)
+  claim result.after == moved_into(past, terms, grade)
 
   var total = Evidence {}
   if grade == 0 { return total }
-  for year in period.first..period.last {
-    before = history.get(year, grade - 1) else continue
-    after = history.get(year + 1, grade) else continue
-    total.before += before
-    total.after += after
+  for year in terms.period.first..terms.period.last {
+    invariant total.after
+      == range_list(terms.period.first, year).sum(done => became(past, terms, done, grade))
+
+    before = past.history.get(year, grade - 1) else continue
+    after = past.history.get(year + 1, grade) else continue
+    if not past.history.has_pupils(year, terms.last_grade) { continue }
+    newcomers = (past.new_homes.get(year + 1) else 0) * terms.yields[grade]
+    total.before += before * parts_per_pupil
+    total.after += max(after * parts_per_pupil - newcomers, 0)
   }
 
   total
 }
 
 fn choose(own: Evidence, district: Evidence) -> Rate {
-  if own.before >= min_own_evidence {
+  if own.before >= min_own_evidence * parts_per_pupil {
     Rate { before: own.before, after: own.after, source: :neighborhood }
   } else if district.before > 0 {
     Rate { before: district.before, after: district.after, source: :district }
@@ -96,23 +111,23 @@ fn choose(own: Evidence, district: Evidence) -> Rate {
 }
 
 // Returns the rates of each neighborhood.
-pub fn learn(histories: [Counts], period: Period) -> List<Rates> {
-  claim result.size == histories.size
-  claim every at, own in histories {
-    every grade in 1..grade_count { is_learned(result[at][grade], own, histories, period, grade) }
+pub fn learn(pasts: [Past], terms: Terms) -> List<Rates> {
+  claim result.size == pasts.size
+  claim every at, own in pasts {
+    every grade in 1..grade_count { is_learned(result[at][grade], own, pasts, terms, grade) }
   }
 
-  var rates: List<Rates> = List.filled(histories.size, [steady; grade_count])
+  var rates: List<Rates> = List.filled(pasts.size, [steady; grade_count])
   for grade in 1..grade_count {
     // Every neighborhood has its rates for the grades below this one.
-    invariant every at, own in histories {
-      every done in 1..grade { is_learned(rates[at][done], own, histories, period, done) }
+    invariant every at, own in pasts {
+      every done in 1..grade { is_learned(rates[at][done], own, pasts, terms, done) }
     }
 
-    found = histories.map(history => evidence(history, period, grade))
+    found = pasts.map(past => evidence(past, terms, grade))
     district = Evidence { before: found.sum(own => own.before), after: found.sum(own => own.after) }
-    prove district.before == histories.sum(history => moved_from(history, period, grade))
-    prove district.after == histories.sum(history => moved_into(history, period, grade))
+    prove district.before == pasts.sum(past => moved_from(past, terms, grade))
+    prove district.after == pasts.sum(past => moved_into(past, terms, grade))
     for index, own in found { rates[index][grade] = choose(own, district) }
   }
 

@@ -102,8 +102,9 @@ pub fn page(figures: Figures, index: Size, today: time.Date) -> Html {
     {schools}
     <h2>Neighborhood by neighborhood</h2>
     <p>A * marks a number that a planner typed. A grade's rate is a group's size in that grade, as a
-    share of its size a year before. A ~ marks the district's rate, where a neighborhood has too few
-    pupils to go by, or 100% where the district has none.</p>
+    share of its size a year before, leaving out the pupils of this scenario's new homes. A ~ marks the
+    district's rate, where a neighborhood has too few pupils to go by, or 100% where the district has
+    none.</p>
     {table_html(results.totals_sheet(district, forecast))}
     {neighborhoods}
     </body></html>
