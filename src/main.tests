@@ -157,3 +157,32 @@ test "a second export's number is shown, however long its name is" with scenario
     press(start(), "sn{" and more".repeat(20)}\ree", "-2.html")
   })
 }
+
+// What Zones shows after the label of Mill Pond's K-5, without the lines.
+fn mill_pond_schools(program: HostProcess) -> Text? {
+  line = try screen(program).lines().first_where(each => each.starts_with("K-5  Mill Pond"))
+  line.trim_prefix("K-5  Mill Pond").replace("─", "").words().list().join(" ")
+}
+
+test "Del brings back the old school, in the first projected year as in a later one"
+    with scenarios {
+  (down, right, left, delete) = ("\x1b[B", "\x1b[C", "\x1b[D", "\x1b[3~")
+  scenarios.run(main, autostart: false, () => {
+    first = start("plan.json --sample")
+    press(first, "z{down}\r{down}\r", "Mill Pond  Lincoln")
+    expect quit(first) == 0
+
+    program = start()
+    for (keys, schools) in [
+      ("z{down}", "Lincoln"),
+      ("{delete}", "Oakwood"),
+      ("{right.repeat(4)}\r{down}\r", "Oakwood Lincoln"),
+      ("{left}{left}\r{down}{down}\r", "Oakwood Riverbend"),
+      ("{delete}", "Oakwood"),
+    ] {
+      program.type_text(keys)
+      _ = tasks.sleep(1s)
+      expect mill_pond_schools(program) == schools and not screen(program).contains("no school")
+    }
+  })
+}
