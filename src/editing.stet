@@ -165,6 +165,13 @@ pub fn App.accept_choice(edit self) {
 }
 
 fn App.reassign(edit self, place: ZoneCell, school: Size) {
+  // The old school is kept for Del to bring back. A row's first grade stands for all of them.
+  claim @figures.plan.scenarios[old @focus.scenario].zones[place.neighborhood].keeps_years_before(
+    old @figures.plan.scenarios[@focus.scenario].zones[place.neighborhood],
+    place.year,
+    place.grades.first,
+  )
+
   zone = @figures.plan.scenarios[@focus.scenario].zones[place.neighborhood]
   if zone.stays_at(@figures.plan.district.schools, place.year, place.grades.first, school) {
     return

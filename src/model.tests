@@ -35,6 +35,15 @@ pub fn Future.reassign(edit self, area: Text, grade: Int, move: Move) {
   moves.push(move)
 }
 
+// A school is chosen on Zones. In the first projected year, a grade that has no assignment in
+// effect takes it for earlier years too.
+pub fn Model.choose(self, edit future: Future, area: Text, grade: Int, move: Move) {
+  has_one =
+    future.moves.get((area, grade)) is some(moves) and moves.any(each => each.from <= move.from)
+  from = if move.from == @last_year + 1 and not has_one { 1900 } else { move.from }
+  future.reassign(area, grade, Move { ..move, from })
+}
+
 pub fn Future.cancel(edit self, area: Text, year: Int, grade: Int) {
   edit moves = @moves.get_or_insert((area, grade), [])
   begun = moves.count(each => each.from <= year)

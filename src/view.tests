@@ -5,6 +5,7 @@ import ./fields { Field }
 import ./figures { Figures }
 import ./files
 import ./helpers { row_text, steady_plan }
+import ./model { Building, Future, Model, Move }
 import ./plan { Plan }
 import ./report
 import ./sample
@@ -713,4 +714,37 @@ test "homes take a count down to 0 at most, for the district's rate too" {
   expect rates_shown(app) == "~83.3%"
   _ = press(edit app, "t")
   expect row_text(app.sheet(), "All pupils").starts_with("75 ")
+}
+
+test "any three choices or Dels on a row of Zones match the model, in counted years too" {
+  var app = App.new(Figures.of(steady_plan([20]))), future = Future { name: "Baseline" }
+  _ = press(edit app, "baElm\r")
+  plain = Model {
+    schools: ["Oak", "Elm"].map(name => Building { name, first: 0, last: 5, rooms: 0 }),
+  }
+
+  future.reassign("Area 1", 0, Move { from: 2022, school: "Oak" })
+
+  for _ in 0..3 {
+    column = each(0..2)
+    app.open(:zones)
+    app.move(0, column)
+    if each(true, false) {
+      school = each(0..2)
+      _ = press(edit app, "\r{[up, down][school]}\r")
+      name = plain.schools[school].name
+      if plain.years()[column..].any(year => plain.school_of(future, "Area 1", year, 0) != name) {
+        plain.choose(edit future, "Area 1", 0, Move { from: 2027 + column, school: name })
+      }
+    } else {
+      app.clear_cell()
+      future.cancel("Area 1", 2027 + column, 0)
+    }
+
+    plan = app.figures.plan
+    for year in 2021..=2029 {
+      found = plan.scenarios[0].zones[0].school_for(plan.district.schools, year, 0)
+      expect found.map(at => plain.schools[at].name) == plain.school_of(future, "Area 1", year, 0)
+    }
+  }
 }

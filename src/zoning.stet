@@ -101,6 +101,14 @@ pub spec fn Zone.is_reassigned(self, before: Zone, assignment: Assignment) -> Bo
   }
 }
 
+// Wherever the grade had an assignment before that year, it still has it.
+pub spec fn Zone.keeps_years_before(self, before: Zone, from: Year, grade: Grade) -> Bool {
+  every year in units.min_year..from {
+    assigned(before.assignments, year, grade) is none
+      or assigned(@assignments, year, grade) == assigned(before.assignments, year, grade)
+  }
+}
+
 // This replaces whatever was planned for those grades in later years. It's removed and not just
 // overruled, or it would come back when this one was canceled.
 pub fn Zone.assign(edit self, assignment: Assignment) {
