@@ -177,10 +177,11 @@ fn App.reassign(edit self, place: ZoneCell, school: Size) {
     return
   }
 
-  // The first column is where a neighborhood starts out, even if the projection later begins
+  // Grades that get their first school in the first column keep it if the projection later begins
   // sooner.
-  is_first = place.year == @figures.plan.district.period.year_at(0)
-  from = if is_first { units.min_year } else { place.year }
+  starts_out = place.year == @figures.plan.district.period.year_at(0)
+    and not zone.is_assigned(place.year, place.grades.first)
+  from = if starts_out { units.min_year } else { place.year }
   scenario = @focus.scenario
   @attempt((edit plan) => plan.reassign(scenario, place.neighborhood, Assignment {
     from,

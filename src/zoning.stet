@@ -40,6 +40,17 @@ fn Zone.position_in_effect(self, year: Year, grade: Grade) -> Size? {
   @assignments.find_last_where(each => each.from <= year and each.grades.has(grade))
 }
 
+// Whether an assignment is in effect, even if its school no longer teaches the grade.
+pub fn Zone.is_assigned(self, year: Year, grade: Grade) -> Bool {
+  claim result == (assigned(@assignments, year, grade) is not none)
+
+  // Assignments don't end, so a grade that has none never had one.
+  claim result
+    or every earlier in units.min_year..year { assigned(@assignments, earlier, grade) is none }
+
+  @position_in_effect(year, grade) is not none
+}
+
 // Returns none if the grade isn't assigned, or if its school no longer teaches it.
 pub fn Zone.school_for(self, schools: [School], year: Year, grade: Grade) -> Size? {
   claim result == attended(self, schools, year, grade)
