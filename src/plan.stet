@@ -199,6 +199,8 @@ pub fn Plan.reassign(edit self, scenario: Size, neighborhood: Size, assignment: 
     assignment,
   )
 
+  claim @scenarios[scenario].zones[neighborhood].has_nothing_under(assignment)
+
   @scenarios[scenario].zones[neighborhood].assign(assignment)
 }
 

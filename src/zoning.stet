@@ -112,6 +112,15 @@ pub spec fn Zone.is_reassigned(self, before: Zone, assignment: Assignment) -> Bo
   }
 }
 
+// This assignment is the last, and nothing that it replaced is left to come back.
+pub spec fn Zone.has_nothing_under(self, assignment: Assignment) -> Bool {
+  @assignments.last() == assignment and every each in @assignments[..@assignments.size - 1] {
+    each.from < assignment.from
+      or each.grades.last < assignment.grades.first
+      or assignment.grades.last < each.grades.first
+  }
+}
+
 // Wherever the grade had an assignment before that year, it still has it.
 pub spec fn Zone.keeps_years_before(self, before: Zone, from: Year, grade: Grade) -> Bool {
   every year in units.min_year..from {
@@ -124,18 +133,11 @@ pub spec fn Zone.keeps_years_before(self, before: Zone, from: Year, grade: Grade
 // overruled, or it would come back when this one was canceled.
 pub fn Zone.assign(edit self, assignment: Assignment) {
   claim @is_reassigned(old self, assignment)
+  claim @has_nothing_under(assignment)
 
   // It brings in no other school.
   claim every each in @assignments {
     each.school == assignment.school or (old @assignments).any(was => was.school == each.school)
-  }
-
-  // Nothing that it replaced is left to come back.
-  claim @assignments.last() == assignment
-  claim every each in @assignments[..@assignments.size - 1] {
-    each.from < assignment.from
-      or each.grades.last < assignment.grades.first
-      or assignment.grades.last < each.grades.first
   }
 
   var kept = List<Assignment>()
