@@ -748,3 +748,24 @@ test "any three choices or Dels on a row of Zones match the model, in counted ye
     }
   }
 }
+
+test "names that begin alike are told apart at 80 columns, with all ten years" {
+  var plan = steady_plan([5, 5, 5])
+  for at in 0..3 {
+    plan.enter_fact(:neighborhood_name(at), "Planning area {101 + at}")
+  }
+
+  plan.enter_fact(:school_name(0), "Martin Luther King Jr. Elementary")
+  var app = App.new(Figures.of(plan))
+
+  zones = press(edit app, "baMartin Luther King Jr. Annex\rz").lines()
+  for at in 0..3 {
+    expect zones[5 + at].starts_with("K-5  Planni…rea {101 + at} ")
+  }
+
+  rooms = press(edit app, "r").lines()
+  expect rooms[5].starts_with("Martin…entary ") and rooms[6].starts_with("Martin… Annex ")
+  for year in 2027..=2036 {
+    expect zones[4].contains("{year}") and rooms[4].contains("{year}")
+  }
+}
