@@ -63,3 +63,41 @@ test "merged cells show their text once, and a long one is cut to fit" {
   expect frame.text().lines()[2] == "Row 0        Oakwood ───────── Linc…"
   expect ui.highlighted_text(frame) == "od ───"
 }
+
+// Some are two columns wide, and some are made of several characters.
+const letters: [Str] = ["a", "e\u{301}", "学", "👩‍🏫"]
+
+test "names that end differently look different, in labels and in merged cells" (
+  picks: List<u8>,
+  spare: u8,
+) {
+  start = picks.map(pick => letters[pick % letters.size]).join("")
+  zone = ZoneCell { neighborhood: 0, grades: Span { first: 0, last: 5 }, year: 2027 }
+  var sheet = numbered(2, 2)
+  for at, edit row in sheet.rows {
+    row.label = "{start}{at}"
+    row.cells[0] = Cell { text: "{start}{at}", zone }
+  }
+
+  // The screen has room for one row, so the other is out of sight.
+  for row in 0..2 {
+    line = drawn(sheet, Cursor { row }, (24 + spare % 30, 3)).text().lines()[2]
+    words = line.replace("─", "").words().map(word => "{word}")
+    expect words.size == 3 and words[0].ends_with("{row}") and words[1].ends_with("{row}")
+  }
+}
+
+test "a name that looks like no other is cut at its end, even if it's there twice" {
+  var sheet = numbered(4, 1)
+  for at, name in [
+    "Oakwood Elementary",
+    "Oakwood Elementary",
+    "Oakwood El",
+    "Oakwood Middle School",
+  ] {
+    sheet.rows[at].label = name
+  }
+
+  expect drawn(sheet, Cursor {}, (18, 6)).text().lines()[2..]
+    == ["Oakwood El…    0.0", "Oakwood El…    1.0", "Oakwood El     2.0", "Oakwood Mi…    3.0"]
+}

@@ -9,7 +9,9 @@ import ./model { Building, Future, Model, Move }
 import ./plan { Plan }
 import ./report
 import ./sample
-import ./units { Count, Grade, Year }
+import ./scenario { Wing }
+import ./units { Count, Grade, Span, Year }
+import ./zoning { Assignment, School }
 
 const up = "\x1b[A"
 const down = "\x1b[B"
@@ -767,5 +769,27 @@ test "names that begin alike are told apart at 80 columns, with all ten years" {
   expect rooms[5].starts_with("Martin…entary ") and rooms[6].starts_with("Martin… Annex ")
   for year in 2027..=2036 {
     expect zones[4].contains("{year}") and rooms[4].contains("{year}")
+  }
+}
+
+test "every table of names tells apart those that begin alike, whatever grades come before them" {
+  var plan = steady_plan([5, 5])
+  plan.add_school(School { name: "Elm", grades: Span { first: 0, last: 5 }, rooms: 0 })
+  plan.reassign(0, 1, Assignment { from: 2030, grades: Span { first: 0, last: 2 }, school: 1 })
+  plan.copy_scenario(0, "Copy")
+  for at in 0..2 {
+    name = "{long_name} #{at}"
+    plan.enter_fact(:neighborhood_name(at), name)
+    plan.enter_fact(:school_name(at), name)
+    plan.rename_scenario(at, name)
+    plan.add_wing(0, Wing { school: at, rooms: 1, opens: 2030 })
+  }
+
+  var app = App.new(Figures.of(plan))
+  lines = press(edit app, each("r", "z", "w", "b", "s")).lines()
+  first = (lines.find_where(line => line.starts_with(app.sheet().title)) else panic("no title")) + 2
+  for at in 0..2 {
+    // On Zones, the schools' names come after the label, and begin with Mill too.
+    expect lines[first + at].split_text("Mill").get(1) is some(label) and label.contains("#{at}")
   }
 }
