@@ -33,7 +33,8 @@
 - A typed count is at most 99,999, and so is a projected grade of one neighborhood. A change that would take any scenario past that is refused. A class holds 1 to 999, and years run from 1900 to 2999.
 - Two schools, neighborhoods or scenarios can't be given the same name, whatever its case. That isn't checked in a file that was edited by hand.
 - Any key but a letter, a space or a command starts an entry, so -200 and .5 are refused.
-- The verdict, the warnings, a failed save and a notice each have up to three lines. A table shortens long names to fit, so two that begin alike may look the same until the terminal is wider. An export has them in full.
+- The verdict, the warnings, a failed save and a notice each have up to three lines.
+- In cutting a name, a table compares it with all its other rows' names, even those that are out of sight. On Zones, the grades before a name don't count, and the schools in the cells are compared with each other. An export has names in full.
 - A paste goes in whole or not at all. The last 100 changes can be undone, until the program ends. Undo and redo go to where the change was made.
 - A change is saved within about a quarter of a second. If something else has changed the file, or the disk fails, the screen says so and the file is left alone. What's still unsaved at the end goes to unsaved-plan.json in the exports folder, or failing that is printed, and the exit code is 1.
 - An export never replaces a file. A second one is named NAME-2.html, and so on.

@@ -1,6 +1,7 @@
 // Draws a sheet on the terminal. The headings and the rows' labels stay put, and the cells scroll
 // to keep the cursor in view.
 import extra/tui { Frame, Style }
+import ./names
 import ./sheet { Cursor, Row, Sheet, Tone }
 
 // The title and the columns' headings.
@@ -66,22 +67,37 @@ fn put_right(edit frame: Frame, slot: Slot, line: Int, text: Str, style: Style) 
 }
 
 // Merged cells show their text once, followed by a line. Each draws its own part of that.
-fn put_merged(edit frame: Frame, slots: [Slot], slot: Slot, line: Int, row: Row, style: Style) {
+fn put_merged(
+  edit frame: Frame,
+  slots: [Slot],
+  slot: Slot,
+  line: Int,
+  row: Row,
+  merged_names: Set<Text>,
+  style: Style,
+) {
   (first, end) = row.merged_with(slot.column)
   shared = slots.filter(each => first <= each.column < end)
   width = shared.sum(each => each.width)
-  name = tui.truncate(row.cells[slot.column].text, width - 1)
+  name = names.fit(row.cells[slot.column].text, merged_names, width - 1)
   var part = Frame.new((slot.width, 1))
   part.put(shared[0].left - slot.left, 0, " {name} {"─".repeat(width)}", style)
   frame.put_frame(slot.left, line, part)
 }
 
-fn put_cells(edit frame: Frame, slots: [Slot], line: Int, row: Row, selected: Size?) {
+fn put_cells(
+  edit frame: Frame,
+  slots: [Slot],
+  line: Int,
+  row: Row,
+  merged_names: Set<Text>,
+  selected: Size?,
+) {
   for slot in slots {
     cell = row.cells[slot.column]
     style = Style { ..tone_style(cell.tone), reverse: selected == some(slot.column) }
     if cell.merges() {
-      put_merged(edit frame, slots, slot, line, row, style)
+      put_merged(edit frame, slots, slot, line, row, merged_names, style)
     } else {
       put_right(edit frame, slot, line, cell.shown(), style)
     }
@@ -115,11 +131,15 @@ pub fn draw(edit frame: Frame, sheet: Sheet, cursor: Cursor, shows_cursor: Bool 
     put_right(edit frame, slot, 1, sheet.columns[slot.column], heading)
   }
 
+  (row_names, merged_names) = (sheet.row_names(), sheet.merged_names())
   for index in top..bottom {
     row = sheet.rows[index]
     line = heading_rows + index - top
     is_current = shows_cursor and index == cursor.row
-    frame.put(0, line, tui.truncate(row.label, labels - 1), Style { bold: is_current })
-    put_cells(edit frame, slots, line, row, if is_current { cursor.column } else { none })
+    prefix = row.label[..row.name_start]
+    name = names.fit(row.name(), row_names, labels - 1 - tui.display_width(prefix))
+    frame.put(0, line, "{prefix}{name}", Style { bold: is_current })
+    selected: Size? = if is_current { cursor.column } else { none }
+    put_cells(edit frame, slots, line, row, merged_names, selected)
   }
 }

@@ -116,8 +116,14 @@ pub fn zones_sheet(district: District, scenario: Scenario) -> Sheet {
         Cell { text: district.schools[school].name, zone: place }
       })
 
-      label = "{grades.name().pad_end(4)} {district.neighborhoods[at].name}"
-      by_grade[grades.first].push(Row { label, cells, item: :neighborhood(at) })
+      band = "{grades.name().pad_end(4)} "
+      label = "{band}{district.neighborhoods[at].name}"
+      by_grade[grades.first].push(Row {
+        label,
+        name_start: band.size,
+        cells,
+        item: :neighborhood(at),
+      })
     }
   }
 

@@ -7,7 +7,11 @@ pub type Tone = plain | muted | total | typed | tight | short
 
 // A cell that has neither a field nor a zone is worked out, and can't be changed.
 pub data Cell { text: Text, tone: Tone = :plain, field: Field? = none, zone: ZoneCell? = none }
-pub data Row { label: Text, cells: List<Cell>, item: Item? = none }
+
+// `name_start` is where the name begins, in a label such as "K-5  Mill Pond".
+pub data Row { label: Text, name_start: Size = 0, cells: List<Cell>, item: Item? = none }
+
+pub fn Row.name(self) -> Str { @label[@name_start..] }
 
 // A dot shows where something can be typed. A star marks a typed value among others that are worked
 // out, for a reader who has no colors.
@@ -42,6 +46,19 @@ pub fn Row.merged_with(self, column: Size) -> (Size, Size) {
   while first > 0 and @cells[first - 1].text == @cells[column].text { first -= 1 }
   while end < @cells.size and @cells[end].text == @cells[column].text { end += 1 }
   (first, end)
+}
+
+pub fn Sheet.row_names(self) -> Set<Text> { Set.of(@rows.map(row => "{row.name()}")) }
+
+pub fn Sheet.merged_names(self) -> Set<Text> {
+  var found = Set<Text>()
+  for row in @rows {
+    for cell in row.cells {
+      if cell.merges() { found.add(cell.text) }
+    }
+  }
+
+  found
 }
 
 fn Row.has_trouble(self) -> Bool { @cells.any(cell => cell.tone is :short) }
