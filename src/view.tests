@@ -793,3 +793,16 @@ test "every table of names tells apart those that begin alike, whatever grades c
     expect lines[first + at].split_text("Mill").get(1) is some(label) and label.contains("#{at}")
   }
 }
+
+test "counting a year with homes points out a later intake, and leaves it as typed" {
+  var app = before_an_estate()
+  expect not press(edit app, "d{down}2027\r").contains("intake")
+
+  screen = press(edit app, "up{right}24\rd{down}2027\r")
+  expect shows(
+    screen,
+    "Check the intakes for Area 1 in Baseline. They must now cover the homes built through 2027.",
+  )
+  _ = press(edit app, "h{right.repeat(5)}{"33\r".repeat(6)}p")
+  expect cell(app, 0, 0) == "*24" and cell(app, 2, 0) == "24"
+}
