@@ -3,7 +3,6 @@
 ## Open questions about the spec
 - **Are thousandths of a pupil "unrounded" enough?** They're taken to be. A group still drops what's below a thousandth each time that it moves up, so three groups of 4⅙ make 12.498, which is shown as 12. A school fed by 20 neighborhoods loses under 0.02 of a pupil that way for each year projected. The alternative is to carry more places.
 - **Is a grade's growth learned for the district, or for each neighborhood?** The spec says "each grade". Neighborhoods differ, and the question is *where* rooms run out, so a neighborhood uses its own rate once that rests on 30 pupils, and the district's until then.
-- **Do expected intakes already include new housing?** They're taken not to, so the kindergartners of new homes are added on top. A planner whose intakes include them should set kindergarten's pupils per 1,000 homes to 0. Once a year is counted, its homes are no longer added, so intakes that were typed for later years have to be raised by hand. The alternative is to go on adding them.
 - **What does the board want to receive?** It gets one printable web page for each scenario.
 
 ## Rules that must always hold
@@ -26,6 +25,7 @@
 - Groups are carried in thousandths of a pupil. Less than half a pupil with no school in a grade rounds to none, and brings no warning.
 - Enter on a projected number, and Enter again, fixes it as an overtype. An overtype stays when the history or the housing changes.
 - Intakes, homes, overtypes, assignments and wings keep their years when another year is counted. Intakes and overtypes of a counted year are then ignored, its homes only go into the rates, and assignments and wings still hold. Counts outside the counted years are kept, and not used.
+- The notice to check intakes comes whenever the last counted year moves forward: by typing, pasting, undo or redo. It stays until the next key. Pairs are in the order of the scenarios, and then of the neighborhoods. A year with 0 homes doesn't count, nor does an intake beyond the ten projected years.
 - A reassignment moves all of those grades' pupils from its year on, and replaces what was planned for them from then. It doesn't change the neighborhood's rates. In the first projected year, grades with no assignment in effect take their school for all earlier years too. An assignment to a school that no longer teaches them is still in effect. Choosing the school that's already planned from then on changes nothing.
 - If an assignment is canceled, or its school is removed, the one from an earlier year carries on. What it replaced doesn't come back, except by undo. Two assignments in a row to one school look like one, and take a Del each.
 - Pupils whose grade has no school, or whose school no longer teaches it, stay in the total and are shown as having no school. They need no rooms until they have one.

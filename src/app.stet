@@ -5,12 +5,13 @@ import extra/tui
 import ./district { Neighborhood }
 import ./fields { Field, Item, Kind, ZoneCell }
 import ./figures { Figures }
+import ./names
 import ./pages { Focus, Page }
 import ./plan { Plan }
 import ./scenario { Wing }
 import ./sheet { Cell, Cursor, Sheet }
 import ./typed { Refusal }
-import ./units { Span }
+import ./units { Period, Span }
 import ./zoning { Assignment, School }
 
 pub type Mode = browsing | typing(Prompt) | choosing(Choice) | removing(Item) | reading_help

@@ -15,6 +15,27 @@ spec fn ends_with_plan(versions: [Version], plan: Plan) -> Bool {
   versions.last() is some(version) and identical(version.plan.value, plan)
 }
 
+// This leaves room in a notice for two names, and the words around them.
+const max_notice_name_columns = 50
+
+// Points out the intakes to check, if the plan's last counted year has moved on from `before`.
+fn intake_notice(plan: Plan, before: Period) -> Cell? {
+  now = plan.district.period
+  var pairs = List<Text>()
+  for scenario in plan.scenarios {
+    for at, expected in scenario.outlooks {
+      if not expected.has_intakes_to_check(before, now) { continue }
+      area = names.cut_middle(plan.district.neighborhoods[at].name, max_notice_name_columns)
+      pairs.push("{area} in {names.cut_middle(scenario.name, max_notice_name_columns)}")
+    }
+  }
+
+  first = try pairs.first()
+  others = if pairs.size > 1 { ", and {(pairs.size - 1).with_noun("other", "others")}" } else { "" }
+  reason = "They must now cover the homes built through {now.last}."
+  Cell { text: "Check the intakes for {first}{others}. {reason}", tone: :short }
+}
+
 // Edits a copy of the plan, and forecasts it. If either fails, nothing has changed.
 fn App.change(edit self, action: fn(edit Plan) fails Refusal) {
   claim if fails { identical(self, old self) }
@@ -30,6 +51,7 @@ fn App.change(edit self, action: fn(edit Plan) fails Refusal) {
   @earlier.push(@version(@focus, @cursor))
   if @earlier.size > max_undo { @earlier.remove(0) }
   @later.clear()
+  @notice = intake_notice(changed.plan, @figures.plan.district.period)
   @figures = Frozen.of(changed)
   @revision += 1
 }
@@ -37,6 +59,7 @@ fn App.change(edit self, action: fn(edit Plan) fails Refusal) {
 // Goes back to where the change was made, so that the planner sees it undone or redone.
 fn App.restore(edit self, version: Version) {
   restored = Figures.of(version.plan.value) catch _ { panic("this plan was forecast before") }
+  @notice = intake_notice(restored.plan, @figures.plan.district.period)
   (@figures, @focus, @cursor) = (Frozen.of(restored), version.focus, version.cursor)
   @revision += 1
   @keep_focus_in_plan()
@@ -215,6 +238,7 @@ pub fn App.paste(edit self, text: Str) {
     return @warn("Nothing was pasted. {e.message}")
   }
 
-  @tell("Pasted {entries.size.with_noun("cell", "cells")}.")
+  done = "Pasted {entries.size.with_noun("cell", "cells")}."
+  if @notice is some(caution) { @warn("{done} {caution.text}") } else { @tell(done) }
   @move(0, 0)
 }

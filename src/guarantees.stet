@@ -185,7 +185,7 @@ pub proof fn an_overtype_stays_in_its_group(
   }
 }
 
-// An overtype is shown as typed, and the group's next year is worked out from it.
+// An overtype is projected as typed, and the group's next year is worked out from it.
 pub proof fn an_overtype_is_used(
   district: District,
   scenario: Scenario,

@@ -41,8 +41,8 @@ spec fn Outlook.joining(
     + range_list(0, step + 1).sum(s => @homes_in(period, s)) * yields[0]
 }
 
-// The kindergartners expected from the homes that are already there. A blank year repeats the year
-// before it.
+// The kindergartners expected from the homes that stand in the last counted year. A blank year
+// repeats the year before it.
 pub fn Outlook.intake(self, history: Counts, period: Period, step: Step) -> Count {
   claim result == @intake_in(history, period, step)
 
@@ -51,6 +51,13 @@ pub fn Outlook.intake(self, history: Counts, period: Period, step: Step) -> Coun
   }
 
   history.get(period.last, 0) else 0
+}
+
+// Whether homes have just become past, which an intake that was typed without them now has to
+// cover.
+pub fn Outlook.has_intakes_to_check(self, before: Period, now: Period) -> Bool {
+  @new_homes.any((year, homes) => homes > 0 and before.last < year <= now.last)
+    and @intakes.any((year, _) => now.last < year <= now.last + horizon)
 }
 
 pub fn Outlook.drivers(

@@ -806,3 +806,14 @@ test "counting a year with homes points out a later intake, and leaves it as typ
   _ = press(edit app, "h{right.repeat(5)}{"33\r".repeat(6)}p")
   expect cell(app, 0, 0) == "*24" and cell(app, 2, 0) == "24"
 }
+
+test "long names don't push the notice about intakes off the screen" {
+  var plan = sample_with_names(each(long_name, "Name ".repeat(20), "N".repeat(99)))
+  plan.enter_assumption(0, :new_homes(0, 2027), "10")
+  plan.enter_assumption(1, :new_homes(0, 2027), "10")
+  var app = App.new(Figures.of(plan))
+  screen = press(edit app, "d{down}{pasted("2027")}")
+  expect shows(screen, ", and 1 other.")
+  expect_every_message(app, screen)
+  expect press(edit app, pasted("2027")).lines().any(line => line.trim() == "Pasted 1 cell.")
+}
