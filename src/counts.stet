@@ -5,14 +5,6 @@ pub data Counts { by_year: Map<Year, [Count?; grade_count]> = Map() }
 
 pub fn Counts.get(self, year: Year, grade: Grade) -> Count? { (try @by_year.get(year))[grade] }
 
-// Whether anyone was counted that year, in the grades up to this one.
-pub fn Counts.has_pupils(self, year: Year, last_grade: Grade) -> Bool {
-  claim result == any grade in 0..=last_grade { @get(year, grade) is some(count) and count > 0 }
-
-  row = @by_year.get(year) else return false
-  row[..last_grade + 1].any(cell => cell is some(count) and count > 0)
-}
-
 // This is `before`, except that one cell holds `count`.
 pub spec fn Counts.is_with(self, before: Counts, year: Year, grade: Grade, count: Count?) -> Bool {
   @get(year, grade) == count and every y: Year {

@@ -29,7 +29,9 @@ data Evidence { before: Size = 0, after: Size = 0 }
 spec fn was_followed(history: Counts, last_grade: Grade, year: Int, grade: Int) -> Bool {
   count_in(history, year, grade - 1) is not none
     and count_in(history, year + 1, grade) is not none
-    and history.has_pupils(year, last_grade)
+    and any taught in 0..=last_grade {
+      count_in(history, year, taught) is some(count) and count > 0
+    }
 }
 
 spec fn count_in(history: Counts, year: Int, grade: Int) -> Int? {
@@ -77,6 +79,8 @@ pub spec fn is_learned(rate: Rate, own: Past, pasts: [Past], terms: Terms, grade
   }
 }
 
+fn has_pupils(grades: [Count?]) -> Bool { grades.any(cell => cell is some(count) and count > 0) }
+
 // Adds up the groups that were counted both in `grade` and, a year earlier, in the grade below.
 // Pupils who came with new homes, or to an empty neighborhood, aren't growth.
 fn evidence(past: Past, terms: Terms, grade: Grade) -> Evidence {
@@ -89,9 +93,10 @@ fn evidence(past: Past, terms: Terms, grade: Grade) -> Evidence {
     invariant total.after
       == range_list(terms.period.first, year).sum(done => became(past, terms, done, grade))
 
-    before = past.history.get(year, grade - 1) else continue
+    counted = past.history.by_year.get(year) else continue
+    if not has_pupils(counted[..terms.last_grade + 1]) { continue }
+    before = counted[grade - 1] else continue
     after = past.history.get(year + 1, grade) else continue
-    if not past.history.has_pupils(year, terms.last_grade) { continue }
     newcomers = (past.new_homes.get(year + 1) else 0) * terms.yields[grade]
     total.before += before * parts_per_pupil
     total.after += max(after * parts_per_pupil - newcomers, 0)
