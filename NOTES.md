@@ -1,7 +1,7 @@
 # Notes
 
 ## Open questions about the spec
-- **Are thousandths of a pupil "unrounded" enough?** They're taken to be. A group still drops what's below a thousandth each time that it moves up, so three groups of 4⅙ make 12.498, which is shown as 12. A school fed by 20 neighborhoods loses under 0.02 of a pupil that way for each year projected. The alternative is to carry more places.
+- **Are thousandths of a pupil "unrounded" enough?** They're taken to be. A group still drops what's below a thousandth each time that it moves up, so three groups of 4⅙ make 12.498, which is shown as 12. For each year projected, 20 neighborhoods can lose about 0.02 of a pupil a grade that way, and 1,000 about one pupil. The alternative is to carry more places.
 - **Is a grade's growth learned for the district, or for each neighborhood?** The spec says "each grade". Neighborhoods differ, and the question is *where* rooms run out, so a neighborhood uses its own rate once that rests on 30 pupils, and the district's until then.
 - **What does the board want to receive?** It gets one printable web page for each scenario.
 
