@@ -1,12 +1,12 @@
 # Notes
 
 ## Open questions about the spec
-- **Are thousandths of a pupil "unrounded" enough?** They're taken to be. A group still drops what's below a thousandth each time that it moves up, so three groups of 4⅙ make 12.498, which is shown as 12. For each year projected, 20 neighborhoods can lose about 0.02 of a pupil a grade that way, and 1,000 about one pupil. The alternative is to carry more places.
+- **When a school's grades split a phased row, should a change to the lower row reach the upper one?** It doesn't, since each row is phased by itself. Say that grades 1-5 stay at Oak, the row splits into K-2 and 3-5, and K-2 is then set to "Nobody". Grades 1 and 2 move, but go back to Oak for grade 3, until `f` is used on 3-5 too. Going back isn't counted in "Pupils moved", since no assignment begins then.
 - **Is a grade's growth learned for the district, or for each neighborhood?** The spec says "each grade". Neighborhoods differ, and the question is *where* rooms run out, so a neighborhood uses its own rate once that rests on 30 pupils, and the district's until then.
 - **What does the board want to receive?** It gets one printable web page for each scenario.
 
 ## Rules that must always hold
-1. Reassigning a neighborhood never changes the district's total number of pupils. Before rounding, every pupil is counted exactly once, at a school or as having none.
+1. Reassigning a neighborhood never changes the district's total number of pupils, whoever stays to finish. Before rounding, every pupil is counted exactly once, at a school or as having none.
 2. Rooms are counted separately for each grade, rounding up. No class is over its limit, and no room is asked for that isn't needed.
 3. An overtyped projection carries into that group's later years. It leaves earlier years, and every other group, alone.
 4. A shortage is never hidden: not by spare rooms at another school, nor by an extension that hasn't opened.
@@ -14,6 +14,8 @@
 6. Trying something in one scenario doesn't change another.
 7. A planner's work isn't lost or overwritten without a word.
 8. Rounding moves a school's grade by half a pupil at most, however many neighborhoods feed it.
+9. A staying group is taught just where it would be without that move, if that gives it a school. Letting it stay changes no other group's school.
+10. Zones never shows a row as wholly at a school when it isn't.
 
 ## Other rules
 - Grades run from K to the district's last, which is 12 at most. Pupils leave after it. A year is named for its autumn, so 2026 is 2026-27.
@@ -22,11 +24,16 @@
 - A neighborhood has no pupils in a year if each taught grade is 0 or blank. Homes in the first counted year change nothing, since no step leads into it.
 - If the whole district has nothing to learn a rate from, the rate is 100%.
 - A blank intake repeats the year before it, starting from the last counted kindergarten. An overtyped kindergarten is one group, and doesn't repeat.
-- Groups are carried in thousandths of a pupil. Less than half a pupil with no school in a grade rounds to none, and brings no warning.
+- Groups are carried in thousandths of a pupil, and drop what's below that each time that they move up. Less than half a pupil with no school in a grade rounds to none, and brings no warning.
 - Enter on a projected number, and Enter again, fixes it as an overtype. An overtype stays when the history or the housing changes.
 - Intakes, homes, overtypes, assignments and wings keep their years when another year is counted. Intakes and overtypes of a counted year are then ignored, its homes only go into the rates, and assignments and wings still hold. Counts outside the counted years are kept, and not used.
 - The notice to check intakes comes whenever the last counted year moves forward: by typing, pasting, undo or redo. It stays until the next key. Pairs are in the order of the scenarios, and then of the neighborhoods. A year with 0 homes doesn't count, nor does an intake beyond the ten projected years.
-- A reassignment moves all of those grades' pupils from its year on, and replaces what was planned for them from then. It doesn't change the neighborhood's rates. In the first projected year, grades with no assignment in effect take their school for all earlier years too. An assignment to a school that no longer teaches them is still in effect. Choosing the school that's already planned from then on changes nothing.
+- A reassignment moves those grades' pupils from its year on, but for any that it lets stay, and replaces what was planned for them from then. It doesn't change the neighborhood's rates. In the first projected year, grades with no assignment in effect take their school for all earlier years too. An assignment to a school that no longer teaches them is still in effect. A choice that would change no group's school in any year changes nothing.
+- Choosing a phased assignment's own school in the year that it begins keeps who stays, and still replaces what was planned after it.
+- `f` opens on who stays now. The upper part of a split row can have more staying than `f` offers, and then it opens on the longest run.
+- » marks every year of a phased assignment, even after the last group has finished. A row has none if all who stay are above its grades, or if no earlier assignment is left.
+- Who's where is also said when a whole row is still at its old school, as in "3-5 at Oak", and when part of it has none, as in "4 with no school, 5 at Oak". On the screen it takes the hint's place.
+- "Pupils moved" counts a group that's sent to a school that no longer teaches its grade. In a Rooms table that's cut short below another, it's the last row in view.
 - If an assignment is canceled, or its school is removed, the one from an earlier year carries on. What it replaced doesn't come back, except by undo. Two assignments in a row to one school look like one, and take a Del each.
 - Pupils whose grade has no school, or whose school no longer teaches it, stay in the total and are shown as having no school. They need no rooms until they have one.
 - A new school or wing starts with no rooms. A new neighborhood starts with no school, in every scenario.
