@@ -111,3 +111,19 @@ test "a file's zones open as they were, with nothing hidden in them" (
     for at in 1..starts.size { expect starts[at - 1] < starts[at] }
   }
 }
+
+test "a file from before pupils could stay opens with nobody staying, and then keeps who does" {
+  grades = Span { first: 0, last: 12 }
+  written: List<Assignment> = [
+    Assignment { from: 2022, grades, school: 0 },
+    Assignment { from: 2029, grades, school: 1 },
+  ]
+  var plan = open_with(written)
+  expect plan.scenarios[0].zones[0].assignments == written
+
+  plan.let_stay(0, 0, 2029, grades, 1)
+  plan.let_stay(0, 0, 2029, Span { first: 3, last: 5 }, 5)
+  var file = open("plan.json").0
+  file.save(plan)
+  expect open("plan.json").1 == plan
+}

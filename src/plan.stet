@@ -4,7 +4,7 @@ import ./district { District, Fact, Neighborhood }
 import ./outlook { Outlook }
 import ./scenario { Assumption, Scenario, Wing }
 import ./typed
-import ./units { CountedYear, Name, Period, Span, Year }
+import ./units { CountedYear, Grade, Name, Period, Span, Year }
 import ./zoning { Assignment, School, Zone }
 
 pub type Plan { pub readonly district: District, pub readonly scenarios: List<Scenario> }
@@ -221,6 +221,21 @@ pub fn Plan.cancel_assignment(
   )
 
   @scenarios[scenario].zones[neighborhood].cancel(year, grades)
+}
+
+pub fn Plan.let_stay(
+  edit self,
+  scenario: Size,
+  neighborhood: Size,
+  year: Year,
+  grades: Span,
+  lowest_staying: Grade?,
+) {
+  require scenario < @scenarios.size and neighborhood < @district.neighborhoods.size
+
+  claim @differs_only_in_zone(old self, scenario, neighborhood)
+
+  @scenarios[scenario].zones[neighborhood].let_stay(year, grades, lowest_staying)
 }
 
 // A file can hold assignments that are overruled, which would come back when another was canceled.

@@ -5,39 +5,74 @@ import ./units { Count, Grade, Name, Parts, Span, Year, whole_pupils }
 // `rooms` doesn't include the wings that a scenario adds.
 pub data School { name: Name, grades: Span, rooms: Count }
 
-// From this year on, these grades go to this school.
-pub data Assignment { from: Year, grades: Span, school: Size }
+// From this year on, these grades go to this school. But the groups that are in `lowest_staying` or
+// above in that year stay to finish. It can be outside `grades`, once the assignment has been
+// split.
+pub data Assignment { from: Year, grades: Span, school: Size, lowest_staying: Grade? = none }
 
 // One neighborhood's assignments. Where they overlap, the later in the list wins.
 pub data Zone { assignments: List<Assignment> = [] }
 
-// The school that a grade is assigned to in a year.
-pub spec fn assigned(assignments: [Assignment], year: Year, grade: Grade) -> Size? {
-  last = assignments.last() else return none
-  if last.from <= year and last.grades.first <= grade <= last.grades.last { return last.school }
-  assigned(assignments[..assignments.size - 1], year, grade)
+// What an assignment says of the group that's in one of its grades in one of its years.
+pub spec data Ruling { school: Size, stays: Bool }
+
+pub spec fn Assignment.applies(self, year: Year, grade: Grade) -> Bool {
+  @from <= year and @grades.first <= grade <= @grades.last
 }
 
-// The school that a grade goes to, which is the one that it's assigned to if that teaches it.
-pub spec fn attended(zone: Zone, schools: [School], year: Year, grade: Grade) -> Size? {
-  school = assigned(zone.assignments, year, grade) else return none
-  found = schools.get(school) else return none
+pub spec fn Assignment.ruling(self, year: Year, grade: Grade) -> Ruling {
+  grade_then = grade - (year - @from)
+  Ruling { school: @school, stays: @lowest_staying is some(lowest) and grade_then >= lowest }
+}
+
+// All that the assignments say of a group, in their order.
+pub spec fn rulings(assignments: [Assignment], year: Year, grade: Grade) -> [Ruling] {
+  last = assignments.last() else return []
+  earlier = rulings(assignments[..assignments.size - 1], year, grade)
+  if last.applies(year, grade) { earlier + [last.ruling(year, grade)] } else { earlier }
+}
+
+// The school that a grade is assigned to in a year, whether or not its group stays elsewhere.
+pub spec fn assigned(assignments: [Assignment], year: Year, grade: Grade) -> Size? {
+  rulings(assignments, year, grade).last()?.school
+}
+
+pub spec fn if_it_teaches(schools: [School], school: Size?, grade: Grade) -> Size? {
+  found = schools.get(try school) else return none
   if found.grades.first <= grade <= found.grades.last { school } else { none }
 }
 
-proof fn assigned_in_join(a: [Assignment], b: [Assignment], year: Year, grade: Grade) {
-  about assigned(a + b, year, grade)
-  claim assigned(a + b, year, grade) == (assigned(b, year, grade) else assigned(a, year, grade))
+// A group follows the last ruling, unless that lets it stay and the earlier ones give it a school.
+pub spec fn settled(said: [Ruling], schools: [School], grade: Grade) -> Size? {
+  last = said.last() else return none
+  earlier = settled(said[..said.size - 1], schools, grade)
+  if last.stays and earlier is not none {
+    earlier
+  } else {
+    if_it_teaches(schools, last.school, grade)
+  }
 }
 
-fn Zone.position_in_effect(self, year: Year, grade: Grade) -> Size? {
+// The school that a grade goes to in a year.
+pub spec fn attended(zone: Zone, schools: [School], year: Year, grade: Grade) -> Size? {
+  settled(rulings(zone.assignments, year, grade), schools, grade)
+}
+
+proof fn rulings_in_join(a: [Assignment], b: [Assignment], year: Year, grade: Grade) {
+  about rulings(a + b, year, grade)
+  claim rulings(a + b, year, grade) == rulings(a, year, grade) + rulings(b, year, grade)
+}
+
+fn position_in_effect(assignments: [Assignment], year: Year, grade: Grade) -> Size? {
   claim if result is some(at) {
-    at < @assignments.size and assigned(@assignments, year, grade) == @assignments[at].school
+    at < assignments.size
+      and rulings(assignments, year, grade)
+        == rulings(assignments[..at], year, grade) + [assignments[at].ruling(year, grade)]
   } else {
-    assigned(@assignments, year, grade) is none
+    rulings(assignments, year, grade).is_empty()
   }
 
-  @assignments.find_last_where(each => each.from <= year and each.grades.has(grade))
+  assignments.find_last_where(each => each.from <= year and each.grades.has(grade))
 }
 
 // Whether an assignment is in effect, even if its school no longer teaches the grade.
@@ -48,16 +83,37 @@ pub fn Zone.is_assigned(self, year: Year, grade: Grade) -> Bool {
   claim result
     or every earlier in units.min_year..year { assigned(@assignments, earlier, grade) is none }
 
-  @position_in_effect(year, grade) is not none
+  position_in_effect(@assignments, year, grade) is not none
 }
 
-// Returns none if the grade isn't assigned, or if its school no longer teaches it.
+fn Assignment.lets_stay(self, year: Year, grade: Grade) -> Bool {
+  @lowest_staying is some(lowest) and grade >= lowest + (year - @from)
+}
+
+// Returns none if its school no longer teaches the grade.
+fn Assignment.school_for(self, schools: [School], grade: Grade) -> Size? {
+  if (try schools.get(@school)).grades.has(grade) { @school } else { none }
+}
+
+fn school_under(assignments: [Assignment], schools: [School], year: Year, grade: Grade) -> Size? {
+  claim result == settled(rulings(assignments, year, grade), schools, grade)
+  claim if result is some(school) { school < schools.size and schools[school].grades.has(grade) }
+
+  at = try position_in_effect(assignments, year, grade)
+  if assignments[at].lets_stay(year, grade)
+      and school_under(assignments[..at], schools, year, grade) is some(old_school) {
+    return old_school
+  }
+
+  assignments[at].school_for(schools, grade)
+}
+
+// Where a grade's group is taught in a year, if it has a school.
 pub fn Zone.school_for(self, schools: [School], year: Year, grade: Grade) -> Size? {
   claim result == attended(self, schools, year, grade)
   claim if result is some(school) { school < schools.size and schools[school].grades.has(grade) }
 
-  school = @assignments[try @position_in_effect(year, grade)].school
-  if (try schools.get(school)).grades.has(grade) { school } else { none }
+  school_under(@assignments, schools, year, grade)
 }
 
 // Whether a grade goes to this school in this year, and in every later one.
@@ -198,9 +254,18 @@ pub spec fn Zone.is_canceled(self, before: Zone, year: Year, grades: Span) -> Bo
 pub fn Zone.cancel(edit self, year: Year, grades: Span) {
   claim @is_canceled(old self, year, grades)
 
-  at = @position_in_effect(year, grades.first) else return
+  at = position_in_effect(@assignments, year, grades.first) else return
   prove @assignments == @assignments[..at] + [@assignments[at]] + @assignments[at + 1..]
   @assignments = @assignments[..at] + @assignments[at].apart_from(grades) + @assignments[at + 1..]
+}
+
+// Sets who stays under the assignment that `cancel` would cancel, for these grades alone.
+pub fn Zone.let_stay(edit self, year: Year, grades: Span, lowest_staying: Grade?) {
+  at = position_in_effect(@assignments, year, grades.first) else return
+  whole = @assignments[at]
+  own = Span { first: grades.first, last: min(grades.last, whole.grades.last) }
+  parts = whole.apart_from(grades) + [Assignment { ..whole, grades: own, lowest_staying }]
+  @assignments = @assignments[..at] + parts + @assignments[at + 1..]
 }
 
 // Where a school is in the list, once another has been removed from it.

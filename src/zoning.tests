@@ -64,6 +64,40 @@ test "removing a school leaves the other schools' neighborhoods where they were"
   expect initials(zone, 0, left) == "AAAA" and initials(zone, 6, left) == "---C"
 }
 
+// Grades K-5 move from Ash to Birch in 2028.
+fn phased(lowest_staying: Grade) -> Zone {
+  var zone = zone_of([(2027, lower, 0), (2028, lower, 1)])
+  zone.let_stay(2030, lower, lowest_staying)
+  zone
+}
+
+fn lower_initials(zone: Zone, among: [School] = schools) -> Text {
+  List.filled_by(6, grade => initials(zone, grade, among)).join(" ")
+}
+
+test "groups stay by their grades in the year that the assignment begins" {
+  expect lower_initials(phased(1)) == "ABBB AABB AAAB AAAA AAAA AAAA"
+  expect lower_initials(phased(4)) == "ABBB ABBB ABBB ABBB AABB AAAB"
+}
+
+test "a staying group goes to the new school when the old one can't teach it" {
+  var among = copy schools
+  among[0].grades = Span { first: 0, last: 3 }
+  expect lower_initials(phased(1), among) == "ABBB AABB AAAB AAAA -BBB -BBB"
+}
+
+test "who stays is set for some grades alone, and the same groups stay in the others" {
+  var zone = phased(1)
+  zone.let_stay(2028, Span { first: 0, last: 2 }, none)
+  expect lower_initials(zone) == "ABBB ABBB ABBB AAAA AAAA AAAA"
+}
+
+test "letting groups stay keeps the moves that come later" {
+  var zone = zone_of([(2027, lower, 0), (2028, lower, 1), (2030, lower, 0)])
+  zone.let_stay(2029, lower, 5)
+  expect initials(zone, 4) == "ABBA" and initials(zone, 5) == "AABA"
+}
+
 test "bands break where a school or an assignment does" {
   expect Zone {}.bands(schools, 12).map(band => band.name()) == ["K-5", "6-8", "9-12"]
   zone = zone_of([(2027, Span { first: 0, last: 0 }, 1)])
