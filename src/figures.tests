@@ -44,7 +44,11 @@ type Guess =
   | class_limit(Level, Limit)
   | pupils_from_homes(Level, u8)
 
-type Rezoning = reassign(Ahead, Level, Level, school: Pick) | cancel(Ahead, Level)
+type Rezoning =
+  | reassign(Ahead, Level, Level, school: Pick)
+  | cancel(Ahead, Level)
+  | let_stay(Ahead, Level, top_grades: Level)
+
 type Works = add(school: Pick, Ahead, Few) | alter(Pick, Ahead, Few) | remove(Pick)
 
 // `named` is how many names have been given out.
@@ -157,13 +161,28 @@ fn Twins.rezone(edit self, scenario: Size, at: Size, rezoning: Rezoning) {
       }
     }
     :cancel(year, level) => {
-      // A planner cancels a row of Zones, which is one band of grades.
-      bands = @plan.scenarios[scenario].zones[at].bands(@plan.district.schools, 3)
-      band = bands.first_where(each => each.has(level)) else panic("grade {level} has no row")
+      band = row_with(@plan, scenario, at, level)
       @plan.cancel_assignment(scenario, at, year, band)
       for grade in band.first..=band.last { future.cancel(area, year, grade) }
     }
+    :let_stay(year, level, top_grades) => {
+      band = row_with(@plan, scenario, at, level)
+      grades = grades_of(band)
+      staying = grades[1..].last_items(top_grades)
+      @plan.let_stay(scenario, at, year, band, staying.first().map(lowest => Level(lowest)))
+      for grade in grades { future.let_stay(area, year, grade, staying) }
+    }
   }
+}
+
+// A planner changes a row of Zones, which is one band of grades.
+fn row_with(plan: Plan, scenario: Size, at: Size, level: Level) -> Span {
+  bands = plan.scenarios[scenario].zones[at].bands(plan.district.schools, 3)
+  bands.first_where(each => each.has(level)) else panic("grade {level} has no row")
+}
+
+fn grades_of(span: Span) -> List<Int> {
+  List.filled_by(span.last - span.first + 1, above => span.first + above)
 }
 
 fn Twins.build(edit self, scenario: Size, works: Works) {
@@ -287,7 +306,7 @@ fn expect_same_pages(model: Model, figures: Figures, scenario: Size) {
 fn expect_same_zones(model: Model, figures: Figures, scenario: Size) {
   future = model.futures[scenario]
 
-  // Every grade of a row of Zones goes to the school that the row shows.
+  // Every grade of a row of Zones goes to the school that the row shows, unless that has a ».
   zones = pages.main_sheet(figures, Focus { scenario, page: :zones })
   expect zones.rows.sum(row => if row.cells[0].zone is some(place) {
     place.grades.last - place.grades.first + 1
@@ -300,9 +319,11 @@ fn expect_same_zones(model: Model, figures: Figures, scenario: Size) {
       place = row.cells[step].zone else panic("a cell of Zones has no place")
       area = model.areas[place.neighborhood]
       expect row.label.ends_with(area) and place.year == year
-      for grade in place.grades.first..=place.grades.last {
-        expect row.cells[step].text
-          == (model.school_of(future, area, year, grade) else "(no school)")
+      (shown, grades) = (row.cells[step].shown(), grades_of(place.grades))
+      expect shown == model.zone_cell(future, area, year, grades)
+      if shown.starts_with("»") { continue }
+      for grade in grades {
+        expect shown == (model.school_of(future, area, year, grade) else "(no school)")
       }
     }
   }
@@ -343,6 +364,30 @@ test "so do many reassignments of one neighborhood" (rezonings: [Rezoning; 10], 
   var changes = rezonings.map(rezoning => Change.rezone(1, 1, rezoning))
   if closed is some(school) { changes.push(:remove_school(school)) }
   twins_after([[[20; 4]; 3]; 2], changes).expect_agreement()
+}
+
+// Each move comes within three years of the one before, so that their staying groups overlap.
+test "so do phased moves, whatever then happens to their schools and rows" (
+  history: History,
+  moves: [(Level, Pick, Level); 3],
+  altered: (Pick, Level, Level)?,
+  rezonings: [Rezoning?; 2],
+  closed: Pick?,
+) {
+  var changes: List<Change> = [:rezone(1, 1, :reassign(2026, 0, 3, 2))], year = 2027
+  for (wait, school, top_grades) in moves {
+    year += wait
+    changes.push(:rezone(1, 1, :reassign(year, 0, 3, school)))
+    changes.push(:rezone(1, 1, :let_stay(year, 0, top_grades)))
+  }
+
+  if altered is some((school, a, b)) { changes.push(:alter_school(school, a, b, 2)) }
+  for drawn in rezonings {
+    if drawn is some(rezoning) { changes.push(:rezone(1, 1, rezoning)) }
+  }
+
+  if closed is some(school) { changes.push(:remove_school(school)) }
+  twins_after(history, changes).expect_agreement()
 }
 
 test "so does a year with nobody in the grades that are taught" (

@@ -79,9 +79,10 @@ fn put_merged(
   (first, end) = row.merged_with(slot.column)
   shared = slots.filter(each => first <= each.column < end)
   width = shared.sum(each => each.width)
-  name = names.fit(row.cells[slot.column].text, merged_names, width - 1)
+  cell = row.cells[slot.column]
+  name = names.fit(cell.text, merged_names, width - 1 - tui.display_width(cell.mark()))
   var part = Frame.new((slot.width, 1))
-  part.put(shared[0].left - slot.left, 0, " {name} {"─".repeat(width)}", style)
+  part.put(shared[0].left - slot.left, 0, " {cell.mark()}{name} {"─".repeat(width)}", style)
   frame.put_frame(slot.left, line, part)
 }
 

@@ -64,6 +64,14 @@ test "merged cells show their text once, and a long one is cut to fit" {
   expect ui.highlighted_text(frame) == "od ───"
 }
 
+test "a phased cell keeps its mark, isn't merged with a plain one, and is told from other names" {
+  var sheet = numbered(1, 3)
+  zone = ZoneCell { neighborhood: 0, grades: Span { first: 0, last: 5 }, year: 2027 }
+  sheet.rows[0].cells = ["School 11", "School 12", "School 12"].map(text => Cell { text, zone })
+  sheet.rows[0].cells[1].is_phased = true
+  expect drawn(sheet, Cursor {}, (40, 3)).text().lines()[2] == "Row 0        Sc…11 »S…12 Sc…12"
+}
+
 // Some are two columns wide, and some are made of several characters.
 const letters: [Str] = ["a", "e\u{301}", "学", "👩‍🏫"]
 

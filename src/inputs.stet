@@ -111,9 +111,10 @@ pub fn zones_sheet(district: District, scenario: Scenario) -> Sheet {
     for grades in zone.bands(district.schools, district.last_grade) {
       cells = List.filled_by(horizon, step => {
         place = ZoneCell { neighborhood: at, grades, year: district.period.year_at(step) }
-        school = zone.school_for(district.schools, place.year, grades.first)
-          else return Cell { text: "(no school)", tone: :short, zone: place }
-        Cell { text: district.schools[school].name, zone: place }
+        is_phased = zone.lowest_staying(place.year, grades) is not none
+        school = zone.assigned_school(district.schools, place.year, grades.first)
+          else return Cell { text: "(no school)", tone: :short, zone: place, is_phased }
+        Cell { text: district.schools[school].name, zone: place, is_phased }
       })
 
       band = "{grades.name().pad_end(4)} "

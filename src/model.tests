@@ -4,7 +4,9 @@
 
 pub data Building { name: Text, first: Int, last: Int, rooms: Int }
 pub data Extension { school: Text, rooms: Int, opens: Int }
-pub data Move { from: Int, school: Text }
+
+// `staying` has the groups that stay to finish, each by the year that it was in kindergarten.
+pub data Move { from: Int, school: Text, staying: List<Int> = [] }
 
 // A scenario. Its cells are keyed by neighborhood, and then by year and grade.
 pub data Future {
@@ -48,6 +50,19 @@ pub fn Future.cancel(edit self, area: Text, year: Int, grade: Int) {
   edit moves = @moves.get_or_insert((area, grade), [])
   begun = moves.count(each => each.from <= year)
   if begun > 0 { moves.remove(begun - 1) }
+}
+
+// A grade's moves that have begun by this year.
+pub fn Future.begun(self, area: Text, year: Int, grade: Int) -> List<Move> {
+  moves = @moves.get((area, grade)) else return []
+  moves.filter(each => each.from <= year)
+}
+
+// `grades` are those of the staying groups in the year that the move begins.
+pub fn Future.let_stay(edit self, area: Text, year: Int, grade: Int, grades: [Int]) {
+  edit moves = @moves.get_or_insert((area, grade), [])
+  edit move = moves.last_where(each => each.from <= year) else return
+  move.staying = grades.map(then => move.from - then)
 }
 
 pub fn Model.close(edit self, school: Text) {
@@ -120,10 +135,33 @@ pub fn Model.has_too_many(self, future: Future) -> Bool {
     .any(year => @grades().any(grade => { @thousandths(future, area, year, grade) > 99_999_000 })))
 }
 
+fn Model.if_taught(self, name: Text, grade: Int) -> Text? {
+  school = try @schools.first_where(each => each.name == name)
+  if school.first <= grade <= school.last { school.name } else { none }
+}
+
 pub fn Model.school_of(self, future: Future, area: Text, year: Int, grade: Int) -> Text? {
   move = try (try future.moves.get((area, grade))).last_where(each => each.from <= year)
-  school = try @schools.first_where(each => each.name == move.school)
-  if school.first <= grade <= school.last { school.name } else { none }
+  if move.staying.has(year - grade)
+      and @school_if_canceled(future, area, year, grade) is some(was) {
+    return was
+  }
+
+  @if_taught(move.school, grade)
+}
+
+fn Model.school_if_canceled(self, future: Future, area: Text, year: Int, grade: Int) -> Text? {
+  var without = Future { name: future.name, moves: future.moves }
+  without.cancel(area, year, grade)
+  @school_of(without, area, year, grade)
+}
+
+// A cell of Zones, in the row of these grades.
+pub fn Model.zone_cell(self, future: Future, area: Text, year: Int, grades: [Int]) -> Text {
+  moves = future.begun(area, year, grades[0])
+  move = moves.last() else return "(no school)"
+  is_phased = moves.size > 1 and grades.any(grade => move.staying.has(move.from - grade))
+  "{if is_phased { "»" } else { "" }}{@if_taught(move.school, grades[0]) else "(no school)"}"
 }
 
 // With no school, these are the pupils who have none.

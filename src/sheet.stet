@@ -6,18 +6,28 @@ import ./typed { Refusal }
 pub type Tone = plain | muted | total | typed | tight | short
 
 // A cell that has neither a field nor a zone is worked out, and can't be changed.
-pub data Cell { text: Text, tone: Tone = :plain, field: Field? = none, zone: ZoneCell? = none }
+pub data Cell {
+  text: Text,
+  tone: Tone = :plain,
+  field: Field? = none,
+  zone: ZoneCell? = none,
+  // Its text is the school of an assignment that lets some groups finish where they were.
+  is_phased: Bool = false,
+}
 
 // `name_start` is where the name begins, in a label such as "K-5  Mill Pond".
 pub data Row { label: Text, name_start: Size = 0, cells: List<Cell>, item: Item? = none }
 
 pub fn Row.name(self) -> Str { @label[@name_start..] }
 
-// A dot shows where something can be typed. A star marks a typed value among others that are worked
-// out, for a reader who has no colors.
+// A star marks a typed value among others that are worked out, for a reader who has no colors.
+pub fn Cell.mark(self) -> Str {
+  if @is_phased { "»" } else if @tone is :typed { "*" } else { "" }
+}
+
+// A dot shows where something can be typed.
 pub fn Cell.shown(self) -> Text {
-  if @text.is_empty() and @field is not none { return "·" }
-  if @tone is :typed { "*{@text}" } else { @text }
+  if @text.is_empty() and @field is not none { "·" } else { "{@mark()}{@text}" }
 }
 
 // Each row has a cell for each of `columns`. `corner` is the heading of the rows' labels.
@@ -39,12 +49,16 @@ pub fn Row.followed_by(take self, take cell: Cell) -> Row { Row { ..self, cells:
 // The years that a neighborhood spends at one school are shown as one cell.
 pub fn Cell.merges(self) -> Bool { @zone is not none }
 
+fn Cell.reads_like(self, other: Cell) -> Bool {
+  @text == other.text and @is_phased == other.is_phased
+}
+
 // The first column, and one past the last, of the cells that are shown as one with this column's.
 pub fn Row.merged_with(self, column: Size) -> (Size, Size) {
   var first = column, end = column + 1
   if not @cells[column].merges() { return (first, end) }
-  while first > 0 and @cells[first - 1].text == @cells[column].text { first -= 1 }
-  while end < @cells.size and @cells[end].text == @cells[column].text { end += 1 }
+  while first > 0 and @cells[first - 1].reads_like(@cells[column]) { first -= 1 }
+  while end < @cells.size and @cells[end].reads_like(@cells[column]) { end += 1 }
   (first, end)
 }
 

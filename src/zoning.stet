@@ -116,6 +116,25 @@ pub fn Zone.school_for(self, schools: [School], year: Year, grade: Grade) -> Siz
   school_under(@assignments, schools, year, grade)
 }
 
+// Where a grade's group is taught in a year, unless it stays elsewhere to finish.
+pub fn Zone.assigned_school(self, schools: [School], year: Year, grade: Grade) -> Size? {
+  claim result == if_it_teaches(schools, assigned(@assignments, year, grade), grade)
+
+  @assignments[try position_in_effect(@assignments, year, grade)].school_for(schools, grade)
+}
+
+// The assignment that's in effect, if there's one before it for groups to stay under.
+pub fn Zone.move_in_effect(self, year: Year, grade: Grade) -> Assignment? {
+  at = try position_in_effect(@assignments, year, grade)
+  if position_in_effect(@assignments[..at], year, grade) is none { none } else { @assignments[at] }
+}
+
+// Who stays under a band's assignment. Returns none if it isn't phased for those grades.
+pub fn Zone.lowest_staying(self, year: Year, band: Span) -> Grade? {
+  lowest = try (try @move_in_effect(year, band.first)).lowest_staying
+  if lowest <= band.last { lowest } else { none }
+}
+
 // Whether a grade goes to this school in this year, and in every later one.
 pub fn Zone.stays_at(self, schools: [School], year: Year, grade: Grade, school: Size) -> Bool {
   claim result
