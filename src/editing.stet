@@ -151,39 +151,43 @@ fn App.attempt(edit self, action: fn(edit Plan) fails Refusal) {
   @change(action) catch e { @warn(e.message) }
 }
 
-// A list of schools, given by their positions, of which one is being picked.
-pub data Choice { title: Text, schools: List<Size>, selected: Size, purpose: ChoicePurpose }
-pub type ChoicePurpose = reassign(ZoneCell) | new_wing
+// A list of options, of which one is being picked.
+pub data Choice { title: Text, options: List<Option>, selected: Size }
+pub data Option { label: Text, action: Action }
+pub type Action = reassign(ZoneCell, school: Size) | add_wing(school: Size)
+
+fn school_option(school: School, action: Action) -> Option {
+  Option { label: "{school.name} ({school.grades.name()})", action }
+}
 
 // This leaves room in a dialog's title for the grades and the year.
 const max_choice_name_columns = 28
 
 fn App.choose_school(edit self, place: ZoneCell) {
   district = @figures.plan.district
-  var schools = List<Size>()
+  zone = @figures.plan.scenarios[@focus.scenario].zones[place.neighborhood]
+  current = zone.school_for(district.schools, place.year, place.grades.first)
+  var options = List<Option>(), selected: Size = 0
   for at, school in district.schools {
-    if school.grades.covers(place.grades) { schools.push(at) }
+    if not school.grades.covers(place.grades) { continue }
+    if some(at) == current { selected = options.size }
+    options.push(school_option(school, :reassign(place, at)))
   }
 
   grades = place.grades.name()
-  if schools.is_empty() {
+  if options.is_empty() {
     return @warn("No school teaches {grades}. Add one under Buildings.")
   }
 
-  zone = @figures.plan.scenarios[@focus.scenario].zones[place.neighborhood]
-  current = zone.school_for(district.schools, place.year, place.grades.first)
   name = tui.truncate(district.neighborhoods[place.neighborhood].name, max_choice_name_columns)
-  title = "{name} {grades}, from {place.year}"
-  selected = schools.find_where(school => some(school) == current) else 0
-  @mode = :choosing(Choice { title, schools, selected, purpose: :reassign(place) })
+  @mode = :choosing(Choice { title: "{name} {grades}, from {place.year}", options, selected })
 }
 
 pub fn App.accept_choice(edit self) {
   :choosing(choice) = replace(edit @mode, :browsing) else return
-  school = choice.schools[choice.selected]
-  match choice.purpose {
-    :reassign(place) => @reassign(place, school)
-    :new_wing => @add_wing(school)
+  match choice.options[choice.selected].action {
+    :reassign(place, school) => @reassign(place, school)
+    :add_wing(school) => @add_wing(school)
   }
 }
 

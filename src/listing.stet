@@ -34,17 +34,13 @@ pub fn App.start_adding(edit self, kind: Kind) {
     :scenario =>
       @ask_name("Name for a copy of {@name_of(:scenario(@focus.scenario))}", :new_scenario)
     :wing => {
-      schools = List.filled_by(@figures.plan.district.schools.size, at => Size(at))
+      schools = @figures.plan.district.schools
       if schools.is_empty() {
         return @warn("A wing needs a school. Add one under Buildings.")
       }
 
-      @mode = :choosing(Choice {
-        title: "Add a wing to",
-        schools,
-        selected: @focus.school,
-        purpose: :new_wing,
-      })
+      options = List.filled_by(schools.size, at => school_option(schools[at], :add_wing(at)))
+      @mode = :choosing(Choice { title: "Add a wing to", options, selected: @focus.school })
     }
   }
 }

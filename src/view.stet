@@ -70,10 +70,9 @@ fn prompt_line(edit app: App) {
 
 fn choice_dialog(edit app: App, choice: Choice) {
   ui.dialog("choice", choice.title, () => {
-    height = ui.Length.fixed(min(choice.schools.size, rows_per_page))
-    selected = ui.list("schools", choice.schools.size, choice.selected, height: height, row => {
-      school = app.figures.plan.district.schools[choice.schools[row]]
-      ui.label("{school.name} ({school.grades.name()})")
+    height = ui.Length.fixed(min(choice.options.size, rows_per_page))
+    selected = ui.list("options", choice.options.size, choice.selected, height: height, row => {
+      ui.label(choice.options[row].label)
     })
 
     app.mode = :choosing(Choice { ..choice, selected })
