@@ -11,7 +11,7 @@ import ./plan { Plan }
 import ./scenario { Wing }
 import ./sheet { Cell, Cursor, Sheet }
 import ./typed { Refusal }
-import ./units { Period, Span }
+import ./units { Grade, Period, Span, Year }
 import ./zoning { Assignment, School }
 
 pub type Mode = browsing | typing(Prompt) | choosing(Choice) | removing(Item) | reading_help

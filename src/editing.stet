@@ -152,9 +152,13 @@ fn App.attempt(edit self, action: fn(edit Plan) fails Refusal) {
 }
 
 // A list of options, of which one is being picked.
-pub data Choice { title: Text, options: List<Option>, selected: Size }
+pub data Choice { title: Text, question: Text? = none, options: List<Option>, selected: Size }
 pub data Option { label: Text, action: Action }
-pub type Action = reassign(ZoneCell, school: Size) | add_wing(school: Size)
+
+pub type Action =
+  | reassign(ZoneCell, school: Size)
+  | let_stay(ZoneCell, lowest: Grade?)
+  | add_wing(school: Size)
 
 fn school_option(school: School, action: Action) -> Option {
   Option { label: "{school.name} ({school.grades.name()})", action }
@@ -162,6 +166,11 @@ fn school_option(school: School, action: Action) -> Option {
 
 // This leaves room in a dialog's title for the grades and the year.
 const max_choice_name_columns = 28
+
+fn App.assignment_title(self, place: ZoneCell, from: Year) -> Text {
+  name = tui.truncate(@name_of(:neighborhood(place.neighborhood)), max_choice_name_columns)
+  "{name} {place.grades.name()}, from {from}"
+}
 
 fn App.choose_school(edit self, place: ZoneCell) {
   district = @figures.plan.district
@@ -174,19 +183,60 @@ fn App.choose_school(edit self, place: ZoneCell) {
     options.push(school_option(school, :reassign(place, at)))
   }
 
-  grades = place.grades.name()
   if options.is_empty() {
-    return @warn("No school teaches {grades}. Add one under Buildings.")
+    return @warn("No school teaches {place.grades.name()}. Add one under Buildings.")
   }
 
-  name = tui.truncate(district.neighborhoods[place.neighborhood].name, max_choice_name_columns)
-  @mode = :choosing(Choice { title: "{name} {grades}, from {place.year}", options, selected })
+  @mode = :choosing(Choice { title: @assignment_title(place, place.year), options, selected })
+}
+
+// Nobody, and then ever longer runs of the row's top grades. Its lowest grade always moves.
+fn staying_options(place: ZoneCell) -> List<Option> {
+  var options: List<Option> = [Option { label: "Nobody", action: :let_stay(place, none) }]
+  for lowest in reverse place.grades.first + 1..place.grades.last + 1 {
+    run = Span { first: lowest, last: place.grades.last }
+    label = if run.first == run.last { units.grade_title(lowest) } else { "Grades {run.name()}" }
+    options.push(Option { label, action: :let_stay(place, lowest) })
+  }
+
+  options
+}
+
+pub fn App.choose_who_stays(edit self) {
+  place = @current_cell()?.zone else return @warn("There's no assignment here.")
+  grades = place.grades
+  if grades.first == grades.last {
+    return @warn("Nobody can stay: this row has one grade, and the lowest grade always moves.")
+  }
+
+  zone = @figures.plan.scenarios[@focus.scenario].zones[place.neighborhood]
+  if not zone.is_assigned(place.year, grades.first) {
+    return @warn("Nobody can stay: this row has no assignment in {place.year}.")
+  }
+
+  move = zone.move_in_effect(place.year, grades.first)
+    else return @warn("Nobody can stay: this row has no assignment before this one.")
+
+  // The upper part of a row that was split can have more grades staying than are offered.
+  selected = if zone.lowest_staying(place.year, grades) is some(lowest) {
+    grades.last + 1 - max(lowest, grades.first + 1)
+  } else {
+    0
+  }
+
+  @mode = :choosing(Choice {
+    title: @assignment_title(place, move.from),
+    question: "Who stays to finish, by their grades in {move.from}?",
+    options: staying_options(place),
+    selected,
+  })
 }
 
 pub fn App.accept_choice(edit self) {
   :choosing(choice) = replace(edit @mode, :browsing) else return
   match choice.options[choice.selected].action {
     :reassign(place, school) => @reassign(place, school)
+    :let_stay(place, lowest) => @let_stay(place, lowest)
     :add_wing(school) => @add_wing(school)
   }
 }
@@ -217,6 +267,15 @@ fn App.reassign(edit self, place: ZoneCell, school: Size) {
   }))
 
   @move(0, 0)
+}
+
+fn App.let_stay(edit self, place: ZoneCell, lowest: Grade?) {
+  scenario = @focus.scenario
+  zone = @figures.plan.scenarios[scenario].zones[place.neighborhood]
+  if zone.lowest_staying(place.year, place.grades) == lowest { return }
+  @attempt(
+    (edit plan) => plan.let_stay(scenario, place.neighborhood, place.year, place.grades, lowest)
+  )
 }
 
 fn App.cancel_assignment(edit self, place: ZoneCell) {

@@ -70,6 +70,7 @@ fn prompt_line(edit app: App) {
 
 fn choice_dialog(edit app: App, choice: Choice) {
   ui.dialog("choice", choice.title, () => {
+    if choice.question is some(question) { ui.label(question) }
     height = ui.Length.fixed(min(choice.options.size, rows_per_page))
     selected = ui.list("options", choice.options.size, choice.selected, height: height, row => {
       ui.label(choice.options[row].label)
@@ -266,5 +267,9 @@ fn page_keys(edit app: App) {
   if ui.is_pressed(:char('[')) { app.turn_subject(-1) }
   if ui.is_pressed(:char(']')) { app.turn_subject(1) }
   if app.focus.page is :pupils and ui.is_pressed(:char('t'), help: "totals") { app.toggle_totals() }
+  if app.focus.page is :zones and ui.is_pressed(:char('f'), help: "finish") {
+    app.choose_who_stays()
+  }
+
   if ui.is_pressed(:char('v'), help: "scenario") { app.next_scenario() }
 }

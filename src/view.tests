@@ -332,6 +332,8 @@ const moves: [Str] = [
   "K-8\r",
   "2025\r",
   "\r\x1b[B\r",
+  "f",
+  "z\r\x1b[B\rf\x1b[F\r",
   "\x1b[200~1\t2\r3\t4\x1b[201~",
 ]
 
@@ -816,4 +818,145 @@ test "long names don't push the notice about intakes off the screen" {
   expect shows(screen, ", and 1 other.")
   expect_every_message(app, screen)
   expect press(edit app, pasted("2027")).lines().any(line => line.trim() == "Pasted 1 cell.")
+}
+
+// Opens a dialog on this row and year of Zones, and picks the option that starts with `label`.
+fn pick(edit app: App, key: Str, row: Size, year: Int, label: Str) -> Text {
+  go_to_zone(edit app, row, year)
+  _ = press(edit app, key)
+  :choosing(choice) = copy app.mode else panic("nothing is being chosen")
+  at = choice.options.find_where(each => each.label.starts_with(label)) else panic("no {label}")
+  press(edit app, "{up.repeat(choice.selected)}{down.repeat(at)}\r")
+}
+
+fn go_to_zone(edit app: App, row: Size, year: Int) {
+  app.open(:zones)
+  app.move(row - app.cursor.row, year - app.figures.plan.district.period.year_at(0))
+}
+
+// A row of the Rooms table without its last column, or none if there's no such row.
+fn rooms_row(app: App, label: Str) -> Text? {
+  rooms = results.rooms_sheet(app.figures.plan.district, app.figures.forecasts[app.focus.scenario])
+  (try rooms.rows.first_where(row => row.label == label)).cells[..10]
+    .map(each => each.text)
+    .join(" ")
+}
+
+// North and South go to Oak. North is sent to Elm from 2029, with grades 1-5 staying.
+fn phased_north() -> App {
+  var plan = steady_plan([20, 20])
+  for at, name in ["North", "South"] { plan.enter_fact(:neighborhood_name(at), name) }
+  plan.enter_fact(:school_rooms(0), "9")
+  for name in ["Elm", "Ash"] {
+    plan.add_school(School { name, grades: Span { first: 0, last: 5 }, rooms: 6 })
+  }
+
+  var app = App.new(Figures.of(plan))
+  _ = pick(edit app, "\r", 0, 2029, "Elm")
+  _ = pick(edit app, "f", 0, 2029, "Grades 1-5")
+  app
+}
+
+const phased_oak = "-3 -3 -2 -1 0 1 2 3 3 3"
+const phased_elm = "6 6 5 4 3 2 1 0 0 0"
+
+test "letting Mill Pond's pupils finish keeps Oakwood short for two years" {
+  var app = sample_app()
+  _ = pick(edit app, "\r", 1, 2029, "Lincoln")
+  everyone = rooms_row(app, "All pupils")
+  expect everyone is some(line) and line.words().get(2) == "3046"
+
+  screen = pick(edit app, "f", 1, 2029, "Grades 1-5")
+  expect line_of(screen, "Oakwood") == "3 1 -2 -1 0 1 2 3 3 3 2029"
+  expect screen.contains("First short in 2029: Oakwood by 2 rooms.")
+  expect screen.contains("Oakwood ─── »Lincoln ───") and not screen.contains("more →")
+  expect rooms_row(app, "All pupils") == everyone
+
+  _ = pick(edit app, "f", 1, 2029, "Grades 3-5")
+  expect rooms_row(app, "Oakwood") == "3 1 1 2 3 4 3 3 3 3"
+  expect rooms_row(app, "All pupils") == everyone
+  expect app.figures.plan.scenarios[1] == sample.plan().scenarios[1]
+}
+
+test "f names the year that the assignment begins, and opens on who stays now" {
+  var app = phased_north()
+  before = app.revision
+  screen = press(edit app, "{right.repeat(each(0, 3, 7))}f")
+  expect screen.contains("North K-5, from 2029")
+  expect screen.contains("Who stays to finish, by their grades in 2029?")
+  expect app.mode is :choosing(choice)
+    and choice.options.map(each => each.label)
+      == ["Nobody", "Grade 5", "Grades 4-5", "Grades 3-5", "Grades 2-5", "Grades 1-5"]
+
+  _ = press(edit app, each("\r", "{up}{escape}"))
+  expect app.revision == before
+  expect not pick(edit app, "f", 0, 2036, "Nobody").contains("»")
+}
+
+test "f says why it's refused" {
+  var app = sample_app()
+  (keys, reason) = each(
+    ("z", "no assignment before this one"),
+    ("z{right}\r{down}\rz", "no assignment before this one"),
+    ("z{delete}", "no assignment in 2027"),
+    ("z\r{down}\rb1-5\rz", "this row has one grade"),
+    ("h{"xy".repeat(6)}z", "There's no assignment here."),
+  )
+  _ = press(edit app, keys)
+  before = app.revision
+  expect press(edit app, "f").contains(reason) and app.mode is :browsing and app.revision == before
+}
+
+test "who stays is undone, redone, saved and copied" {
+  var app = phased_north()
+  expect rooms_row(app, "Oak") == phased_oak and rooms_row(app, "Elm") == phased_elm
+  fewer = pick(edit app, "f", 0, 2031, "Grades 4-5")
+  expect rooms_row(app, "Oak") == "-3 -3 1 2 3 3 3 3 3 3"
+  expect press(edit app, "uU") == fewer
+
+  _ = press(edit app, "u")
+  app = App.new(Figures.of(json.decode_saved<Plan>(files.encode(app.figures.plan))))
+  _ = press(edit app, "saCopy\r")
+  expect rooms_row(app, "Oak") == phased_oak and rooms_row(app, "Elm") == phased_elm
+  _ = pick(edit app, "f", 0, 2029, "Nobody")
+  expect line_of(press(edit app, "v"), "Oak") == "{phased_oak} 2027"
+}
+
+test "a staying group keeps its overtypes, and the pupils who join it from new homes" {
+  var app = phased_north()
+  _ = press(edit app, "p{down}{right.repeat(3)}400\r")
+  year = app.figures.forecasts[0].years[3]
+  expect year.grades[..6].map(grade => grade.at_school(1)) == [32, 32, 0, 0, 0, 0]
+  expect year.grades[..6].map(grade => grade.at_school(0)) == [20, 20, 52, 52, 52, 52]
+  expect year.schools[0].shortage() == 5 and year.pupils() == 312
+
+  _ = press(edit app, "p{down.repeat(4)}{right.repeat(3)}70\r")
+  expect app.figures.forecasts[0].years[4].grades[3].at_school(0) == 90
+}
+
+test "the same groups stay when a school's grades split the row" {
+  var app = phased_north()
+  _ = press(edit app, "baFir\rK-2\rz")
+  expect rooms_row(app, "Oak") == phased_oak and rooms_row(app, "Elm") == phased_elm
+  expect row_text(app.sheet(), "3-5  North") == "Oak Oak{" »Elm".repeat(8)}"
+
+  _ = pick(edit app, "f", 2, 2029, "Nobody")
+  expect row_text(app.sheet(), "3-5  North") == "Oak Oak{" Elm".repeat(8)}"
+  expect row_text(app.sheet(), "K-2  North") == "Oak Oak{" »Elm".repeat(8)}"
+}
+
+test "groups that their old school stops teaching go to the new one" {
+  var app = phased_north()
+  _ = press(edit app, "bK-3\r")
+  year = app.figures.forecasts[0].years[2]
+  expect year.grades[..6].map(grade => grade.at_school(1)) == [20, 0, 0, 0, 20, 20]
+  expect year.grades[..6].map(grade => grade.at_school(0)) == [20, 40, 40, 40, 0, 0]
+  expect year.unplaced() == 40
+}
+
+test "the same groups stay when more years are counted" {
+  var app = phased_north()
+  counts = pasted("20\t20\t20\t20\r".repeat(6))
+  _ = press(edit app, "d{down}2030\rh{right.repeat(5)}{counts}]{counts}[z")
+  expect rooms_row(app, "Oak") == "0 1 2 3 3 3 3 3 3 3"
 }
