@@ -175,7 +175,7 @@ fn App.assignment_title(self, place: ZoneCell, from: Year) -> Text {
 fn App.choose_school(edit self, place: ZoneCell) {
   district = @figures.plan.district
   zone = @figures.plan.scenarios[@focus.scenario].zones[place.neighborhood]
-  current = zone.school_for(district.schools, place.year, place.grades.first)
+  current = zone.assigned_school(district.schools, place.year, place.grades.first)
   var options = List<Option>(), selected: Size = 0
   for at, school in district.schools {
     if not school.grades.covers(place.grades) { continue }
@@ -250,22 +250,18 @@ fn App.reassign(edit self, place: ZoneCell, school: Size) {
   )
 
   zone = @figures.plan.scenarios[@focus.scenario].zones[place.neighborhood]
-  if zone.stays_at(@figures.plan.district.schools, place.year, place.grades.first, school) {
-    return
-  }
 
   // Grades that get their first school in the first column keep it if the projection later begins
   // sooner.
   starts_out = place.year == @figures.plan.district.period.year_at(0)
     and not zone.is_assigned(place.year, place.grades.first)
   from = if starts_out { units.min_year } else { place.year }
-  scenario = @focus.scenario
-  @attempt((edit plan) => plan.reassign(scenario, place.neighborhood, Assignment {
-    from,
-    grades: place.grades,
-    school,
-  }))
+  lowest_staying = zone.staying_kept(from, place.grades.first, school)
+  assignment = Assignment { from, grades: place.grades, school, lowest_staying }
+  if not zone.is_changed_by(assignment, @figures.plan.district.schools) { return }
 
+  scenario = @focus.scenario
+  @attempt((edit plan) => plan.reassign(scenario, place.neighborhood, assignment))
   @move(0, 0)
 }
 

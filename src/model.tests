@@ -38,12 +38,14 @@ pub fn Future.reassign(edit self, area: Text, grade: Int, move: Move) {
 }
 
 // A school is chosen on Zones. In the first projected year, a grade that has no assignment in
-// effect takes it for earlier years too.
+// effect takes it for earlier years too. A move's own school, in its own year, keeps who stays.
 pub fn Model.choose(self, edit future: Future, area: Text, grade: Int, move: Move) {
-  has_one =
-    future.moves.get((area, grade)) is some(moves) and moves.any(each => each.from <= move.from)
-  from = if move.from == @last_year + 1 and not has_one { 1900 } else { move.from }
-  future.reassign(area, grade, Move { ..move, from })
+  begun = future.begun(area, move.from, grade)
+  from = if move.from == @last_year + 1 and begun.is_empty() { 1900 } else { move.from }
+  staying = begun
+    .filter(each => each.from == move.from and each.school == move.school)
+    .flat_map(each => each.staying)
+  future.reassign(area, grade, Move { from, school: move.school, staying })
 }
 
 pub fn Future.cancel(edit self, area: Text, year: Int, grade: Int) {
@@ -154,6 +156,16 @@ fn Model.school_if_canceled(self, future: Future, area: Text, year: Int, grade: 
   var without = Future { name: future.name, moves: future.moves }
   without.cancel(area, year, grade)
   @school_of(without, area, year, grade)
+}
+
+// By year and grade, for long enough that a move in any projected year has run its course.
+pub fn Model.every_school(self, future: Future, area: Text) -> Map<(Int, Int), Text?> {
+  var found = Map<(Int, Int), Text?>()
+  for year in @first_year..=@last_year + 10 + @last_grade {
+    for grade in @grades() { found[(year, grade)] = @school_of(future, area, year, grade) }
+  }
+
+  found
 }
 
 // A cell of Zones, in the row of these grades.

@@ -960,3 +960,112 @@ test "the same groups stay when more years are counted" {
   _ = press(edit app, "d{down}2030\rh{right.repeat(5)}{counts}]{counts}[z")
   expect rooms_row(app, "Oak") == "0 1 2 3 3 3 3 3 3 3"
 }
+
+test "a later reassignment takes everyone, unless it too lets them finish" {
+  var app = phased_north()
+  _ = pick(edit app, "\r", 0, 2031, "Ash")
+  expect rooms_row(app, "Ash") == "6 6 6 6 0 0 0 0 0 0"
+  _ = pick(edit app, "f", 0, 2031, "Grades 1-5")
+  expect rooms_row(app, "Elm") == "6 6 5 4 4 4 4 4 5 6" and rooms_row(app, "Oak") == phased_oak
+}
+
+test "an assignment's own school keeps who stays in its first year, and moves them in a later one" {
+  var app = phased_north()
+  before = app.revision
+  _ = pick(edit app, "\r", 0, each(2029, 2034), "Elm")
+  expect app.revision == before
+
+  _ = pick(edit app, "\r", 0, 2031, "Elm")
+  expect rooms_row(app, "Oak") == "-3 -3 -2 -1 3 3 3 3 3 3"
+  _ = press(edit app, delete)
+  expect rooms_row(app, "Oak") == phased_oak and rooms_row(app, "Elm") == phased_elm
+  _ = press(edit app, delete)
+  expect rooms_row(app, "Oak") == every_year("-3")
+}
+
+test "keeping who stays still replaces a later move" {
+  var app = phased_north()
+  before = app.figures.plan
+  _ = pick(edit app, "\r", 0, 2031, each("Ash", "Elm"))
+  _ = pick(edit app, "\r", 0, 2029, "Elm")
+  expect app.figures.plan == before
+}
+
+test "Enter twice changes nothing in a split row that's all still at its old school" {
+  var app = phased_north()
+  _ = press(edit app, "baFir\rK-2\r")
+  before = app.revision
+  go_to_zone(edit app, 2, 2029)
+  _ = press(edit app, "\r\r")
+  expect app.revision == before
+}
+
+type Soon = Int where 2027 <= it <= 2033
+type OneOfThree = Int where 0 <= it < 3
+type ZoneKey = enter(school: OneOfThree) | finish(top_grades: u8) | cancel
+type ZoneVisit { is_upper: Bool, year: Soon, key: ZoneKey }
+
+const three_schools: List<Text> = ["Oak", "Elm", "Ash"]
+
+// Presses a key on one of North's rows, and does the same to the model.
+fn visit_both(edit app: App, plain: Model, edit future: Future, visit: ZoneVisit) {
+  (row, year) = (if visit.is_upper { app.sheet().rows.size - 2 } else { 0 }, visit.year)
+  band = app.sheet().rows[row].cells[0].zone?.grades else panic("that isn't Zones")
+  grades = plain.grades().filter(grade => band.first <= grade <= band.last)
+  match visit.key {
+    :enter(at) => {
+      _ = pick(edit app, "\r", row, year, three_schools[at])
+      var after = copy future
+      for grade in grades {
+        plain.choose(edit after, "North", grade, Move { from: year, school: three_schools[at] })
+      }
+
+      if plain.every_school(after, "North") != plain.every_school(future, "North") {
+        future = after
+      }
+    }
+    :finish(top_grades) => {
+      go_to_zone(edit app, row, year)
+      is_refused = press(edit app, "f").contains("Nobody can stay")
+      expect is_refused == (future.begun("North", year, band.first).size < 2)
+      if is_refused { return }
+
+      staying = grades.last_items(top_grades % grades.size)
+      _ = press(edit app, "\x1b[H{down.repeat(staying.size)}\r")
+      for grade in grades { future.let_stay("North", year, grade, staying) }
+    }
+    :cancel => {
+      go_to_zone(edit app, row, year)
+      _ = press(edit app, delete)
+      for grade in grades { future.cancel("North", year, grade) }
+    }
+  }
+}
+
+test "any Enters, fs and Dels match the model, before and after a school splits the row" (
+  visits: [ZoneVisit; 6],
+  split_at: u8,
+) {
+  var app = phased_north(), future = Future { name: "Baseline" }
+  plain = Model {
+    last_grade: 5,
+    schools: three_schools.map(name => Building { name, first: 0, last: 5, rooms: 0 }),
+  }
+
+  for grade in plain.grades() {
+    future.reassign("North", grade, Move { from: 2022, school: "Oak" })
+    future.reassign("North", grade, Move { from: 2029, school: "Elm" })
+    future.let_stay("North", 2029, grade, [1, 2, 3, 4, 5])
+  }
+
+  for at, visit in visits {
+    if at == split_at % 8 { _ = press(edit app, "baFir\rK-2\rz") }
+    visit_both(edit app, plain, edit future, visit)
+
+    plan = app.figures.plan
+    for (year, grade), school in plain.every_school(future, "North") {
+      found = plan.scenarios[0].zones[0].school_for(plan.district.schools, year, grade)
+      expect found.map(each => three_schools[each]) == school
+    }
+  }
+}

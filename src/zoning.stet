@@ -1,6 +1,6 @@
 // Which school a neighborhood's pupils attend. A school is known by its place in the district's
 // list.
-import ./units { Count, Grade, Name, Parts, Span, Year, whole_pupils }
+import ./units { Count, Grade, Name, Parts, Span, Year, grade_count, whole_pupils }
 
 // `rooms` doesn't include the wings that a scenario adds.
 pub data School { name: Name, grades: Span, rooms: Count }
@@ -135,16 +135,11 @@ pub fn Zone.lowest_staying(self, year: Year, band: Span) -> Grade? {
   if lowest <= band.last { lowest } else { none }
 }
 
-// Whether a grade goes to this school in this year, and in every later one.
-pub fn Zone.stays_at(self, schools: [School], year: Year, grade: Grade, school: Size) -> Bool {
-  claim result
-    == every later in year..=units.max_year { attended(self, schools, later, grade) == school }
-
-  for later in year..units.max_year + 1 {
-    if @school_for(schools, later, grade) != school { return false }
-  }
-
-  true
+// Choosing an assignment's own school in the year that it begins keeps who stays. Any other choice
+// lets nobody stay.
+pub fn Zone.staying_kept(self, year: Year, grade: Grade, chosen: Size) -> Grade? {
+  move = try @move_in_effect(year, grade)
+  if move.from == year and move.school == chosen { move.lowest_staying } else { none }
 }
 
 // What's left of an assignment when these grades are taken out of it.
@@ -233,6 +228,31 @@ pub fn Zone.assign(edit self, assignment: Assignment) {
 
   kept.push(assignment)
   @assignments = kept
+}
+
+// Whether making this assignment would change any group's school, in any year.
+pub fn Zone.is_changed_by(self, assignment: Assignment, schools: [School]) -> Bool {
+  var after = copy self
+  after.assign(assignment)
+  not after.places_like(self, schools)
+}
+
+fn Zone.places_like(self, other: Zone, schools: [School]) -> Bool {
+  claim result == every year in units.min_year..=units.max_year {
+    every grade in 0..grade_count {
+      attended(self, schools, year, grade) == attended(other, schools, year, grade)
+    }
+  }
+
+  for year in units.min_year..units.max_year + 1 {
+    for grade in 0..grade_count {
+      if @school_for(schools, year, grade) != other.school_for(schools, year, grade) {
+        return false
+      }
+    }
+  }
+
+  true
 }
 
 // Removes what later assignments have overruled, by making each in turn.
