@@ -264,7 +264,7 @@ fn without_tags(html: Str) -> Text {
   html.split('<').map(part => "{part.cut('>').1 else ""}").join(" ").words().list().join(" ")
 }
 
-fn expect_same_pages(model: Model, figures: Figures, scenario: Size) {
+fn expect_same_pages(model: Model, figures: Figures, scenario: Size, page: Str) {
   future = model.futures[scenario]
   focus = Focus { scenario }
   rooms = model.rooms_page(future)
@@ -278,8 +278,7 @@ fn expect_same_pages(model: Model, figures: Figures, scenario: Size) {
   verdict = model.verdict(future)
   expect results.verdict(figures.plan.district, figures.forecasts[scenario]).text == verdict
 
-  exported =
-    without_tags(report.page(figures, scenario, time.Date { year: 2027, month: 1, day: 8 }).text())
+  exported = without_tags(page)
   expect exported.contains(verdict) and exported.contains(rooms.join(" "))
   expect exported.contains("no school in")
     == model.years().any(year => model.without_school(future, year) > 0)
@@ -303,7 +302,7 @@ fn expect_same_pages(model: Model, figures: Figures, scenario: Size) {
   expect exported.contains(totals.join(" "))
 }
 
-fn expect_same_zones(model: Model, figures: Figures, scenario: Size) {
+fn expect_same_zones(model: Model, figures: Figures, scenario: Size, page: Str) {
   future = model.futures[scenario]
 
   // Every grade of a row of Zones goes to the school that the row shows, unless that has a ».
@@ -314,6 +313,7 @@ fn expect_same_zones(model: Model, figures: Figures, scenario: Size) {
     0
   }) == model.areas.size * model.grades().size
 
+  var whereabouts = List<Text>()
   for row in zones.rows {
     for step, year in model.years() {
       place = row.cells[step].zone else panic("a cell of Zones has no place")
@@ -321,12 +321,18 @@ fn expect_same_zones(model: Model, figures: Figures, scenario: Size) {
       expect row.label.ends_with(area) and place.year == year
       (shown, grades) = (row.cells[step].shown(), grades_of(place.grades))
       expect shown == model.zone_cell(future, area, year, grades)
+      if model.who_is_where(future, area, year, grades) is some(text) {
+        whereabouts.push("{area} in {year}: {text}")
+      }
+
       if shown.starts_with("»") { continue }
       for grade in grades {
         expect shown == (model.school_of(future, area, year, grade) else "(no school)")
       }
     }
   }
+
+  expect page.split_text("<li>").list()[1..].map(item => "{item.cut('<').0}") == whereabouts
 }
 
 fn Twins.expect_agreement(self) {
@@ -339,8 +345,9 @@ fn Twins.expect_agreement(self) {
   expect figures.plan.scenario_names().join(",") == @model.futures.map(each => each.name).join(",")
   for index, future in @model.futures {
     expect_same_forecast(@model, future, figures.forecasts[index])
-    expect_same_pages(@model, figures, index)
-    expect_same_zones(@model, figures, index)
+    page = report.page(figures, index, time.Date { year: 2027, month: 1, day: 8 })
+    expect_same_pages(@model, figures, index, page.text())
+    expect_same_zones(@model, figures, index, page.text())
   }
 }
 

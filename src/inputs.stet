@@ -132,6 +132,21 @@ pub fn zones_sheet(district: District, scenario: Scenario) -> Sheet {
   Sheet { title: "Each neighborhood's schools", corner: "", columns: year_columns(district), rows }
 }
 
+// As in "K-2 at Elm, 3-5 at Oak". Returns none if they're all at the school that the cell shows.
+pub fn who_is_where(district: District, scenario: Scenario, place: ZoneCell) -> Text? {
+  zone = scenario.zones[place.neighborhood]
+  shown = zone.assigned_school(district.schools, place.year, place.grades.first)
+  seatings = zone.seatings(district.schools, place.year, place.grades)
+  if seatings.all(each => each.school == shown) { return none }
+
+  seatings
+    .map(each => {
+      school = each.school else return "{each.grades.name()} with no school"
+      "{each.grades.name()} at {district.schools[school].name}"
+    })
+    .join(", ")
+}
+
 pub fn wings_sheet(district: District, scenario: Scenario) -> Sheet {
   var rows = List<Row>()
   for at, wing in scenario.wings {

@@ -176,6 +176,26 @@ pub fn Model.zone_cell(self, future: Future, area: Text, year: Int, grades: [Int
   "{if is_phased { "»" } else { "" }}{@if_taught(move.school, grades[0]) else "(no school)"}"
 }
 
+// Returns none if the grades are all where their cell of Zones says.
+pub fn Model.who_is_where(self, future: Future, area: Text, year: Int, grades: [Int]) -> Text? {
+  shown = @zone_cell(future, area, year, grades)
+  if grades.all(
+    grade => shown.trim_prefix("»") == (@school_of(future, area, year, grade) else "(no school)")
+  ) {
+    return none
+  }
+
+  var parts = List<Text>()
+  for run in grades.chunks_by(grade => @school_of(future, area, year, grade)) {
+    first = if run[0] == 0 { "K" } else { "{run[0]}" }
+    rest = if run.size > 1 { "-{run[run.size - 1]}" } else { "" }
+    school = @school_of(future, area, year, run[0]).map(name => "at {name}") else "with no school"
+    parts.push("{first}{rest} {school}")
+  }
+
+  parts.join(", ")
+}
+
 // With no school, these are the pupils who have none.
 pub fn Model.pupils_at(self, future: Future, school: Text?, year: Int, grade: Int) -> Int {
   areas = @areas.filter(area => @school_of(future, area, year, grade) == school)

@@ -3,9 +3,11 @@
 import markup
 import time
 import unicode
+import ./district { District }
 import ./figures { Figures }
 import ./inputs
 import ./results
+import ./scenario { Scenario }
 import ./sheet { Row, Sheet }
 import ./units { horizon }
 
@@ -53,6 +55,27 @@ fn table_html(sheet: Sheet) -> Html {
   "<table><caption>{sheet.title}</caption>\n<thead><tr>{headings}</tr></thead>\n<tbody>\n{rows}</tbody></table>\n"
 }
 
+// The table of zones, and who's where while any of its moves are phased in.
+fn zones_html(district: District, scenario: Scenario) -> Html {
+  zones = inputs.zones_sheet(district, scenario)
+  phased = zones.rows.flat_map(row => row.cells.filter(cell => cell.is_phased))
+  if phased.is_empty() { return table_html(zones) }
+
+  var items = List<Html>()
+  for place in phased.filter_map(cell => cell.zone) {
+    whereabouts = inputs.who_is_where(district, scenario, place) else continue
+    name = district.neighborhoods[place.neighborhood].name
+    items.push("<li>{name} in {place.year}: {whereabouts}</li>\n")
+  }
+
+  """
+    {table_html(zones)}
+    <p>A » marks a phased move, in which some groups stay to finish at the school that they would
+    otherwise have had.</p>
+    <ul>{items}</ul>
+    """
+}
+
 pub fn page(figures: Figures, index: Size, today: time.Date) -> Html {
   district = figures.plan.district
   period = district.period
@@ -96,7 +119,7 @@ pub fn page(figures: Figures, index: Size, today: time.Date) -> Html {
     may not add up exactly to the district.</p>
     <h2>What this scenario assumes</h2>
     {wings}
-    {table_html(inputs.zones_sheet(district, scenario))}
+    {zones_html(district, scenario)}
     {table_html(inputs.grades_sheet(district, scenario))}
     <h2>School by school</h2>
     {schools}

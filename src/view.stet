@@ -38,12 +38,15 @@ pub fn show(edit app: App) {
   })
 }
 
+// Who's where takes the hint's line, so that the table doesn't jump as the cursor moves.
 fn notice_line(app: App) {
+  whereabouts = app.who_is_where()
+  if whereabouts is some(text) { ui.text(text) }
   if app.notice is some(notice) {
     return message([Run { text: notice.text, style: tone_style(notice.tone) }])
   }
 
-  ui.label(hint(app), style: tone_style(:muted))
+  if whereabouts is none { ui.label(hint(app), style: tone_style(:muted)) }
 }
 
 fn hint(app: App) -> Text {

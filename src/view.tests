@@ -959,6 +959,7 @@ test "the same groups stay when more years are counted" {
   counts = pasted("20\t20\t20\t20\r".repeat(6))
   _ = press(edit app, "d{down}2030\rh{right.repeat(5)}{counts}]{counts}[z")
   expect rooms_row(app, "Oak") == "0 1 2 3 3 3 3 3 3 3"
+  expect whereabouts(edit app, 0, 2031) == "K-2 at Elm, 3-5 at Oak"
 }
 
 test "a later reassignment takes everyone, unless it too lets them finish" {
@@ -967,6 +968,7 @@ test "a later reassignment takes everyone, unless it too lets them finish" {
   expect rooms_row(app, "Ash") == "6 6 6 6 0 0 0 0 0 0"
   _ = pick(edit app, "f", 0, 2031, "Grades 1-5")
   expect rooms_row(app, "Elm") == "6 6 5 4 4 4 4 4 5 6" and rooms_row(app, "Oak") == phased_oak
+  expect whereabouts(edit app, 0, 2031) == "K at Ash, 1-2 at Elm, 3-5 at Oak"
 }
 
 test "an assignment's own school keeps who stays in its first year, and moves them in a later one" {
@@ -1068,4 +1070,44 @@ test "any Enters, fs and Dels match the model, before and after a school splits 
       expect found.map(each => three_schools[each]) == school
     }
   }
+}
+
+// What the screen says of one of North's rows in a year. The export has to say the same.
+fn whereabouts(edit app: App, row: Size, year: Int) -> Text? {
+  go_to_zone(edit app, row, year)
+  screen = press(edit app, "")
+  exported = report.page(app.figures.value, 0, time.Date { year: 2027, month: 1, day: 8 })
+  if not screen.contains("In {year}: ") {
+    expect not exported.text().contains("North in {year}")
+    return none
+  }
+
+  text = line_of(screen, "In {year}: ")
+  expect exported.text().contains("<li>North in {year}: {text}</li>")
+  text
+}
+
+test "the screen and the export say who's where, in just the years that a row is divided" {
+  var app = phased_north()
+  expect whereabouts(edit app, 0, 2028) is none and whereabouts(edit app, 0, 2034) is none
+  expect whereabouts(edit app, 0, 2029) == "K at Elm, 1-5 at Oak"
+  expect whereabouts(edit app, 0, 2031) == "K-2 at Elm, 3-5 at Oak"
+  expect whereabouts(edit app, 0, 2033) == "K-4 at Elm, 5 at Oak"
+  expect not press(edit app, down).contains(" at Oak")
+}
+
+test "they say so too when a row is all at its old school, or partly at none" {
+  var app = phased_north()
+  _ = press(edit app, "b{down}K-3\r")
+  expect whereabouts(edit app, 2, 2029) == "4-5 at Oak"
+  expect whereabouts(edit app, 2, 2033) == "4 with no school, 5 at Oak"
+}
+
+test "neither long names nor other messages hide who's where" (words: Words, troubles: Troubles) {
+  var app = app_with(sample_with_names("Name ".repeat(words)), troubles)
+  _ = pick(edit app, "\r", 1, 2029, "Lincoln")
+  _ = pick(edit app, "f", 1, 2029, "Grades 1-5")
+  screen = press(edit app, "U")
+  expect shows(screen, "K at Lincoln, 1-5 at {"Name ".repeat(words)}") and app.notice is not none
+  expect_every_message(app, screen)
 }

@@ -412,6 +412,23 @@ pub proof fn a_band_goes_to_one_school(
   }
 }
 
+// Grades that are together in a year, at one school or at none.
+pub data Seating { grades: Span, school: Size? }
+
+// Where a band's grades are taught in a year, lowest first.
+pub fn Zone.seatings(self, schools: [School], year: Year, band: Span) -> List<Seating> {
+  var found = List<Seating>(), first: Int = band.first
+  for grade in band.first..band.last + 1 {
+    school = @school_for(schools, year, grade)
+    if grade == band.last or @school_for(schools, year, grade + 1) != school {
+      found.push(Seating { grades: Span { first, last: grade }, school })
+      first = grade + 1
+    }
+  }
+
+  found
+}
+
 // One neighborhood's pupils in one grade and year.
 pub data Group { parts: Parts, school: Size? }
 
