@@ -11,7 +11,12 @@ import ./units { Count, Grade, Step, Year, grade_count, horizon, rounds_to, whol
 import ./zoning { Assignment, Group, Placement, Zone }
 
 // One projected year. It has a placement for each grade, and a balance for each school.
-pub data YearForecast { grades: List<Placement>, schools: List<Balance> }
+pub data YearForecast {
+  grades: List<Placement>,
+  schools: List<Balance>,
+  // The thousandths of a pupil in each grade that this year's assignments uproot.
+  moved_parts: List<Size>,
+}
 
 // It has rates and a projection for each neighborhood, and a year for each step.
 pub data Forecast { rates: List<Rates>, projections: List<Projection>, years: List<YearForecast> }
@@ -37,6 +42,12 @@ pub fn Forecast.of(district: District, scenario: Scenario) -> Forecast {
   claim if succeeds {
     every step in 0..horizon {
       is_housed(result.years[step], district, scenario, result.projections, step)
+    }
+  }
+
+  claim if succeeds {
+    every step in 0..horizon {
+      counts_the_moved(result.years[step], district, scenario.zones, result.projections, step)
     }
   }
 
@@ -89,6 +100,10 @@ pub fn Forecast.of(district: District, scenario: Scenario) -> Forecast {
     invariant every done in 0..step { counts_everyone_once(years[done], projections, done) }
     invariant every done in 0..step {
       is_housed(years[done], district, scenario, projections, done)
+    }
+
+    invariant every done in 0..step {
+      counts_the_moved(years[done], district, scenario.zones, projections, done)
     }
 
     years.push(house(district, scenario, projections, step))
@@ -302,6 +317,56 @@ fn place_grade(
   zoning.place(groups, district.schools.size)
 }
 
+// The groups of one grade that are uprooted in this year, added up.
+spec fn parts_uprooted(
+  district: District,
+  zones: [Zone],
+  projections: [Projection],
+  step: Step,
+  grade: Grade,
+) -> Int {
+  year = district.period.last + 1 + step
+  range_list(0, min(zones.size, projections.size)).sum(at => {
+    if zoning.is_uprooted(zones[at], district.schools, year, grade) {
+      projections[at][step][grade]
+    } else {
+      0
+    }
+  })
+}
+
+spec fn counts_the_moved(
+  year: YearForecast,
+  district: District,
+  zones: [Zone],
+  projections: [Projection],
+  step: Step,
+) -> Bool {
+  year.moved_parts.size == grade_count and every grade in 0..grade_count {
+    year.moved_parts[grade] == parts_uprooted(district, zones, projections, step, grade)
+  }
+}
+
+fn count_moved(
+  district: District,
+  zones: [Zone],
+  projections: [Projection],
+  step: Step,
+  grade: Grade,
+) -> Size {
+  require projections.size == zones.size
+
+  claim result == parts_uprooted(district, zones, projections, step, grade)
+
+  year = district.period.year_at(step)
+  var parts: Size = 0
+  for at, zone in zones {
+    if zone.uproots(district.schools, year, grade) { parts += projections[at][step][grade] }
+  }
+
+  parts
+}
+
 fn house(
   district: District,
   scenario: Scenario,
@@ -312,6 +377,7 @@ fn house(
 
   claim is_housed(result, district, scenario, projections, step)
   claim counts_everyone_once(result, projections, step)
+  claim counts_the_moved(result, district, scenario.zones, projections, step)
 
   grades =
     List.filled_by(grade_count, grade => place_grade(district, scenario, projections, step, grade))
@@ -324,7 +390,11 @@ fn house(
     }
   })
 
-  YearForecast { grades, schools }
+  moved_parts = List.filled_by(
+    grade_count,
+    grade => count_moved(district, scenario.zones, projections, step, grade),
+  )
+  YearForecast { grades, schools, moved_parts }
 }
 
 pub fn YearForecast.pupils(self) -> Int {
@@ -335,6 +405,12 @@ pub fn YearForecast.pupils(self) -> Int {
 }
 
 pub fn YearForecast.unplaced(self) -> Int { @grades.sum(grade => grade.unplaced()) }
+
+pub fn YearForecast.moved(self) -> Int {
+  claim result == @moved_parts.sum(parts => (parts + 500) / 1000)
+
+  @moved_parts.sum(parts => whole_pupils(parts))
+}
 
 pub fn YearForecast.shortage(self) -> Int {
   claim result == @schools.sum(school => max(school.needed - school.available, 0))

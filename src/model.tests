@@ -236,6 +236,19 @@ pub fn Model.without_school(self, future: Future, year: Int) -> Int {
   @grades().sum(grade => @pupils_at(future, none, year, grade))
 }
 
+fn Model.is_uprooted(self, future: Future, area: Text, year: Int, grade: Int) -> Bool {
+  future.begun(area, year, grade).any(move => move.from == year)
+    and @school_of(future, area, year - 1, grade - 1) is some(was)
+    and @school_if_canceled(future, area, year, grade) == was
+    and @school_of(future, area, year, grade) != was
+}
+
+fn Model.uprooted(self, future: Future, year: Int) -> Int {
+  @grades().sum(grade => {
+    @pupils(future, @areas.filter(area => @is_uprooted(future, area, year, grade)), year, grade)
+  })
+}
+
 // The pages are modeled as a line of text for each row.
 fn Model.line(self, label: Str, value: fn(Int) -> Int) -> Text {
   "{label} {@years().map(year => "{value(year)}").join(" ")}".trim()
@@ -262,7 +275,12 @@ pub fn Model.rooms_page(self, future: Future) -> List<Text> {
 
   lines.push(@lacking_line("Rooms short", future))
   lines.push(@line("All pupils", year => @everyone(future, year)))
-  lines + @no_school_lines("No school", future)
+  lines += @no_school_lines("No school", future)
+  if @years().any(year => @uprooted(future, year) > 0) {
+    lines.push(@line("Pupils moved", year => @uprooted(future, year)))
+  }
+
+  lines
 }
 
 pub fn Model.scenarios_page(self) -> List<Text> {

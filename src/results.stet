@@ -87,6 +87,10 @@ pub fn rooms_sheet(district: District, forecast: Forecast) -> Sheet {
   rows.push(pupils.followed_by(Cell { text: "" }))
 
   if unplaced_row("No school", forecast) is some(unplaced) { rows.push(unplaced) }
+  if forecast.years.any(year => year.moved() > 0) {
+    moved = yearly_row("Pupils moved", forecast, year => number(year.moved(), :total))
+    rows.push(moved.followed_by(Cell { text: "" }))
+  }
 
   Sheet {
     title: "Spare classrooms (a minus is a shortage)",

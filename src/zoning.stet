@@ -142,6 +142,29 @@ pub fn Zone.staying_kept(self, year: Year, grade: Grade, chosen: Size) -> Grade?
   if move.from == year and move.school == chosen { move.lowest_staying } else { none }
 }
 
+// An assignment that begins this year takes the group out of the school where it was the year
+// before, and would otherwise have stayed.
+pub spec fn is_uprooted(zone: Zone, schools: [School], year: Year, grade: Grade) -> Bool {
+  if grade == 0 or year == units.min_year { return false }
+  at = zone.assignments.find_last_where(each => each.applies(year, grade)) else return false
+  was = attended(zone, schools, year - 1, grade - 1) else return false
+  zone.assignments[at].from == year
+    and attended(zone, schools, year, grade) != was
+    and settled(rulings(zone.assignments.without(at), year, grade), schools, grade) == was
+}
+
+pub fn Zone.uproots(self, schools: [School], year: Year, grade: Grade) -> Bool {
+  require year > units.min_year
+
+  claim result == is_uprooted(self, schools, year, grade)
+
+  at = position_in_effect(@assignments, year, grade) else return false
+  if @assignments[at].from != year or grade == 0 { return false }
+  was = @school_for(schools, year - 1, grade - 1) else return false
+  @school_for(schools, year, grade) != was
+    and school_under(@assignments[..at], schools, year, grade) == was
+}
+
 // What's left of an assignment when these grades are taken out of it.
 fn Assignment.apart_from(self, grades: Span) -> List<Assignment> {
   claim every year: Year {
