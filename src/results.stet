@@ -87,7 +87,8 @@ pub fn rooms_sheet(district: District, forecast: Forecast) -> Sheet {
   rows.push(pupils.followed_by(Cell { text: "" }))
 
   if unplaced_row("No school", forecast) is some(unplaced) { rows.push(unplaced) }
-  if forecast.years.any(year => year.moved() > 0) {
+  has_moves = forecast.years.any(year => year.moved() > 0)
+  if has_moves {
     moved = yearly_row("Pupils moved", forecast, year => number(year.moved(), :total))
     rows.push(moved.followed_by(Cell { text: "" }))
   }
@@ -97,6 +98,7 @@ pub fn rooms_sheet(district: District, forecast: Forecast) -> Sheet {
     corner: "School",
     columns: year_columns(district) + ["Short"],
     rows,
+    has_footer: has_moves,
   }
 }
 

@@ -31,7 +31,14 @@ pub fn Cell.shown(self) -> Text {
 }
 
 // Each row has a cell for each of `columns`. `corner` is the heading of the rows' labels.
-pub data Sheet { title: Text, corner: Text, columns: List<Text>, rows: List<Row> }
+pub data Sheet {
+  title: Text,
+  corner: Text,
+  columns: List<Text>,
+  rows: List<Row>,
+  // Its last row stays in view when it's cut short below another sheet.
+  has_footer: Bool = false,
+}
 
 // A position among a sheet's cells.
 pub data Cursor { row: Size = 0, column: Size = 0 }
@@ -77,9 +84,16 @@ pub fn Sheet.merged_names(self) -> Set<Text> {
 
 fn Row.has_trouble(self) -> Bool { @cells.any(cell => cell.tone is :short) }
 
-// For a space that's too small for every row: those with trouble come first, led by their totals.
-pub fn Sheet.worst_first(self) -> Sheet {
-  Sheet { ..self, rows: @rows.sorted_by(row => (not row.has_trouble(), row.item is not none)) }
+// For a space that holds only `room` rows: those with trouble come first, led by their totals. A
+// footer is the last that fits.
+pub fn Sheet.worst_first(self, room: Size) -> Sheet {
+  require 0 < room < @rows.size
+
+  var rows = copy @rows
+  footer: Row? = if @has_footer { rows.pop() } else { none }
+  rows.sort_by(row => (not row.has_trouble(), row.item is not none))
+  if footer is some(row) { rows.insert(room - 1, row) }
+  Sheet { ..self, rows }
 }
 
 // Names a cell, as in "Grade 3, 2029".

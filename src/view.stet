@@ -220,12 +220,13 @@ fn height_of(sheet: Sheet) -> Int { grid.heading_rows + sheet.rows.size }
 
 // The lower sheet gets the lines that the main one leaves, if those show enough of it. Where the
 // main one moves pupils or rooms between schools, the shortages always get up to half of the
-// screen.
+// screen, and a footer gets a line of its own.
 fn lower_lines(page: Page, main: Sheet, lower: Sheet, lines: Int) -> Int {
   left = lines - height_of(main) - 1
+  assured = lines / 2 + if lower.has_footer { 1 } else { 0 }
   share = min(
     height_of(lower),
-    if page is :zones | :wings | :buildings { max(left, lines / 2) } else { left },
+    if page is :zones | :wings | :buildings { max(left, assured) } else { left },
   )
   if share >= min(height_of(lower), grid.heading_rows + 4) { share } else { 0 }
 }
@@ -237,7 +238,8 @@ fn draw_sheets(edit frame: tui.Frame, app: App) {
     share = lower_lines(app.focus.page, sheet, lower, lines)
     if share > 0 {
       var pane = tui.Frame.new((frame.columns, share))
-      shown = if share < height_of(lower) { lower.worst_first() } else { lower }
+      room = share - grid.heading_rows
+      shown = if room < lower.rows.size { lower.worst_first(room) } else { lower }
       grid.draw(edit pane, shown, Cursor {}, shows_cursor: false)
       frame.put_frame(0, lines - share, pane)
       lines -= share + 1

@@ -1173,3 +1173,19 @@ test "pupils moved are added up before each grade is rounded" {
   for row in 0..7 { _ = pick(edit app, "\r", row, 2029, "Elm") }
   expect rooms_row(app, "Pupils moved") == moved_in(2029, 5 * 38)
 }
+
+test "below another table, Rooms still ends with the pupils moved, however many schools it has" {
+  var app = sample_app()
+  _ = pick(edit app, "\r", 1, 2029, "Lincoln")
+  added = each(0, 9)
+  for at in 0..added { _ = press(edit app, "baAnnex {at}\r") }
+  if each(true, false) {
+    _ = press(edit app, "b{up.repeat(20)}{right}{pasted("0\r".repeat(5))}")
+  }
+
+  screen = press(edit app, each("z", "w", "b", "d", "s"))
+  expect line_of(screen.lines()[21], "Pupils moved") == moved_in(2029, 161)
+  for school in sample.plan().district.schools {
+    expect line_of(screen, school.name).words().count() == 11
+  }
+}
