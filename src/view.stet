@@ -112,6 +112,7 @@ const help = """
   [ ]                   previous or next neighborhood, or school
   0-9, Enter, Del       type over, edit or clear a cell (or paste a block)
   a n x                 add, rename or remove what the page shows
+  f                     under Zones, choose who stays to finish at a school
   < >                   bring a wing forward, or delay it
   t                     under Pupils, show the whole district
   v e                   switch scenario, export it for the board
@@ -119,7 +120,9 @@ const help = """
   q                     quit (changes are saved as you go)
 
   *52 was typed. ~101.0% is a rate from the whole district, or 100% if
-  there's nothing to learn from. · is a blank.
+  there's nothing to learn from. · is a blank. »Elm is a phased move, in
+  which some stay to finish at their old school. "Pupils moved" counts
+  those whom an assignment takes out of a school where they'd have stayed.
   Each grade is added up first and then rounded, so schools or
   neighborhoods may not add up exactly to the district.
   """

@@ -1189,3 +1189,13 @@ test "below another table, Rooms still ends with the pupils moved, however many 
     expect line_of(screen, school.name).words().count() == 11
   }
 }
+
+test "the help explains f, » and the pupils moved, and all of it fits the screen" {
+  var app = sample_app()
+  screen = press(edit app, "?")
+  for words in ["choose who stays to finish", "»Elm is", "Pupils moved", "escape close"] {
+    expect screen.contains(words)
+  }
+
+  for line in help.lines() { expect screen.contains(line) }
+}
