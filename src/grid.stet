@@ -34,11 +34,17 @@ fn column_width(sheet: Sheet, column: Size) -> Int {
   max(widest + 1, min_cell_width)
 }
 
-// Long labels give way to the cells.
+// Long labels give way to the cells, but a footer's is kept whole.
 fn label_width(sheet: Sheet, spare: Int) -> Int {
   var widest = tui.display_width(sheet.corner)
   for row in sheet.rows { widest = max(widest, tui.display_width(row.label)) }
-  max(min(widest + 1, spare), min_label_width)
+  footer = if sheet.has_footer {
+    tui.display_width(sheet.rows[sheet.rows.size - 1].label)
+  } else {
+    0
+  }
+
+  max(min(widest + 1, spare), max(footer + 1, min_label_width))
 }
 
 // Returns the columns that fit between `left` and `right`, which include the cursor's.

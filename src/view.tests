@@ -1199,3 +1199,9 @@ test "the help explains f, » and the pupils moved, and all of it fits the scree
 
   for line in help.lines() { expect screen.contains(line) }
 }
+
+test "a large district's wide numbers don't cut the label of the pupils moved" {
+  var app = App.new(Figures.of(steady_plan([30_000])))
+  screen = press(edit app, "baElm\rz\r{down}\r{each("z", "r")}")
+  expect line_of(screen, "Pupils moved").starts_with("150000 0 ")
+}
