@@ -5,7 +5,6 @@ import extra/tui
 import ./district { Neighborhood }
 import ./fields { Field, Item, Kind, ZoneCell }
 import ./figures { Figures }
-import ./inputs
 import ./names
 import ./pages { Focus, Page }
 import ./plan { Plan }
@@ -46,14 +45,6 @@ pub type App {
 pub fn App.new(take figures: Figures) -> App { App { figures: Frozen.of(figures) } }
 
 pub fn App.sheet(self) -> Sheet { pages.main_sheet(@figures.value, @focus) }
-
-// Where the row under the cursor is in that year, if Zones can't show it in one cell.
-pub fn App.who_is_where(self) -> Text? {
-  if @focus.page is not :zones { return none }
-  place = try @current_cell()?.zone
-  plan = @figures.plan
-  "In {place.year}: {try inputs.who_is_where(plan.district, plan.scenarios[@focus.scenario], place)}"
-}
 
 pub fn App.tell(edit self, text: Str) { @notice = Cell { text, tone: :total } }
 

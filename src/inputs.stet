@@ -128,7 +128,8 @@ pub fn zones_sheet(district: District, scenario: Scenario) -> Sheet {
     }
   }
 
-  rows = by_grade.flat_map(each => each)
+  var rows = List<Row>()
+  for each in take by_grade { rows.append(each) }
   Sheet { title: "Each neighborhood's schools", corner: "", columns: year_columns(district), rows }
 }
 

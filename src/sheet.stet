@@ -86,14 +86,13 @@ fn Row.has_trouble(self) -> Bool { @cells.any(cell => cell.tone is :short) }
 
 // For a space that holds only `room` rows: those with trouble come first, led by their totals. A
 // footer is the last that fits.
-pub fn Sheet.worst_first(self, room: Size) -> Sheet {
+pub fn Sheet.worst_first(take self, room: Size) -> Sheet {
   require 0 < room < @rows.size
 
-  var rows = copy @rows
-  footer: Row? = if @has_footer { rows.pop() } else { none }
-  rows.sort_by(row => (not row.has_trouble(), row.item is not none))
-  if footer is some(row) { rows.insert(room - 1, row) }
-  Sheet { ..self, rows }
+  footer: Row? = if @has_footer { @rows.pop() } else { none }
+  @rows.sort_by(row => (not row.has_trouble(), row.item is not none))
+  if footer is some(row) { @rows.insert(room - 1, row) }
+  self
 }
 
 // Names a cell, as in "Grade 3, 2029".

@@ -4,6 +4,7 @@ import extra/tui { Run, Style }
 import ./app { App, Choice }
 import ./fields { Item }
 import ./grid { tone_style }
+import ./inputs
 import ./pages { Page }
 import ./results
 import ./sheet { Cursor, Sheet }
@@ -19,7 +20,8 @@ const max_prompt_columns = 50
 pub fn show(edit app: App) {
   page_tabs(app.focus.page)
   headline(app)
-  ui.canvas((edit frame) => draw_sheets(edit frame, app))
+  sheet = app.sheet()
+  ui.canvas((edit frame) => draw_sheets(edit frame, app, sheet))
 
   // Any key clears the notice, and then goes on to its handler.
   ui.intercept_keys(_ => {
@@ -27,7 +29,7 @@ pub fn show(edit app: App) {
     false
   })
 
-  notice_line(app)
+  notice_line(app, sheet)
 
   ui.column(height: :fixed(1), () => match copy app.mode {
     :browsing => browsing_keys(edit app)
@@ -38,9 +40,17 @@ pub fn show(edit app: App) {
   })
 }
 
+// Where the row under the cursor is in that year, if Zones can't show it in one cell.
+fn who_is_where(app: App, sheet: Sheet) -> Text? {
+  place = try sheet.rows.get(app.cursor.row)?.cells.get(app.cursor.column)?.zone
+  plan = app.figures.plan
+  text = try inputs.who_is_where(plan.district, plan.scenarios[app.focus.scenario], place)
+  "In {place.year}: {text}"
+}
+
 // Who's where takes the hint's line, so that the table doesn't jump as the cursor moves.
-fn notice_line(app: App) {
-  whereabouts = app.who_is_where()
+fn notice_line(app: App, sheet: Sheet) {
+  whereabouts = who_is_where(app, sheet)
   if whereabouts is some(text) { ui.text(text) }
   if app.notice is some(notice) {
     return message([Run { text: notice.text, style: tone_style(notice.tone) }])
@@ -234,8 +244,7 @@ fn lower_lines(page: Page, main: Sheet, lower: Sheet, lines: Int) -> Int {
   if share >= min(height_of(lower), grid.heading_rows + 4) { share } else { 0 }
 }
 
-fn draw_sheets(edit frame: tui.Frame, app: App) {
-  sheet = app.sheet()
+fn draw_sheets(edit frame: tui.Frame, app: App, sheet: Sheet) {
   var lines = frame.rows
   if pages.lower_sheet(app.figures.value, app.focus) is some(lower) {
     share = lower_lines(app.focus.page, sheet, lower, lines)
