@@ -74,6 +74,9 @@ try:
     press(terminal, "z", "of 1000")
     press(terminal, "\r", "N0 K-12, from 2027")
     press(terminal, "\x1b[B\r", "First short in 2027: S1 by 13 rooms.")
+    press(terminal, "\x1b[B" * 2 + "\x1b[C" * 2 + "\r\x1b[B\r", "Pupils moved")
+    press(terminal, "f", "by their grades in 2029?")
+    press(terminal, "\x1b[F\r", "K at S3, 1-12 at S2")
     press(terminal, "e", "Exported to")
     os.write(terminal, b"q")
 
@@ -89,8 +92,9 @@ finally:
 with open("plan.json") as file:
     scenarios = json.load(file)["scenarios"]
 assert [each["zones"][0]["assignments"][-1]["school"] for each in scenarios[:2]] == [1, 0]
+assert scenarios[0]["zones"][2]["assignments"][-1]["lowest_staying"] == 1
 
 with open("exports/Plan-0.html") as file:
     report = file.read()
-assert "S1 by 13 rooms" in report
+assert "S1 by 13 rooms" in report and "N2 in 2036: K-7 at S3, 8-12 at S2" in report
 assert f"<td class='total'>{NEIGHBORHOODS * 13 * 20}</td>" * 10 in report
