@@ -51,7 +51,8 @@ pub proof fn a_grade_is_rounded_once(
 }
 
 // Reassigning a neighborhood takes its pupils from their old school and gives them to the new one.
-// No other school's pupils change, and nor do earlier years or other grades.
+// No other school's pupils change, and nor do earlier years or other grades. zoning.stet has the
+// rule for a group that it lets stay.
 pub proof fn a_reassignment_moves_just_its_pupils(
   district: District,
   a: Scenario,
@@ -71,6 +72,9 @@ pub proof fn a_reassignment_moves_just_its_pupils(
   require district.schools[assignment.school].grades.covers(assignment.grades)
 
   spec year = district.period.last + 1 + step
+
+  require not (assignment.applies(year, grade) and assignment.ruling(year, grade).stays)
+
   claim if Forecast.of(district, a) returns before and Forecast.of(district, b) returns after {
     moved = if year >= assignment.from and assignment.grades.has(grade) {
       before.projections[at][step][grade]

@@ -62,7 +62,8 @@ pub spec fn Scenario.is_without_school(self, before: Scenario, removed: Size) ->
     }
 }
 
-// Removing a school takes no rooms and no pupils from another, and gives it no rooms.
+// Removing a school takes no rooms and no pupils from another, and gives it no rooms. But a staying
+// group that it couldn't teach may then stay under an earlier assignment.
 pub proof fn another_school_is_left_alone(
   district: District,
   before: Scenario,
@@ -79,13 +80,22 @@ pub proof fn another_school_is_left_alone(
   claim wing_rooms(after.wings, zoning.renumbered(school, removed), year)
     == wing_rooms(before.wings, school, year)
   claim if at < before.zones.size
-      and zoning.attended(before.zones[at], district.schools, year, grade) == school {
+      and zoning.attended(before.zones[at], district.schools, year, grade) == school
+      and not (zoning.is_staying(before.zones[at], year, grade)
+        and zoning.is_turned_away(
+          zoning.rulings(before.zones[at].assignments, year, grade),
+          district.schools,
+          removed,
+          grade,
+        )) {
     zoning.attended(after.zones[at], district.schools.without(removed), year, grade)
       == zoning.renumbered(school, removed)
   }
 
   if at < before.zones.size {
-    zoning.other_schools_keep_their_grades(before.zones[at].assignments, removed, year, grade)
+    assignments = before.zones[at].assignments
+    zoning.other_schools_keep_their_grades(assignments, removed, year, grade)
+    zoning.other_schools_keep_their_groups(assignments, district.schools, removed, year, grade)
   }
 }
 

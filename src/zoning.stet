@@ -27,6 +27,8 @@ pub spec fn Assignment.ruling(self, year: Year, grade: Grade) -> Ruling {
 
 // All that the assignments say of a group, in their order.
 pub spec fn rulings(assignments: [Assignment], year: Year, grade: Grade) -> [Ruling] {
+  claim result.is_empty() == not assignments.any(each => each.applies(year, grade))
+
   last = assignments.last() else return []
   earlier = rulings(assignments[..assignments.size - 1], year, grade)
   if last.applies(year, grade) { earlier + [last.ruling(year, grade)] } else { earlier }
@@ -35,6 +37,11 @@ pub spec fn rulings(assignments: [Assignment], year: Year, grade: Grade) -> [Rul
 // The school that a grade is assigned to in a year, whether or not its group stays elsewhere.
 pub spec fn assigned(assignments: [Assignment], year: Year, grade: Grade) -> Size? {
   rulings(assignments, year, grade).last()?.school
+}
+
+// The assignment that's in effect lets this group stay.
+pub spec fn is_staying(zone: Zone, year: Year, grade: Grade) -> Bool {
+  rulings(zone.assignments, year, grade).last() is some(last) and last.stays
 }
 
 pub spec fn if_it_teaches(schools: [School], school: Size?, grade: Grade) -> Size? {
@@ -58,21 +65,28 @@ pub spec fn attended(zone: Zone, schools: [School], year: Year, grade: Grade) ->
   settled(rulings(zone.assignments, year, grade), schools, grade)
 }
 
+spec fn in_effect(assignments: [Assignment], year: Year, grade: Grade) -> Int? {
+  assignments.find_last_where(each => each.applies(year, grade))
+}
+
 proof fn rulings_in_join(a: [Assignment], b: [Assignment], year: Year, grade: Grade) {
   about rulings(a + b, year, grade)
   claim rulings(a + b, year, grade) == rulings(a, year, grade) + rulings(b, year, grade)
 }
 
 fn position_in_effect(assignments: [Assignment], year: Year, grade: Grade) -> Size? {
+  claim result == in_effect(assignments, year, grade)
   claim if result is some(at) {
-    at < assignments.size
-      and rulings(assignments, year, grade)
-        == rulings(assignments[..at], year, grade) + [assignments[at].ruling(year, grade)]
+    earlier = rulings(assignments[..at], year, grade)
+    rulings(assignments, year, grade) == earlier + [assignments[at].ruling(year, grade)]
+      and rulings(assignments.without(at), year, grade) == earlier
   } else {
     rulings(assignments, year, grade).is_empty()
   }
 
-  assignments.find_last_where(each => each.from <= year and each.grades.has(grade))
+  found = assignments.find_last_where(each => each.from <= year and each.grades.has(grade))
+  prove if found is some(at) { rulings(assignments[at + 1..], year, grade).is_empty() }
+  found
 }
 
 // Whether an assignment is in effect, even if its school no longer teaches the grade.
@@ -146,7 +160,7 @@ pub fn Zone.staying_kept(self, year: Year, grade: Grade, chosen: Size) -> Grade?
 // before, and would otherwise have stayed.
 pub spec fn is_uprooted(zone: Zone, schools: [School], year: Year, grade: Grade) -> Bool {
   if grade == 0 or year == units.min_year { return false }
-  at = zone.assignments.find_last_where(each => each.applies(year, grade)) else return false
+  at = in_effect(zone.assignments, year, grade) else return false
   was = attended(zone, schools, year - 1, grade - 1) else return false
   zone.assignments[at].from == year
     and attended(zone, schools, year, grade) != was
@@ -169,8 +183,8 @@ pub fn Zone.uproots(self, schools: [School], year: Year, grade: Grade) -> Bool {
 fn Assignment.apart_from(self, grades: Span) -> List<Assignment> {
   claim every year: Year {
     every grade: Grade {
-      assigned(result, year, grade)
-        == if grades.has(grade) { none } else { assigned([self], year, grade) }
+      rulings(result, year, grade)
+        == if grades.has(grade) { [] } else { rulings([self], year, grade) }
     }
   }
 
@@ -194,13 +208,18 @@ fn Assignment.apart_from(self, grades: Span) -> List<Assignment> {
   parts
 }
 
-// Those grades go to that school from that year on. Earlier years and other grades stay put.
+// From its year on, the assignment has the last word on its grades, after those that began sooner.
+// Earlier years and other grades stay put.
 pub spec fn Zone.is_reassigned(self, before: Zone, assignment: Assignment) -> Bool {
+  sooner = before.assignments.filter(each => each.from < assignment.from)
   every year: Year {
     every grade: Grade {
-      moves = year >= assignment.from and assignment.grades.first <= grade <= assignment.grades.last
-      assigned(@assignments, year, grade)
-        == if moves { assignment.school } else { assigned(before.assignments, year, grade) }
+      if assignment.applies(year, grade) {
+        rulings(@assignments, year, grade)
+          == rulings(sooner, year, grade) + [assignment.ruling(year, grade)]
+      } else {
+        rulings(@assignments, year, grade) == rulings(before.assignments, year, grade)
+      }
     }
   }
 }
@@ -218,7 +237,7 @@ pub spec fn Zone.has_nothing_under(self, assignment: Assignment) -> Bool {
 pub spec fn Zone.keeps_years_before(self, before: Zone, from: Year, grade: Grade) -> Bool {
   every year in units.min_year..from {
     assigned(before.assignments, year, grade) is none
-      or assigned(@assignments, year, grade) == assigned(before.assignments, year, grade)
+      or rulings(@assignments, year, grade) == rulings(before.assignments, year, grade)
   }
 }
 
@@ -237,8 +256,12 @@ pub fn Zone.assign(edit self, assignment: Assignment) {
   for at, each in @assignments {
     invariant every year: Year {
       every grade: Grade {
-        (year >= assignment.from and assignment.grades.has(grade))
-          or assigned(kept, year, grade) == assigned(@assignments[..at], year, grade)
+        rulings(kept, year, grade)
+          == if assignment.applies(year, grade) {
+            rulings(@assignments[..at].filter(done => done.from < assignment.from), year, grade)
+          } else {
+            rulings(@assignments[..at], year, grade)
+          }
       }
     }
 
@@ -282,7 +305,7 @@ fn Zone.places_like(self, other: Zone, schools: [School]) -> Bool {
 pub fn Zone.drop_overruled(edit self) {
   claim every year: Year {
     every grade: Grade {
-      assigned(@assignments, year, grade) == assigned(old @assignments, year, grade)
+      rulings(@assignments, year, grade).last() == rulings(old @assignments, year, grade).last()
     }
   }
 
@@ -296,16 +319,14 @@ pub fn Zone.drop_overruled(edit self) {
 // Those grades go where they would if the assignment that was in effect had never been made. The
 // other grades stay put.
 pub spec fn Zone.is_canceled(self, before: Zone, year: Year, grades: Span) -> Bool {
-  at = before.assignments.find_last_where(
-    each => each.from <= year and each.grades.first <= grades.first <= each.grades.last
-  ) else return identical(self, before)
+  at = in_effect(before.assignments, year, grades.first) else return identical(self, before)
   every y: Year {
     every grade: Grade {
-      assigned(@assignments, y, grade)
+      rulings(@assignments, y, grade)
         == if grades.first <= grade <= grades.last {
-          assigned(before.assignments.without(at), y, grade)
+          rulings(before.assignments.without(at), y, grade)
         } else {
-          assigned(before.assignments, y, grade)
+          rulings(before.assignments, y, grade)
         }
     }
   }
@@ -349,12 +370,38 @@ pub proof fn other_schools_keep_their_grades(
   year: Year,
   grade: Grade,
 ) {
-  claim if assigned(assignments, year, grade) is some(school) {
-    school == removed
-      or assigned(without_school(assignments, removed), year, grade) == renumbered(school, removed)
+  spec left = rulings(without_school(assignments, removed), year, grade)
+  claim if rulings(assignments, year, grade).last() is some(last) {
+    last.school == removed
+      or left.last() == Ruling { ..last, school: renumbered(last.school, removed) }
   } else {
-    assigned(without_school(assignments, removed), year, grade) is none
+    left.is_empty()
   }
+}
+
+// The group was once assigned to this school, which doesn't teach its grade.
+pub spec fn is_turned_away(said: [Ruling], schools: [School], school: Size, grade: Grade) -> Bool {
+  said.any(each => each.school == school) and if_it_teaches(schools, school, grade) is none
+}
+
+pub proof fn other_schools_keep_their_groups(
+  assignments: [Assignment],
+  schools: [School],
+  removed: Size,
+  year: Year,
+  grade: Grade,
+) {
+  require removed < schools.size
+
+  spec was = settled(rulings(assignments, year, grade), schools, grade)
+  spec left = rulings(without_school(assignments, removed), year, grade)
+  claim is_turned_away(rulings(assignments, year, grade), schools, removed, grade)
+    or if was is some(school) {
+      school == removed
+        or settled(left, schools.without(removed), grade) == renumbered(school, removed)
+    } else {
+      settled(left, schools.without(removed), grade) is none
+    }
 }
 
 // Follows the removal of a school from the district's list.
@@ -384,11 +431,12 @@ proof fn band_is_assigned_together(
   grade: Grade,
 ) {
   require band.has(grade) and every each in assignments { is_undivided(band, each.grades) }
+  claim in_effect(assignments, year, grade) == in_effect(assignments, year, band.first)
   claim assigned(assignments, year, grade) == assigned(assignments, year, band.first)
 }
 
 // Splits the grades into the longest runs that no school and no assignment divides, such as K-5,
-// 6-8 and 9-12. All the grades of a run go to the same school in any year.
+// 6-8 and 9-12. All the grades of a run have the same assignment in any year.
 pub fn Zone.bands(self, schools: [School], last_grade: Grade) -> List<Span> {
   // Each grade is in one band.
   claim result.size > 0 and result[0].first == 0 and result[result.size - 1].last == last_grade
@@ -417,7 +465,8 @@ pub fn Zone.bands(self, schools: [School], last_grade: Grade) -> List<Span> {
   bands
 }
 
-// Zones shows a band's first grade, and that stands for all of them.
+// Zones shows the school that a band's first grade is assigned to. Unless it marks that as phased,
+// all of the band's grades are there.
 pub proof fn a_band_goes_to_one_school(
   zone: Zone,
   schools: [School],
@@ -426,12 +475,17 @@ pub proof fn a_band_goes_to_one_school(
   year: Year,
   grade: Grade,
 ) {
-  claim if zone.bands(schools, last_grade).get(at) is some(band) and band.has(grade) {
-    attended(zone, schools, year, grade) == attended(zone, schools, year, band.first)
+  claim if zone.bands(schools, last_grade).get(at) is some(band)
+      and band.has(grade)
+      and zone.lowest_staying(year, band) is none {
+    attended(zone, schools, year, grade) == zone.assigned_school(schools, year, band.first)
   }
 
   if zone.bands(schools, last_grade).get(at) is some(band) and band.has(grade) {
     band_is_assigned_together(zone.assignments, band, year, grade)
+    if position_in_effect(zone.assignments, year, grade) is some(move) {
+      band_is_assigned_together(zone.assignments[..move], band, year, grade)
+    }
   }
 }
 
