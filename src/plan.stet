@@ -234,6 +234,12 @@ pub fn Plan.let_stay(
   require scenario < @scenarios.size and neighborhood < @district.neighborhoods.size
 
   claim @differs_only_in_zone(old self, scenario, neighborhood)
+  claim @scenarios[scenario].zones[neighborhood].is_phased(
+    (old @scenarios)[scenario].zones[neighborhood],
+    year,
+    grades,
+    lowest_staying,
+  )
 
   @scenarios[scenario].zones[neighborhood].let_stay(year, grades, lowest_staying)
 }

@@ -342,13 +342,98 @@ pub fn Zone.cancel(edit self, year: Year, grades: Span) {
   @assignments = @assignments[..at] + @assignments[at].apart_from(grades) + @assignments[at + 1..]
 }
 
+// A staying group is taught just where it would be after Del, if that gives it a school. Any other
+// group goes to the school that it's assigned to.
+pub proof fn a_staying_group_goes_as_if_canceled(
+  zone: Zone,
+  canceled: Zone,
+  schools: [School],
+  last_grade: Grade,
+  at: Size,
+  year: Year,
+  grade: Grade,
+) {
+  claim if zone.bands(schools, last_grade).get(at) is some(band)
+      and band.has(grade)
+      and canceled.is_canceled(zone, year, band) {
+    without = attended(canceled, schools, year, grade)
+    attended(zone, schools, year, grade)
+      == if is_staying(zone, year, grade) and without is not none {
+        without
+      } else {
+        if_it_teaches(schools, assigned(zone.assignments, year, grade), grade)
+      }
+  }
+
+  if zone.bands(schools, last_grade).get(at) is some(band) and band.has(grade) {
+    band_is_assigned_together(zone.assignments, band, year, grade)
+    prove position_in_effect(zone.assignments, year, grade)
+      == in_effect(zone.assignments, year, grade)
+  }
+}
+
+// For those grades, the assignment that was in effect now lets these groups stay. The other grades
+// stay put.
+pub spec fn Zone.is_phased(
+  self,
+  before: Zone,
+  year: Year,
+  grades: Span,
+  lowest_staying: Grade?,
+) -> Bool {
+  was = before.assignments
+  at = in_effect(was, year, grades.first) else return identical(self, before)
+  phased = was[..at] + [Assignment { ..was[at], lowest_staying }] + was[at + 1..]
+  every y: Year {
+    every grade: Grade {
+      rulings(@assignments, y, grade)
+        == if grades.first <= grade <= grades.last {
+          rulings(phased, y, grade)
+        } else {
+          rulings(was, y, grade)
+        }
+    }
+  }
+}
+
 // Sets who stays under the assignment that `cancel` would cancel, for these grades alone.
 pub fn Zone.let_stay(edit self, year: Year, grades: Span, lowest_staying: Grade?) {
+  claim @is_phased(old self, year, grades, lowest_staying)
+
   at = position_in_effect(@assignments, year, grades.first) else return
+  prove @assignments == @assignments[..at] + [@assignments[at]] + @assignments[at + 1..]
   whole = @assignments[at]
   own = Span { first: grades.first, last: min(grades.last, whole.grades.last) }
   parts = whole.apart_from(grades) + [Assignment { ..whole, grades: own, lowest_staying }]
   @assignments = @assignments[..at] + parts + @assignments[at + 1..]
+}
+
+// Changing who stays changes the school of no group but those that start or stop staying, and only
+// while they're in those grades.
+pub proof fn letting_some_stay_moves_no_other_group(
+  before: Zone,
+  after: Zone,
+  schools: [School],
+  year: Year,
+  grades: Span,
+  lowest_staying: Grade?,
+  y: Year,
+  grade: Grade,
+) {
+  require after.is_phased(before, year, grades, lowest_staying)
+
+  spec was = before.assignments
+  claim if attended(after, schools, y, grade) != attended(before, schools, y, grade) {
+    in_effect(was, year, grades.first) is some(at)
+      and grades.has(grade)
+      and was[at].applies(y, grade)
+      and Assignment { ..was[at], lowest_staying }.ruling(y, grade).stays
+        != was[at].ruling(y, grade).stays
+  }
+
+  prove if in_effect(was, year, grades.first) is some(at) {
+    was == was[..at] + [was[at]] + was[at + 1..]
+  }
 }
 
 // Where a school is in the list, once another has been removed from it.
@@ -494,8 +579,30 @@ pub data Seating { grades: Span, school: Size? }
 
 // Where a band's grades are taught in a year, lowest first.
 pub fn Zone.seatings(self, schools: [School], year: Year, band: Span) -> List<Seating> {
+  // Each grade is in one of them, which names its own school.
+  claim result.size > 0
+    and result[0].grades.first == band.first
+    and result[result.size - 1].grades.last == band.last
+  claim every at in 1..result.size { result[at].grades.first == result[at - 1].grades.last + 1 }
+  claim every each in result {
+    every grade in each.grades.first..=each.grades.last {
+      attended(self, schools, year, grade) == each.school
+    }
+  }
+
   var found = List<Seating>(), first: Int = band.first
   for grade in band.first..band.last + 1 {
+    invariant if found.last() is some(done) {
+      found[0].grades.first == band.first and first == done.grades.last + 1
+    } else {
+      first == band.first
+    }
+
+    invariant first == grade or grade <= band.last
+    invariant every same in first..grade {
+      attended(self, schools, year, same) == attended(self, schools, year, grade)
+    }
+
     school = @school_for(schools, year, grade)
     if grade == band.last or @school_for(schools, year, grade + 1) != school {
       found.push(Seating { grades: Span { first, last: grade }, school })
