@@ -430,10 +430,6 @@ pub proof fn letting_some_stay_moves_no_other_group(
       and Assignment { ..was[at], lowest_staying }.ruling(y, grade).stays
         != was[at].ruling(y, grade).stays
   }
-
-  prove if in_effect(was, year, grades.first) is some(at) {
-    was == was[..at] + [was[at]] + was[at + 1..]
-  }
 }
 
 // Where a school is in the list, once another has been removed from it.
@@ -598,7 +594,6 @@ pub fn Zone.seatings(self, schools: [School], year: Year, band: Span) -> List<Se
       first == band.first
     }
 
-    invariant first == grade or grade <= band.last
     invariant every same in first..grade {
       attended(self, schools, year, same) == attended(self, schools, year, grade)
     }
