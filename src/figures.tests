@@ -336,6 +336,11 @@ fn expect_same_zones(model: Model, figures: Figures, scenario: Size, page: Str) 
 }
 
 fn Twins.expect_agreement(self) {
+  // Opening its file would find nothing to drop, so staying groups keep their earlier schools.
+  var reopened = copy @plan
+  reopened.drop_overruled_assignments()
+  expect reopened == @plan
+
   if @model.futures.any(future => @model.has_too_many(future)) {
     expect Figures.of(@plan) fails forecast.TooManyPupils { .. }
     return
