@@ -34,8 +34,8 @@
 - » marks every year of a phased assignment, even after the last group has finished. A row has none if all who stay are above its grades, or if no earlier assignment is left.
 - Who's where is also said when a whole row is still at its old school, as in "3-5 at Oak", and when part of it has none, as in "4 with no school, 5 at Oak". On the screen it takes the hint's place.
 - "Pupils moved" counts a group that's sent to a school that no longer teaches its grade. In a Rooms table that's cut short below another, it's the last row in view.
-- If an assignment is canceled, or its school is removed, the one from an earlier year carries on. What it replaced doesn't come back, except by undo. Two assignments in a row to one school look like one, and take a Del each.
-- Pupils whose grade has no school, or whose school no longer teaches it, stay in the total and are shown as having no school. They need no rooms until they have one.
+- If an assignment is canceled, or its school is removed, the one from an earlier year carries on, for groups that a later move lets stay too. What it replaced doesn't come back, except by undo. Two assignments in a row to one school look like one, and take a Del each.
+- Pupils whose grade has no school, or whose school no longer teaches it and who aren't staying at another, stay in the total and are shown as having no school. They need no rooms until they have one.
 - A new school or wing starts with no rooms. A new neighborhood starts with no school, in every scenario.
 - A typed count is at most 99,999, and so is a projected grade of one neighborhood. A change that would take any scenario past that is refused. A class holds 1 to 999, and years run from 1900 to 2999.
 - Two schools, neighborhoods or scenarios can't be given the same name, whatever its case. That isn't checked in a file that was edited by hand.
