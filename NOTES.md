@@ -1,7 +1,7 @@
 # Notes
 
 ## Open questions about the spec
-- **When a school's grades split a phased row, should a change to the lower row reach the upper one?** It doesn't, since each row is phased by itself. Say that grades 1-5 stay at Oak, the row splits into K-2 and 3-5, and K-2 is then set to "Nobody". Grades 1 and 2 move, but go back to Oak for grade 3, until `f` is used on 3-5 too. Going back isn't counted in "Pupils moved", since no assignment begins then.
+- **What should `<` or `>` do when another of the row's assignments begins in the new year?** It's refused, and says so. A row can't have two that begin together, so one would be lost, and the opposite key wouldn't bring it back. The planner can move or cancel the other one first.
 - **Is a grade's growth learned for the district, or for each neighborhood?** The spec says "each grade". Neighborhoods differ, and the question is *where* rooms run out, so a neighborhood uses its own rate once that rests on 30 pupils, and the district's until then.
 - **What does the board want to receive?** It gets one printable web page for each scenario.
 
@@ -16,6 +16,7 @@
 8. Rounding moves a school's grade by half a pupil at most, however many neighborhoods feed it.
 9. A staying group is taught just where it would be without that move, if that gives it a school. Letting it stay changes no other group's school.
 10. Zones never shows a row as wholly at a school when it isn't.
+11. Changing a reassignment's year changes no other row of Zones and no other scenario, and no year before the earlier of its old and new years. Rule 1 holds for it too.
 
 ## Other rules
 - Grades run from K to the district's last, which is 12 at most. Pupils leave after it. A year is named for its autumn, so 2026 is 2026-27.
@@ -31,6 +32,7 @@
 - A reassignment moves those grades' pupils from its year on, but for any that it lets stay, and replaces what was planned for them from then. It doesn't change the neighborhood's rates. In the first projected year, grades with no assignment in effect take their school for all earlier years too. An assignment to a school that no longer teaches them is still in effect. A choice that would change no group's school in any year changes nothing.
 - Choosing a phased assignment's own school in the year that it begins keeps who stays, and still replaces what was planned after it.
 - `f` opens on who stays now. The upper part of a split row can have more staying than `f` offers, and then it opens on the longest run.
+- Undoing or redoing `<` or `>` puts the cursor where the key was pressed, and not in the assignment's new year.
 - » marks every year of a phased assignment, even after the last group has finished. A row has none if all who stay are above its grades, or if no earlier assignment is left.
 - Who's where is also said when a whole row is still at its old school, as in "3-5 at Oak", and when part of it has none, as in "4 with no school, 5 at Oak". On the screen it takes the hint's place.
 - "Pupils moved" counts a group that's sent to a school that no longer teaches its grade. In a Rooms table that's cut short below another, it's the last row in view.
