@@ -9,7 +9,7 @@ import ./results
 import ./scenario { Assumption, Wing }
 import ./sheet { Sheet }
 import ./units { Span }
-import ./zoning { Assignment, School }
+import ./zoning { Assignment, Delay, School }
 
 // The district is small, so that the changes often overlap. It starts with grades K to 3, and with
 // counts from 2024 to 2026. A Pick is a position, which wraps round its list.
@@ -48,6 +48,7 @@ type Rezoning =
   | reassign(Ahead, Level, Level, school: Pick)
   | cancel(Ahead, Level)
   | let_stay(Ahead, Level, top_grades: Level)
+  | delay(Ahead, Level, Delay)
 
 type Works = add(school: Pick, Ahead, Few) | alter(Pick, Ahead, Few) | remove(Pick)
 
@@ -151,6 +152,7 @@ fn Twins.assume(edit self, scenario: Size, at: Size, guess: Guess) {
 
 fn Twins.rezone(edit self, scenario: Size, at: Size, rezoning: Rezoning) {
   area = @model.areas[at]
+  projected = @model.years()
   edit future = @model.futures[scenario]
   match rezoning {
     :reassign(from, a, b, pick) => {
@@ -171,6 +173,13 @@ fn Twins.rezone(edit self, scenario: Size, at: Size, rezoning: Rezoning) {
       staying = grades[1..].last_items(top_grades)
       @plan.let_stay(scenario, at, year, band, staying.first().map(lowest => Level(lowest)))
       for grade in grades { future.let_stay(area, year, grade, staying) }
+    }
+    :delay(year, level, by) => {
+      band = row_with(@plan, scenario, at, level)
+      from: Int? = @plan.delay_assignment(scenario, at, year, band, by) catch _ { none }
+      for grade in grades_of(band) {
+        expect future.delay(area, year, grade, by, projected) == from
+      }
     }
   }
 }

@@ -67,6 +67,29 @@ pub fn Future.let_stay(edit self, area: Text, year: Int, grade: Int, grades: [In
   move.staying = grades.map(then => move.from - then)
 }
 
+// Changes the year of the move that `cancel` would cancel. Returns its new year, or none if that's
+// refused.
+pub fn Future.delay(
+  edit self,
+  area: Text,
+  year: Int,
+  grade: Int,
+  by: Int,
+  projected: [Int],
+) -> Int? {
+  begun = @begun(area, year, grade)
+  if begun.size < 2 { return none }
+  was = begun[begun.size - 1].from
+  if not (projected.has(was) and projected.has(was + by)) { return none }
+
+  edit moves = @moves[(area, grade)]
+  if moves.any(each => each.from == was + by) { return none }
+  edit move = moves[begun.size - 1]
+  move.from += by
+  for edit group in move.staying { group += by }
+  move.from
+}
+
 pub fn Model.close(edit self, school: Text) {
   @schools.retain(each => each.name != school)
   for edit future in @futures {

@@ -5,7 +5,7 @@ import ./outlook { Outlook }
 import ./scenario { Assumption, Scenario, Wing }
 import ./typed
 import ./units { CountedYear, Grade, Name, Period, Span, Year }
-import ./zoning { Assignment, School, Zone }
+import ./zoning { Assignment, Delay, School, Zone }
 
 pub type Plan { pub readonly district: District, pub readonly scenarios: List<Scenario> }
   // No scenario lacks a neighborhood, or names a school that isn't there.
@@ -242,6 +242,20 @@ pub fn Plan.let_stay(
   )
 
   @scenarios[scenario].zones[neighborhood].let_stay(year, grades, lowest_staying)
+}
+
+// Returns the assignment's new year.
+pub fn Plan.delay_assignment(
+  edit self,
+  scenario: Size,
+  neighborhood: Size,
+  year: Year,
+  grades: Span,
+  delay: Delay,
+) -> Year {
+  require scenario < @scenarios.size and neighborhood < @district.neighborhoods.size
+
+  @scenarios[scenario].zones[neighborhood].delay(@district.period, year, grades, delay)
 }
 
 // A file can hold assignments that are overruled, which would come back when another was canceled.

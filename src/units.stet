@@ -54,6 +54,8 @@ pub type Step = Int where 0 <= it < horizon
 
 pub fn Period.year_at(self, step: Step) -> Year { @last + 1 + step }
 
+pub fn Period.projects(self, year: Int) -> Bool { @last < year <= @last + horizon }
+
 // A run of grades, such as K-5.
 pub data Span { first: Grade, last: Grade } where first <= last
 

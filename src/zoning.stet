@@ -1,6 +1,9 @@
 // Which school a neighborhood's pupils attend. A school is known by its place in the district's
 // list.
-import ./units { Count, Grade, Name, Parts, Span, Year, grade_count, whole_pupils }
+part delaying
+
+import ./typed { Refusal }
+import ./units { Count, Grade, Name, Parts, Period, Span, Year, grade_count, whole_pupils }
 
 // `rooms` doesn't include the wings that a scenario adds.
 pub data School { name: Name, grades: Span, rooms: Count }
@@ -401,10 +404,17 @@ pub fn Zone.let_stay(edit self, year: Year, grades: Span, lowest_staying: Grade?
   claim @is_phased(old self, year, grades, lowest_staying)
 
   at = position_in_effect(@assignments, year, grades.first) else return
+  @amend(at, grades, Assignment { ..@assignments[at], lowest_staying })
+}
+
+// Puts `amended` in an assignment's place for these grades, and keeps the original for its others.
+fn Zone.amend(edit self, at: Size, grades: Span, amended: Assignment) {
+  require at < @assignments.size and @assignments[at].grades.has(grades.first)
+
   prove @assignments == @assignments[..at] + [@assignments[at]] + @assignments[at + 1..]
   whole = @assignments[at]
   own = Span { first: grades.first, last: min(grades.last, whole.grades.last) }
-  parts = whole.apart_from(grades) + [Assignment { ..whole, grades: own, lowest_staying }]
+  parts = whole.apart_from(grades) + [Assignment { ..amended, grades: own }]
   @assignments = @assignments[..at] + parts + @assignments[at + 1..]
 }
 

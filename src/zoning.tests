@@ -98,6 +98,29 @@ test "letting groups stay keeps the moves that come later" {
   expect initials(zone, 4) == "ABBA" and initials(zone, 5) == "AABA"
 }
 
+const counted = Period { first: 2022, last: 2026 }
+
+test "a delay changes an assignment's year, for those grades alone" {
+  var zone = zone_of([(2027, lower, 0), (2029, both, 1)])
+  (delay, changed) = each((-1, "ABBB"), (1, "AAAB"))
+  expect zone.delay(counted, 2030, Span { first: 2, last: 3 }, delay) == 2029 + delay
+  expect [1, 2, 3, 4].map(grade => initials(zone, grade)) == ["AABB", changed, changed, "AABB"]
+}
+
+test "the same grades stay, counted in the new year" {
+  var zone = phased(4)
+  expect zone.delay(counted, 2028, lower, 1) == 2029
+  expect lower_initials(zone) == "AABB AABB AABB AABB AAAB AAAA"
+}
+
+test "an assignment can't take the year of another for its grades, but can that of other grades'" {
+  var zone = zone_of([(2027, both, 1), (2028, lower, 0), (2029, lower, 1), (2030, middle, 2)])
+  before = copy zone
+  expect zone.delay(counted, 2028, lower, each(-1, 1)) fails Refusal { .. }
+  expect zone == before
+  expect zone.delay(counted, 2029, lower, 1) == 2030
+}
+
 test "bands break where a school or an assignment does" {
   expect Zone {}.bands(schools, 12).map(band => band.name()) == ["K-5", "6-8", "9-12"]
   zone = zone_of([(2027, Span { first: 0, last: 0 }, 1)])
