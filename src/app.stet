@@ -12,7 +12,7 @@ import ./scenario { Wing }
 import ./sheet { Cell, Cursor, Sheet }
 import ./typed { Refusal }
 import ./units { Grade, Period, Span, Year }
-import ./zoning { Assignment, School }
+import ./zoning { Assignment, Delay, School }
 
 pub type Mode = browsing | typing(Prompt) | choosing(Choice) | removing(Item) | reading_help
 

@@ -274,6 +274,20 @@ fn App.let_stay(edit self, place: ZoneCell, lowest: Grade?) {
   )
 }
 
+// The cursor follows the assignment to its new year, so that the key can be pressed again.
+pub fn App.delay_assignment(edit self, delay: Delay) {
+  place = @current_cell()?.zone else return @warn("There's no assignment here.")
+  scenario = @focus.scenario
+  var from = place.year
+  @change((edit plan) => {
+    from = plan.delay_assignment(scenario, place.neighborhood, place.year, place.grades, delay)
+  }) catch e {
+    return @warn(e.message)
+  }
+
+  @move(0, from - place.year)
+}
+
 fn App.cancel_assignment(edit self, place: ZoneCell) {
   scenario = @focus.scenario
   @attempt(

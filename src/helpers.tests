@@ -29,3 +29,15 @@ pub fn steady_plan(sizes: [Count]) -> Plan {
 
   plan
 }
+
+// North and South go to Oak, which has 9 rooms. Elm and Ash have 6 each.
+pub fn north_and_south() -> Plan {
+  var plan = steady_plan([20, 20])
+  for at, name in ["North", "South"] { plan.enter_fact(:neighborhood_name(at), name) }
+  plan.enter_fact(:school_rooms(0), "9")
+  for name in ["Elm", "Ash"] {
+    plan.add_school(School { name, grades: Span { first: 0, last: 5 }, rooms: 6 })
+  }
+
+  plan
+}

@@ -4,6 +4,7 @@ import extra/tui
 import server/scenarios {
   HostProcess, becomes_true, main_host, read_file, run_command, start_command, write_file,
 }
+import ./helpers { north_and_south }
 
 fn screen(program: HostProcess) -> Text {
   var pane = tui.Pane.new(80, 24, 0)
@@ -184,5 +185,27 @@ test "Del brings back the old school, in the first projected year as in a later 
       _ = tasks.sleep(1s)
       expect mill_pond_schools(program) == schools and not screen(program).contains("no school")
     }
+  })
+}
+
+fn pupils_moved(program: HostProcess) -> Text? {
+  line = try screen(program).lines().first_where(each => each.starts_with("Pupils moved"))
+  line.trim_prefix("Pupils moved").words().list().join(" ")
+}
+
+test "a delayed move is exported at once, and saved as an undo leaves it" with scenarios {
+  (down, right) = ("\x1b[B", "\x1b[C")
+  scenarios.run(main, autostart: false, () => {
+    write_file("plan.json", files.encode(north_and_south()))
+    program = start()
+    press(program, "z{right}{right}\r{down}\r{right.repeat(5)}>>e", "Exported to")
+    expect pupils_moved(program) == "0 0 0 0 100 0 0 0 0 0"
+    cells = [0, 0, 0, 0, 100, 0, 0, 0, 0, 0].map(pupils => "<td class='total'>{pupils}</td>")
+    expect read_file("exports/Baseline.html") is some(page)
+      and page.contains("Pupils moved</th>{cells.join("")}")
+
+    program.type_text("u")
+    expect quit(program) == 0
+    expect pupils_moved(start()) == "0 0 0 100 0 0 0 0 0 0"
   })
 }

@@ -288,5 +288,7 @@ fn page_keys(edit app: App) {
     app.choose_who_stays()
   }
 
+  if app.focus.page is :zones and ui.is_pressed(:char('>')) { app.delay_assignment(1) }
+  if app.focus.page is :zones and ui.is_pressed(:char('<')) { app.delay_assignment(-1) }
   if ui.is_pressed(:char('v'), help: "scenario") { app.next_scenario() }
 }
