@@ -10,7 +10,7 @@ pub table Page | title: Str  | key: Char | hint: Str {
   classes      | "Classes"   | 'c'       | "Each grade is rounded up to whole rooms. [ and ] change the school."
   pupils       | "Pupils"    | 'p'       | "Type over any number, and Del takes it back. [ and ] change the neighborhood."
   history      | "History"   | 'h'       | "Type pupils. New homes belong to this scenario. [ and ] change the neighborhood."
-  zones        | "Zones"     | 'z'       | "Enter reassigns from this year on, and Del cancels an assignment."
+  zones        | "Zones"     | 'z'       | "Enter reassigns from this year on, Del cancels, < brings forward and > delays."
   wings        | "Wings"     | 'w'       | "> delays this wing by a year, and < brings it forward."
   buildings    | "Buildings" | 'b'       | "Grades are typed as K-5 or 9-12. Every scenario shares these."
   grades       | "Grades"    | 'g'       | "These belong to this scenario alone."

@@ -123,7 +123,7 @@ const help = """
   0-9, Enter, Del       type over, edit or clear a cell (or paste a block)
   a n x                 add, rename or remove what the page shows
   f                     under Zones, choose who stays to finish at a school
-  < >                   bring a wing forward, or delay it
+  < >                   bring forward or delay a wing or a reassignment
   t                     under Pupils, show the whole district
   v e                   switch scenario, export it for the board
   u U                   undo, redo

@@ -1334,3 +1334,9 @@ test "< and > change just the cursor's row, in the scenario on the screen" {
   expect app.figures.plan.scenarios[0] == sample.plan().scenarios[0]
   expect app.figures.plan.scenarios[1].wings == sample.plan().scenarios[1].wings
 }
+
+test "Zones and the help mention < and >" {
+  var app = sample_app()
+  expect press(edit app, "z").lines()[22].ends_with("< brings forward and > delays.")
+  expect press(edit app, "?").contains("bring forward or delay a wing or a reassignment")
+}
