@@ -411,6 +411,29 @@ test "so do phased moves, whatever then happens to their schools and rows" (
   twins_after(history, changes).expect_agreement()
 }
 
+// The moves are a year or two apart, so that a delay often meets the next one.
+test "so do delays of phased moves, in a row that may be split" (
+  history: History,
+  moves: [(Bool, Pick, Level); 3],
+  split_above: Level,
+  delays: [(Pick, Level, Delay); 8],
+) {
+  var changes = List<Change>(), years = List<Ahead>(), year = 2027
+  for (is_close, school, top_grades) in moves {
+    year += if is_close { 1 } else { 2 }
+    years.push(year)
+    changes.push(:rezone(1, 1, :reassign(year, 0, 3, school)))
+    changes.push(:rezone(1, 1, :let_stay(year, 0, top_grades)))
+  }
+
+  changes.push(:add_school(0, split_above, 2))
+  for (move, level, by) in delays {
+    changes.push(:rezone(1, 1, :delay(years.get(move) else 2036, level, by)))
+  }
+
+  twins_after(history, changes).expect_agreement()
+}
+
 test "so does a year with nobody in the grades that are taught" (
   history: History,
   year: Past,

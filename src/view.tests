@@ -11,7 +11,7 @@ import ./report
 import ./sample
 import ./scenario { Wing }
 import ./units { Count, Grade, Span, Year }
-import ./zoning { Assignment, School }
+import ./zoning { Assignment, Delay, School }
 
 const up = "\x1b[A"
 const down = "\x1b[B"
@@ -450,6 +450,7 @@ const edits: [Str] = [
   "\r\r",
   "\r\x1b[B\r",
   delete,
+  "<",
   ">",
   "xy",
   "aNEW\r",
@@ -1003,7 +1004,7 @@ test "Enter twice changes nothing in a split row that's all still at its old sch
 
 type Soon = Int where 2027 <= it <= 2033
 type OneOfThree = Int where 0 <= it < 3
-type ZoneKey = enter(school: OneOfThree) | finish(top_grades: u8) | cancel
+type ZoneKey = enter(school: OneOfThree) | finish(top_grades: u8) | cancel | delay(Delay)
 type ZoneVisit { is_upper: Bool, year: Soon, key: ZoneKey }
 
 const three_schools: List<Text> = ["Oak", "Elm", "Ash"]
@@ -1040,10 +1041,19 @@ fn visit_both(edit app: App, plain: Model, edit future: Future, visit: ZoneVisit
       _ = press(edit app, delete)
       for grade in grades { future.cancel("North", year, grade) }
     }
+    :delay(by) => {
+      go_to_zone(edit app, row, year)
+      _ = press(edit app, if by > 0 { ">" } else { "<" })
+      for grade in grades {
+        from = future.delay("North", year, grade, by, plain.years())
+        expect (app.notice is none) == (from is not none)
+        expect app.cursor == Cursor { row, column: (from else year) - 2027 }
+      }
+    }
   }
 }
 
-test "any Enters, fs and Dels match the model, before and after a school splits the row" (
+test "any keys on Zones match the model, before and after a school splits the row" (
   visits: [ZoneVisit; 6],
   split_at: u8,
 ) {

@@ -77,6 +77,8 @@ try:
     press(terminal, "\x1b[B" * 2 + "\x1b[C" * 2 + "\r\x1b[B\r", "Pupils moved")
     press(terminal, "f", "by their grades in 2029?")
     press(terminal, "\x1b[F\r", "K at S3, 1-12 at S2")
+    press(terminal, "<", "In 2028: K at S3, 1-12 at S2")
+    press(terminal, ">", "In 2029: K at S3, 1-12 at S2")
     press(terminal, "e", "Exported to")
     os.write(terminal, b"q")
 
