@@ -255,6 +255,15 @@ pub fn Plan.delay_assignment(
 ) -> Year {
   require scenario < @scenarios.size and neighborhood < @district.neighborhoods.size
 
+  spec was = (old @scenarios)[scenario].zones[neighborhood]
+  claim succeeds == was.can_delay(@district.period, year, grades.first, delay)
+  claim @differs_only_in_zone(old self, scenario, neighborhood)
+  claim if succeeds {
+    @scenarios[scenario].zones[neighborhood].is_delayed(was, year, grades, delay, result)
+  } else {
+    identical(self, old self)
+  }
+
   @scenarios[scenario].zones[neighborhood].delay(@district.period, year, grades, delay)
 }
 

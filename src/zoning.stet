@@ -375,6 +375,35 @@ pub proof fn a_staying_group_goes_as_if_canceled(
   }
 }
 
+// Those grades go as if `amended` had been made in this assignment's place. The others stay put.
+spec fn Zone.is_amended(self, before: Zone, at: Int, grades: Span, amended: Assignment) -> Bool {
+  was = before.assignments
+  0 <= at < was.size and every year: Year {
+    every grade: Grade {
+      rulings(@assignments, year, grade)
+        == if grades.first <= grade <= grades.last {
+          rulings(was[..at] + [amended] + was[at + 1..], year, grade)
+        } else {
+          rulings(was, year, grade)
+        }
+    }
+  }
+}
+
+// Puts `amended` in an assignment's place for these grades, and keeps the original for its others.
+fn Zone.amend(edit self, at: Size, grades: Span, amended: Assignment) {
+  require at < @assignments.size and @assignments[at].grades.has(grades.first)
+  require amended.grades == @assignments[at].grades
+
+  claim @is_amended(old self, at, grades, amended)
+
+  prove @assignments == @assignments[..at] + [@assignments[at]] + @assignments[at + 1..]
+  whole = @assignments[at]
+  own = Span { first: grades.first, last: min(grades.last, whole.grades.last) }
+  parts = whole.apart_from(grades) + [Assignment { ..amended, grades: own }]
+  @assignments = @assignments[..at] + parts + @assignments[at + 1..]
+}
+
 // For those grades, the assignment that was in effect now lets these groups stay. The other grades
 // stay put.
 pub spec fn Zone.is_phased(
@@ -386,17 +415,7 @@ pub spec fn Zone.is_phased(
 ) -> Bool {
   was = before.assignments
   at = in_effect(was, year, grades.first) else return identical(self, before)
-  phased = was[..at] + [Assignment { ..was[at], lowest_staying }] + was[at + 1..]
-  every y: Year {
-    every grade: Grade {
-      rulings(@assignments, y, grade)
-        == if grades.first <= grade <= grades.last {
-          rulings(phased, y, grade)
-        } else {
-          rulings(was, y, grade)
-        }
-    }
-  }
+  @is_amended(before, at, grades, Assignment { ..was[at], lowest_staying })
 }
 
 // Sets who stays under the assignment that `cancel` would cancel, for these grades alone.
@@ -405,17 +424,6 @@ pub fn Zone.let_stay(edit self, year: Year, grades: Span, lowest_staying: Grade?
 
   at = position_in_effect(@assignments, year, grades.first) else return
   @amend(at, grades, Assignment { ..@assignments[at], lowest_staying })
-}
-
-// Puts `amended` in an assignment's place for these grades, and keeps the original for its others.
-fn Zone.amend(edit self, at: Size, grades: Span, amended: Assignment) {
-  require at < @assignments.size and @assignments[at].grades.has(grades.first)
-
-  prove @assignments == @assignments[..at] + [@assignments[at]] + @assignments[at + 1..]
-  whole = @assignments[at]
-  own = Span { first: grades.first, last: min(grades.last, whole.grades.last) }
-  parts = whole.apart_from(grades) + [Assignment { ..amended, grades: own }]
-  @assignments = @assignments[..at] + parts + @assignments[at + 1..]
 }
 
 // Changing who stays changes the school of no group but those that start or stop staying, and only
