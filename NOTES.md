@@ -1,9 +1,7 @@
 # Notes
 
 ## Open questions about the spec
-- **What should `<` or `>` do when another of the row's assignments begins in the new year?** It's refused, and says so. A row can't have two that begin together, so one would be lost, and the opposite key wouldn't bring it back. The planner can move or cancel the other one first.
-- **Is a grade's growth learned for the district, or for each neighborhood?** The spec says "each grade". Neighborhoods differ, and the question is *where* rooms run out, so a neighborhood uses its own rate once that rests on 30 pupils, and the district's until then.
-- **What does the board want to receive?** It gets one printable web page for each scenario.
+None.
 
 ## Rules that must always hold
 1. Reassigning a neighborhood never changes the district's total number of pupils, whoever stays to finish. Before rounding, every pupil is counted exactly once, at a school or as having none.
@@ -23,7 +21,7 @@
 - A new plan has five counted years, ending with the latest whose October has come. It has classes of 25, and 30 pupils in each grade from 1,000 new homes.
 - A blank count isn't a zero, and teaches no rate. In the last counted year it's projected as 0, with a warning on the screen and in the export.
 - A neighborhood has no pupils in a year if each taught grade is 0 or blank. Homes in the first counted year change nothing, since no step leads into it.
-- If the whole district has nothing to learn a rate from, the rate is 100%.
+- A neighborhood uses its own rate for a grade once that rests on 30 pupils, and the district's until then. If the whole district has nothing to learn a rate from, the rate is 100%.
 - A blank intake repeats the year before it, starting from the last counted kindergarten. An overtyped kindergarten is one group, and doesn't repeat.
 - Groups are carried in thousandths of a pupil, and drop what's below that each time that they move up. Less than half a pupil with no school in a grade rounds to none, and brings no warning.
 - Enter on a projected number, and Enter again, fixes it as an overtype. An overtype stays when the history or the housing changes.
