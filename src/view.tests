@@ -16,6 +16,7 @@ import ./zoning { Assignment, Delay, School }
 const up = "\x1b[A"
 const down = "\x1b[B"
 const right = "\x1b[C"
+const left = "\x1b[D"
 const delete = "\x1b[3~"
 const escape = "\x1b"
 const shift_tab = "\x1b[Z"
@@ -1349,4 +1350,34 @@ test "Zones and the help mention < and >" {
   var app = sample_app()
   expect press(edit app, "z").lines()[22].ends_with("< brings forward and > delays.")
   expect press(edit app, "?").contains("bring forward or delay a wing or a reassignment")
+}
+
+// The cursor is on North's kindergarten in 2022.
+fn north_history() -> App {
+  var app = App.new(Figures.of(north_and_south()))
+  app.open(:history)
+  app
+}
+
+test "the arrows and Tab accept an entry and move, and each entry is one change" {
+  var app = north_history()
+  _ = press(edit app, "25{down}30\t21{up}22{right}23\r")
+  expect row_text(app.sheet(), "Kindergarten") == "25 22 23 20 20"
+  expect row_text(app.sheet(), "Grade 1") == "30 21 20 20 20"
+  _ = press(edit app, "u")
+  expect row_text(app.sheet(), "Kindergarten") == "25 22 20 20 20"
+  expect row_text(app.sheet(), "Grade 1") == "30 21 20 20 20"
+}
+
+test "an arrow leaves a refused entry open, stops at the edge, and moves in a text after Enter" {
+  var app = north_history()
+  screen = press(edit app, "2x{down}")
+  expect screen.contains("Expected a whole number") and screen.contains("Kindergarten, 2022: 2x")
+  expect app.figures.plan == north_and_south() and app.cursor == Cursor {}
+
+  _ = press(edit app, escape)
+  _ = press(edit app, "24{up}")
+  expect cell(app, 0, 0) == "24" and app.cursor == Cursor {}
+  _ = press(edit app, "\r{left}0\r")
+  expect cell(app, 0, 0) == "204"
 }
