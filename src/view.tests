@@ -17,6 +17,8 @@ const up = "\x1b[A"
 const down = "\x1b[B"
 const right = "\x1b[C"
 const left = "\x1b[D"
+const page_up = "\x1b[5~"
+const page_down = "\x1b[6~"
 const delete = "\x1b[3~"
 const escape = "\x1b"
 const shift_tab = "\x1b[Z"
@@ -1380,4 +1382,60 @@ test "an arrow leaves a refused entry open, stops at the edge, and moves in a te
   expect cell(app, 0, 0) == "24" and app.cursor == Cursor {}
   _ = press(edit app, "\r{left}0\r")
   expect cell(app, 0, 0) == "204"
+}
+
+// Each key that leaves an entry, and the one that moves as far when nothing is being typed.
+const exits: [(Str, Str)] = [
+  (up, up),
+  (down, down),
+  (left, left),
+  (right, right),
+  ("\t", right),
+  (shift_tab, left),
+  (page_up, page_up),
+  (page_down, page_down),
+]
+
+type Typing { opens_with_enter: Bool, text: u8, exit: u8 }
+
+test "on any page, typing and then moving does just what pasting and then moving does" (
+  page: u8,
+  entries: [Typing; 5],
+) {
+  var app = north_history()
+  _ = press(edit app, "wa\ra\r{["p", "h", "w", "b", "g", "d"][page % 6]}")
+  for entry in entries {
+    text = ["7", "12", "2025", "2027", "2x"][entry.text % 5]
+    (exit, arrow) = exits[entry.exit % exits.size]
+    if app.sheet().rows[app.cursor.row].cells[app.cursor.column].field is none {
+      _ = press(edit app, arrow)
+      continue
+    }
+
+    var expected = copy app
+    stays_open = (entry.opens_with_enter and [left, right].has(exit))
+      or press(edit expected, pasted(text)).contains("Nothing was pasted.")
+    if not stays_open { _ = press(edit expected, arrow) }
+
+    // Ctrl-U clears the text that Enter opens.
+    _ = press(edit app, "{if entry.opens_with_enter { "\r\x15" } else { "" }}{text}{exit}")
+    expect (app.mode is :typing(_)) == stays_open
+    expect app.figures.plan == expected.figures.plan and app.revision == expected.revision
+    expect app.focus == expected.focus and app.cursor == expected.cursor
+    _ = press(edit app, escape)
+  }
+}
+
+test "a prompt for a name stays open at the keys that leave a cell" {
+  var app = north_history()
+  (exit, _) = exits[each(0..exits.size)]
+  _ = press(edit app, "{each("h", "b", "s")}{each("a", "n")}2{exit}")
+  expect app.mode is :typing(prompt) and prompt.text.ends_with("2")
+  expect app.figures.plan == north_and_south() and app.cursor == Cursor {}
+}
+
+test "Enter opens a cell at its end, even straight after leaving the middle of the same text" {
+  var app = north_history()
+  _ = press(edit app, "\r{left}{down}\r5\r")
+  expect cell(app, 0, 0) == "20" and cell(app, 1, 0) == "205"
 }
