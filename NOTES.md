@@ -15,6 +15,7 @@ None.
 9. A staying group is taught just where it would be without that move, if that gives it a school. Letting it stay changes no other group's school.
 10. Zones never shows a row as wholly at a school when it isn't.
 11. Changing a reassignment's year changes no other row of Zones and no other scenario, and no year before the earlier of its old and new years. Rule 1 holds for it too.
+12. What a planner types goes into the cell where it was typed, and no other.
 
 ## Other rules
 - Grades run from K to the district's last, which is 12 at most. Pupils leave after it. A year is named for its autumn, so 2026 is 2026-27.
@@ -24,7 +25,7 @@ None.
 - A neighborhood uses its own rate for a grade once that rests on 30 pupils, and the district's until then. If the whole district has nothing to learn a rate from, the rate is 100%.
 - A blank intake repeats the year before it, starting from the last counted kindergarten. An overtyped kindergarten is one group, and doesn't repeat.
 - Groups are carried in thousandths of a pupil, and drop what's below that each time that they move up. Less than half a pupil with no school in a grade rounds to none, and brings no warning.
-- Enter on a projected number, and Enter again, fixes it as an overtype. An overtype stays when the history or the housing changes.
+- Enter on a projected number, and then any key that accepts it, fixes it as an overtype. An overtype stays when the history or the housing changes.
 - Intakes, homes, overtypes, assignments and wings keep their years when another year is counted. Intakes and overtypes of a counted year are then ignored, its homes only go into the rates, and assignments and wings still hold. Counts outside the counted years are kept, and not used.
 - The notice to check intakes comes whenever the last counted year moves forward: by typing, pasting, undo or redo. It stays until the next key. Pairs are in the order of the scenarios, and then of the neighborhoods. A year with 0 homes doesn't count, nor does an intake beyond the ten projected years.
 - A reassignment moves those grades' pupils from its year on, but for any that it lets stay, and replaces what was planned for them from then. It doesn't change the neighborhood's rates. In the first projected year, grades with no assignment in effect take their school for all earlier years too. An assignment to a school that no longer teaches them is still in effect. A choice that would change no group's school in any year changes nothing.
@@ -40,6 +41,7 @@ None.
 - A typed count is at most 99,999, and so is a projected grade of one neighborhood. A change that would take any scenario past that is refused. A class holds 1 to 999, and years run from 1900 to 2999.
 - Two schools, neighborhoods or scenarios can't be given the same name, whatever its case. That isn't checked in a file that was edited by hand.
 - Any key but a letter, a space or a command starts an entry, so -200 and .5 are refused.
+- Page Up and Page Down accept a cell's entry too, and move ten rows. Home and End move within its text. Only Enter accepts a name.
 - The verdict, the warnings, a failed save and a notice each have up to three lines.
 - In cutting a name, a table compares it with all its other rows' names, even those that are out of sight. On Zones, the grades before a name don't count, and the schools in the cells are compared with each other. An export has names in full.
 - A paste goes in whole or not at all. The last 100 changes can be undone, until the program ends. Undo and redo go to where the change was made.

@@ -64,7 +64,13 @@ test "however the last counted year moves, the notice has just the intakes to ch
   pasting.paste("{to}")
   expect pasting.take_notice() == "Pasted 1 cell. {expected else ""}".trim()
 
-  app.mode = :typing(Prompt { title: "", text: "{to}", purpose: :entry(:fact(:last_year)) })
+  app.mode = :typing(Prompt {
+    title: "",
+    text: "{to}",
+    purpose: :entry(:fact(:last_year)),
+    opening: :over_cell,
+  })
+
   app.submit()
   expect app.take_notice() == expected
   if from == to { return }

@@ -90,8 +90,11 @@ pub fn App.redo(edit self) {
 }
 
 // A line of text that's being typed.
-pub data Prompt { title: Text, text: Text, purpose: Purpose }
+pub data Prompt { title: Text, text: Text, purpose: Purpose, opening: Opening }
 pub type Purpose = entry(Field) | new_neighborhood | new_school | new_scenario
+
+// How a prompt was opened, which decides the keys that leave it.
+pub type Opening = for_name | over_cell | inside_cell
 
 fn App.current_cell(self) -> Cell? {
   (try @sheet().rows.get(@cursor.row)).cells.get(@cursor.column)
@@ -112,7 +115,8 @@ pub fn App.edit_cell(edit self, first_key: Char? = none) {
   row = sheet.rows[@cursor.row]
   title = sheet.place(@cursor.row, @cursor.column)
   text = if first_key is some(key) { "{key}" } else { row.cells[@cursor.column].text }
-  @mode = :typing(Prompt { title, text, purpose: :entry(field) })
+  opening: Opening = if first_key is none { :inside_cell } else { :over_cell }
+  @mode = :typing(Prompt { title, text, purpose: :entry(field), opening })
 }
 
 fn App.enter(edit self, field: Field, text: Str) {
@@ -120,18 +124,19 @@ fn App.enter(edit self, field: Field, text: Str) {
   @change((edit plan) => field.enter(edit plan, scenario, text))
 }
 
-// A refused entry stays on the screen, to be corrected.
-pub fn App.submit(edit self) {
+// A refused entry stays on the screen, to be corrected. `offset` is how far down and right the
+// cursor goes from an accepted one, in place of its field's next cell.
+pub fn App.submit(edit self, offset: (Int, Int)? = none) {
   :typing(prompt) = copy @mode else return
-  @accept(prompt) catch e { return @warn(e.message) }
+  @accept(prompt, offset) catch e { return @warn(e.message) }
   @mode = :browsing
 }
 
-fn App.accept(edit self, prompt: Prompt) {
+fn App.accept(edit self, prompt: Prompt, offset: (Int, Int)?) {
   match prompt.purpose {
     :entry(field) => {
       @enter(field, prompt.text)
-      (down, right) = field.next_cell()
+      (down, right) = offset else field.next_cell()
       @move(down, right)
     }
     :new_neighborhood => @add_neighborhood(prompt.text)

@@ -24,7 +24,7 @@ pub fn App.name_of(self, item: Item) -> Text {
 }
 
 fn App.ask_name(edit self, title: Str, purpose: Purpose, text: Str = "") {
-  @mode = :typing(Prompt { title, text, purpose })
+  @mode = :typing(Prompt { title, text, purpose, opening: :for_name })
 }
 
 pub fn App.start_adding(edit self, kind: Kind) {

@@ -1,7 +1,7 @@
 // What the screen shows, and what each key does.
 import extra/term_ui as ui
 import extra/tui { Run, Style }
-import ./app { App, Choice }
+import ./app { App, Choice, Opening }
 import ./fields { Item }
 import ./grid { tone_style }
 import ./inputs
@@ -33,7 +33,7 @@ pub fn show(edit app: App) {
 
   ui.column(height: :fixed(1), () => match copy app.mode {
     :browsing => browsing_keys(edit app)
-    :typing(_) => prompt_line(edit app)
+    :typing(prompt) => prompt_line(edit app, prompt.opening)
     :choosing(choice) => choice_dialog(edit app, choice)
     :removing(item) => removal_dialog(edit app, item)
     :reading_help => help_dialog(edit app)
@@ -59,8 +59,14 @@ fn notice_line(app: App, sheet: Sheet) {
   if whereabouts is none { ui.label(hint(app), style: tone_style(:muted)) }
 }
 
+table typing_hint(opening: Opening) -> Str {
+  :for_name    => "Enter accepts, and Esc cancels."
+  :over_cell   => "Enter, Tab or an arrow accepts, and Esc cancels."
+  :inside_cell => "Enter, Tab, Up or Down accepts, and Esc cancels."
+}
+
 fn hint(app: App) -> Text {
-  if app.mode is :typing(_) { return "Enter accepts, and Esc cancels." }
+  if app.mode is :typing(prompt) { return typing_hint(prompt.opening) }
   if app.focus.page is :rooms and app.figures.plan.district.schools.is_empty() {
     return "There are no schools yet. Press ? to see how to begin."
   }
@@ -68,7 +74,30 @@ fn hint(app: App) -> Text {
   app.focus.page.hint
 }
 
-fn prompt_line(edit app: App) {
+// How far down and right the cursor goes, if this key accepts a cell's entry and leaves it.
+fn exit_offset(event: tui.Event, opening: Opening) -> (Int, Int)? {
+  if opening is :for_name { return none }
+  match event {
+    :key(:up, :plain) => (-1, 0)
+    :key(:down, :plain) => (1, 0)
+    :key(:page_up, :plain) => (-rows_per_page, 0)
+    :key(:page_down, :plain) => (rows_per_page, 0)
+    :key(:tab, :shift) => (0, -1)
+    :key(:tab, :plain) => (0, 1)
+    :key(:left, :plain) if opening is :over_cell => (0, -1)
+    :key(:right, :plain) if opening is :over_cell => (0, 1)
+    else => none
+  }
+}
+
+fn prompt_line(edit app: App, opening: Opening) {
+  // The input would otherwise take Left and Right.
+  ui.intercept_keys(event => {
+    offset = exit_offset(event, opening) else return false
+    app.submit(offset)
+    true
+  })
+
   var is_submitted = false
   if edit app.mode is :typing(prompt) {
     ui.row(gap: 1, () => {
@@ -118,7 +147,7 @@ const help = """
   add neighborhoods under History, and give them schools under Zones.
 
   r c p h z w b g d s   go to the page with that initial (or Tab)
-  arrows, Home, End     move
+  arrows, Home, End     move (arrows and Tab also accept a typed cell)
   [ ]                   previous or next neighborhood, or school
   0-9, Enter, Del       type over, edit or clear a cell (or paste a block)
   a n x                 add, rename or remove what the page shows

@@ -609,6 +609,7 @@ test "undo and redo go to the change, wherever they're pressed" {
   _ = press(edit app, "vh[c[{page.key}")
   before = copy app
   _ = press(edit app, edits[each(0..edits.size)])
+  _ = press(edit app, escape)
   if app.revision == 0 { return }
   changed = app.figures.plan
 
