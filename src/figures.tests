@@ -2,6 +2,7 @@
 // the pages and exports that are made from those.
 import time
 import ./district { Neighborhood }
+import ./helpers { without_tags }
 import ./model { Building, Extension, Future, Model, Move }
 import ./pages { Focus }
 import ./report
@@ -267,10 +268,6 @@ fn expect_same_forecast(model: Model, future: Future, forecast: Forecast) {
 // A row as its label and its cells, with spaces between them.
 fn lines_of(sheet: Sheet) -> List<Text> {
   sheet.rows.map(row => "{row.label} {row.cells.map(cell => cell.text).join(" ")}".trim())
-}
-
-fn without_tags(html: Str) -> Text {
-  html.split('<').map(part => "{part.cut('>').1 else ""}").join(" ").words().list().join(" ")
 }
 
 fn expect_same_pages(model: Model, figures: Figures, scenario: Size, page: Str) {

@@ -10,6 +10,10 @@ pub fn row_text(sheet: Sheet, label: Str) -> Text {
   row.cells.map(cell => cell.shown()).join(" ").trim()
 }
 
+pub fn without_tags(html: Str) -> Text {
+  html.split('<').map(part => "{part.cut('>').1 else ""}").join(" ").words().list().join(" ")
+}
+
 // A K-5 district that's counted from 2022 to 2026. Each of Area 1, Area 2 and so on has one of
 // these sizes in every count. They all go to Oak, which has 24 rooms.
 pub fn steady_plan(sizes: [Count]) -> Plan {

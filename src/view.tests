@@ -4,7 +4,7 @@ import time
 import ./fields { Field }
 import ./figures { Figures }
 import ./files
-import ./helpers { north_and_south, row_text, steady_plan }
+import ./helpers { north_and_south, row_text, steady_plan, without_tags }
 import ./model { Building, Future, Model, Move }
 import ./plan { Plan }
 import ./report
@@ -1439,4 +1439,42 @@ test "Enter opens a cell at its end, even straight after leaving the middle of t
   var app = north_history()
   _ = press(edit app, "\r{left}{down}\r5\r")
   expect cell(app, 0, 0) == "20" and cell(app, 1, 0) == "205"
+}
+
+fn exported_text(app: App) -> Text {
+  today = time.Date { year: 2027, month: 1, day: 8 }
+  without_tags(report.page(app.figures.value, app.focus.scenario, today).text())
+}
+
+const taken_as_built =
+  "are now taken as built through 2027. If they weren't, correct them under History."
+
+test "counting a year with homes says that they're taken as built, and the board sees them" {
+  var plan = steady_plan([26])
+  plan.enter_fact(:neighborhood_name(0), "North")
+  plan.enter_fact(:school_rooms(0), "9")
+  var app = App.new(Figures.of(plan))
+  screen = press(edit app, "p{down}300\rd{down}2027{each("\r", down)}")
+  expect shows(screen, "Homes for North in Baseline {taken_as_built}")
+
+  _ = press(edit app, "h{right.repeat(5)}{"26\r".repeat(6)}")
+  expect rooms_row(app, "Oak") == every_year("2")
+  expect exported_text(app).contains("Homes taken as built in North 2027 New homes 300")
+
+  _ = press(edit app, "{down}{delete}")
+  expect rooms_row(app, "Oak") == every_year("-3")
+  expect not exported_text(app).contains("taken as built")
+}
+
+test "the notices about homes and intakes come and go together" {
+  var app = north_history()
+  year = each(2027, 2028)
+  homes = "p{down}{right.repeat(year - 2027)}300\r"
+  screen = press(edit app, "{homes}]{homes}p{right}{right}20\rd{down}2027\r")
+  expect shows(screen, "Homes for North in Baseline, and 1 other, {taken_as_built}")
+    == (year == 2027)
+  expect shows(screen, "Check the intakes for South in Baseline.") == (year == 2027)
+
+  later = press(edit app, " ")
+  expect not later.contains("built") and (later == screen) == (year == 2028)
 }
