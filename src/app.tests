@@ -29,8 +29,12 @@ fn plan_with(guesses: [[Guesses; 2]; 2], last_counted: Counted) -> Plan {
   plan
 }
 
+fn first_and_others(pairs: [Text]) -> Text {
+  pairs[0] + ["", ", and 1 other", ", and 2 others", ", and 3 others"][pairs.size - 1]
+}
+
 fn expected_notice(guesses: [[Guesses; 2]; 2], from: Counted, to: Counted) -> Text? {
-  var pairs = List<Text>()
+  var with_homes = List<Text>(), with_intakes = List<Text>()
   for scenario, name in ["Baseline", "Copy"] {
     for at, own in guesses[scenario] {
       var built = 0, is_typed = false
@@ -39,18 +43,25 @@ fn expected_notice(guesses: [[Guesses; 2]; 2], from: Counted, to: Counted) -> Te
         if intake_years.find(year) is some(step) and own.has_intake[step] { is_typed = true }
       }
 
-      if built > 0 and is_typed { pairs.push("Area {at + 1} in {name}") }
+      if built > 0 { with_homes.push("Area {at + 1} in {name}") }
+      if built > 0 and is_typed { with_intakes.push("Area {at + 1} in {name}") }
     }
   }
 
-  first = try pairs.first()
-  others = ["", ", and 1 other", ", and 2 others", ", and 3 others"][pairs.size - 1]
-  "Check the intakes for {first}{others}. They must now cover the homes built through {to}."
+  if with_homes.is_empty() { return none }
+  var text = "Homes for {first_and_others(with_homes)}{if with_homes.size > 1 { "," } else { "" }}"
+  text.add(" are now taken as built through {to}. If they weren't, correct them under History.")
+  if with_intakes.size > 0 {
+    text.add(" Check the intakes for {first_and_others(with_intakes)}.")
+    text.add(" They must now cover the homes built through {to}.")
+  }
+
+  text
 }
 
 fn App.take_notice(edit self) -> Text? { (try @notice.take()).text }
 
-test "however the last counted year moves, the notice has just the intakes to check" (
+test "however the last counted year moves, the notices have just the homes and intakes to check" (
   guesses: [[Guesses; 2]; 2],
   from: Counted,
   to: Counted,

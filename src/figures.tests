@@ -302,6 +302,10 @@ fn expect_same_pages(model: Model, figures: Figures, scenario: Size, page: Str) 
     }
   }
 
+  tables = page.split_text("</table>").map(each => without_tags(each))
+  expect tables.filter(each => each.contains("Homes taken as built"))
+    == model.areas.filter_map(area => model.built_homes(future, area))
+
   totals = model.totals_page(future)
   expect lines_of(pages.main_sheet(figures, Focus { ..focus, page: :pupils, shows_totals: true }))
     == totals

@@ -329,6 +329,18 @@ pub fn Model.projection_lines(self, future: Future, area: Text) -> List<Text> {
   }) + [@line("All pupils", year => @grades().sum(grade => @pupils(future, [area], year, grade)))]
 }
 
+// The export's table of a neighborhood's homes in the counted years, if it has any.
+pub fn Model.built_homes(self, future: Future, area: Text) -> Text? {
+  var years = "", homes = ""
+  for year in @first_year..=@last_year {
+    if future.new_homes(area, year) == 0 { continue }
+    years.add(" {year}")
+    homes.add(" {future.new_homes(area, year)}")
+  }
+
+  if years.is_empty() { none } else { "Homes taken as built in {area}{years} New homes{homes}" }
+}
+
 pub fn Model.classes_page(self, future: Future, school: Building) -> List<Text> {
   var lines = List<Text>()
   for grade in @grades().filter(grade => school.first <= grade <= school.last) {

@@ -1478,3 +1478,18 @@ test "the notices about homes and intakes come and go together" {
   later = press(edit app, " ")
   expect not later.contains("built") and (later == screen) == (year == 2028)
 }
+
+type Letters = Int where 1 <= it <= 60
+
+test "neither long names nor other messages cut the notices about homes and intakes" (
+  letters: Letters,
+  troubles: Troubles,
+) {
+  var plan = sample_with_names("{"N".repeat(letters)} ".repeat(60 / letters))
+  for scenario in 0..2 { plan.enter_assumption(scenario, :new_homes(0, 2027), "10") }
+  var app = app_with(plan, troubles)
+  screen = press(edit app, "d{pasted("2022\r2027")}")
+  expect shows(screen, ", and 1 other, {taken_as_built}")
+  expect shows(screen, ", and 1 other. They must now cover the homes built through 2027.")
+  expect_every_message(app, screen)
+}
