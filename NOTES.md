@@ -16,6 +16,7 @@ None.
 10. Zones never shows a row as wholly at a school when it isn't.
 11. Changing a reassignment's year changes no other row of Zones and no other scenario, and no year before the earlier of its old and new years. Rule 1 holds for it too.
 12. What a planner types goes into the cell where it was typed, and no other.
+13. No notice or warning hides another, or the verdict.
 
 ## Other rules
 - Grades run from K to the district's last, which is 12 at most. Pupils leave after it. A year is named for its autumn, so 2026 is 2026-27.
@@ -27,7 +28,7 @@ None.
 - Groups are carried in thousandths of a pupil, and drop what's below that each time that they move up. Less than half a pupil with no school in a grade rounds to none, and brings no warning.
 - Enter on a projected number, and then any key that accepts it, fixes it as an overtype. An overtype stays when the history or the housing changes.
 - Intakes, homes, overtypes, assignments and wings keep their years when another year is counted. Intakes and overtypes of a counted year are then ignored, its homes only go into the rates, and assignments and wings still hold. Counts outside the counted years are kept, and not used.
-- The notice to check intakes comes whenever the last counted year moves forward: by typing, pasting, undo or redo. It stays until the next key. Pairs are in the order of the scenarios, and then of the neighborhoods. A year with 0 homes doesn't count, nor does an intake beyond the ten projected years.
+- The notices to check homes and intakes come, in that order, whenever the last counted year moves forward: by typing, pasting, undo or redo. They stay until the next key. Pairs are in the order of the scenarios, and then of the neighborhoods. A year with 0 homes doesn't count, nor does an intake beyond the ten projected years.
 - A reassignment moves those grades' pupils from its year on, but for any that it lets stay, and replaces what was planned for them from then. It doesn't change the neighborhood's rates. In the first projected year, grades with no assignment in effect take their school for all earlier years too. An assignment to a school that no longer teaches them is still in effect. A choice that would change no group's school in any year changes nothing.
 - Choosing a phased assignment's own school in the year that it begins keeps who stays, and still replaces what was planned after it.
 - `f` opens on who stays now. The upper part of a split row can have more staying than `f` offers, and then it opens on the longest run.
@@ -42,8 +43,9 @@ None.
 - Two schools, neighborhoods or scenarios can't be given the same name, whatever its case. That isn't checked in a file that was edited by hand.
 - Any key but a letter, a space or a command starts an entry, so -200 and .5 are refused.
 - Page Up and Page Down accept a cell's entry too, and move ten rows. Home and End move within its text. Only Enter accepts a name.
-- The verdict, the warnings, a failed save and a notice each have up to three lines.
+- The verdict, the warnings, a failed save and each notice have up to three lines.
 - In cutting a name, a table compares it with all its other rows' names, even those that are out of sight. On Zones, the grades before a name don't count, and the schools in the cells are compared with each other. An export has names in full.
 - A paste goes in whole or not at all. The last 100 changes can be undone, until the program ends. Undo and redo go to where the change was made.
 - A change is saved within about a quarter of a second. If something else has changed the file, or the disk fails, the screen says so and the file is left alone. What's still unsaved at the end goes to unsaved-plan.json in the exports folder, or failing that is printed, and the exit code is 1.
+- An export's table of past homes follows the neighborhood's projection, and has just the counted years with more than 0.
 - An export never replaces a file. A second one is named NAME-2.html, and so on.

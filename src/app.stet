@@ -6,6 +6,7 @@ import ./district { Neighborhood }
 import ./fields { Field, Item, Kind, ZoneCell }
 import ./figures { Figures }
 import ./names
+import ./outlook { Outlook }
 import ./pages { Focus, Page }
 import ./plan { Plan }
 import ./scenario { Wing }
@@ -22,8 +23,8 @@ pub type App {
   pub readonly focus: Focus = Focus {},
   pub readonly cursor: Cursor = Cursor {},
   pub mode: Mode = :browsing,
-  // The answer to the last key, which stays until the next.
-  pub notice: Cell? = none,
+  // The answers to the last key, which stay until the next.
+  pub notices: List<Cell> = [],
   // Why the plan isn't in its file, for as long as that lasts.
   pub save_problem: Text? = none,
   // This goes up whenever the plan changes.
@@ -46,9 +47,9 @@ pub fn App.new(take figures: Figures) -> App { App { figures: Frozen.of(figures)
 
 pub fn App.sheet(self) -> Sheet { pages.main_sheet(@figures.value, @focus) }
 
-pub fn App.tell(edit self, text: Str) { @notice = Cell { text, tone: :total } }
+pub fn App.tell(edit self, text: Str) { @notices = [Cell { text, tone: :total }] }
 
-pub fn App.warn(edit self, text: Str) { @notice = Cell { text, tone: :short } }
+pub fn App.warn(edit self, text: Str) { @notices = [Cell { text, tone: :short }] }
 
 // Moves the cursor. Whatever its row stands for comes into focus.
 pub fn App.move(edit self, down: Int, right: Int) {

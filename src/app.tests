@@ -29,7 +29,7 @@ fn plan_with(guesses: [[Guesses; 2]; 2], last_counted: Counted) -> Plan {
   plan
 }
 
-fn first_and_others(pairs: [Text]) -> Text {
+fn expected_names(pairs: [Text]) -> Text {
   pairs[0] + ["", ", and 1 other", ", and 2 others", ", and 3 others"][pairs.size - 1]
 }
 
@@ -49,17 +49,20 @@ fn expected_notice(guesses: [[Guesses; 2]; 2], from: Counted, to: Counted) -> Te
   }
 
   if with_homes.is_empty() { return none }
-  var text = "Homes for {first_and_others(with_homes)}{if with_homes.size > 1 { "," } else { "" }}"
+  var text = "Homes for {expected_names(with_homes)}{if with_homes.size > 1 { "," } else { "" }}"
   text.add(" are now taken as built through {to}. If they weren't, correct them under History.")
   if with_intakes.size > 0 {
-    text.add(" Check the intakes for {first_and_others(with_intakes)}.")
+    text.add(" Check the intakes for {expected_names(with_intakes)}.")
     text.add(" They must now cover the homes built through {to}.")
   }
 
   text
 }
 
-fn App.take_notice(edit self) -> Text? { (try @notice.take()).text }
+fn App.take_notice(edit self) -> Text? {
+  notices = replace(edit @notices, [])
+  if notices.is_empty() { none } else { notices.map(each => each.text).join(" ") }
+}
 
 test "however the last counted year moves, the notices have just the homes and intakes to check" (
   guesses: [[Guesses; 2]; 2],

@@ -18,22 +18,48 @@ spec fn ends_with_plan(versions: [Version], plan: Plan) -> Bool {
 // This leaves room in a notice for two names, and the words around them.
 const max_notice_name_columns = 50
 
-// Points out the intakes to check, if the plan's last counted year has moved on from `before`.
-fn intake_notice(plan: Plan, before: Period) -> Cell? {
-  now = plan.district.period
+// Names each neighborhood and scenario that has such an outlook, as in "North in Baseline".
+fn pairs_where(plan: Plan, holds: fn(Outlook) -> Bool) -> List<Text> {
   var pairs = List<Text>()
   for scenario in plan.scenarios {
     for at, expected in scenario.outlooks {
-      if not expected.has_intakes_to_check(before, now) { continue }
+      if not holds(expected) { continue }
       area = names.cut_middle(plan.district.neighborhoods[at].name, max_notice_name_columns)
       pairs.push("{area} in {names.cut_middle(scenario.name, max_notice_name_columns)}")
     }
   }
 
+  pairs
+}
+
+fn first_and_others(pairs: [Text]) -> Text? {
   first = try pairs.first()
-  others = if pairs.size > 1 { ", and {(pairs.size - 1).with_noun("other", "others")}" } else { "" }
-  reason = "They must now cover the homes built through {now.last}."
-  Cell { text: "Check the intakes for {first}{others}. {reason}", tone: :short }
+  if pairs.size == 1 {
+    first
+  } else {
+    "{first}, and {(pairs.size - 1).with_noun("other", "others")}"
+  }
+}
+
+// Points out the homes and intakes to check, if the last counted year has moved on from `before`.
+fn counting_notices(plan: Plan, before: Period) -> List<Cell> {
+  now = plan.district.period
+  var texts = List<Text>()
+
+  built = pairs_where(plan, expected => expected.has_homes_to_check(before, now))
+  if first_and_others(built) is some(pairs) {
+    comma = if built.size > 1 { "," } else { "" }
+    advice = "If they weren't, correct them under History."
+    texts.push("Homes for {pairs}{comma} are now taken as built through {now.last}. {advice}")
+  }
+
+  outdated = pairs_where(plan, expected => expected.has_intakes_to_check(before, now))
+  if first_and_others(outdated) is some(pairs) {
+    reason = "They must now cover the homes built through {now.last}."
+    texts.push("Check the intakes for {pairs}. {reason}")
+  }
+
+  texts.map(text => Cell { text, tone: :short })
 }
 
 // Edits a copy of the plan, and forecasts it. If either fails, nothing has changed.
@@ -51,7 +77,7 @@ fn App.change(edit self, action: fn(edit Plan) fails Refusal) {
   @earlier.push(@version(@focus, @cursor))
   if @earlier.size > max_undo { @earlier.remove(0) }
   @later.clear()
-  @notice = intake_notice(changed.plan, @figures.plan.district.period)
+  @notices = counting_notices(changed.plan, @figures.plan.district.period)
   @figures = Frozen.of(changed)
   @revision += 1
 }
@@ -59,7 +85,7 @@ fn App.change(edit self, action: fn(edit Plan) fails Refusal) {
 // Goes back to where the change was made, so that the planner sees it undone or redone.
 fn App.restore(edit self, version: Version) {
   restored = Figures.of(version.plan.value) catch _ { panic("this plan was forecast before") }
-  @notice = intake_notice(restored.plan, @figures.plan.district.period)
+  @notices = counting_notices(restored.plan, @figures.plan.district.period)
   (@figures, @focus, @cursor) = (Frozen.of(restored), version.focus, version.cursor)
   @revision += 1
   @keep_focus_in_plan()
@@ -317,6 +343,6 @@ pub fn App.paste(edit self, text: Str) {
   }
 
   done = "Pasted {entries.size.with_noun("cell", "cells")}."
-  if @notice is some(caution) { @warn("{done} {caution.text}") } else { @tell(done) }
+  if @notices.is_empty() { @tell(done) } else { @notices[0].text.insert(0, "{done} ") }
   @move(0, 0)
 }

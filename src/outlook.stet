@@ -53,10 +53,14 @@ pub fn Outlook.intake(self, history: Counts, period: Period, step: Step) -> Coun
   history.get(period.last, 0) else 0
 }
 
-// Whether homes have just become past, which an intake that was typed without them now has to
-// cover.
-pub fn Outlook.has_intakes_to_check(self, before: Period, now: Period) -> Bool {
+// Whether homes have just become past, and so are taken as built.
+pub fn Outlook.has_homes_to_check(self, before: Period, now: Period) -> Bool {
   @new_homes.any((year, homes) => homes > 0 and before.last < year <= now.last)
+}
+
+// Whether an intake that was typed without those homes now has to cover them.
+pub fn Outlook.has_intakes_to_check(self, before: Period, now: Period) -> Bool {
+  @has_homes_to_check(before, now)
     and @intakes.any((year, _) => now.last < year <= now.last + horizon)
 }
 

@@ -8,7 +8,7 @@ import ./figures { Figures }
 import ./inputs
 import ./results
 import ./scenario { Scenario }
-import ./sheet { Row, Sheet }
+import ./sheet { Cell, Row, Sheet }
 import ./units { horizon }
 
 const style: Html = embed "report_style.html"
@@ -76,6 +76,21 @@ fn zones_html(district: District, scenario: Scenario) -> Html {
     """
 }
 
+// A neighborhood's homes in the counted years that have any. Its rates take them as built.
+fn built_homes_html(district: District, scenario: Scenario, at: Size) -> Html {
+  var columns = List<Text>(), cells = List<Cell>()
+  for year in district.period.first..=district.period.last {
+    if scenario.outlooks[at].new_homes.get(year) is some(homes) and homes > 0 {
+      columns.push("{year}")
+      cells.push(results.number(homes))
+    }
+  }
+
+  if cells.is_empty() { return "" }
+  title = "Homes taken as built in {district.neighborhoods[at].name}"
+  table_html(Sheet { title, corner: "", columns, rows: [Row { label: "New homes", cells }] })
+}
+
 pub fn page(figures: Figures, index: Size, today: time.Date) -> Html {
   district = figures.plan.district
   period = district.period
@@ -98,10 +113,12 @@ pub fn page(figures: Figures, index: Size, today: time.Date) -> Html {
     district.schools.size,
     at => table_html(results.classes_sheet(district, scenario, forecast, at)),
   )
-  neighborhoods = List.filled_by(
-    district.neighborhoods.size,
-    at => table_html(inputs.pupils_sheet(district, scenario, forecast, at)),
-  )
+
+  var neighborhoods = List<Html>()
+  for at in 0..district.neighborhoods.size {
+    neighborhoods.push(table_html(inputs.pupils_sheet(district, scenario, forecast, at)))
+    neighborhoods.push(built_homes_html(district, scenario, at))
+  }
 
   """
     <!doctype html>

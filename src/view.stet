@@ -23,9 +23,9 @@ pub fn show(edit app: App) {
   sheet = app.sheet()
   ui.canvas((edit frame) => draw_sheets(edit frame, app, sheet))
 
-  // Any key clears the notice, and then goes on to its handler.
+  // Any key clears the notices, and then goes on to its handler.
   ui.intercept_keys(_ => {
-    app.notice = none
+    app.notices.clear()
     false
   })
 
@@ -52,11 +52,13 @@ fn who_is_where(app: App, sheet: Sheet) -> Text? {
 fn notice_line(app: App, sheet: Sheet) {
   whereabouts = who_is_where(app, sheet)
   if whereabouts is some(text) { ui.text(text) }
-  if app.notice is some(notice) {
-    return message([Run { text: notice.text, style: tone_style(notice.tone) }])
+  for notice in app.notices {
+    message([Run { text: notice.text, style: tone_style(notice.tone) }])
   }
 
-  if whereabouts is none { ui.label(hint(app), style: tone_style(:muted)) }
+  if whereabouts is none and app.notices.is_empty() {
+    ui.label(hint(app), style: tone_style(:muted))
+  }
 }
 
 table typing_hint(opening: Opening) -> Str {

@@ -506,7 +506,7 @@ fn expect_every_message(app: App, screen: Str) {
   expect shows(screen, results.verdict(district, forecast).text)
   for warning in results.warnings(district, forecast) { expect shows(screen, warning) }
   if app.save_problem is some(problem) { expect shows(screen, problem) }
-  if app.notice is some(notice) { expect shows(screen, notice.text) }
+  for notice in app.notices { expect shows(screen, notice.text) }
 }
 
 type Troubles { has_blank: Bool, lacks_school: Bool, is_unsaved: Bool }
@@ -549,7 +549,7 @@ type Words = Int where 1 <= it <= 20
 test "long names push no message off the screen" (words: Words, troubles: Troubles) {
   var app = app_with(sample_with_names("Name ".repeat(words)), troubles)
   screen = press(edit app, "p99999\r")
-  expect app.notice is not none
+  expect app.notices.size == 1
   expect_every_message(app, screen)
 }
 
@@ -1050,7 +1050,7 @@ fn visit_both(edit app: App, plain: Model, edit future: Future, visit: ZoneVisit
       _ = press(edit app, if by > 0 { ">" } else { "<" })
       for grade in grades {
         from = future.delay("North", year, grade, by, plain.years())
-        expect (app.notice is none) == (from is not none)
+        expect app.notices.is_empty() == (from is not none)
         expect app.cursor == Cursor { row, column: (from else year) - 2027 }
       }
     }
@@ -1121,7 +1121,7 @@ test "neither long names nor other messages hide who's where" (words: Words, tro
   _ = pick(edit app, "\r", 1, 2029, "Lincoln")
   _ = pick(edit app, "f", 1, 2029, "Grades 1-5")
   screen = press(edit app, "U")
-  expect shows(screen, "K at Lincoln, 1-5 at {"Name ".repeat(words)}") and app.notice is not none
+  expect shows(screen, "K at Lincoln, 1-5 at {"Name ".repeat(words)}") and app.notices.size == 1
   expect_every_message(app, screen)
 }
 
@@ -1223,7 +1223,7 @@ test "a large district's wide numbers don't cut the label of the pupils moved" {
 fn expect_refusal(edit app: App, key: Str, reason: Str) {
   before = copy app
   expect press(edit app, key).contains(reason)
-  app.notice = before.notice
+  app.notices = before.notices
   expect app == before
 }
 
