@@ -45,3 +45,24 @@ pub fn north_and_south() -> Plan {
 
   plan
 }
+
+// A K-12 district that's counted from 2022 to 2026. Each neighborhood has a name, a size in every
+// count of K-8, and one in every count of 9-12. Its 9-12 go to High, which has 10 rooms.
+pub fn high_school_plan(areas: [(Str, Count, Count)]) -> Plan {
+  grades = Span { first: 9, last: 12 }
+  var plan = Plan.new(2026)
+  plan.add_school(School { name: "High", grades, rooms: 10 })
+  for at, (name, younger, older) in areas {
+    var area = Neighborhood { name }
+    for year in 2022..=2026 {
+      for grade in 0..=12 {
+        area.history.set(year, grade, if grade < 9 { younger } else { older })
+      }
+    }
+
+    plan.add_neighborhood(area)
+    plan.reassign(0, at, Assignment { from: 2022, grades, school: 0 })
+  }
+
+  plan
+}

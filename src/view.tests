@@ -4,7 +4,7 @@ import time
 import ./fields { Field }
 import ./figures { Figures }
 import ./files
-import ./helpers { north_and_south, row_text, steady_plan, without_tags }
+import ./helpers { high_school_plan, north_and_south, row_text, steady_plan, without_tags }
 import ./model { Building, Future, Model, Move }
 import ./plan { Plan }
 import ./report
@@ -1492,4 +1492,51 @@ test "neither long names nor other messages cut the notices about homes and inta
   expect shows(screen, ", and 1 other, {taken_as_built}")
   expect shows(screen, ", and 1 other. They must now cover the homes built through 2027.")
   expect_every_message(app, screen)
+}
+
+// The warning that nobody enters a grade, as the export has it. The screen has to say the same.
+fn entering_warning(edit app: App) -> Text? {
+  screen = press(edit app, "")
+  today = time.Date { year: 2027, month: 1, day: 8 }
+  exported = report.page(app.figures.value, app.focus.scenario, today)
+  cautions = exported.text().split_text("Caution: ").map(each => "{each.cut('<').0}")
+  warning = cautions.first_where(each => each.starts_with("Nobody enters")) else {
+    expect not screen.contains("Nobody enters")
+    return none
+  }
+
+  expect shows(screen, warning)
+  warning
+}
+
+fn nobody_enters(name: Str, year: Int) -> Text {
+  "Nobody enters grade 9 in {name} in {year}. Type that grade under Pupils."
+}
+
+test "pupils who join above kindergarten bring a warning, until their grade is typed in every year" {
+  var app = App.new(Figures.of(high_school_plan([("North", 0, 60)])))
+  expect entering_warning(edit app) == nobody_enters("North", 2027)
+  expect rooms_row(app, "All pupils") == "180 120 60 0 0 0 0 0 0 0"
+
+  _ = press(edit app, "saCopy\rp{down.repeat(11)}60\t")
+  expect entering_warning(edit app) == nobody_enters("North", 2028)
+  _ = press(edit app, "60\t".repeat(9))
+  expect entering_warning(edit app) is none and rooms_row(app, "High") == every_year("-2")
+  _ = press(edit app, "{left}0\r")
+  expect cell(app, 11, 9) == "*0" and entering_warning(edit app) is none
+
+  _ = press(edit app, "v")
+  expect entering_warning(edit app) == nobody_enters("North", 2027)
+}
+
+test "it takes 30 pupils to bring that warning, and the sample has none" {
+  var app = App.new(Figures.of(high_school_plan([("North", 0, 7)])))
+  expect entering_warning(edit app) is none
+  _ = press(edit app, "h{down.repeat(12)}{right.repeat(4)}8\t")
+  expect entering_warning(edit app) is none
+  _ = press(edit app, "9\t")
+  expect entering_warning(edit app) == nobody_enters("North", 2027)
+
+  app = sample_app()
+  expect entering_warning(edit app) is none
 }
