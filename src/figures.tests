@@ -288,6 +288,8 @@ fn expect_same_pages(model: Model, figures: Figures, scenario: Size, page: Str) 
   expect exported.contains(verdict) and exported.contains(rooms.join(" "))
   expect exported.contains("no school in")
     == model.years().any(year => model.without_school(future, year) > 0)
+  cautions = page.split_text("Caution: ").map(each => "{each.cut('<').0}")
+  expect cautions.first_where(each => each.starts_with("Nobody")) == model.entering_warning(future)
 
   for school, building in model.schools {
     classes = model.classes_page(future, building)
@@ -447,6 +449,28 @@ test "so does a year with nobody in the grades that are taught" (
   }
 
   twins_after(history, changes).expect_agreement()
+}
+
+// Up to 40 homes a year bring a grade up to 1.2 pupils, so some years round to 0 and some don't.
+test "so do neighborhoods that pupils enter above kindergarten" (
+  history: History,
+  entering: [Level; 2],
+  yearly: [(Few?, Few?); 10],
+  later: [Change; 2],
+) {
+  var changes = List<Change>()
+  for area, grade in entering {
+    for year in 2024..=2026 {
+      for level in 0..grade { changes.push(:count(area, year, level, 0)) }
+    }
+  }
+
+  for step, (homes, typed) in yearly {
+    changes.push(:assume(1, 0, :homes(2027 + step, homes)))
+    changes.push(:assume(1, 0, :overtype(2027 + step, entering[0], typed)))
+  }
+
+  twins_after(history, changes + later).expect_agreement()
 }
 
 test "a projection that runs away is refused, in any scenario" {

@@ -379,3 +379,26 @@ pub fn Model.verdict(self, future: Future) -> Text {
 
   "First short in {year}: {places.join(", ")}."
 }
+
+// The warning about neighborhoods that pupils enter above kindergarten.
+pub fn Model.entering_warning(self, future: Future) -> Text? {
+  counted = List.filled_by(@last_year - @first_year + 1, since => @first_year + since)
+  var found = List<Text>()
+  for area in @areas {
+    grade = @grades().first_where(each => counted.sum(year => @count(area, year, each) else 0) > 0)
+      else continue
+    if grade == 0 or @grades().sum(each => @count(area, @last_year, each) else 0) < 30 { continue }
+    year = @years().first_where(
+      each => @pupils(future, [area], each, grade) == 0
+        and future.overtypes.get((area, each, grade)) is not some(some(_))
+    ) else continue
+    found.push("Nobody enters grade {grade} in {area} in {year}. Type that grade under Pupils.")
+  }
+
+  first = try found.first()
+  match found.size {
+    1 => first
+    2 => "{first} 1 other neighborhood needs this too."
+    else => "{first} {found.size - 1} other neighborhoods need this too."
+  }
+}

@@ -1540,3 +1540,34 @@ test "it takes 30 pupils to bring that warning, and the sample has none" {
   app = sample_app()
   expect entering_warning(edit app) is none
 }
+
+test "however long the names are, no warning hides another, the verdict or a notice" (
+  letters: Letters,
+  words: Words,
+  is_unsaved: Bool,
+) {
+  name = "{"N".repeat(letters)} ".repeat(words).trim()
+  var plan = high_school_plan([(name, 0, 60), ("South", 0, 60), ("West", 20, 20)])
+  plan.rename_scenario(0, name)
+  plan.enter_fact(:count(0, 2026, 3), "")
+  plan.enter_fact(:last_year, "2025")
+  plan.enter_assumption(0, :new_homes(0, 2026), "10")
+  plan.enter_assumption(0, :intake(0, 2030), "0")
+  var app = App.new(Figures.of(plan))
+  if is_unsaved { app.save_problem = "NOT SAVED: {name}" }
+
+  screen = press(edit app, "d{down}2026\r")
+  expect screen.contains("NOT SAVED") == is_unsaved and screen.lines()[23].contains("quit")
+  for text in [
+    "First short in 2027: High by 9 rooms.",
+    "180 pupils have no school in 2027.",
+    "1 blank count for 2026 taken as 0, first in N",
+    "Nobody enters grade 9 in N",
+    "N in 2027. Type that grade under Pupils. 1 other neighborhood needs this too.",
+    "If they weren't, correct them under History.",
+    "They must now cover the homes built through 2026.",
+    "Last counted year 2026",
+  ] {
+    expect shows(screen, text)
+  }
+}
