@@ -99,7 +99,7 @@ pub fn page(figures: Figures, index: Size, today: time.Date) -> Html {
   verdict = results.verdict(district, forecast)
 
   var warnings = List<Html>()
-  for warning in results.warnings(district, forecast) {
+  for warning in results.warnings(district, scenario, forecast) {
     warnings.push("<p class='short'>Caution: {warning}</p>")
   }
 

@@ -1,6 +1,8 @@
 // The sheets that show a scenario's classrooms. Nothing is typed into these.
 import ./district { District }
+import ./entering
 import ./forecast { Forecast, YearForecast, is_short }
+import ./names
 import ./rooms { Balance }
 import ./scenario { Scenario }
 import ./sheet { Cell, Row, Sheet, Tone }
@@ -210,8 +212,42 @@ pub fn verdict(district: District, forecast: Forecast) -> Cell {
   }
 }
 
-// What would make the verdict too hopeful.
-pub fn warnings(district: District, forecast: Forecast) -> List<Text> {
+fn entering_warning(
+  district: District,
+  scenario: Scenario,
+  forecast: Forecast,
+  max_name_columns: Size?,
+) -> Text? {
+  var gaps = List<(Size, entering.Gap)>()
+  for at, neighborhood in district.neighborhoods {
+    gap = entering.first_gap(
+      neighborhood.history,
+      district.period,
+      district.last_grade,
+      scenario.outlooks[at].overtypes,
+      forecast.projections[at],
+    ) else continue
+    gaps.push((at, gap))
+  }
+
+  (first, gap) = try gaps.first()
+  var name: Text = district.neighborhoods[first].name
+  if max_name_columns is some(columns) { name = names.cut_middle(name, columns) }
+  place = "grade {gap.grade} in {name} in {district.period.year_at(gap.step)}"
+  warning = "Nobody enters {place}. Type that grade under Pupils."
+  if gaps.size == 1 { return warning }
+  others = (gaps.size - 1).with_noun("other neighborhood needs", "other neighborhoods need")
+  "{warning} {others} this too."
+}
+
+// What would make the verdict too hopeful. `max_name_columns` keeps a name from pushing the words
+// after it off the screen.
+pub fn warnings(
+  district: District,
+  scenario: Scenario,
+  forecast: Forecast,
+  max_name_columns: Size? = none,
+) -> List<Text> {
   // Pupils with no school need no rooms, so they mustn't go unmentioned.
   claim if forecast.years.find_where(year => year.grades.any(grade => grade.unplaced_parts >= 500))
       is some(step) {
@@ -236,6 +272,10 @@ pub fn warnings(district: District, forecast: Forecast) -> List<Text> {
   if first is some(name) {
     counts = blanks.with_noun("blank count", "blank counts")
     found.push("{counts} for {district.period.last} taken as 0, first in {name}.")
+  }
+
+  if entering_warning(district, scenario, forecast, max_name_columns) is some(warning) {
+    found.push(warning)
   }
 
   found

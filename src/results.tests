@@ -23,7 +23,7 @@ test "the sheets show when and where rooms run out" {
   district = District { ..plan.district, last_grade: 1 }
   forecast = Forecast.of(district, plan.scenarios[0])
   expect verdict(district, forecast).text == "First short in 2027: Ash by 1 room."
-  expect warnings(district, forecast).is_empty()
+  expect warnings(district, plan.scenarios[0], forecast).is_empty()
 
   overview = rooms_sheet(district, forecast)
   expect row_text(overview, "Ash") == "-1 -1 -1 1 1 1 1 1 1 1 2027"
@@ -42,7 +42,7 @@ test "pupils with no school, and blank counts, are pointed out" {
   plan = one_school()
   forecast = Forecast.of(plan.district, plan.scenarios[0])
   expect row_text(rooms_sheet(plan.district, forecast), "No school").starts_with("10 40 70")
-  expect warnings(plan.district, forecast)
+  expect warnings(plan.district, plan.scenarios[0], forecast)
     == ["10 pupils have no school in 2027.", "11 blank counts for 2026 taken as 0, first in North."]
 }
 

@@ -12,8 +12,9 @@ import ./sheet { Cursor, Sheet }
 const rows_per_page = 10
 const max_message_lines = 3
 
-// On a screen of 80 columns, these leave room for the verdict, and for what's typed.
+// On a screen of 80 columns, these leave room for the verdict, a warning's advice and what's typed.
 const max_name_columns = 78
+const max_warning_name_columns = 50
 const max_prompt_columns = 50
 
 // This runs again after every key, so it changes the state only inside a handler.
@@ -239,17 +240,20 @@ fn page_tabs(current: Page) {
 
 fn headline(app: App) {
   plan = app.figures.plan
+  scenario = plan.scenarios[app.focus.scenario]
   forecast = app.figures.forecasts[app.focus.scenario]
   verdict = results.verdict(plan.district, forecast)
-  name = tui.truncate(plan.scenarios[app.focus.scenario].name, max_name_columns)
+  name = tui.truncate(scenario.name, max_name_columns)
   message([
     Run { text: "{name}  ", style: Style { bold: true } },
     Run { text: verdict.text, style: tone_style(verdict.tone) },
   ])
 
-  // This line is kept when it's empty, so that the table doesn't jump.
-  warnings = results.warnings(plan.district, forecast).join(" ")
-  message([Run { text: warnings, style: tone_style(:tight) }])
+  warnings = results.warnings(plan.district, scenario, forecast, max_warning_name_columns)
+  for text in warnings { message([Run { text, style: tone_style(:tight) }]) }
+
+  // A line is kept for a warning, so that the table doesn't jump.
+  if warnings.is_empty() { ui.label("") }
   if app.save_problem is some(problem) {
     message([Run { text: problem, style: tone_style(:short) }])
   }

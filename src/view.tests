@@ -504,7 +504,8 @@ fn expect_every_message(app: App, screen: Str) {
   district = app.figures.plan.district
   forecast = app.figures.forecasts[app.focus.scenario]
   expect shows(screen, results.verdict(district, forecast).text)
-  for warning in results.warnings(district, forecast) { expect shows(screen, warning) }
+  scenario = app.figures.plan.scenarios[app.focus.scenario]
+  for warning in results.warnings(district, scenario, forecast) { expect shows(screen, warning) }
   if app.save_problem is some(problem) { expect shows(screen, problem) }
   for notice in app.notices { expect shows(screen, notice.text) }
 }
