@@ -1572,3 +1572,13 @@ test "however long the names are, no warning hides another, the verdict or a not
     expect shows(screen, text)
   }
 }
+
+test "transfers into grade 9 don't inflate a small neighborhood" {
+  plan = high_school_plan([("Transfers", 0, 60), ("North", 5, 5), ("South", 20, 20)])
+  var app = App.new(Figures.of(plan))
+  _ = press(edit app, "p]")
+  expect row_text(app.sheet(), "Grade 9") == "{every_year("5")} ~100.0%"
+  expect row_text(app.sheet(), "All pupils") == every_year("65")
+  expect rooms_row(app, "All pupils") == "505 445 385{" 325".repeat(7)}"
+  expect entering_warning(edit app) == nobody_enters("Transfers", 2027)
+}
