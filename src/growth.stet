@@ -139,6 +139,17 @@ pub fn learn(pasts: [Past], terms: Terms) -> List<Rates> {
   rates
 }
 
+// Nobody is given growth that no neighborhood's own groups had.
+pub proof fn no_growth_is_made_up(pasts: [Past], terms: Terms, at: Size, grade: Grade) {
+  require at < pasts.size and grade > 0
+  require every past in pasts {
+    moved_from(past, terms, grade) == 0
+      or moved_into(past, terms, grade) <= moved_from(past, terms, grade)
+  }
+
+  claim learn(pasts, terms)[at][grade].after <= learn(pasts, terms)[at][grade].before
+}
+
 // As in 103.8%.
 pub fn Rate.percent(self) -> Text {
   tenths =
