@@ -23,7 +23,7 @@ None.
 - A new plan has five counted years, ending with the latest whose October has come. It has classes of 25, and 30 pupils in each grade from 1,000 new homes.
 - A blank count isn't a zero, and teaches no rate. In the last counted year it's projected as 0, with a warning on the screen and in the export.
 - A neighborhood has no pupils in a year if each taught grade is 0 or blank. Homes in the first counted year change nothing, since no step leads into it.
-- A neighborhood uses its own rate for a grade once that rests on 30 pupils, and the district's until then. If the whole district has nothing to learn a rate from, the rate is 100%.
+- If the whole district has nothing to learn a rate from, the rate is 100%.
 - A blank intake repeats the year before it, starting from the last counted kindergarten. An overtyped kindergarten is one group, and doesn't repeat.
 - Groups are carried in thousandths of a pupil, and drop what's below that each time that they move up. Less than half a pupil with no school in a grade rounds to none, and brings no warning.
 - Enter on a projected number, and then any key that accepts it, fixes it as an overtype. An overtype stays when the history or the housing changes.

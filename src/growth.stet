@@ -62,6 +62,11 @@ spec fn moved_into(past: Past, terms: Terms, grade: Grade) -> Int {
   range_list(terms.period.first, terms.period.last).sum(year => became(past, terms, year, grade))
 }
 
+// A neighborhood whose own rate rests on no pupils adds nothing to the district's.
+spec fn added_to_district(past: Past, terms: Terms, grade: Grade) -> Int {
+  if moved_from(past, terms, grade) == 0 { 0 } else { moved_into(past, terms, grade) }
+}
+
 // The rate is the neighborhood's own once that rests on 30 pupils, and until then the district's.
 // With nothing to learn from, it's 100%.
 pub spec fn is_learned(rate: Rate, own: Past, pasts: [Past], terms: Terms, grade: Grade) -> Bool {
@@ -73,7 +78,7 @@ pub spec fn is_learned(rate: Rate, own: Past, pasts: [Past], terms: Terms, grade
   } else if district > 0 {
     rate.source is :district
       and rate.before == district
-      and rate.after == pasts.sum(past => moved_into(past, terms, grade))
+      and rate.after == pasts.sum(past => added_to_district(past, terms, grade))
   } else {
     rate.source is :assumed and rate.before == rate.after
   }
@@ -130,9 +135,13 @@ pub fn learn(pasts: [Past], terms: Terms) -> List<Rates> {
     }
 
     found = pasts.map(past => evidence(past, terms, grade))
-    district = Evidence { before: found.sum(own => own.before), after: found.sum(own => own.after) }
+    district = Evidence {
+      before: found.sum(own => own.before),
+      after: found.sum(own => if own.before > 0 { own.after } else { 0 }),
+    }
+
     prove district.before == pasts.sum(past => moved_from(past, terms, grade))
-    prove district.after == pasts.sum(past => moved_into(past, terms, grade))
+    prove district.after == pasts.sum(past => added_to_district(past, terms, grade))
     for index, own in found { rates[index][grade] = choose(own, district) }
   }
 
@@ -147,7 +156,7 @@ pub proof fn no_growth_is_made_up(pasts: [Past], terms: Terms, at: Size, grade: 
       or moved_into(past, terms, grade) <= moved_from(past, terms, grade)
   }
 
-  claim learn(pasts, terms)[at][grade].after <= learn(pasts, terms)[at][grade].before
+  claim if learn(pasts, terms) returns rates { rates[at][grade].after <= rates[at][grade].before }
 }
 
 // As in 103.8%.

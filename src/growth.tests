@@ -51,7 +51,14 @@ test "homes come unrounded out of the count moved into, and not out of the one m
 
 test "a step teaches the district only if the neighborhood had a pupil in a grade that's taught" {
   (grade, percent) = each((5, "200.0%"), (6, "100.0%"))
-  estate = history([(2025, 0, 0), (2025, grade, 1), (2026, 1, 40)])
-  settled = history([(2025, 0, 40), (2026, 1, 40)])
+  estate = history([(2023, 0, 1), (2024, 1, 1), (2025, 0, 0), (2025, grade, 1), (2026, 1, 40)])
+  settled = history([(2025, 0, 39), (2026, 1, 39)])
   expect learn([estate, settled], terms)[0][1].percent() == percent
+}
+
+test "a neighborhood whose rate rests on nobody adds nothing to the district's" {
+  transfers = history([(2025, 0, 0), (2025, 5, 1), (2026, 1, 40)])
+  settled = history([(2025, 0, 40), (2026, 1, 40)])
+  expect learn([transfers, settled], terms)[0][1]
+    == Rate { before: 40_000, after: 40_000, source: :district }
 }

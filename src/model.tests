@@ -139,7 +139,10 @@ pub fn Model.thousandths(self, future: Future, area: Text, year: Int, grade: Int
   }
 
   var rate = @moved(future, [area], grade)
-  if rate.0 < 30_000 { rate = @moved(future, @areas, grade) }
+  if rate.0 < 30_000 {
+    rate = @moved(future, @areas.filter(each => @moved(future, [each], grade).0 > 0), grade)
+  }
+
   if rate.0 == 0 { rate = (1, 1) }
   @thousandths(future, area, year - 1, grade - 1) * rate.1 / rate.0
     + future.new_homes(area, year) * future.yields[grade]
