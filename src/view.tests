@@ -26,8 +26,8 @@ const shift_tab = "\x1b[Z"
 fn sample_app() -> App { App.new(Figures.of(sample.plan())) }
 
 // Types the keys, and returns the text on the screen.
-fn press(edit app: App, keys: Str) -> Text {
-  var session = ui.Session.new((80, 24))
+fn press(edit app: App, keys: Str, size: (Int, Int) = (80, 24)) -> Text {
+  var session = ui.Session.new(size)
   session.send_keys(keys)
   session.render((edit provider) => with ui.View = edit provider { show(edit app) }).text()
 }
@@ -1581,4 +1581,33 @@ test "transfers into grade 9 don't inflate a small neighborhood" {
   expect row_text(app.sheet(), "All pupils") == every_year("65")
   expect rooms_row(app, "All pupils") == "505 445 385{" 325".repeat(7)}"
   expect entering_warning(edit app) == nobody_enters("Transfers", 2027)
+}
+
+// Oak is joined by two schools with these names.
+fn app_with_schools(first: Str, second: Str) -> App {
+  var plan = north_and_south()
+  plan.enter_fact(:school_name(1), first)
+  plan.enter_fact(:school_name(2), second)
+  App.new(Figures.of(plan))
+}
+
+test "Zones widens a year until its schools differ, and keeps all ten in view" {
+  var app = app_with_schools("Eastside Elementary", "Eastgate Elementary")
+  for row, school in ["Eastside", "Eastgate"] {
+    _ = pick(edit app, "\r", row, 2027, school)
+    _ = pick(edit app, "\r", row, 2028, "Oak")
+  }
+
+  screen = press(edit app, "", each((200, 50), (80, 24)))
+  expect line_of(screen, "K-5  North").starts_with("Easts… Oak ")
+  expect line_of(screen, "K-5  South").starts_with("Eastg… Oak ")
+  for year in 2027..=2036 { expect screen.lines()[4].contains("{year}") }
+}
+
+test "the lists of schools tell apart two campuses with a long name" {
+  name = "Dr. Martin Luther King Jr. Elementary School"
+  var app = app_with_schools("{name}, North Campus", "{name}, South Campus")
+  screen = press(edit app, each("z\r", "wa"), each((80, 24), (200, 50)))
+  expect screen.contains("{name}, North Campus (K-5)")
+  expect screen.contains("{name}, South Campus (K-5)")
 }
