@@ -109,3 +109,36 @@ test "a name that looks like no other is cut at its end, even if it's there twic
   expect drawn(sheet, Cursor {}, (18, 6)).text().lines()[2..]
     == ["Oakwood El…    0.0", "Oakwood El…    1.0", "Oakwood El     2.0", "Oakwood Mi…    3.0"]
 }
+
+type School = Int where 0 <= it < 3
+
+test "merged cells only look alike if there's no room left for their names, and lose no column" (
+  ends: (List<u8>, List<u8>),
+  zones: [[(School, Bool); 4]; 2],
+  spare: u8,
+) {
+  [start, end] = [ends.0, ends.1].map(
+    picks => picks.first_items(12).map(pick => letters[pick % letters.size]).join("")
+  ) else panic("there are two ends")
+  zone = ZoneCell { neighborhood: 0, grades: Span { first: 0, last: 5 }, year: 2027 }
+  var sheet = numbered(2, 4)
+  for at, edit row in sheet.rows {
+    row.cells =
+      zones[at].map(((school, is_phased)) => Cell { text: "{start}{school}{end}", zone, is_phased })
+  }
+
+  columns = 36 + Int(spare) / 2
+  lines = drawn(sheet, Cursor {}, (columns, 4)).text().lines()
+  expect lines[0] == "Title" and lines[1].words().count() == 5
+  unused = columns - tui.display_width(lines[1])
+
+  var meanings = Map<Text, Text>()
+  for at, row in sheet.rows {
+    shown = lines[2 + at].replace("─", "").replace("»", "").words().map(word => "{word}")
+    for run, cells in row.cells.chunks_by(cell => cell.shown()) {
+      name = cells[0].text
+      expect meanings.get_or_insert(shown[2 + run], name) == name
+        or unused < tui.display_width(name) - 4
+    }
+  }
+}

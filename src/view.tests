@@ -1611,3 +1611,24 @@ test "the lists of schools tell apart two campuses with a long name" {
   expect screen.contains("{name}, North Campus (K-5)")
   expect screen.contains("{name}, South Campus (K-5)")
 }
+
+test "a list tells schools apart, if the terminal has room for where they differ" (
+  before: Letters,
+  after: Letters,
+  spare: u8,
+  scrolls: Bool,
+) {
+  (start, end) = ("N".repeat(2 * before), "n".repeat(after))
+  var app = app_with_schools("{start}¹{end}", "{start}²{end}")
+  if scrolls {
+    for at in 0..9 { _ = press(edit app, "baAnnex {at}\rz") }
+  }
+
+  columns = 80 + Int(spare) / 4
+  screen = press(edit app, "{each("z\r", "wa")}\x1b[H", (columns, 24))
+  listed =
+    screen.lines().filter_map(line => line.split_text("│").get(1).map(part => "{part}")).join("")
+  if start.size + 8 <= columns or end.size <= 30 {
+    expect listed.contains("¹") and listed.contains("²")
+  }
+}
