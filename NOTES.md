@@ -45,6 +45,7 @@ None.
 - Page Up and Page Down accept a cell's entry too, and move ten rows. Home and End move within its text. Only Enter accepts a name.
 - The verdict, each warning, a failed save and each notice have up to three lines of their own. The warnings are about pupils with no school, blank counts and entering grades, in that order. On the screen, the last of those and the notices about homes and intakes cut a name to 50 columns.
 - In cutting a name, a table compares it with all its other rows' names, even those that are out of sight. On Zones, the grades before a name don't count, and the schools in the cells are compared with each other. An export has names in full.
+- On Zones, the spare width is what the neighborhoods' full names and the ten years leave. A cell is widened just until its school differs from the others, with the earliest to end first, and not at all if that won't fit. A list of schools widens to show in full those that begin alike, as far as the terminal allows.
 - A paste goes in whole or not at all. The last 100 changes can be undone, until the program ends. Undo and redo go to where the change was made.
 - A change is saved within about a quarter of a second. If something else has changed the file, or the disk fails, the screen says so and the file is left alone. What's still unsaved at the end goes to unsaved-plan.json in the exports folder, or failing that is printed, and the exit code is 1.
 - An export's table of past homes follows the neighborhood's projection, and has just the counted years with more than 0.

@@ -2,7 +2,7 @@
 // to keep the cursor in view.
 import extra/tui { Frame, Style }
 import ./names
-import ./sheet { Cursor, Row, Sheet, Tone }
+import ./sheet { Cell, Cursor, Row, Sheet, Tone }
 
 // The title and the columns' headings.
 pub const heading_rows = 2
@@ -47,6 +47,26 @@ fn label_width(sheet: Sheet, spare: Int) -> Int {
   max(min(widest + 1, spare), max(footer + 1, min_label_width))
 }
 
+// The columns that merged cells of this width have for their name, after a space and any mark.
+fn name_width(cell: Cell, width: Int) -> Int { width - 1 - tui.display_width(cell.mark()) }
+
+// Widens merged cells until their names differ, where the columns then still fit in `room`. Cells
+// grow in their last column, from left to right, so that those that overlap share what's added.
+fn widen_for_names(edit widths: List<Int>, sheet: Sheet, merged_names: Set<Text>, room: Int) {
+  if widths.sum() >= room { return }
+  needed = names.widths_to_differ(merged_names, room)
+  for column in 0..widths.size {
+    for row in sheet.rows {
+      cell = row.cells[column]
+      if not cell.merges() { continue }
+      wanted = needed.get(cell.text) else continue
+      (first, end) = row.merged_with(column)
+      extra = wanted - name_width(cell, widths[first..end].sum())
+      if column == end - 1 and 0 < extra <= room - widths.sum() { widths[column] += extra }
+    }
+  }
+}
+
 // Returns the columns that fit between `left` and `right`, which include the cursor's.
 fn visible_columns(widths: [Int], cursor: Size, left: Int, right: Int) -> List<Slot> {
   var first = 0
@@ -86,7 +106,7 @@ fn put_merged(
   shared = slots.filter(each => first <= each.column < end)
   width = shared.sum(each => each.width)
   cell = row.cells[slot.column]
-  name = names.fit(cell.text, merged_names, width - 1 - tui.display_width(cell.mark()))
+  name = names.fit(cell.text, merged_names, name_width(cell, width))
   var part = Frame.new((slot.width, 1))
   part.put(shared[0].left - slot.left, 0, " {cell.mark()}{name} {"─".repeat(width)}", style)
   frame.put_frame(slot.left, line, part)
@@ -121,8 +141,10 @@ fn scroll_note(sheet: Sheet, top: Int, bottom: Int, slots: [Slot]) -> Text {
 }
 
 pub fn draw(edit frame: Frame, sheet: Sheet, cursor: Cursor, shows_cursor: Bool = true) {
-  widths = List.filled_by(sheet.columns.size, column => column_width(sheet, column))
+  (row_names, merged_names) = (sheet.row_names(), sheet.merged_names())
+  var widths = List.filled_by(sheet.columns.size, column => column_width(sheet, column))
   labels = label_width(sheet, frame.columns - widths.sum())
+  widen_for_names(edit widths, sheet, merged_names, frame.columns - labels)
   slots = visible_columns(widths, cursor.column, labels, frame.columns)
   height = max(frame.rows - heading_rows, 0)
   top = first_visible_row(sheet.rows.size, cursor.row, height)
@@ -138,7 +160,6 @@ pub fn draw(edit frame: Frame, sheet: Sheet, cursor: Cursor, shows_cursor: Bool 
     put_right(edit frame, slot, 1, sheet.columns[slot.column], heading)
   }
 
-  (row_names, merged_names) = (sheet.row_names(), sheet.merged_names())
   for index in top..bottom {
     row = sheet.rows[index]
     line = heading_rows + index - top

@@ -1,6 +1,5 @@
 import extra/term_ui as ui
 import ./fields { ZoneCell }
-import ./sheet { Cell }
 import ./units { Span }
 
 // Each cell holds its row and its column, as in 3.1.

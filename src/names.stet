@@ -21,3 +21,29 @@ pub fn fit(name: Str, in_table: Set<Text>, width: Size) -> Text {
   )
   if looks_alike { cut_middle(name, width) } else { cut }
 }
+
+fn alike_when(names: [Text], cut: fn(Str) -> Text) -> List<Text> {
+  var alike = List<Text>()
+  for _, group in names.group_by(name => cut(name)) {
+    if group.size > 1 { alike.extend(group) }
+  }
+
+  alike
+}
+
+// The names that look like another when they're cut at the end.
+pub fn alike_at_start(names: [Text], width: Size) -> List<Text> {
+  alike_when(names, name => tui.truncate(name, width))
+}
+
+// The width from which `fit` tells each name from the others. It's over `max_width` if that isn't
+// enough, and a name that never looks like another is left out.
+pub fn widths_to_differ(in_table: Set<Text>, max_width: Size) -> Map<Text, Int> {
+  var needed = Map<Text, Int>(), alike = in_table.keys()
+  for width in 1..=max_width {
+    alike = alike_at_start(alike, width)
+    for name in alike_when(alike, each => cut_middle(each, width)) { needed[name] = width + 1 }
+  }
+
+  needed
+}

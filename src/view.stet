@@ -5,6 +5,7 @@ import ./app { App, Choice, Opening }
 import ./fields { Item }
 import ./grid { tone_style }
 import ./inputs
+import ./names
 import ./pages { Page }
 import ./results
 import ./sheet { Cursor, Sheet }
@@ -35,7 +36,7 @@ pub fn show(edit app: App) {
   ui.column(height: :fixed(1), () => match copy app.mode {
     :browsing => browsing_keys(edit app)
     :typing(prompt) => prompt_line(edit app, prompt.opening)
-    :choosing(choice) => choice_dialog(edit app, choice)
+    :choosing(choice) => ui.with_size((columns, _) => choice_dialog(edit app, choice, columns))
     :removing(item) => removal_dialog(edit app, item)
     :reading_help => help_dialog(edit app)
   })
@@ -113,12 +114,28 @@ fn prompt_line(edit app: App, opening: Opening) {
   if ui.is_pressed(:escape) { app.mode = :browsing }
 }
 
-fn choice_dialog(edit app: App, choice: Choice) {
-  ui.dialog("choice", choice.title, () => {
+// A list's usual width, and what its dialog adds for a border, margins and a scroll bar.
+const option_columns = 45
+const choice_frame_columns = 5
+
+// Options that would look alike are shown in full, as far as the screen allows.
+fn options_width(labels: [Text], screen_columns: Size) -> Size {
+  var width = option_columns
+  for label in names.alike_at_start(labels, option_columns) {
+    width = max(width, tui.display_width(label))
+  }
+
+  min(width, max(screen_columns - choice_frame_columns, 1))
+}
+
+fn choice_dialog(edit app: App, choice: Choice, screen_columns: Size) {
+  labels = Set.of(choice.options.map(option => option.label))
+  width = options_width(labels.keys(), screen_columns)
+  ui.dialog("choice", choice.title, width: :fixed(width + choice_frame_columns), () => {
     if choice.question is some(question) { ui.label(question) }
     height = ui.Length.fixed(min(choice.options.size, rows_per_page))
     selected = ui.list("options", choice.options.size, choice.selected, height: height, row => {
-      ui.label(choice.options[row].label)
+      ui.label(names.fit(choice.options[row].label, labels, width))
     })
 
     app.mode = :choosing(Choice { ..choice, selected })
