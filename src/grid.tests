@@ -141,3 +141,14 @@ test "merged cells only look alike if there's no room left for their names, and 
     }
   }
 }
+
+test "a wide letter that lies across two merged cells is drawn, wherever the cursor is" {
+  var sheet = numbered(1, 4)
+  zone = ZoneCell { neighborhood: 0, grades: Span { first: 0, last: 5 }, year: 2027 }
+  sheet.rows[0].cells =
+    ["北京东小学", "北京东小学", "北京西小学", "北京西小学"].map(text => Cell { text, zone })
+  (column, highlighted) = each((0, "北京"), (1, "小学"))
+  frame = drawn(sheet, Cursor { column }, (40, 3))
+  expect frame.text().lines()[2] == "Row 0        北京东小学  北京西小学"
+  expect ui.highlighted_text(frame).trim() == highlighted
+}
