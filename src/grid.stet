@@ -92,23 +92,26 @@ fn put_right(edit frame: Frame, slot: Slot, line: Int, text: Str, style: Style) 
   frame.put(slot.left, line, "{padding}{text}", style)
 }
 
-// Merged cells show their text once, followed by a line. Each draws its own part of that.
+// Merged cells show their text once across their slots, followed by a line. It's drawn whole and
+// the cursor goes over it, since a wide letter may lie across two slots.
 fn put_merged(
   edit frame: Frame,
-  slots: [Slot],
-  slot: Slot,
+  shared: [Slot],
   line: Int,
-  row: Row,
+  cell: Cell,
   merged_names: Set<Text>,
-  style: Style,
+  selected: Size?,
 ) {
-  (first, end) = row.merged_with(slot.column)
-  shared = slots.filter(each => first <= each.column < end)
   width = shared.sum(each => each.width)
-  cell = row.cells[slot.column]
   name = names.fit(cell.text, merged_names, name_width(cell, width))
+  text = " {cell.mark()}{name} {"─".repeat(width)}"
+  var whole = Frame.new((width, 1))
+  whole.put(0, 0, text, tone_style(cell.tone))
+  frame.put_frame(shared[0].left, line, whole)
+
+  slot = shared.first_where(each => selected == some(each.column)) else return
   var part = Frame.new((slot.width, 1))
-  part.put(shared[0].left - slot.left, 0, " {cell.mark()}{name} {"─".repeat(width)}", style)
+  part.put(shared[0].left - slot.left, 0, text, Style { ..tone_style(cell.tone), reverse: true })
   frame.put_frame(slot.left, line, part)
 }
 
@@ -120,12 +123,13 @@ fn put_cells(
   merged_names: Set<Text>,
   selected: Size?,
 ) {
-  for slot in slots {
+  for shared in slots.chunks_by(slot => row.merged_with(slot.column)) {
+    slot = shared[0]
     cell = row.cells[slot.column]
-    style = Style { ..tone_style(cell.tone), reverse: selected == some(slot.column) }
     if cell.merges() {
-      put_merged(edit frame, slots, slot, line, row, merged_names, style)
+      put_merged(edit frame, shared, line, cell, merged_names, selected)
     } else {
+      style = Style { ..tone_style(cell.tone), reverse: selected == some(slot.column) }
       put_right(edit frame, slot, line, cell.shown(), style)
     }
   }
