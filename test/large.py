@@ -80,6 +80,8 @@ try:
     press(terminal, "<", "In 2028: K at S3, 1-12 at S2")
     press(terminal, ">", "In 2029: K at S3, 1-12 at S2")
     press(terminal, "e", "Exported to")
+    press(terminal, "h" + "0\t" * len(YEARS), "Nobody enters grade 1 in N2 in 2027.")
+    press(terminal, "p\x1b[B300\td\x1b[B2027\x1b[A", "Homes for N2 in Plan 0 are now taken as built")
     os.write(terminal, b"q")
 
     # It can't end while the terminal's buffer is full.
