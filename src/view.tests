@@ -1542,6 +1542,15 @@ test "it takes 30 pupils to bring that warning, and the sample has none" {
   expect entering_warning(edit app) is none
 }
 
+test "one pupil a year from new homes takes that warning away" {
+  var app = App.new(Figures.of(high_school_plan([("North", 0, 60)])))
+  _ = press(edit app, "p{down}16{left}")
+  expect entering_warning(edit app) == nobody_enters("North", 2027)
+  _ = press(edit app, "17\r")
+  expect row_text(app.sheet(), "Grade 9").starts_with(every_year("1"))
+  expect entering_warning(edit app) is none
+}
+
 test "however long the names are, no warning hides another, the verdict or a notice" (
   letters: Letters,
   words: Words,
