@@ -219,6 +219,20 @@ pub proof fn an_overtype_is_used(
     newcomers = (expected.new_homes.get(year + 1) else 0) * scenario.yields[grade + 1]
     made.projections[at][step + 1][grade + 1] == count * 1000 * rate.after / rate.before + newcomers
   }
+
+  // The next year follows from this one and its arrivals. Saying so saves a long search.
+  if Forecast.of(district, scenario) returns made
+      and step + 1 < horizon
+      and grade < district.last_grade
+      and drivers_of(district, at, made.rates, scenario.outlooks, scenario.yields)
+        is some(drivers) {
+    overtypes = expected.overtypes_after(district.period)
+    prove cohorts.exact(drivers, overtypes, step, grade) == count * 1000
+    prove drivers.arrivals[step + 1][grade + 1]
+      == (expected.new_homes.get(year + 1) else 0) * scenario.yields[grade + 1]
+    prove made.projections[at][step + 1][grade + 1]
+      == cohorts.exact(drivers, overtypes, step + 1, grade + 1)
+  }
 }
 
 // However a school shares out its rooms, with one grade to a room, it can't seat everyone in fewer
