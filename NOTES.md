@@ -1,8 +1,5 @@
 # Notes
 
-## Open questions about the spec
-- **Should pupils from new homes silence the warning about an entering grade?** They do, since it goes by the grade showing 0. With 17 homes in the first projected year, a high school of 240 shows 1 in grade 9 every year, and nearly empties with no warning.
-
 ## Rules that must always hold
 1. Reassigning a neighborhood never changes the district's total number of pupils, whoever stays to finish. Before rounding, every pupil is counted exactly once, at a school or as having none.
 2. Rooms are counted separately for each grade, rounding up. No class is over its limit, and no room is asked for that isn't needed.
