@@ -5,6 +5,7 @@ import server/scenarios {
   HostProcess, becomes_true, main_host, read_file, run_command, start_command, write_file,
 }
 import ./helpers { north_and_south }
+import ./keyboard { delete, down, left, right }
 
 fn screen(program: HostProcess) -> Text {
   var pane = tui.Pane.new(80, 24, 0)
@@ -138,7 +139,7 @@ test "e exports the current scenario as it stands, and keeps earlier exports" wi
   scenarios.run(main, autostart: false, () => {
     program = start("plan.json --sample --exports board")
     press(program, "ve", "Exported to board/Oakwood-wing.html")
-    press(program, "w\x1b[B>e", "Exported to board/Oakwood-wing-2.html")
+    press(program, "w{down}>e", "Exported to board/Oakwood-wing-2.html")
     expect read_file("board/Oakwood-wing.html") is some(first)
       and first.contains("First short in 2036")
     expect read_file("board/Oakwood-wing-2.html") is some(second)
@@ -167,7 +168,6 @@ fn mill_pond_schools(program: HostProcess) -> Text? {
 
 test "Del brings back the old school, in the first projected year as in a later one"
     with scenarios {
-  (down, right, left, delete) = ("\x1b[B", "\x1b[C", "\x1b[D", "\x1b[3~")
   scenarios.run(main, autostart: false, () => {
     first = start("plan.json --sample")
     press(first, "z{down}\r{down}\r", "Mill Pond  Lincoln")
@@ -194,7 +194,6 @@ fn pupils_moved(program: HostProcess) -> Text? {
 }
 
 test "a delayed move is exported at once, and saved as an undo leaves it" with scenarios {
-  (down, right) = ("\x1b[B", "\x1b[C")
   scenarios.run(main, autostart: false, () => {
     write_file("plan.json", files.encode(north_and_south()))
     program = start()

@@ -5,6 +5,9 @@ import ./fields { Field }
 import ./figures { Figures }
 import ./files
 import ./helpers { high_school_plan, north_and_south, row_text, steady_plan, without_tags }
+import ./keyboard {
+  ctrl_u, delete, down, end, escape, home, left, page_down, page_up, pasted, right, shift_tab, up,
+}
 import ./model { Building, Future, Model, Move }
 import ./plan { Plan }
 import ./report
@@ -12,16 +15,6 @@ import ./sample
 import ./scenario { Wing }
 import ./units { Count, Grade, Span, Year }
 import ./zoning { Assignment, Delay, School }
-
-const up = "\x1b[A"
-const down = "\x1b[B"
-const right = "\x1b[C"
-const left = "\x1b[D"
-const page_up = "\x1b[5~"
-const page_down = "\x1b[6~"
-const delete = "\x1b[3~"
-const escape = "\x1b"
-const shift_tab = "\x1b[Z"
 
 fn sample_app() -> App { App.new(Figures.of(sample.plan())) }
 
@@ -184,7 +177,7 @@ test "a reassignment begins in the cursor's year, for the cursor's row alone" {
 
 test "choosing the school that a neighborhood has still replaces a later move" {
   var app = sample_app()
-  _ = press(edit app, "z\x1b[F\r{down}\r")
+  _ = press(edit app, "z{end}\r{down}\r")
   expect row_text(app.sheet(), "K-5  Eastfield").ends_with("Oakwood Lincoln")
   _ = press(edit app, "z{right}\r\r")
   expect row_text(app.sheet(), "K-5  Eastfield") == "Oakwood ".repeat(10).trim()
@@ -266,8 +259,6 @@ test "the last scenario stays" {
   expect press(edit app, "sxyx").contains("A plan keeps at least one scenario.")
 }
 
-fn pasted(text: Str) -> Text { "\x1b[200~{text}\x1b[201~" }
-
 test "a block from a spreadsheet is pasted at the cursor, and undone as one" {
   var app = sample_app()
   expect press(edit app, "h{down}{right}{pasted("1\t2\r3\t\r")}").contains("Pasted 4 cells.")
@@ -298,7 +289,7 @@ fn render(edit session: ui.Session, edit app: App) {
 }
 
 // Single keys seldom get through a prompt, so these mix in whole actions.
-const moves: [Str] = [
+const moves: List<Text> = [
   "r",
   "c",
   "p",
@@ -321,8 +312,8 @@ const moves: [Str] = [
   up,
   down,
   right,
-  "\x1b[6~",
-  "\x1b[F",
+  page_down,
+  end,
   delete,
   escape,
   "xy",
@@ -334,10 +325,10 @@ const moves: [Str] = [
   "99999\r",
   "K-8\r",
   "2025\r",
-  "\r\x1b[B\r",
+  "\r{down}\r",
   "f",
-  "z\r\x1b[B\rf\x1b[F\r",
-  "\x1b[200~1\t2\r3\t4\x1b[201~",
+  "z\r{down}\rf{end}\r",
+  pasted("1\t2\r3\t4"),
 ]
 
 test "no keys break the screen, and undo takes them all back" (
@@ -447,11 +438,11 @@ fn expect_rules_kept(before: App, after: App) {
 }
 
 // Each of these makes one change at most.
-const edits: [Str] = [
+const edits: List<Text> = [
   "7\r",
   "2030\r",
   "\r\r",
-  "\r\x1b[B\r",
+  "\r{down}\r",
   delete,
   "<",
   ">",
@@ -1038,7 +1029,7 @@ fn visit_both(edit app: App, plain: Model, edit future: Future, visit: ZoneVisit
       if is_refused { return }
 
       staying = grades.last_items(top_grades % grades.size)
-      _ = press(edit app, "\x1b[H{down.repeat(staying.size)}\r")
+      _ = press(edit app, "{home}{down.repeat(staying.size)}\r")
       for grade in grades { future.let_stay("North", year, grade, staying) }
     }
     :cancel => {
@@ -1420,7 +1411,8 @@ test "on any page, typing and then moving does just what pasting and then moving
     if not stays_open { _ = press(edit expected, arrow) }
 
     // Ctrl-U clears the text that Enter opens.
-    _ = press(edit app, "{if entry.opens_with_enter { "\r\x15" } else { "" }}{text}{exit}")
+    opening = if entry.opens_with_enter { "\r{ctrl_u}" } else { "" }
+    _ = press(edit app, "{opening}{text}{exit}")
     expect (app.mode is :typing(_)) == stays_open
     expect app.figures.plan == expected.figures.plan and app.revision == expected.revision
     expect app.focus == expected.focus and app.cursor == expected.cursor
@@ -1627,17 +1619,17 @@ test "a list tells schools apart, if the terminal has room for where they differ
   spare: u8,
   scrolls: Bool,
 ) {
-  (start, end) = ("N".repeat(2 * before), "n".repeat(after))
-  var app = app_with_schools("{start}¹{end}", "{start}²{end}")
+  (prefix, suffix) = ("N".repeat(2 * before), "n".repeat(after))
+  var app = app_with_schools("{prefix}¹{suffix}", "{prefix}²{suffix}")
   if scrolls {
     for at in 0..9 { _ = press(edit app, "baAnnex {at}\rz") }
   }
 
   columns = 80 + Int(spare) / 4
-  screen = press(edit app, "{each("z\r", "wa")}\x1b[H", (columns, 24))
+  screen = press(edit app, "{each("z\r", "wa")}{home}", (columns, 24))
   listed =
     screen.lines().filter_map(line => line.split_text("│").get(1).map(part => "{part}")).join("")
-  if start.size + 8 <= columns or end.size <= 30 {
+  if prefix.size + 8 <= columns or suffix.size <= 30 {
     expect listed.contains("¹") and listed.contains("²")
   }
 }

@@ -13,6 +13,7 @@ import time
 
 NEIGHBORHOODS, SCHOOLS, SCENARIOS, YEARS = 1000, 200, 10, range(2007, 2027)
 GRADES = {"first": 0, "last": 12}
+UP, DOWN, RIGHT, END = "\x1b[A", "\x1b[B", "\x1b[C", "\x1b[F"
 
 
 def make_plan():
@@ -73,15 +74,15 @@ try:
     press(terminal, "", "No school runs short through 2036.")
     press(terminal, "z", "of 1000")
     press(terminal, "\r", "N0 K-12, from 2027")
-    press(terminal, "\x1b[B\r", "First short in 2027: S1 by 13 rooms.")
-    press(terminal, "\x1b[B" * 2 + "\x1b[C" * 2 + "\r\x1b[B\r", "Pupils moved")
+    press(terminal, f"{DOWN}\r", "First short in 2027: S1 by 13 rooms.")
+    press(terminal, f"{DOWN * 2}{RIGHT * 2}\r{DOWN}\r", "Pupils moved")
     press(terminal, "f", "by their grades in 2029?")
-    press(terminal, "\x1b[F\r", "K at S3, 1-12 at S2")
+    press(terminal, f"{END}\r", "K at S3, 1-12 at S2")
     press(terminal, "<", "In 2028: K at S3, 1-12 at S2")
     press(terminal, ">", "In 2029: K at S3, 1-12 at S2")
     press(terminal, "e", "Exported to")
     press(terminal, "h" + "0\t" * len(YEARS), "Nobody enters grade 1 in N2 in 2027.")
-    press(terminal, "p\x1b[B300\td\x1b[B2027\x1b[A", "Homes for N2 in Plan 0 are now taken as built")
+    press(terminal, f"p{DOWN}300\td{DOWN}2027{UP}", "Homes for N2 in Plan 0 are now taken as built")
     os.write(terminal, b"q")
 
     # It can't end while the terminal's buffer is full.

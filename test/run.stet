@@ -7,6 +7,8 @@ import settings
 import tasks
 import extra/tui
 
+const end_key = "\x1b[F"
+
 // Plays the program's output on `screen`, which is a terminal emulator, until that shows `text`.
 fn wait_for(terminal: net.Conn, edit screen: tui.Pane, text: Str) {
   while not screen.frame(0).text().contains(text) {
@@ -29,7 +31,7 @@ fn main() {
   terminal = Exec.stream(child, :input) else panic("it has no terminal")
   var screen = tui.Pane.new(80, 24, 0)
   wait_for(terminal, edit screen, "Spare classrooms")
-  terminal.add("haNorth\r\x1b[F40\r".bytes)
+  terminal.add("haNorth\r{end_key}40\r".bytes)
   wait_for(terminal, edit screen, "80 pupils have no school in 20")
   terminal.add("q".bytes)
 
