@@ -1,11 +1,9 @@
 // Makes every kind of change to both a plan and a plain model, and compares their forecasts, and
 // the pages and exports that are made from those.
-import time
 import ./district { Neighborhood }
-import ./helpers { without_tags }
+import ./helpers { entering_caution, export_of, texts_after, without_tags }
 import ./model { Building, Extension, Future, Model, Move }
 import ./pages { Focus }
-import ./report
 import ./results
 import ./scenario { Assumption, Wing }
 import ./sheet { Sheet }
@@ -288,8 +286,7 @@ fn expect_same_pages(model: Model, figures: Figures, scenario: Size, page: Str) 
   expect exported.contains(verdict) and exported.contains(rooms.join(" "))
   expect exported.contains("no school in")
     == model.years().any(year => model.without_school(future, year) > 0)
-  cautions = page.split_text("Caution: ").map(each => "{each.cut('<').0}")
-  expect cautions.first_where(each => each.starts_with("Nobody")) == model.entering_warning(future)
+  expect entering_caution(page) == model.entering_warning(future)
 
   for school, building in model.schools {
     classes = model.classes_page(future, building)
@@ -344,7 +341,7 @@ fn expect_same_zones(model: Model, figures: Figures, scenario: Size, page: Str) 
     }
   }
 
-  expect page.split_text("<li>").list()[1..].map(item => "{item.cut('<').0}") == whereabouts
+  expect texts_after(page, "<li>") == whereabouts
 }
 
 fn Twins.expect_agreement(self) {
@@ -362,9 +359,9 @@ fn Twins.expect_agreement(self) {
   expect figures.plan.scenario_names().join(",") == @model.futures.map(each => each.name).join(",")
   for index, future in @model.futures {
     expect_same_forecast(@model, future, figures.forecasts[index])
-    page = report.page(figures, index, time.Date { year: 2027, month: 1, day: 8 })
-    expect_same_pages(@model, figures, index, page.text())
-    expect_same_zones(@model, figures, index, page.text())
+    page = export_of(figures, index)
+    expect_same_pages(@model, figures, index, page)
+    expect_same_zones(@model, figures, index, page)
   }
 }
 

@@ -4,7 +4,7 @@ import extra/tui
 import server/scenarios {
   HostProcess, becomes_true, main_host, read_file, run_command, start_command, write_file,
 }
-import ./helpers { north_and_south }
+import ./helpers { line_of, north_and_south }
 import ./keyboard { delete, down, left, right }
 
 fn screen(program: HostProcess) -> Text {
@@ -160,12 +160,6 @@ test "a second export's number is shown, however long its name is" with scenario
   })
 }
 
-// What Zones shows after the label of Mill Pond's K-5, without the lines.
-fn mill_pond_schools(program: HostProcess) -> Text? {
-  line = try screen(program).lines().first_where(each => each.starts_with("K-5  Mill Pond"))
-  line.trim_prefix("K-5  Mill Pond").replace("─", "").words().list().join(" ")
-}
-
 test "Del brings back the old school, in the first projected year as in a later one"
     with scenarios {
   scenarios.run(main, autostart: false, () => {
@@ -183,14 +177,10 @@ test "Del brings back the old school, in the first projected year as in a later 
     ] {
       program.type_text(keys)
       _ = tasks.sleep(1s)
-      expect mill_pond_schools(program) == schools and not screen(program).contains("no school")
+      shown = screen(program).replace("─", "")
+      expect line_of(shown, "K-5  Mill Pond") == schools and not shown.contains("no school")
     }
   })
-}
-
-fn pupils_moved(program: HostProcess) -> Text? {
-  line = try screen(program).lines().first_where(each => each.starts_with("Pupils moved"))
-  line.trim_prefix("Pupils moved").words().list().join(" ")
 }
 
 test "a delayed move is exported at once, and saved as an undo leaves it" with scenarios {
@@ -198,13 +188,13 @@ test "a delayed move is exported at once, and saved as an undo leaves it" with s
     write_file("plan.json", files.encode(north_and_south()))
     program = start()
     press(program, "z{right}{right}\r{down}\r{right.repeat(5)}>>e", "Exported to")
-    expect pupils_moved(program) == "0 0 0 0 100 0 0 0 0 0"
+    expect line_of(screen(program), "Pupils moved") == "0 0 0 0 100 0 0 0 0 0"
     cells = [0, 0, 0, 0, 100, 0, 0, 0, 0, 0].map(pupils => "<td class='total'>{pupils}</td>")
     expect read_file("exports/Baseline.html") is some(page)
       and page.contains("Pupils moved</th>{cells.join("")}")
 
     program.type_text("u")
     expect quit(program) == 0
-    expect pupils_moved(start()) == "0 0 0 100 0 0 0 0 0 0"
+    expect line_of(screen(start()), "Pupils moved") == "0 0 0 100 0 0 0 0 0 0"
   })
 }

@@ -1,9 +1,8 @@
+import ./helpers { export_of }
 import ./plan { Plan }
 import ./sample
 
-fn page_text(plan: Plan, scenario: Size) -> Text {
-  page(Figures.of(plan), scenario, time.Date { year: 2027, month: 1, day: 7 }).into_text()
-}
+fn page_text(plan: Plan, scenario: Size) -> Text { export_of(Figures.of(plan), scenario) }
 
 test "each scenario's page has its own verdict, rooms and wings" {
   baseline = page_text(sample.plan(), 0)

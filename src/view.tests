@@ -1,16 +1,17 @@
 // A Session runs the view with no terminal.
 import json
-import time
 import ./fields { Field }
 import ./figures { Figures }
 import ./files
-import ./helpers { high_school_plan, north_and_south, row_text, steady_plan, without_tags }
+import ./helpers {
+  entering_caution, export_of, high_school_plan, line_of, north_and_south, row_text, steady_plan,
+  without_tags,
+}
 import ./keyboard {
   ctrl_u, delete, down, end, escape, home, left, page_down, page_up, pasted, right, shift_tab, up,
 }
 import ./model { Building, Future, Model, Move }
 import ./plan { Plan }
-import ./report
 import ./sample
 import ./scenario { Wing }
 import ./units { Count, Grade, Span, Year }
@@ -18,12 +19,19 @@ import ./zoning { Assignment, Delay, School }
 
 fn sample_app() -> App { App.new(Figures.of(sample.plan())) }
 
+fn render(edit session: ui.Session, edit app: App) -> Text {
+  session.render((edit provider) => with ui.View = edit provider { show(edit app) }).text()
+}
+
 // Types the keys, and returns the text on the screen.
 fn press(edit app: App, keys: Str, size: (Int, Int) = (80, 24)) -> Text {
   var session = ui.Session.new(size)
   session.send_keys(keys)
-  session.render((edit provider) => with ui.View = edit provider { show(edit app) }).text()
+  render(edit session, edit app)
 }
+
+// The export of the scenario that's on the screen.
+fn exported(app: App) -> Text { export_of(app.figures.value, app.focus.scenario) }
 
 test "the arrows move through the table, and stop at its edges" {
   var app = sample_app()
@@ -140,13 +148,6 @@ test "counting another year moves the projection on, and leaves plans in their y
   _ = press(edit app, "p]")
   expect app.sheet().columns[0] == "2028"
     and row_text(app.sheet(), "New homes").starts_with("120 180 · 200")
-}
-
-// The numbers in the last line that starts with this label.
-fn line_of(screen: Str, label: Str) -> Text {
-  line =
-    screen.lines().last_where(each => each.starts_with(label)) else panic("no {label} in {screen}")
-  line.trim_prefix(label).words().list().join(" ")
 }
 
 test "reassigning a neighborhood changes the shortages at once, and not the total" {
@@ -284,10 +285,6 @@ test "? shows the keys, and Esc puts them away" {
     and not press(edit app, escape).contains("switch scenario")
 }
 
-fn render(edit session: ui.Session, edit app: App) {
-  _ = session.render((edit provider) => with ui.View = edit provider { show(edit app) })
-}
-
 // Single keys seldom get through a prompt, so these mix in whole actions.
 const moves: List<Text> = [
   "r",
@@ -340,7 +337,7 @@ test "no keys break the screen, and undo takes them all back" (
   var app = App.new(Figures.of(start)), session = ui.Session.new((size.0 % 100, size.1 % 30))
   for choice in choices.first_items(16) {
     session.send_keys(moves[choice % moves.size])
-    render(edit session, edit app)
+    _ = render(edit session, edit app)
   }
 
   for _ in 0..app.revision { app.undo() }
@@ -645,13 +642,13 @@ test "schools are rounded one by one, and the district's total doesn't follow th
   expect row_text(app.sheet(), "Elm") == "12 12 0 0 0 0 0 0 0 0 -"
   expect row_text(app.sheet(), "All pupils") == every_year("660")
 
-  exported = report.page(app.figures.value, 0, time.Date { year: 2027, month: 1, day: 8 })
-  expect exported.text().contains("<td class='total'>660</td>".repeat(10))
+  html = exported(app)
+  expect html.contains("<td class='total'>660</td>".repeat(10))
   for (keys, before, after) in [("r{up}c", 110, 71), ("]", 0, 38), ("pt", 110, 110)] {
     _ = press(edit app, keys)
     pupils = List.filled(2, before) + List.filled(8, after)
     expect row_text(app.sheet(), "Grade 3") == pupils.map(each => "{each}").join(" ")
-    expect exported.text().contains(pupils.map(each => "<td class='plain'>{each}</td>").join(""))
+    expect html.contains(pupils.map(each => "<td class='plain'>{each}</td>").join(""))
   }
 }
 
@@ -1081,14 +1078,14 @@ test "any keys on Zones match the model, before and after a school splits the ro
 fn whereabouts(edit app: App, row: Size, year: Int) -> Text? {
   go_to_zone(edit app, row, year)
   screen = press(edit app, "")
-  exported = report.page(app.figures.value, 0, time.Date { year: 2027, month: 1, day: 8 })
+  html = exported(app)
   if not screen.contains("In {year}: ") {
-    expect not exported.text().contains("North in {year}")
+    expect not html.contains("North in {year}")
     return none
   }
 
   text = line_of(screen, "In {year}: ")
-  expect exported.text().contains("<li>North in {year}: {text}</li>")
+  expect html.contains("<li>North in {year}: {text}</li>")
   text
 }
 
@@ -1434,11 +1431,6 @@ test "Enter opens a cell at its end, even straight after leaving the middle of t
   expect cell(app, 0, 0) == "20" and cell(app, 1, 0) == "205"
 }
 
-fn exported_text(app: App) -> Text {
-  today = time.Date { year: 2027, month: 1, day: 8 }
-  without_tags(report.page(app.figures.value, app.focus.scenario, today).text())
-}
-
 const taken_as_built =
   "are now taken as built through 2027. If they weren't, correct them under History."
 
@@ -1452,11 +1444,11 @@ test "counting a year with homes says that they're taken as built, and the board
 
   _ = press(edit app, "h{right.repeat(5)}{"26\r".repeat(6)}")
   expect rooms_row(app, "Oak") == every_year("2")
-  expect exported_text(app).contains("Homes taken as built in North 2027 New homes 300")
+  expect without_tags(exported(app)).contains("Homes taken as built in North 2027 New homes 300")
 
   _ = press(edit app, "{down}{delete}")
   expect rooms_row(app, "Oak") == every_year("-3")
-  expect not exported_text(app).contains("taken as built")
+  expect not without_tags(exported(app)).contains("taken as built")
 }
 
 test "the notices about homes and intakes come and go together" {
@@ -1490,10 +1482,7 @@ test "neither long names nor other messages cut the notices about homes and inta
 // The warning that nobody enters a grade, as the export has it. The screen has to say the same.
 fn entering_warning(edit app: App) -> Text? {
   screen = press(edit app, "")
-  today = time.Date { year: 2027, month: 1, day: 8 }
-  exported = report.page(app.figures.value, app.focus.scenario, today)
-  cautions = exported.text().split_text("Caution: ").map(each => "{each.cut('<').0}")
-  warning = cautions.first_where(each => each.starts_with("Nobody enters")) else {
+  warning = entering_caution(exported(app)) else {
     expect not screen.contains("Nobody enters")
     return none
   }
