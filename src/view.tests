@@ -4,8 +4,7 @@ import ./fields { Field }
 import ./figures { Figures }
 import ./files
 import ./helpers {
-  entering_caution, export_of, high_school_plan, line_of, north_and_south, row_text, steady_plan,
-  without_tags,
+  entering_caution, high_school_plan, line_of, north_and_south, row_text, steady_plan, without_tags,
 }
 import ./keyboard {
   ctrl_u, delete, down, end, escape, home, left, page_down, page_up, pasted, right, shift_tab, up,
@@ -14,24 +13,15 @@ import ./model { Building, Future, Model, Move }
 import ./plan { Plan }
 import ./sample
 import ./scenario { Wing }
-import ./units { Count, Grade, Span, Year }
+import ./units { Grade, Span, Year }
 import ./zoning { Assignment, Delay, School }
-
-fn sample_app() -> App { App.new(Figures.of(sample.plan())) }
-
-fn render(edit session: ui.Session, edit app: App) -> Text {
-  session.render((edit provider) => with ui.View = edit provider { show(edit app) }).text()
+import ./screen/driver {
+  cell, edits, every_year, exported, go_to_zone, moved_in, pick, press, render, rooms_row, shows,
+  whereabouts,
 }
-
-// Types the keys, and returns the text on the screen.
-fn press(edit app: App, keys: Str, size: (Int, Int) = (80, 24)) -> Text {
-  var session = ui.Session.new(size)
-  session.send_keys(keys)
-  render(edit session, edit app)
+import ./screen/starts {
+  app_of, moved_north, north_history, phased_north, sample_app, twenty_small_neighborhoods,
 }
-
-// The export of the scenario that's on the screen.
-fn exported(app: App) -> Text { export_of(app.figures.value, app.focus.scenario) }
 
 test "the arrows move through the table, and stop at its edges" {
   var app = sample_app()
@@ -75,9 +65,6 @@ test "every page of the sample fits a screen of 80 by 24" {
   // Zones scrolls, to leave room for the shortages.
   expect screen.contains("rows 1-") == (page is :zones)
 }
-
-// A cell of the current sheet, as it's shown.
-fn cell(app: App, row: Size, column: Size) -> Text { app.sheet().rows[row].cells[column].shown() }
 
 test "an overtype changes only that group's later years, and Del takes it back" {
   var app = sample_app()
@@ -210,7 +197,7 @@ test "delaying a wing changes the shortages at once, in its own scenario" {
 }
 
 test "a district is entered from nothing" {
-  var app = App.new(Figures.of(Plan.new(2026)))
+  var app = app_of(Plan.new(2026))
   expect press(edit app, "").contains("Press ? to see how to begin.")
   expect press(edit app, "wa").contains("A wing needs a school")
   _ = press(edit app, "d2025\r{down}{down}1\r")
@@ -334,7 +321,7 @@ test "no keys break the screen, and undo takes them all back" (
   is_empty: Bool,
 ) {
   start = if is_empty { Plan.new(2026) } else { sample.plan() }
-  var app = App.new(Figures.of(start)), session = ui.Session.new((size.0 % 100, size.1 % 30))
+  var app = app_of(start), session = ui.Session.new((size.0 % 100, size.1 % 30))
   for choice in choices.first_items(16) {
     session.send_keys(moves[choice % moves.size])
     _ = render(edit session, edit app)
@@ -403,7 +390,7 @@ test "n renames the neighborhood or school that's shown, and nothing else" {
 }
 
 test "the last 100 changes can be undone, and an entry that changes nothing isn't one" {
-  var app = App.new(Figures.of(Plan.new(2026)))
+  var app = app_of(Plan.new(2026))
   app.open(:grades)
   for limit in 101..=202 {
     app.paste("{limit}")
@@ -433,22 +420,6 @@ fn expect_rules_kept(before: App, after: App) {
     }
   }
 }
-
-// Each of these makes one change at most.
-const edits: List<Text> = [
-  "7\r",
-  "2030\r",
-  "\r\r",
-  "\r{down}\r",
-  delete,
-  "<",
-  ">",
-  "xy",
-  "aNEW\r",
-  "n2\r",
-  "u",
-  "U",
-]
 
 type Visit { page: Page, switches_scenario: Bool, down: u8, right: u8, edit_keys: u8 }
 
@@ -483,11 +454,6 @@ test "a warning stays on the screen while the plan can't be saved" {
   expect screen.contains("78 blank counts for 2027 taken as 0")
 }
 
-// Whether all of the text is on the screen, wherever its lines break.
-fn shows(screen: Str, text: Str) -> Bool {
-  screen.words().list().join("").contains(text.words().list().join(""))
-}
-
 fn expect_every_message(app: App, screen: Str) {
   district = app.figures.plan.district
   forecast = app.figures.forecasts[app.focus.scenario]
@@ -504,7 +470,7 @@ fn app_with(take plan: Plan, troubles: Troubles) -> App {
   if troubles.has_blank { plan.enter_fact(:count(0, 2026, 3), "") }
   if troubles.lacks_school { plan.remove_school(4) }
 
-  var app = App.new(Figures.of(plan))
+  var app = app_of(plan)
   if troubles.is_unsaved { app.save_problem = "NOT SAVED: the disk is full" }
   app
 }
@@ -544,7 +510,7 @@ test "long names push no message off the screen" (words: Words, troubles: Troubl
 
 test "long names don't hide what's being typed or chosen" (words: Words) {
   (keys, text) = each(("saPlan C", "Plan C"), ("b{right}4321", "4321"), ("z\r", "K-5, from 2027"))
-  var app = App.new(Figures.of(sample_with_names("Name ".repeat(words))))
+  var app = app_of(sample_with_names("Name ".repeat(words)))
   expect press(edit app, keys).contains(text)
 }
 
@@ -613,15 +579,6 @@ test "undo and redo go to the change, wherever they're pressed" {
   }
 }
 
-fn every_year(text: Str) -> Text { "{text} ".repeat(10).trim() }
-
-// Twenty neighborhoods just fill Oak, and then each gains 0.48 of a pupil in every grade.
-fn twenty_small_neighborhoods() -> App {
-  var plan = steady_plan(List.filled(20, Count(5)))
-  for at in 0..20 { plan.enter_assumption(0, :new_homes(at, 2027), "16") }
-  App.new(Figures.of(plan))
-}
-
 test "a few homes in each of many neighborhoods add up to a shortage" {
   var app = twenty_small_neighborhoods()
   expect press(edit app, "r").contains("First short in 2027: Oak by 6 rooms.")
@@ -679,7 +636,7 @@ fn rates_shown(app: App) -> Text {
 
 // Each grade has 24 pupils, and 300 homes bring it 9 more in 2027.
 fn before_an_estate() -> App {
-  var app = App.new(Figures.of(steady_plan([24])))
+  var app = app_of(steady_plan([24]))
   _ = press(edit app, "p{down}300\r")
   app
 }
@@ -697,7 +654,7 @@ test "homes in a counted year aren't learned as growth, in the scenario that has
 }
 
 test "an estate's first pupils aren't learned as growth" {
-  var app = App.new(Figures.of(steady_plan([40])))
+  var app = app_of(steady_plan([40]))
   _ = press(edit app, "h{pasted("\t\t0\r".repeat(6))}")
   expect row_text(app.sheet(), "Grade 5") == "· · 0 40 40"
   _ = press(edit app, "p")
@@ -705,7 +662,7 @@ test "an estate's first pupils aren't learned as growth" {
 }
 
 test "homes take a count down to 0 at most, for the district's rate too" {
-  var app = App.new(Figures.of(steady_plan([10, 5])))
+  var app = app_of(steady_plan([10, 5]))
   _ = press(edit app, "h{down.repeat(7)}{right.repeat(4)}1,000\rp")
   expect rates_shown(app) == "75.0%"
   _ = press(edit app, "]")
@@ -715,7 +672,7 @@ test "homes take a count down to 0 at most, for the district's rate too" {
 }
 
 test "any three choices or Dels on a row of Zones match the model, in counted years too" {
-  var app = App.new(Figures.of(steady_plan([20]))), future = Future { name: "Baseline" }
+  var app = app_of(steady_plan([20])), future = Future { name: "Baseline" }
   _ = press(edit app, "baElm\r")
   plain = Model {
     schools: ["Oak", "Elm"].map(name => Building { name, first: 0, last: 5, rooms: 0 }),
@@ -754,7 +711,7 @@ test "names that begin alike are told apart at 80 columns, with all ten years" {
   }
 
   plan.enter_fact(:school_name(0), "Martin Luther King Jr. Elementary")
-  var app = App.new(Figures.of(plan))
+  var app = app_of(plan)
 
   zones = press(edit app, "baMartin Luther King Jr. Annex\rz").lines()
   for at in 0..3 {
@@ -781,7 +738,7 @@ test "every table of names tells apart those that begin alike, whatever grades c
     plan.add_wing(0, Wing { school: at, rooms: 1, opens: 2030 })
   }
 
-  var app = App.new(Figures.of(plan))
+  var app = app_of(plan)
   lines = press(edit app, each("r", "z", "w", "b", "s")).lines()
   first = (lines.find_where(line => line.starts_with(app.sheet().title)) else panic("no title")) + 2
   for at in 0..2 {
@@ -807,47 +764,11 @@ test "long names don't push the notice about intakes off the screen" {
   var plan = sample_with_names(each(long_name, "Name ".repeat(20), "N".repeat(99)))
   plan.enter_assumption(0, :new_homes(0, 2027), "10")
   plan.enter_assumption(1, :new_homes(0, 2027), "10")
-  var app = App.new(Figures.of(plan))
+  var app = app_of(plan)
   screen = press(edit app, "d{down}{pasted("2027")}")
   expect shows(screen, ", and 1 other.")
   expect_every_message(app, screen)
   expect press(edit app, pasted("2027")).lines().any(line => line.trim() == "Pasted 1 cell.")
-}
-
-// Opens a dialog on this row and year of Zones, and picks the option that starts with `label`.
-fn pick(edit app: App, key: Str, row: Size, year: Int, label: Str) -> Text {
-  go_to_zone(edit app, row, year)
-  _ = press(edit app, key)
-  :choosing(choice) = copy app.mode else panic("nothing is being chosen")
-  at = choice.options.find_where(each => each.label.starts_with(label)) else panic("no {label}")
-  press(edit app, "{up.repeat(choice.selected)}{down.repeat(at)}\r")
-}
-
-fn go_to_zone(edit app: App, row: Size, year: Int) {
-  app.open(:zones)
-  app.move(row - app.cursor.row, year - app.figures.plan.district.period.year_at(0))
-}
-
-// A row of the Rooms table without its last column, or none if there's no such row.
-fn rooms_row(app: App, label: Str) -> Text? {
-  rooms = results.rooms_sheet(app.figures.plan.district, app.figures.forecasts[app.focus.scenario])
-  (try rooms.rows.first_where(row => row.label == label)).cells[..10]
-    .map(each => each.text)
-    .join(" ")
-}
-
-// North is sent to Elm from 2029, with nobody staying.
-fn moved_north() -> App {
-  var app = App.new(Figures.of(north_and_south()))
-  _ = pick(edit app, "\r", 0, 2029, "Elm")
-  app
-}
-
-// The same, with grades 1-5 staying.
-fn phased_north() -> App {
-  var app = moved_north()
-  _ = pick(edit app, "f", 0, 2029, "Grades 1-5")
-  app
 }
 
 const phased_oak = "-3 -3 -2 -1 0 1 2 3 3 3"
@@ -908,7 +829,7 @@ test "who stays is undone, redone, saved and copied" {
   expect press(edit app, "uU") == fewer
 
   _ = press(edit app, "u")
-  app = App.new(Figures.of(json.decode_saved<Plan>(files.encode(app.figures.plan))))
+  app = app_of(json.decode_saved<Plan>(files.encode(app.figures.plan)))
   _ = press(edit app, "saCopy\r")
   expect rooms_row(app, "Oak") == phased_oak and rooms_row(app, "Elm") == phased_elm
   _ = pick(edit app, "f", 0, 2029, "Nobody")
@@ -1074,21 +995,6 @@ test "any keys on Zones match the model, before and after a school splits the ro
   }
 }
 
-// What the screen says of one of North's rows in a year. The export has to say the same.
-fn whereabouts(edit app: App, row: Size, year: Int) -> Text? {
-  go_to_zone(edit app, row, year)
-  screen = press(edit app, "")
-  html = exported(app)
-  if not screen.contains("In {year}: ") {
-    expect not html.contains("North in {year}")
-    return none
-  }
-
-  text = line_of(screen, "In {year}: ")
-  expect html.contains("<li>North in {year}: {text}</li>")
-  text
-}
-
 test "the screen and the export say who's where, in just the years that a row is divided" {
   var app = phased_north()
   expect whereabouts(edit app, 0, 2028) is none and whereabouts(edit app, 0, 2034) is none
@@ -1112,11 +1018,6 @@ test "neither long names nor other messages hide who's where" (words: Words, tro
   screen = press(edit app, "U")
   expect shows(screen, "K at Lincoln, 1-5 at {"Name ".repeat(words)}") and app.notices.size == 1
   expect_every_message(app, screen)
-}
-
-// The row of pupils moved, where that's these in one year and none in the others.
-fn moved_in(year: Int, pupils: Int) -> Text {
-  List.filled_by(10, step => "{if 2027 + step == year { pupils } else { 0 }}").join(" ")
 }
 
 test "Rooms ends with the pupils that sending Mill Pond to Lincoln moves, if it moves any" {
@@ -1160,7 +1061,7 @@ test "a middle school's move in the first projected year leaves out those coming
     plan.add_school(School { name, grades: Span { first: 6, last: 8 }, rooms: 3 })
   }
 
-  var app = App.new(Figures.of(plan))
+  var app = app_of(plan)
   _ = pick(edit app, "\r", 1, 2027, "Pine")
   _ = pick(edit app, "\r", 1, 2027, "Fir")
   expect rooms_row(app, "Pupils moved") == moved_in(2027, 40)
@@ -1203,7 +1104,7 @@ test "the help explains f, » and the pupils moved, and all of it fits the scree
 }
 
 test "a large district's wide numbers don't cut the label of the pupils moved" {
-  var app = App.new(Figures.of(steady_plan([30_000])))
+  var app = app_of(steady_plan([30_000]))
   screen = press(edit app, "baElm\rz\r{down}\r{each("z", "r")}")
   expect line_of(screen, "Pupils moved").starts_with("150000 0 ")
 }
@@ -1344,13 +1245,6 @@ test "Zones and the help mention < and >" {
   expect press(edit app, "?").contains("bring forward or delay a wing or a reassignment")
 }
 
-// The cursor is on North's kindergarten in 2022.
-fn north_history() -> App {
-  var app = App.new(Figures.of(north_and_south()))
-  app.open(:history)
-  app
-}
-
 test "the arrows and Tab accept an entry and move, and each entry is one change" {
   var app = north_history()
   _ = press(edit app, "25{down}30\t21{up}22{right}23\r")
@@ -1438,7 +1332,7 @@ test "counting a year with homes says that they're taken as built, and the board
   var plan = steady_plan([26])
   plan.enter_fact(:neighborhood_name(0), "North")
   plan.enter_fact(:school_rooms(0), "9")
-  var app = App.new(Figures.of(plan))
+  var app = app_of(plan)
   screen = press(edit app, "p{down}300\rd{down}2027{each("\r", down)}")
   expect shows(screen, "Homes for North in Baseline {taken_as_built}")
 
@@ -1496,7 +1390,7 @@ fn nobody_enters(name: Str, year: Int) -> Text {
 }
 
 test "pupils who join above kindergarten bring a warning, until their grade is typed in every year" {
-  var app = App.new(Figures.of(high_school_plan([("North", 0, 60)])))
+  var app = app_of(high_school_plan([("North", 0, 60)]))
   expect entering_warning(edit app) == nobody_enters("North", 2027)
   expect rooms_row(app, "All pupils") == "180 120 60 0 0 0 0 0 0 0"
 
@@ -1512,7 +1406,7 @@ test "pupils who join above kindergarten bring a warning, until their grade is t
 }
 
 test "it takes 30 pupils to bring that warning, and the sample has none" {
-  var app = App.new(Figures.of(high_school_plan([("North", 0, 7)])))
+  var app = app_of(high_school_plan([("North", 0, 7)]))
   expect entering_warning(edit app) is none
   _ = press(edit app, "h{down.repeat(12)}{right.repeat(4)}8\t")
   expect entering_warning(edit app) is none
@@ -1524,7 +1418,7 @@ test "it takes 30 pupils to bring that warning, and the sample has none" {
 }
 
 test "one pupil a year from new homes takes that warning away" {
-  var app = App.new(Figures.of(high_school_plan([("North", 0, 60)])))
+  var app = app_of(high_school_plan([("North", 0, 60)]))
   _ = press(edit app, "p{down}16{left}")
   expect entering_warning(edit app) == nobody_enters("North", 2027)
   _ = press(edit app, "17\r")
@@ -1544,7 +1438,7 @@ test "however long the names are, no warning hides another, the verdict or a not
   plan.enter_fact(:last_year, "2025")
   plan.enter_assumption(0, :new_homes(0, 2026), "10")
   plan.enter_assumption(0, :intake(0, 2030), "0")
-  var app = App.new(Figures.of(plan))
+  var app = app_of(plan)
   if is_unsaved { app.save_problem = "NOT SAVED: {name}" }
 
   screen = press(edit app, "d{down}2026\r")
@@ -1565,7 +1459,7 @@ test "however long the names are, no warning hides another, the verdict or a not
 
 test "transfers into grade 9 don't inflate a small neighborhood" {
   plan = high_school_plan([("Transfers", 0, 60), ("North", 5, 5), ("South", 20, 20)])
-  var app = App.new(Figures.of(plan))
+  var app = app_of(plan)
   _ = press(edit app, "p]")
   expect row_text(app.sheet(), "Grade 9") == "{every_year("5")} ~100.0%"
   expect row_text(app.sheet(), "All pupils") == every_year("65")
@@ -1578,7 +1472,7 @@ fn app_with_schools(first: Str, second: Str) -> App {
   var plan = north_and_south()
   plan.enter_fact(:school_name(1), first)
   plan.enter_fact(:school_name(2), second)
-  App.new(Figures.of(plan))
+  app_of(plan)
 }
 
 test "Zones widens a year until its schools differ, and keeps all ten in view" {
