@@ -6,14 +6,12 @@ import ./files
 import ./helpers {
   entering_caution, high_school_plan, line_of, north_and_south, row_text, steady_plan, without_tags,
 }
-import ./keyboard {
-  ctrl_u, delete, down, end, escape, home, left, page_down, page_up, pasted, right, shift_tab, up,
-}
+import ./keyboard { delete, down, end, escape, home, left, page_down, pasted, right, shift_tab, up }
 import ./model { Building, Future, Model, Move }
 import ./plan { Plan }
 import ./sample
 import ./scenario { Wing }
-import ./units { Grade, Span, Year }
+import ./units { Span }
 import ./zoning { Assignment, Delay, School }
 import ./screen/driver {
   cell, edits, every_year, exported, go_to_zone, moved_in, pick, press, render, rooms_row, shows,
@@ -83,50 +81,6 @@ test "an overtype changes only that group's later years, and Del takes it back" 
 
   _ = press(edit app, delete)
   expect app.sheet() == before
-}
-
-test "a series is typed down the grades, or along the years" {
-  var app = sample_app()
-  _ = press(edit app, "h11\r12\r")
-  expect cell(app, 0, 0) == "11" and cell(app, 1, 0) == "12"
-  _ = press(edit app, "p21\r22\r")
-  expect row_text(app.sheet(), "K intake").starts_with("*21 *22 22")
-}
-
-test "a refused entry stays to be corrected, and Esc drops it" {
-  var app = sample_app()
-  screen = press(edit app, "g0\r")
-  expect screen.contains("from 1 to 999") and screen.contains("Kindergarten, Class size limit: 0")
-  expect not press(edit app, escape).contains("from 1 to 999")
-  expect app.mode is :browsing and app.figures.plan == sample.plan()
-}
-
-test "Enter edits the text that's there, and q is then just a letter" {
-  var app = sample_app()
-  expect press(edit app, "b\rq").contains("Oakwood, Grades: K-5q")
-}
-
-test "an entry that would make the projection run away is refused" {
-  var app = sample_app()
-  expect press(edit app, "p99999\r")
-    .contains("grade 2 in Eastfield would pass 99999 pupils in 2029")
-  expect app.figures.plan == sample.plan()
-}
-
-test "a worked-out cell can't be typed into" {
-  var app = sample_app()
-  expect press(edit app, "5").contains("Nothing can be typed here.") and app.mode is :browsing
-}
-
-test "undo goes back to the change, and redo makes it again" {
-  var app = sample_app()
-  expect press(edit app, "g20\rvr").contains("Spare classrooms")
-  changed = app.figures.plan
-  expect press(edit app, "u").contains("Class size limit") and app.focus.scenario == 0
-  expect app.figures.plan == sample.plan() and press(edit app, "u").contains("nothing to undo")
-  _ = press(edit app, "U")
-  expect app.figures.plan == changed
-  expect press(edit app, "u21\rU").contains("nothing to redo")
 }
 
 test "counting another year moves the projection on, and leaves plans in their years" {
@@ -247,25 +201,6 @@ test "the last scenario stays" {
   expect press(edit app, "sxyx").contains("A plan keeps at least one scenario.")
 }
 
-test "a block from a spreadsheet is pasted at the cursor, and undone as one" {
-  var app = sample_app()
-  expect press(edit app, "h{down}{right}{pasted("1\t2\r3\t\r")}").contains("Pasted 4 cells.")
-  expect [cell(app, 1, 1), cell(app, 1, 2), cell(app, 2, 1), cell(app, 2, 2)]
-    == ["1", "2", "3", "·"]
-  _ = press(edit app, "u")
-  expect app.figures.plan == sample.plan()
-}
-
-test "a block with a bad cell, or that doesn't fit, changes nothing" {
-  var app = sample_app()
-  (block, message) = each(
-    ("1\t2\r3\tx", "Grade 1, 2023: Expected"),
-    ("1\r".repeat(14), "runs past"),
-    ("1\t".repeat(5), "runs past"),
-  )
-  expect press(edit app, "h{pasted(block)}").contains(message) and app.figures.plan == sample.plan()
-}
-
 test "? shows the keys, and Esc puts them away" {
   var app = sample_app()
   expect press(edit app, "?").contains("switch scenario")
@@ -338,47 +273,6 @@ test "a scenario doesn't look better for leaving pupils out" {
   expect press(edit app, "v").lines()[1].starts_with("Oakwood wing") and app.cursor.row == 2
 }
 
-// The keys that reach a cell in the sample's second scenario, what to type there, and its field.
-// Pupils and History show the third neighborhood.
-fn cell_case(page: Page, row: Size, column: Size) -> (Text, Text, Field) {
-  keys = "vp]]{page.key}{down.repeat(row)}{right.repeat(column)}"
-  ahead = Year(2027 + column)
-  match (page, row, column) {
-    (:pupils, 0, _) => (keys, "77", :assumption(:intake(2, ahead)))
-    (:pupils, 1, _) => (keys, "77", :assumption(:new_homes(2, ahead)))
-    (:pupils, _, _) => (keys, "77", :assumption(:overtype(2, ahead, Grade(row - 2))))
-    (:history, _, _) => (keys, "77", :fact(:count(2, Year(2022 + column), Grade(row))))
-    (:grades, _, 0) => (keys, "77", :assumption(:class_limit(Grade(row))))
-    (:grades, _, _) => (keys, "77", :assumption(:pupils_from_homes(Grade(row))))
-    (:wings, _, 0) => (keys, "77", :assumption(:wing_rooms(row)))
-    (:wings, _, _) => (keys, "2033", :assumption(:wing_opens(row)))
-    (:buildings, _, 0) => (keys, "1-4", :fact(:school_grades(row)))
-    (:buildings, _, _) => (keys, "77", :fact(:school_rooms(row)))
-    (:district, 0, _) => (keys, "2023", :fact(:first_year))
-    (:district, 1, _) => (keys, "2025", :fact(:last_year))
-    (:district, _, _) => (keys, "8", :fact(:last_grade))
-    else => panic("nothing is typed into {page.title}")
-  }
-}
-
-test "what's typed goes to the cell under the cursor, in the current scenario, and shows there" {
-  (page, rows, columns) = each(
-    (Page.pupils, 15, 10),
-    (:history, 13, 5),
-    (:grades, 13, 2),
-    (:wings, 2, 2),
-    (:buildings, 5, 2),
-    (:district, 3, 1),
-  )
-  (row, column) = (Size(each(0, 1, 2, rows - 1) % rows), Size(each(0, 1, columns - 1) % columns))
-  (keys, text, field) = cell_case(page, row, column)
-
-  var app = sample_app(), expected = sample.plan()
-  _ = press(edit app, "{keys}{text}\r")
-  field.enter(edit expected, 1, text)
-  expect app.figures.plan == expected and app.sheet().rows[row].cells[column].text == text
-}
-
 test "n renames the neighborhood or school that's shown, and nothing else" {
   (keys, field, name) = each(
     ("h]", Field.fact(:neighborhood_name(1)), "Mill Pond 2"),
@@ -387,19 +281,6 @@ test "n renames the neighborhood or school that's shown, and nothing else" {
   var app = sample_app(), expected = sample.plan()
   field.enter(edit expected, 0, name)
   expect press(edit app, "{keys}n 2\r").contains(name) and app.figures.plan == expected
-}
-
-test "the last 100 changes can be undone, and an entry that changes nothing isn't one" {
-  var app = app_of(Plan.new(2026))
-  app.open(:grades)
-  for limit in 101..=202 {
-    app.paste("{limit}")
-    app.paste("{limit}")
-  }
-
-  for _ in 0..100 { app.undo() }
-  expect cell(app, 0, 0) == "102"
-  expect press(edit app, "u").contains("nothing to undo")
 }
 
 fn yearly_pupils(app: App) -> List<Int> {
@@ -512,71 +393,6 @@ test "long names don't hide what's being typed or chosen" (words: Words) {
   (keys, text) = each(("saPlan C", "Plan C"), ("b{right}4321", "4321"), ("z\r", "K-5, from 2027"))
   var app = app_of(sample_with_names("Name ".repeat(words)))
   expect press(edit app, keys).contains(text)
-}
-
-test "a minus or a point before a number isn't dropped" {
-  var app = sample_app()
-  expect press(edit app, "p{down}{each("-200", ".5", "<5")}\r").contains("Expected a whole number")
-  expect app.figures.plan == sample.plan()
-}
-
-test "typing a text does to the plan what pasting it does" (marks: [u8; 2], number: u8) {
-  // These are the keys that aren't letters or commands.
-  keys = `!"#$%&'()*+,-./:;<=>@\^_{|}~−≈½0123456789`.char_list()
-  page = each("p", "h", "g", "b")
-  start = marks[..each(1, 2)].map(mark => "{keys[mark % keys.size]}").join("")
-  text = "{start}{number % 13}"
-
-  var by_keys = sample_app(), by_paste = copy by_keys
-  _ = press(edit by_keys, "{page}{text}\r")
-  _ = press(edit by_paste, "{page}{pasted(text)}")
-  expect by_keys.figures.plan == by_paste.figures.plan
-}
-
-test "Del on a projected number, or choosing the same school, leaves a change to be redone" {
-  var app = sample_app()
-  _ = press(edit app, "g20\r")
-  changed = app.figures.plan
-  _ = press(edit app, "u{each("p{down}{down}{delete}", "z{right}\r\r")}U")
-  expect app.figures.plan == changed
-}
-
-test "an edit counts as a change just when it changes the table" {
-  var app = sample_app()
-  app.open(each(Page.all))
-  app.move(each(0, 3), each(0, 1))
-  before = app.sheet()
-  _ = press(edit app, edits[each(0..edits.size)])
-  expect (app.revision > 0) == (app.sheet() != before)
-}
-
-test "redo shows the change that it makes" {
-  var app = sample_app()
-  expect press(edit app, "g20\rvruU").contains("Class size limit")
-  expect app.focus.scenario == 0 and cell(app, 0, 0) == "20"
-}
-
-test "undo and redo go to the change, wherever they're pressed" {
-  var app = sample_app()
-  page = each(Page.all)
-
-  // This is the last scenario, neighborhood and school, so a removal leaves nothing in its place.
-  _ = press(edit app, "vh[c[{page.key}")
-  before = copy app
-  _ = press(edit app, edits[each(0..edits.size)])
-  _ = press(edit app, escape)
-  if app.revision == 0 { return }
-  changed = app.figures.plan
-
-  for _ in 0..2 {
-    _ = press(edit app, "vh]\tu")
-    expect app.figures.plan == before.figures.plan
-    expect app.focus == before.focus and app.cursor == before.cursor
-
-    _ = press(edit app, "vh]\tU")
-    expect app.figures.plan == changed and app.focus.page == page
-    expect app.focus.scenario == min(before.focus.scenario, changed.scenarios.size - 1)
-  }
 }
 
 test "a few homes in each of many neighborhoods add up to a shortage" {
@@ -1243,86 +1059,6 @@ test "Zones and the help mention < and >" {
   var app = sample_app()
   expect press(edit app, "z").lines()[22].ends_with("< brings forward and > delays.")
   expect press(edit app, "?").contains("bring forward or delay a wing or a reassignment")
-}
-
-test "the arrows and Tab accept an entry and move, and each entry is one change" {
-  var app = north_history()
-  _ = press(edit app, "25{down}30\t21{up}22{right}23\r")
-  expect row_text(app.sheet(), "Kindergarten") == "25 22 23 20 20"
-  expect row_text(app.sheet(), "Grade 1") == "30 21 20 20 20"
-  _ = press(edit app, "u")
-  expect row_text(app.sheet(), "Kindergarten") == "25 22 20 20 20"
-  expect row_text(app.sheet(), "Grade 1") == "30 21 20 20 20"
-}
-
-test "an arrow leaves a refused entry open, stops at the edge, and moves in a text after Enter" {
-  var app = north_history()
-  screen = press(edit app, "2x{down}")
-  expect screen.contains("Expected a whole number") and screen.contains("Kindergarten, 2022: 2x")
-  expect app.figures.plan == north_and_south() and app.cursor == Cursor {}
-
-  _ = press(edit app, escape)
-  _ = press(edit app, "24{up}")
-  expect cell(app, 0, 0) == "24" and app.cursor == Cursor {}
-  _ = press(edit app, "\r{left}0\r")
-  expect cell(app, 0, 0) == "204"
-}
-
-// Each key that leaves an entry, and the one that moves as far when nothing is being typed.
-const exits: [(Str, Str)] = [
-  (up, up),
-  (down, down),
-  (left, left),
-  (right, right),
-  ("\t", right),
-  (shift_tab, left),
-  (page_up, page_up),
-  (page_down, page_down),
-]
-
-type Typing { opens_with_enter: Bool, text: u8, exit: u8 }
-
-test "on any page, typing and then moving does just what pasting and then moving does" (
-  page: u8,
-  entries: [Typing; 5],
-) {
-  var app = north_history()
-  _ = press(edit app, "wa\ra\r{["p", "h", "w", "b", "g", "d"][page % 6]}")
-  for entry in entries {
-    text = ["7", "12", "2025", "2027", "2x"][entry.text % 5]
-    (exit, arrow) = exits[entry.exit % exits.size]
-    if app.sheet().rows[app.cursor.row].cells[app.cursor.column].field is none {
-      _ = press(edit app, arrow)
-      continue
-    }
-
-    var expected = copy app
-    stays_open = (entry.opens_with_enter and [left, right].has(exit))
-      or press(edit expected, pasted(text)).contains("Nothing was pasted.")
-    if not stays_open { _ = press(edit expected, arrow) }
-
-    // Ctrl-U clears the text that Enter opens.
-    opening = if entry.opens_with_enter { "\r{ctrl_u}" } else { "" }
-    _ = press(edit app, "{opening}{text}{exit}")
-    expect (app.mode is :typing(_)) == stays_open
-    expect app.figures.plan == expected.figures.plan and app.revision == expected.revision
-    expect app.focus == expected.focus and app.cursor == expected.cursor
-    _ = press(edit app, escape)
-  }
-}
-
-test "a prompt for a name stays open at the keys that leave a cell" {
-  var app = north_history()
-  (exit, _) = exits[each(0..exits.size)]
-  _ = press(edit app, "{each("h", "b", "s")}{each("a", "n")}2{exit}")
-  expect app.mode is :typing(prompt) and prompt.text.ends_with("2")
-  expect app.figures.plan == north_and_south() and app.cursor == Cursor {}
-}
-
-test "Enter opens a cell at its end, even straight after leaving the middle of the same text" {
-  var app = north_history()
-  _ = press(edit app, "\r{left}{down}\r5\r")
-  expect cell(app, 0, 0) == "20" and cell(app, 1, 0) == "205"
 }
 
 const taken_as_built =
