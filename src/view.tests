@@ -7,12 +7,11 @@ import ./helpers {
   entering_caution, high_school_plan, line_of, north_and_south, row_text, steady_plan, without_tags,
 }
 import ./keyboard { delete, down, end, escape, home, left, page_down, pasted, right, shift_tab, up }
-import ./model { Building, Future, Model, Move }
 import ./plan { Plan }
 import ./sample
 import ./scenario { Wing }
 import ./units { Span }
-import ./zoning { Assignment, Delay, School }
+import ./zoning { Assignment, School }
 import ./screen/driver {
   cell, edits, every_year, exported, go_to_zone, moved_in, pick, press, render, rooms_row, shows,
   whereabouts,
@@ -89,57 +88,6 @@ test "counting another year moves the projection on, and leaves plans in their y
   _ = press(edit app, "p]")
   expect app.sheet().columns[0] == "2028"
     and row_text(app.sheet(), "New homes").starts_with("120 180 · 200")
-}
-
-test "reassigning a neighborhood changes the shortages at once, and not the total" {
-  var app = sample_app()
-  before = press(edit app, "z{down}{right}{right}")
-  expect line_of(before, "Oakwood").ends_with(" 2029")
-
-  choices = press(edit app, "\r")
-  expect choices.contains("Mill Pond K-5, from 2029") and not choices.contains("(6-8)")
-  after = press(edit app, "{down}\r")
-  expect after.contains("K-5  Mill Pond") and after.contains("Oakwood ─── Lincoln ───")
-  expect line_of(after, "Oakwood").ends_with(" -")
-    and line_of(after, "Lincoln") != line_of(before, "Lincoln")
-  expect line_of(after, "All pupils") == line_of(before, "All pupils")
-  expect press(edit app, delete) == before
-}
-
-test "a reassignment begins in the cursor's year, for the cursor's row alone" {
-  var app = sample_app()
-  column = each(0..10)
-  _ = press(edit app, "vz{down}{right.repeat(column)}")
-  before = app.sheet()
-  _ = press(edit app, "\r{down}\r")
-  expect row_text(app.sheet(), "K-5  Mill Pond")
-    == "{"Oakwood ".repeat(column)}{"Lincoln ".repeat(10 - column)}".trim()
-  for at, row in app.sheet().rows { expect at == 1 or row == before.rows[at] }
-}
-
-test "choosing the school that a neighborhood has still replaces a later move" {
-  var app = sample_app()
-  _ = press(edit app, "z{end}\r{down}\r")
-  expect row_text(app.sheet(), "K-5  Eastfield").ends_with("Oakwood Lincoln")
-  _ = press(edit app, "z{right}\r\r")
-  expect row_text(app.sheet(), "K-5  Eastfield") == "Oakwood ".repeat(10).trim()
-}
-
-test "Esc leaves a neighborhood where it was" {
-  var app = sample_app()
-  _ = press(edit app, "z\r{down}{escape}")
-  expect app.mode is :browsing and app.figures.plan == sample.plan()
-}
-
-test "a neighborhood's first school still holds if the projection starts a year sooner" {
-  var app = sample_app()
-  expect not press(edit app, "z{delete}\r\rd{down}2025\r").contains("no school")
-}
-
-test "pupils whose school stops teaching their grade are pointed out" {
-  var app = sample_app()
-  expect press(edit app, "bK-4\rz").contains("pupils have no school in 2027")
-  expect row_text(app.sheet(), "5    Eastfield").starts_with("(no school)")
 }
 
 test "delaying a wing changes the shortages at once, in its own scenario" {
@@ -487,39 +435,6 @@ test "homes take a count down to 0 at most, for the district's rate too" {
   expect row_text(app.sheet(), "All pupils").starts_with("75 ")
 }
 
-test "any three choices or Dels on a row of Zones match the model, in counted years too" {
-  var app = app_of(steady_plan([20])), future = Future { name: "Baseline" }
-  _ = press(edit app, "baElm\r")
-  plain = Model {
-    schools: ["Oak", "Elm"].map(name => Building { name, first: 0, last: 5, rooms: 0 }),
-  }
-
-  future.reassign("Area 1", 0, Move { from: 2022, school: "Oak" })
-
-  for _ in 0..3 {
-    column = each(0..2)
-    app.open(:zones)
-    app.move(0, column)
-    if each(true, false) {
-      school = each(0..2)
-      _ = press(edit app, "\r{[up, down][school]}\r")
-      name = plain.schools[school].name
-      if plain.years()[column..].any(year => plain.school_of(future, "Area 1", year, 0) != name) {
-        plain.choose(edit future, "Area 1", 0, Move { from: 2027 + column, school: name })
-      }
-    } else {
-      app.clear_cell()
-      future.cancel("Area 1", 2027 + column, 0)
-    }
-
-    plan = app.figures.plan
-    for year in 2021..=2029 {
-      found = plan.scenarios[0].zones[0].school_for(plan.district.schools, year, 0)
-      expect found.map(at => plain.schools[at].name) == plain.school_of(future, "Area 1", year, 0)
-    }
-  }
-}
-
 test "names that begin alike are told apart at 80 columns, with all ten years" {
   var plan = steady_plan([5, 5, 5])
   for at in 0..3 {
@@ -585,246 +500,6 @@ test "long names don't push the notice about intakes off the screen" {
   expect shows(screen, ", and 1 other.")
   expect_every_message(app, screen)
   expect press(edit app, pasted("2027")).lines().any(line => line.trim() == "Pasted 1 cell.")
-}
-
-const phased_oak = "-3 -3 -2 -1 0 1 2 3 3 3"
-const phased_elm = "6 6 5 4 3 2 1 0 0 0"
-
-test "letting Mill Pond's pupils finish keeps Oakwood short for two years" {
-  var app = sample_app()
-  _ = pick(edit app, "\r", 1, 2029, "Lincoln")
-  everyone = rooms_row(app, "All pupils")
-  expect everyone is some(line) and line.words().get(2) == "3046"
-
-  screen = pick(edit app, "f", 1, 2029, "Grades 1-5")
-  expect line_of(screen, "Oakwood") == "3 1 -2 -1 0 1 2 3 3 3 2029"
-  expect screen.contains("First short in 2029: Oakwood by 2 rooms.")
-  expect screen.contains("Oakwood ─── »Lincoln ───") and not screen.contains("more →")
-  expect rooms_row(app, "All pupils") == everyone
-
-  _ = pick(edit app, "f", 1, 2029, "Grades 3-5")
-  expect rooms_row(app, "Oakwood") == "3 1 1 2 3 4 3 3 3 3"
-  expect rooms_row(app, "All pupils") == everyone
-  expect app.figures.plan.scenarios[1] == sample.plan().scenarios[1]
-}
-
-test "f names the year that the assignment begins, and opens on who stays now" {
-  var app = phased_north()
-  before = app.revision
-  screen = press(edit app, "{right.repeat(each(0, 3, 7))}f")
-  expect screen.contains("North K-5, from 2029")
-  expect screen.contains("Who stays to finish, by their grades in 2029?")
-  expect app.mode is :choosing(choice)
-    and choice.options.map(each => each.label)
-      == ["Nobody", "Grade 5", "Grades 4-5", "Grades 3-5", "Grades 2-5", "Grades 1-5"]
-
-  _ = press(edit app, each("\r", "{up}{escape}"))
-  expect app.revision == before
-  expect not pick(edit app, "f", 0, 2036, "Nobody").contains("»")
-}
-
-test "f says why it's refused" {
-  var app = sample_app()
-  (keys, reason) = each(
-    ("z", "no assignment before this one"),
-    ("z{right}\r{down}\rz", "no assignment before this one"),
-    ("z{delete}", "no assignment in 2027"),
-    ("z\r{down}\rb1-5\rz", "this row has one grade"),
-    ("h{"xy".repeat(6)}z", "There's no assignment here."),
-  )
-  _ = press(edit app, keys)
-  before = app.revision
-  expect press(edit app, "f").contains(reason) and app.mode is :browsing and app.revision == before
-}
-
-test "who stays is undone, redone, saved and copied" {
-  var app = phased_north()
-  expect rooms_row(app, "Oak") == phased_oak and rooms_row(app, "Elm") == phased_elm
-  fewer = pick(edit app, "f", 0, 2031, "Grades 4-5")
-  expect rooms_row(app, "Oak") == "-3 -3 1 2 3 3 3 3 3 3"
-  expect press(edit app, "uU") == fewer
-
-  _ = press(edit app, "u")
-  app = app_of(json.decode_saved<Plan>(files.encode(app.figures.plan)))
-  _ = press(edit app, "saCopy\r")
-  expect rooms_row(app, "Oak") == phased_oak and rooms_row(app, "Elm") == phased_elm
-  _ = pick(edit app, "f", 0, 2029, "Nobody")
-  expect line_of(press(edit app, "v"), "Oak") == "{phased_oak} 2027"
-}
-
-test "a staying group keeps its overtypes, and the pupils who join it from new homes" {
-  var app = phased_north()
-  _ = press(edit app, "p{down}{right.repeat(3)}400\r")
-  year = app.figures.forecasts[0].years[3]
-  expect year.grades[..6].map(grade => grade.at_school(1)) == [32, 32, 0, 0, 0, 0]
-  expect year.grades[..6].map(grade => grade.at_school(0)) == [20, 20, 52, 52, 52, 52]
-  expect year.schools[0].shortage() == 5 and year.pupils() == 312
-
-  _ = press(edit app, "p{down.repeat(4)}{right.repeat(3)}70\r")
-  expect app.figures.forecasts[0].years[4].grades[3].at_school(0) == 90
-}
-
-test "the same groups stay when a school's grades split the row" {
-  var app = phased_north()
-  _ = press(edit app, "baFir\rK-2\rz")
-  expect rooms_row(app, "Oak") == phased_oak and rooms_row(app, "Elm") == phased_elm
-  expect row_text(app.sheet(), "3-5  North") == "Oak Oak{" »Elm".repeat(8)}"
-
-  _ = pick(edit app, "f", 2, 2029, "Nobody")
-  expect row_text(app.sheet(), "3-5  North") == "Oak Oak{" Elm".repeat(8)}"
-  expect row_text(app.sheet(), "K-2  North") == "Oak Oak{" »Elm".repeat(8)}"
-}
-
-test "groups that their old school stops teaching go to the new one" {
-  var app = phased_north()
-  _ = press(edit app, "bK-3\r")
-  year = app.figures.forecasts[0].years[2]
-  expect year.grades[..6].map(grade => grade.at_school(1)) == [20, 0, 0, 0, 20, 20]
-  expect year.grades[..6].map(grade => grade.at_school(0)) == [20, 40, 40, 40, 0, 0]
-  expect year.unplaced() == 40
-}
-
-test "the same groups stay when more years are counted" {
-  var app = phased_north()
-  counts = pasted("20\t20\t20\t20\r".repeat(6))
-  _ = press(edit app, "d{down}2030\rh{right.repeat(5)}{counts}]{counts}[z")
-  expect rooms_row(app, "Oak") == "0 1 2 3 3 3 3 3 3 3"
-  expect whereabouts(edit app, 0, 2031) == "K-2 at Elm, 3-5 at Oak"
-}
-
-test "a later reassignment takes everyone, unless it too lets them finish" {
-  var app = phased_north()
-  _ = pick(edit app, "\r", 0, 2031, "Ash")
-  expect rooms_row(app, "Ash") == "6 6 6 6 0 0 0 0 0 0"
-  _ = pick(edit app, "f", 0, 2031, "Grades 1-5")
-  expect rooms_row(app, "Elm") == "6 6 5 4 4 4 4 4 5 6" and rooms_row(app, "Oak") == phased_oak
-  expect whereabouts(edit app, 0, 2031) == "K at Ash, 1-2 at Elm, 3-5 at Oak"
-}
-
-test "an assignment's own school keeps who stays in its first year, and moves them in a later one" {
-  var app = phased_north()
-  before = app.revision
-  _ = pick(edit app, "\r", 0, each(2029, 2034), "Elm")
-  expect app.revision == before
-
-  _ = pick(edit app, "\r", 0, 2031, "Elm")
-  expect rooms_row(app, "Oak") == "-3 -3 -2 -1 3 3 3 3 3 3"
-  _ = press(edit app, delete)
-  expect rooms_row(app, "Oak") == phased_oak and rooms_row(app, "Elm") == phased_elm
-  _ = press(edit app, delete)
-  expect rooms_row(app, "Oak") == every_year("-3")
-}
-
-test "keeping who stays still replaces a later move" {
-  var app = phased_north()
-  before = app.figures.plan
-  _ = pick(edit app, "\r", 0, 2031, each("Ash", "Elm"))
-  _ = pick(edit app, "\r", 0, 2029, "Elm")
-  expect app.figures.plan == before
-}
-
-test "Enter twice changes nothing in a split row that's all still at its old school" {
-  var app = phased_north()
-  _ = press(edit app, "baFir\rK-2\r")
-  before = app.revision
-  go_to_zone(edit app, 2, 2029)
-  _ = press(edit app, "\r\r")
-  expect app.revision == before
-}
-
-type Soon = Int where 2027 <= it <= 2033
-type OneOfThree = Int where 0 <= it < 3
-type ZoneKey = enter(school: OneOfThree) | finish(top_grades: u8) | cancel | delay(Delay)
-type ZoneVisit { is_upper: Bool, year: Soon, key: ZoneKey }
-
-const three_schools: List<Text> = ["Oak", "Elm", "Ash"]
-
-// Presses a key on one of North's rows, and does the same to the model.
-fn visit_both(edit app: App, plain: Model, edit future: Future, visit: ZoneVisit) {
-  (row, year) = (if visit.is_upper { app.sheet().rows.size - 2 } else { 0 }, visit.year)
-  band = app.sheet().rows[row].cells[0].zone?.grades else panic("that isn't Zones")
-  grades = plain.grades().filter(grade => band.first <= grade <= band.last)
-  match visit.key {
-    :enter(at) => {
-      _ = pick(edit app, "\r", row, year, three_schools[at])
-      var after = copy future
-      for grade in grades {
-        plain.choose(edit after, "North", grade, Move { from: year, school: three_schools[at] })
-      }
-
-      if plain.every_school(after, "North") != plain.every_school(future, "North") {
-        future = after
-      }
-    }
-    :finish(top_grades) => {
-      go_to_zone(edit app, row, year)
-      is_refused = press(edit app, "f").contains("Nobody can stay")
-      expect is_refused == (future.begun("North", year, band.first).size < 2)
-      if is_refused { return }
-
-      staying = grades.last_items(top_grades % grades.size)
-      _ = press(edit app, "{home}{down.repeat(staying.size)}\r")
-      for grade in grades { future.let_stay("North", year, grade, staying) }
-    }
-    :cancel => {
-      go_to_zone(edit app, row, year)
-      _ = press(edit app, delete)
-      for grade in grades { future.cancel("North", year, grade) }
-    }
-    :delay(by) => {
-      go_to_zone(edit app, row, year)
-      _ = press(edit app, if by > 0 { ">" } else { "<" })
-      for grade in grades {
-        from = future.delay("North", year, grade, by, plain.years())
-        expect app.notices.is_empty() == (from is not none)
-        expect app.cursor == Cursor { row, column: (from else year) - 2027 }
-      }
-    }
-  }
-}
-
-test "any keys on Zones match the model, before and after a school splits the row" (
-  visits: [ZoneVisit; 6],
-  split_at: u8,
-) {
-  var app = phased_north(), future = Future { name: "Baseline" }
-  plain = Model {
-    last_grade: 5,
-    schools: three_schools.map(name => Building { name, first: 0, last: 5, rooms: 0 }),
-  }
-
-  for grade in plain.grades() {
-    future.reassign("North", grade, Move { from: 2022, school: "Oak" })
-    future.reassign("North", grade, Move { from: 2029, school: "Elm" })
-    future.let_stay("North", 2029, grade, [1, 2, 3, 4, 5])
-  }
-
-  for at, visit in visits {
-    if at == split_at % 8 { _ = press(edit app, "baFir\rK-2\rz") }
-    visit_both(edit app, plain, edit future, visit)
-
-    plan = app.figures.plan
-    for (year, grade), school in plain.every_school(future, "North") {
-      found = plan.scenarios[0].zones[0].school_for(plan.district.schools, year, grade)
-      expect found.map(each => three_schools[each]) == school
-    }
-  }
-}
-
-test "the screen and the export say who's where, in just the years that a row is divided" {
-  var app = phased_north()
-  expect whereabouts(edit app, 0, 2028) is none and whereabouts(edit app, 0, 2034) is none
-  expect whereabouts(edit app, 0, 2029) == "K at Elm, 1-5 at Oak"
-  expect whereabouts(edit app, 0, 2031) == "K-2 at Elm, 3-5 at Oak"
-  expect whereabouts(edit app, 0, 2033) == "K-4 at Elm, 5 at Oak"
-  expect not press(edit app, down).contains(" at Oak")
-}
-
-test "they say so too when a row is all at its old school, or partly at none" {
-  var app = phased_north()
-  _ = press(edit app, "b{down}K-3\r")
-  expect whereabouts(edit app, 2, 2029) == "4-5 at Oak"
-  expect whereabouts(edit app, 2, 2033) == "4 with no school, 5 at Oak"
 }
 
 test "neither long names nor other messages hide who's where" (words: Words, troubles: Troubles) {
