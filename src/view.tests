@@ -1,19 +1,16 @@
 // A Session runs the view with no terminal.
-import json
-import ./fields { Field }
-import ./figures { Figures }
-import ./files
-import ./helpers {
-  entering_caution, high_school_plan, line_of, north_and_south, row_text, steady_plan, without_tags,
-}
-import ./keyboard { delete, down, end, escape, home, left, page_down, pasted, right, shift_tab, up }
+import ./helpers { high_school_plan, line_of, north_and_south, row_text, steady_plan, without_tags }
+import ./keyboard { delete, down, escape, home, left, pasted, right, shift_tab, up }
 import ./plan { Plan }
 import ./sample
 import ./scenario { Wing }
 import ./units { Span }
 import ./zoning { Assignment, School }
-import ./screen/driver { cell, edits, every_year, exported, pick, press, render, rooms_row, shows }
-import ./screen/starts { app_of, north_history, sample_app, twenty_small_neighborhoods }
+import ./screen/driver {
+  cell, entering_warning, every_year, exported, nobody_enters, pick, press, rooms_row, shows,
+  taken_as_built,
+}
+import ./screen/starts { app_of, before_an_estate, north_history, sample_app }
 
 test "the arrows move through the table, and stop at its edges" {
   var app = sample_app()
@@ -58,155 +55,10 @@ test "every page of the sample fits a screen of 80 by 24" {
   expect screen.contains("rows 1-") == (page is :zones)
 }
 
-test "an overtype changes only that group's later years, and Del takes it back" {
-  var app = sample_app()
-  _ = press(edit app, "p{down.repeat(5)}{right}{right}")
-  before = app.sheet()
-  screen = press(edit app, "150\r")
-  expect cell(app, 5, 2) == "*150" and cell(app, 6, 3) == "152"
-  expect screen.contains("First short in 2029: Oakwood")
-
-  for row in 0..15 {
-    for column in 0..11 {
-      is_in_group = 2 <= column < 10 and row - 5 == column - 2
-      expect (cell(app, row, column) != before.rows[row].cells[column].shown()) == is_in_group
-    }
-  }
-
-  _ = press(edit app, delete)
-  expect app.sheet() == before
-}
-
-test "counting another year moves the projection on, and leaves plans in their years" {
-  var app = sample_app()
-  expect press(edit app, "d{down}2027\r").contains("78 blank counts for 2027")
-  _ = press(edit app, "p]")
-  expect app.sheet().columns[0] == "2028"
-    and row_text(app.sheet(), "New homes").starts_with("120 180 · 200")
-}
-
-test "delaying a wing changes the shortages at once, in its own scenario" {
-  var app = sample_app()
-  expect line_of(press(edit app, "vw{down}"), "Oakwood") == "3 1 3 3 3 3 3 3 3 3 -"
-  expect line_of(press(edit app, ">>"), "Oakwood") == "3 1 -3 -3 3 3 3 3 3 3 2029"
-  expect line_of(press(edit app, "<"), "Oakwood") == "3 1 -3 3 3 3 3 3 3 3 2029"
-  expect app.figures.plan.scenarios[0] == sample.plan().scenarios[0]
-}
-
-test "a district is entered from nothing" {
-  var app = app_of(Plan.new(2026))
-  expect press(edit app, "").contains("Press ? to see how to begin.")
-  expect press(edit app, "wa").contains("A wing needs a school")
-  _ = press(edit app, "d2025\r{down}{down}1\r")
-  expect press(edit app, "haNorth\r40\r40\r{up}{up}{right}50\r44\r")
-    .contains("105 pupils have no school")
-  expect press(edit app, "z\r").contains("No school teaches K-1")
-  _ = press(edit app, "baAsh\rK-1\r4\r")
-  expect press(edit app, "z\r\r").contains("First short in 2027: Ash by 1 room.")
-  expect press(edit app, "wa\r1\r").contains("No school runs short through 2036.")
-  expect press(edit app, "2030\r").contains("First short in 2027")
-}
-
-test "a new scenario is a copy of the current one, and can be renamed" {
-  var app = sample_app()
-  expect press(edit app, "vsabaseline\r").contains("The name Baseline is taken.")
-  expect press(edit app, " 2\rnb\r").lines()[1].starts_with("baseline 2b")
-  expect app.figures.plan.scenarios[2].wings == app.figures.plan.scenarios[1].wings
-}
-
-test "nothing is removed without a y, and a removal can be undone" {
-  var app = sample_app()
-  (keys, name) = each(
-    ("h[", "Orchard"),
-    ("c[", "Central High"),
-    ("w", "the wing at Carver Middle"),
-    ("vs", "Oakwood wing"),
-  )
-  expect press(edit app, "{keys}x").contains("Remove {name}?")
-  _ = press(edit app, "\rn")
-  expect app.figures.plan == sample.plan()
-  _ = press(edit app, "xy")
-  expect app.figures.plan != sample.plan()
-  _ = press(edit app, "u")
-  expect app.figures.plan == sample.plan()
-}
-
-test "the wing that's removed is the one under the cursor, and a new one is at the chosen school" {
-  var app = sample_app()
-  _ = press(edit app, "vw{down}xy")
-  expect app.sheet().rows.map(row => row.label) == ["Carver Middle"]
-  _ = press(edit app, "a{down}\r5\r")
-  expect row_text(app.sheet(), "Lincoln") == "5 2027"
-}
-
-test "the last scenario stays" {
-  var app = sample_app()
-  expect press(edit app, "sxyx").contains("A plan keeps at least one scenario.")
-}
-
 test "? shows the keys, and Esc puts them away" {
   var app = sample_app()
   expect press(edit app, "?").contains("switch scenario")
     and not press(edit app, escape).contains("switch scenario")
-}
-
-// Single keys seldom get through a prompt, so these mix in whole actions.
-const moves: List<Text> = [
-  "r",
-  "c",
-  "p",
-  "h",
-  "z",
-  "w",
-  "b",
-  "g",
-  "d",
-  "s",
-  "t",
-  "v",
-  "[",
-  "]",
-  "u",
-  "U",
-  "<",
-  ">",
-  "\r",
-  up,
-  down,
-  right,
-  page_down,
-  end,
-  delete,
-  escape,
-  "xy",
-  "xyxyxyxyxyxy",
-  "aNew\r",
-  "n2\r",
-  "0\r",
-  "7\r",
-  "99999\r",
-  "K-8\r",
-  "2025\r",
-  "\r{down}\r",
-  "f",
-  "z\r{down}\rf{end}\r",
-  pasted("1\t2\r3\t4"),
-]
-
-test "no keys break the screen, and undo takes them all back" (
-  choices: List<u8>,
-  size: (u8, u8),
-  is_empty: Bool,
-) {
-  start = if is_empty { Plan.new(2026) } else { sample.plan() }
-  var app = app_of(start), session = ui.Session.new((size.0 % 100, size.1 % 30))
-  for choice in choices.first_items(16) {
-    session.send_keys(moves[choice % moves.size])
-    _ = render(edit session, edit app)
-  }
-
-  for _ in 0..app.revision { app.undo() }
-  expect app.figures.plan == start
 }
 
 test "a scenario doesn't look better for leaving pupils out" {
@@ -214,60 +66,6 @@ test "a scenario doesn't look better for leaving pupils out" {
   screen = press(edit app, "z{delete}s")
   expect line_of(screen, "  no school").starts_with("276 ")
   expect press(edit app, "v").lines()[1].starts_with("Oakwood wing") and app.cursor.row == 2
-}
-
-test "n renames the neighborhood or school that's shown, and nothing else" {
-  (keys, field, name) = each(
-    ("h]", Field.fact(:neighborhood_name(1)), "Mill Pond 2"),
-    ("c]", :fact(:school_name(1)), "Lincoln 2"),
-  )
-  var app = sample_app(), expected = sample.plan()
-  field.enter(edit expected, 0, name)
-  expect press(edit app, "{keys}n 2\r").contains(name) and app.figures.plan == expected
-}
-
-fn yearly_pupils(app: App) -> List<Int> {
-  app.figures.forecasts.flat_map(forecast => forecast.years.map(year => year.pupils()))
-}
-
-// Looks at one change that was made from `before`, which wasn't an undo or a redo.
-fn expect_rules_kept(before: App, after: App) {
-  (was, now) = (before.figures.plan, after.figures.plan)
-  if before.focus.page is :zones
-      and now.district.neighborhoods.size == was.district.neighborhoods.size {
-    expect yearly_pupils(after) == yearly_pupils(before)
-  }
-
-  if now.district == was.district {
-    for at, scenario in was.scenarios {
-      expect at == before.focus.scenario or now.scenarios.has(scenario)
-    }
-  }
-}
-
-type Visit { page: Page, switches_scenario: Bool, down: u8, right: u8, edit_keys: u8 }
-
-test "whatever is edited, the rules hold on the screen and the plan reads back" (
-  visits: [Visit; 6],
-) {
-  var app = sample_app()
-  for visit in visits {
-    if visit.switches_scenario { app.next_scenario() }
-    app.open(visit.page)
-    app.move(visit.down % 8, visit.right % 8)
-
-    before = copy app
-    keys = edits[visit.edit_keys % edits.size]
-    _ = press(edit app, keys)
-    screen = press(edit app, escape)
-    if keys != "u" and keys != "U" { expect_rules_kept(before, app) }
-
-    plan = json.decode_saved<Plan>(files.encode(app.figures.plan))
-    scenario = plan.scenarios[app.focus.scenario]
-    verdict = results.verdict(plan.district, Figures.of(plan).forecasts[app.focus.scenario])
-    expect plan == app.figures.plan
-    expect screen.lines()[1].starts_with("{scenario.name}  {verdict.text}".first_bytes(70).trim())
-  }
 }
 
 test "a warning stays on the screen while the plan can't be saved" {
@@ -338,96 +136,9 @@ test "long names don't hide what's being typed or chosen" (words: Words) {
   expect press(edit app, keys).contains(text)
 }
 
-test "a few homes in each of many neighborhoods add up to a shortage" {
-  var app = twenty_small_neighborhoods()
-  expect press(edit app, "r").contains("First short in 2027: Oak by 6 rooms.")
-  expect row_text(app.sheet(), "Oak") == "{every_year("-6")} 2027"
-  expect row_text(app.sheet(), "All pupils") == every_year("660")
-
-  for (key, in_grade, in_all) in [("c", "110", "660"), ("p", "5", "30"), ("t", "110", "660")] {
-    _ = press(edit app, key)
-    expect row_text(app.sheet(), "Grade 3").starts_with(every_year(in_grade))
-    expect row_text(app.sheet(), "All pupils") == every_year(in_all)
-  }
-}
-
-test "schools are rounded one by one, and the district's total doesn't follow them" {
-  var app = twenty_small_neighborhoods()
-  _ = press(edit app, "baElm\r{right}12\rz{right}{right}{"\r{down}\r{down}".repeat(7)}r")
-  expect row_text(app.sheet(), "Oak") == "-6 -6 6 6 6 6 6 6 6 6 2027"
-  expect row_text(app.sheet(), "Elm") == "12 12 0 0 0 0 0 0 0 0 -"
-  expect row_text(app.sheet(), "All pupils") == every_year("660")
-
-  html = exported(app)
-  expect html.contains("<td class='total'>660</td>".repeat(10))
-  for (keys, before, after) in [("r{up}c", 110, 71), ("]", 0, 38), ("pt", 110, 110)] {
-    _ = press(edit app, keys)
-    pupils = List.filled(2, before) + List.filled(8, after)
-    expect row_text(app.sheet(), "Grade 3") == pupils.map(each => "{each}").join(" ")
-    expect html.contains(pupils.map(each => "<td class='plain'>{each}</td>").join(""))
-  }
-}
-
 test "the help says why the tables may not add up" {
   var app = sample_app()
   expect press(edit app, "?").contains("may not add up exactly to the district.")
-}
-
-test "History has the scenario's own homes, under All pupils" {
-  var app = sample_app()
-  screen = press(edit app, "vh]{down.repeat(14)}{right}10\r20\r{pasted("30\t40")}{delete}")
-  expect screen.contains("New homes belong to this scenario. [ and ] change the neighborhood.")
-  expect app.sheet().rows[13..].map(row => row.label) == ["All pupils", "New homes"]
-  expect line_of(screen, "New homes") == "· 10 20 · 40"
-  expect app.figures.plan.scenarios[1].outlooks[1].new_homes.get(2023) == 10
-  expect line_of(press(edit app, each("v", "]")), "New homes") == "· · · · ·"
-}
-
-test "homes that were planned for a year are in History once it's counted" {
-  var app = sample_app()
-  expect line_of(press(edit app, "d{down}2028\rh]"), "New homes") == "· · · · · · 120"
-}
-
-// The rates of grades 1 to 5 on Pupils, without repeats.
-fn rates_shown(app: App) -> Text {
-  Set.of(List.filled_by(5, at => cell(app, 3 + at, 10))).keys().join(" ")
-}
-
-// Each grade has 24 pupils, and 300 homes bring it 9 more in 2027.
-fn before_an_estate() -> App {
-  var app = app_of(steady_plan([24]))
-  _ = press(edit app, "p{down}300\r")
-  app
-}
-
-test "homes in a counted year aren't learned as growth, in the scenario that has them" {
-  var app = before_an_estate()
-  screen = press(edit app, "d{down}2027\rh{right.repeat(5)}{"33\r".repeat(6)}")
-  expect line_of(screen, "New homes") == "· · · · · 300"
-  original = press(edit app, "p")
-  expect rates_shown(app) == "100.0%" and row_text(app.sheet(), "All pupils") == every_year("198")
-
-  _ = press(edit app, "saCopy\rh{down.repeat(7)}{right.repeat(5)}{delete}p")
-  expect rates_shown(app) == "107.5%" and cell(app, 8, 4) == "238"
-  expect press(edit app, "v") == original
-}
-
-test "an estate's first pupils aren't learned as growth" {
-  var app = app_of(steady_plan([40]))
-  _ = press(edit app, "h{pasted("\t\t0\r".repeat(6))}")
-  expect row_text(app.sheet(), "Grade 5") == "· · 0 40 40"
-  _ = press(edit app, "p")
-  expect rates_shown(app) == "100.0%" and row_text(app.sheet(), "All pupils") == every_year("240")
-}
-
-test "homes take a count down to 0 at most, for the district's rate too" {
-  var app = app_of(steady_plan([10, 5]))
-  _ = press(edit app, "h{down.repeat(7)}{right.repeat(4)}1,000\rp")
-  expect rates_shown(app) == "75.0%"
-  _ = press(edit app, "]")
-  expect rates_shown(app) == "~83.3%"
-  _ = press(edit app, "t")
-  expect row_text(app.sheet(), "All pupils").starts_with("75 ")
 }
 
 test "names that begin alike are told apart at 80 columns, with all ten years" {
@@ -522,9 +233,6 @@ test "Zones and the help mention < and >" {
   expect press(edit app, "?").contains("bring forward or delay a wing or a reassignment")
 }
 
-const taken_as_built =
-  "are now taken as built through 2027. If they weren't, correct them under History."
-
 test "counting a year with homes says that they're taken as built, and the board sees them" {
   var plan = steady_plan([26])
   plan.enter_fact(:neighborhood_name(0), "North")
@@ -568,22 +276,6 @@ test "neither long names nor other messages cut the notices about homes and inta
   expect shows(screen, ", and 1 other, {taken_as_built}")
   expect shows(screen, ", and 1 other. They must now cover the homes built through 2027.")
   expect_every_message(app, screen)
-}
-
-// The warning that nobody enters a grade, as the export has it. The screen has to say the same.
-fn entering_warning(edit app: App) -> Text? {
-  screen = press(edit app, "")
-  warning = entering_caution(exported(app)) else {
-    expect not screen.contains("Nobody enters")
-    return none
-  }
-
-  expect shows(screen, warning)
-  warning
-}
-
-fn nobody_enters(name: Str, year: Int) -> Text {
-  "Nobody enters grade 9 in {name} in {year}. Type that grade under Pupils."
 }
 
 test "pupils who join above kindergarten bring a warning, until their grade is typed in every year" {
@@ -652,16 +344,6 @@ test "however long the names are, no warning hides another, the verdict or a not
   ] {
     expect shows(screen, text)
   }
-}
-
-test "transfers into grade 9 don't inflate a small neighborhood" {
-  plan = high_school_plan([("Transfers", 0, 60), ("North", 5, 5), ("South", 20, 20)])
-  var app = app_of(plan)
-  _ = press(edit app, "p]")
-  expect row_text(app.sheet(), "Grade 9") == "{every_year("5")} ~100.0%"
-  expect row_text(app.sheet(), "All pupils") == every_year("65")
-  expect rooms_row(app, "All pupils") == "505 445 385{" 325".repeat(7)}"
-  expect entering_warning(edit app) == nobody_enters("Transfers", 2027)
 }
 
 // Oak is joined by two schools with these names.

@@ -2,10 +2,11 @@
 import ../app { App }
 import ../figures { Figures }
 import ../helpers { north_and_south, steady_plan }
+import ../keyboard { down }
 import ../plan { Plan }
 import ../sample
 import ../units { Count }
-import ./driver { pick }
+import ./driver { pick, press }
 
 pub fn app_of(take plan: Plan) -> App { App.new(Figures.of(plan)) }
 
@@ -37,4 +38,11 @@ pub fn twenty_small_neighborhoods() -> App {
   var plan = steady_plan(List.filled(20, Count(5)))
   for at in 0..20 { plan.enter_assumption(0, :new_homes(at, 2027), "16") }
   app_of(plan)
+}
+
+// Each grade has 24 pupils, and 300 homes bring it 9 more in 2027.
+pub fn before_an_estate() -> App {
+  var app = app_of(steady_plan([24]))
+  _ = press(edit app, "p{down}300\r")
+  app
 }

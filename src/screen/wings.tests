@@ -1,0 +1,22 @@
+// Adding, delaying and removing wings.
+import ../helpers { line_of, row_text }
+import ../keyboard { down }
+import ../sample
+import ./driver { press }
+import ./starts { sample_app }
+
+test "delaying a wing changes the shortages at once, in its own scenario" {
+  var app = sample_app()
+  expect line_of(press(edit app, "vw{down}"), "Oakwood") == "3 1 3 3 3 3 3 3 3 3 -"
+  expect line_of(press(edit app, ">>"), "Oakwood") == "3 1 -3 -3 3 3 3 3 3 3 2029"
+  expect line_of(press(edit app, "<"), "Oakwood") == "3 1 -3 3 3 3 3 3 3 3 2029"
+  expect app.figures.plan.scenarios[0] == sample.plan().scenarios[0]
+}
+
+test "the wing that's removed is the one under the cursor, and a new one is at the chosen school" {
+  var app = sample_app()
+  _ = press(edit app, "vw{down}xy")
+  expect app.sheet().rows.map(row => row.label) == ["Carver Middle"]
+  _ = press(edit app, "a{down}\r5\r")
+  expect row_text(app.sheet(), "Lincoln") == "5 2027"
+}
