@@ -2,7 +2,7 @@
 // helpers. A Session runs the view with no terminal.
 import extra/term_ui as ui
 import ../app { App }
-import ../helpers { entering_caution, export_of, line_of }
+import ../helpers { export_of, line_of }
 import ../keyboard { delete, down, up }
 import ../results
 import ../view
@@ -90,22 +90,3 @@ pub fn every_year(text: Str) -> Text { "{text} ".repeat(10).trim() }
 pub fn moved_in(year: Int, pupils: Int) -> Text {
   List.filled_by(10, step => "{if 2027 + step == year { pupils } else { 0 }}").join(" ")
 }
-
-// The warning that nobody enters a grade, as the export has it. The screen has to say the same.
-pub fn entering_warning(edit app: App) -> Text? {
-  screen = press(edit app, "")
-  warning = entering_caution(exported(app)) else {
-    expect not screen.contains("Nobody enters")
-    return none
-  }
-
-  expect shows(screen, warning)
-  warning
-}
-
-pub fn nobody_enters(name: Str, year: Int) -> Text {
-  "Nobody enters grade 9 in {name} in {year}. Type that grade under Pupils."
-}
-
-pub const taken_as_built =
-  "are now taken as built through 2027. If they weren't, correct them under History."

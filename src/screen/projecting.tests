@@ -2,7 +2,8 @@
 import ../app { App }
 import ../helpers { high_school_plan, line_of, row_text, steady_plan }
 import ../keyboard { delete, down, pasted, right, up }
-import ./driver { cell, entering_warning, every_year, exported, nobody_enters, press, rooms_row }
+import ./driver { cell, every_year, exported, press, rooms_row }
+import ./messages { entering_warning, nobody_enters }
 import ./starts { app_of, before_an_estate, sample_app, twenty_small_neighborhoods }
 
 test "an overtype changes only that group's later years, and Del takes it back" {
