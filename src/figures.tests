@@ -369,8 +369,8 @@ test "pupils and rooms match a plain model" (history: History, changes: List<Cha
   twins_after(history, changes).expect_agreement()
 }
 
-// Among all the kinds of change, these two would seldom meet the same cell twice.
-test "so do many guesses about one neighborhood" (
+// Among all the kinds of change, guesses would seldom meet the same cell twice.
+test "many guesses about one neighborhood match the model" (
   history: History,
   guesses: [Guess; 12],
   last: Past,
@@ -381,14 +381,18 @@ test "so do many guesses about one neighborhood" (
   ).expect_agreement()
 }
 
-test "so do many reassignments of one neighborhood" (rezonings: [Rezoning; 10], closed: Pick?) {
+// Among all the kinds of change, reassignments would seldom meet the same row twice.
+test "many reassignments of one neighborhood match the model" (
+  rezonings: [Rezoning; 10],
+  closed: Pick?,
+) {
   var changes = rezonings.map(rezoning => Change.rezone(1, 1, rezoning))
   if closed is some(school) { changes.push(:remove_school(school)) }
   twins_after([[[20; 4]; 3]; 2], changes).expect_agreement()
 }
 
 // Each move comes within three years of the one before, so that their staying groups overlap.
-test "so do phased moves, whatever then happens to their schools and rows" (
+test "phased moves match the model, whatever then happens to their schools and rows" (
   history: History,
   moves: [(Level, Pick, Level); 3],
   altered: (Pick, Level, Level)?,
@@ -412,7 +416,7 @@ test "so do phased moves, whatever then happens to their schools and rows" (
 }
 
 // The moves are a year or two apart, so that a delay often meets the next one.
-test "so do delays of phased moves, in a row that may be split" (
+test "delays of phased moves match the model, in a row that may be split" (
   history: History,
   moves: [(Bool, Pick, Level); 3],
   split_above: Level,
@@ -434,7 +438,7 @@ test "so do delays of phased moves, in a row that may be split" (
   twins_after(history, changes).expect_agreement()
 }
 
-test "so does a year with nobody in the grades that are taught" (
+test "a year with nobody in the grades that are taught matches the model" (
   history: History,
   year: Past,
   last_grade: Level,
@@ -449,7 +453,7 @@ test "so does a year with nobody in the grades that are taught" (
 }
 
 // Up to 40 homes a year bring a grade up to 1.2 pupils, so some years round to 0 and some don't.
-test "so do neighborhoods that pupils enter above kindergarten" (
+test "neighborhoods that pupils enter above kindergarten match the model" (
   history: History,
   entering: [Level; 2],
   yearly: [(Few?, Few?); 10],
