@@ -8,6 +8,7 @@ pub const end = "\x1b[F"
 pub const page_up = "\x1b[5~"
 pub const page_down = "\x1b[6~"
 pub const delete = "\x1b[3~"
+pub const backspace = "\x7f"
 pub const shift_tab = "\x1b[Z"
 pub const ctrl_u = "\x15"
 

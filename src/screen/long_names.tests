@@ -1,14 +1,14 @@
 // Long names hide no message, and those that begin alike are told apart.
 import ../app { App }
-import ../helpers { high_school_plan, line_of, north_and_south, steady_plan }
-import ../keyboard { down, home, pasted, right }
+import ../helpers { entering_caution, high_school_plan, line_of, north_and_south, steady_plan }
+import ../keyboard { delete, down, end, home, pasted, right }
 import ../plan { Plan }
 import ../sample
 import ../scenario { Wing }
 import ../units { Span }
 import ../zoning { Assignment, School }
-import ./driver { pick, press, shows }
-import ./messages { Troubles, app_with, expect_every_message, taken_as_built }
+import ./driver { exported, pick, press, shows }
+import ./messages { Troubles, app_with, expect_every_message, nobody_enters, taken_as_built }
 import ./starts { app_of, sample_app }
 
 const long_name = "Mill Pond to Lincoln in 2029, with the Oakwood wing put off to 2031"
@@ -114,6 +114,17 @@ test "however long the names are, no warning hides another, the verdict or a not
   ] {
     expect shows(screen, text)
   }
+}
+
+test "on the screen, the warning that nobody enters cuts a name, and the one on blanks doesn't" {
+  name = "Transfers from the county's northern and eastern townships, grades 9-12"
+  var app = app_of(high_school_plan([(name, 0, 60)]))
+  cut = "Transfers from the count…rn townships, grades 9-12"
+  expect shows(press(edit app, ""), nobody_enters(cut, 2027))
+  expect entering_caution(exported(app)) == nobody_enters(name.replace("'", "&#39;"), 2027)
+
+  screen = press(edit app, "h{end}{delete}")
+  expect shows(screen, "1 blank count for 2026 taken as 0, first in {name}.")
 }
 
 test "names that begin alike are told apart at 80 columns, with all ten years" {

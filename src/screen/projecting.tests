@@ -93,6 +93,18 @@ test "transfers into grade 9 don't inflate a small neighborhood" {
   expect entering_warning(edit app) == nobody_enters("Transfers", 2027)
 }
 
+test "one eighth grader among the transfers brings them all into the district's rate" {
+  var plan = high_school_plan([("Transfers", 0, 60), ("North", 5, 5), ("South", 20, 20)])
+  plan.enter_fact(:count(0, 2024, 8), "1")
+  var app = app_of(plan)
+  _ = press(edit app, "p]")
+  expect row_text(app.sheet(), "Grade 9") == "{every_year("17")} ~336.6%"
+  rate = app.figures.forecasts[0].rates[1][9]
+  expect (rate.after, rate.before) == (340_000, 101_000)
+  expect entering_warning(edit app)
+    == "Nobody enters grade 8 in Transfers in 2027. Type that grade under Pupils."
+}
+
 test "a few homes in each of many neighborhoods add up to a shortage" {
   var app = twenty_small_neighborhoods()
   expect press(edit app, "r").contains("First short in 2027: Oak by 6 rooms.")

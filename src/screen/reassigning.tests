@@ -2,8 +2,8 @@
 import ../helpers { line_of, row_text }
 import ../keyboard { delete, down, end, escape, right }
 import ../sample
-import ./driver { press }
-import ./starts { sample_app }
+import ./driver { moved_in, press, rooms_row }
+import ./starts { moved_north, sample_app }
 
 test "reassigning a neighborhood changes the shortages at once, and not the total" {
   var app = sample_app()
@@ -54,4 +54,18 @@ test "pupils whose school stops teaching their grade are pointed out" {
   var app = sample_app()
   expect press(edit app, "bK-4\rz").contains("pupils have no school in 2027")
   expect row_text(app.sheet(), "5    Eastfield").starts_with("(no school)")
+}
+
+test "a school's grades split the rows of Zones until it's removed, and change no figure" {
+  var app = moved_north()
+  for (keys, rows) in [
+    ("z", "K-5  North, K-5  South"),
+    ("baFir\rK-2\rz", "K-2  North, K-2  South, 3-5  North, 3-5  South"),
+    ("bxyz", "K-5  North, K-5  South"),
+  ] {
+    _ = press(edit app, keys)
+    expect app.sheet().rows.map(row => row.label).join(", ") == rows
+    expect rooms_row(app, "Oak") == "-3 -3 3 3 3 3 3 3 3 3"
+    expect rooms_row(app, "Pupils moved") == moved_in(2029, 100)
+  }
 }

@@ -1,13 +1,16 @@
 // Typing into a cell, and the keys that accept an entry.
 import ../fields { Field }
 import ../helpers { north_and_south, row_text }
-import ../keyboard { ctrl_u, down, escape, left, page_down, page_up, pasted, right, shift_tab, up }
+import ../keyboard {
+  backspace, ctrl_u, delete, down, end, escape, home, left, page_down, page_up, pasted, right,
+  shift_tab, up,
+}
 import ../pages { Page }
 import ../sample
 import ../sheet { Cursor }
 import ../units { Grade, Year }
-import ./driver { cell, press }
-import ./starts { north_history, sample_app }
+import ./driver { cell, press, rooms_row }
+import ./starts { app_of, north_history, sample_app }
 
 // The keys that reach a cell in the sample's second scenario, what to type there, and its field.
 // Pupils and History show the third neighborhood.
@@ -67,6 +70,39 @@ test "Enter opens a cell at its end, even straight after leaving the middle of t
   var app = north_history()
   _ = press(edit app, "\r{left}{down}\r5\r")
   expect cell(app, 0, 0) == "20" and cell(app, 1, 0) == "205"
+}
+
+test "Home and End move within an entry's text" {
+  var app = north_history()
+  _ = press(edit app, "\r{home}1{end}5\r")
+  expect cell(app, 0, 0) == "1205"
+}
+
+test "the hint names the keys that accept what's being typed" {
+  var app = north_history()
+  for (key, hint) in [
+    ("2", "Enter, Tab or an arrow accepts, and Esc cancels."),
+    ("\r", "Enter, Tab, Up or Down accepts, and Esc cancels."),
+    ("a", "Enter accepts, and Esc cancels."),
+  ] {
+    expect press(edit app, key).lines()[22] == hint
+    _ = press(edit app, escape)
+  }
+}
+
+test "Backspace clears a count, which is then projected as 0 with a warning" {
+  var app = north_history()
+  screen = press(edit app, "{end}{backspace}")
+  expect row_text(app.sheet(), "Kindergarten") == "20 20 20 20 ·"
+  expect screen.lines()[2] == "1 blank count for 2026 taken as 0, first in North."
+  expect rooms_row(app, "Oak") == "-1 0 1 2 3 3 3 3 3 3"
+}
+
+test "Del is refused on a cell that can't be blank" {
+  var app = app_of(north_and_south())
+  screen = press(edit app, "b{right}{delete}")
+  expect screen.lines()[22] == "Expected a whole number from 0 to 99999."
+  expect row_text(app.sheet(), "Oak") == "K-5 9"
 }
 
 test "a worked-out cell can't be typed into" {
