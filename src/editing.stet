@@ -1,20 +1,6 @@
 // The actions that change the plan. Each goes through `change`.
 part of app
 
-// How many changes can be undone.
-const max_undo = 100
-
-// A plan, and where the cursor was when it was changed.
-data Version { plan: Frozen<Plan>, focus: Focus, cursor: Cursor }
-
-fn App.version(self, focus: Focus, cursor: Cursor) -> Version {
-  Version { plan: Frozen.of(@figures.plan), focus, cursor }
-}
-
-spec fn ends_with_plan(versions: [Version], plan: Plan) -> Bool {
-  versions.last() is some(version) and identical(version.plan.value, plan)
-}
-
 // This leaves room in a notice for two names, and the words around them.
 const max_notice_name_columns = 50
 
@@ -82,46 +68,6 @@ fn App.change(edit self, action: fn(edit Plan) fails Refusal) {
   @revision += 1
 }
 
-// Goes back to where the change was made, so that the planner sees it undone or redone.
-fn App.restore(edit self, version: Version) {
-  restored = Figures.of(version.plan.value) catch _ { panic("this plan was forecast before") }
-  @notices = counting_notices(restored.plan, @figures.plan.district.period)
-  (@figures, @focus, @cursor) = (Frozen.of(restored), version.focus, version.cursor)
-  @revision += 1
-  @keep_focus_in_plan()
-}
-
-pub fn App.undo(edit self) {
-  claim if (old @earlier).is_empty() {
-    identical(@figures, old @figures)
-  } else {
-    ends_with_plan(old @earlier, @figures.plan) and ends_with_plan(@later, old @figures.plan)
-  }
-
-  version = @earlier.pop() else return @warn("There's nothing to undo.")
-  @later.push(@version(version.focus, version.cursor))
-  @restore(version)
-}
-
-pub fn App.redo(edit self) {
-  claim if (old @later).is_empty() {
-    identical(@figures, old @figures)
-  } else {
-    ends_with_plan(old @later, @figures.plan) and ends_with_plan(@earlier, old @figures.plan)
-  }
-
-  version = @later.pop() else return @warn("There's nothing to redo.")
-  @earlier.push(@version(version.focus, version.cursor))
-  @restore(version)
-}
-
-// A line of text that's being typed.
-pub data Prompt { title: Text, text: Text, purpose: Purpose, opening: Opening }
-pub type Purpose = entry(Field) | new_neighborhood | new_school | new_scenario
-
-// How a prompt was opened, which decides the keys that leave it.
-pub type Opening = for_name | over_cell | inside_cell
-
 fn App.current_cell(self) -> Cell? {
   (try @sheet().rows.get(@cursor.row)).cells.get(@cursor.column)
 }
@@ -132,43 +78,9 @@ fn App.current_field(edit self) -> Field? {
   field
 }
 
-// Starts typing into the cell under the cursor: over its text if there's a first key, or else at
-// its end.
-pub fn App.edit_cell(edit self, first_key: Char? = none) {
-  if @current_cell()?.zone is some(place) { return @choose_school(place) }
-  field = @current_field() else return
-  sheet = @sheet()
-  row = sheet.rows[@cursor.row]
-  title = sheet.place(@cursor.row, @cursor.column)
-  text = if first_key is some(key) { "{key}" } else { row.cells[@cursor.column].text }
-  opening: Opening = if first_key is none { :inside_cell } else { :over_cell }
-  @mode = :typing(Prompt { title, text, purpose: :entry(field), opening })
-}
-
 fn App.enter(edit self, field: Field, text: Str) {
   scenario = @focus.scenario
   @change((edit plan) => field.enter(edit plan, scenario, text))
-}
-
-// A refused entry stays on the screen, to be corrected. `offset` is how far down and right the
-// cursor goes from an accepted one, in place of its field's next cell.
-pub fn App.submit(edit self, offset: (Int, Int)? = none) {
-  :typing(prompt) = copy @mode else return
-  @accept(prompt, offset) catch e { return @warn(e.message) }
-  @mode = :browsing
-}
-
-fn App.accept(edit self, prompt: Prompt, offset: (Int, Int)?) {
-  match prompt.purpose {
-    :entry(field) => {
-      @enter(field, prompt.text)
-      (down, right) = offset else field.next_cell()
-      @move(down, right)
-    }
-    :new_neighborhood => @add_neighborhood(prompt.text)
-    :new_school => @add_school(prompt.text)
-    :new_scenario => @add_scenario(prompt.text)
-  }
 }
 
 pub fn App.clear_cell(edit self) {
@@ -180,19 +92,6 @@ pub fn App.clear_cell(edit self) {
 // For a change that has no prompt to keep open if it's refused.
 fn App.attempt(edit self, action: fn(edit Plan) fails Refusal) {
   @change(action) catch e { @warn(e.message) }
-}
-
-// A list of options, of which one is being picked.
-pub data Choice { title: Text, question: Text? = none, options: List<Option>, selected: Size }
-pub data Option { label: Text, action: Action }
-
-pub type Action =
-  | reassign(ZoneCell, school: Size)
-  | let_stay(ZoneCell, lowest: Grade?)
-  | add_wing(school: Size)
-
-fn school_option(school: School, action: Action) -> Option {
-  Option { label: "{school.name} ({school.grades.name()})", action }
 }
 
 // This leaves room in a dialog's title for the grades and the year.
@@ -261,15 +160,6 @@ pub fn App.choose_who_stays(edit self) {
     options: staying_options(place),
     selected,
   })
-}
-
-pub fn App.accept_choice(edit self) {
-  :choosing(choice) = replace(edit @mode, :browsing) else return
-  match choice.options[choice.selected].action {
-    :reassign(place, school) => @reassign(place, school)
-    :let_stay(place, lowest) => @let_stay(place, lowest)
-    :add_wing(school) => @add_wing(school)
-  }
 }
 
 fn App.reassign(edit self, place: ZoneCell, school: Size) {

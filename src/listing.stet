@@ -23,10 +23,6 @@ pub fn App.name_of(self, item: Item) -> Text {
   }
 }
 
-fn App.ask_name(edit self, title: Str, purpose: Purpose, text: Str = "") {
-  @mode = :typing(Prompt { title, text, purpose, opening: :for_name })
-}
-
 pub fn App.start_adding(edit self, kind: Kind) {
   match kind {
     :neighborhood => @ask_name("New neighborhood's name", :new_neighborhood)
