@@ -1,5 +1,5 @@
 // The state of the interface, and what the user can do to it. There are no ports here.
-part editing, listing, prompts, undoing
+part editing, listing, pasting, prompts, rezoning, undoing
 
 import extra/tui
 import ./district { Neighborhood }

@@ -76,13 +76,6 @@ fn App.add_wing(edit self, school: Size) {
   @cursor = Cursor { row: @figures.plan.scenarios[scenario].wings.size - 1 }
 }
 
-// A negative delay brings the wing forward.
-pub fn App.delay_wing(edit self, years: Int) {
-  some(:wing(at)) = @subject() else return
-  opens = @figures.plan.scenarios[@focus.scenario].wings[at].opens + years
-  @enter(:assumption(:wing_opens(at)), "{opens}") catch e { @warn(e.message) }
-}
-
 pub fn App.start_renaming(edit self, item: Item) {
   field: Field = match item {
     :neighborhood(at) => :fact(:neighborhood_name(at))
