@@ -5,14 +5,13 @@ import extra/tui
 import ./district { Neighborhood }
 import ./fields { Field, Item, Kind, ZoneCell }
 import ./figures { Figures }
-import ./names
-import ./outlook { Outlook }
+import ./notices
 import ./pages { Focus, Page }
 import ./plan { Plan }
 import ./scenario { Wing }
-import ./sheet { Cell, Cursor, Sheet }
+import ./sheet { Cell, Cursor, Entry, Sheet }
 import ./typed { Refusal }
-import ./units { Grade, Period, Span, Year }
+import ./units { Grade, Span, Year }
 import ./zoning { Assignment, Delay, School }
 
 pub type Mode = browsing | typing(Prompt) | choosing(Choice) | removing(Item) | reading_help

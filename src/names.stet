@@ -2,12 +2,18 @@
 import unicode
 import extra/tui
 
+// On a screen of 80 columns, this leaves a message room for two names and the words around them.
+const max_columns_in_message = 50
+
 // Keeps as much of a name's start and end as fits.
 pub fn cut_middle(name: Str, width: Size) -> Text {
   if unicode.display_width(name) <= width { return name }
   start = unicode.truncate(name, (width - 1) / 2, ellipsis: "")
   start + unicode.truncate_start(name, width - unicode.display_width(start))
 }
+
+// Keeps a name from pushing the words after it off the screen.
+pub fn cut_for_message(name: Str) -> Text { cut_middle(name, max_columns_in_message) }
 
 // A name is cut at its end, or in the middle if it would then look like another in its table.
 pub fn fit(name: Str, in_table: Set<Text>, width: Size) -> Text {

@@ -108,10 +108,8 @@ pub fn Sheet.fields_under(self, cursor: Cursor, block: [List<Text>]) -> List<Ent
   for down, line in block {
     for right, text in line {
       (row, column) = (cursor.row + down, cursor.column + right)
-      field = @rows.get(row)?.cells.get(column)?.field else fail Refusal {
-        message: "Nothing was pasted. It runs past the cells that can be typed into.",
-      }
-
+      field = @rows.get(row)?.cells.get(column)?.field
+        else fail Refusal { message: "It runs past the cells that can be typed into." }
       entries.push(Entry { field, text, place: @place(row, column) })
     }
   }

@@ -18,7 +18,7 @@ spec fn ends_with_plan(versions: [Version], plan: Plan) -> Bool {
 // Goes back to where the change was made, so that the planner sees it undone or redone.
 fn App.restore(edit self, version: Version) {
   restored = Figures.of(version.plan.value) catch _ { panic("this plan was forecast before") }
-  @notices = counting_notices(restored.plan, @figures.plan.district.period)
+  @notices = notices.after_change(restored.plan, @figures.plan.district.period)
   (@figures, @focus, @cursor) = (Frozen.of(restored), version.focus, version.cursor)
   @revision += 1
   @keep_focus_in_plan()
