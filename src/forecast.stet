@@ -5,10 +5,11 @@ import ./cohorts { Drivers, Projection }
 import ./district { District }
 import ./growth { Past, Rates, Terms }
 import ./outlook { Outlook, Yields }
+import ./placing { Group, Placement }
 import ./rooms { Balance }
 import ./scenario { Scenario, Wing, wing_rooms }
 import ./units { Count, Grade, Step, Year, grade_count, horizon, rounds_to, whole_pupils }
-import ./zoning { Assignment, Group, Placement, Zone }
+import ./zoning { Assignment, Zone }
 
 // One projected year. It has a placement for each grade, and a balance for each school.
 pub data YearForecast {
@@ -314,7 +315,7 @@ fn place_grade(
     groups.push(Group { parts: pupils[step][grade], school })
   }
 
-  zoning.place(groups, district.schools.size)
+  placing.place(groups, district.schools.size)
 }
 
 // The groups of one grade that are uprooted in this year, added up.

@@ -1,9 +1,9 @@
 // Which school a neighborhood's pupils attend. A school is known by its place in the district's
 // list.
-part delaying
+part bands, closing, delaying
 
 import ./typed { Refusal }
-import ./units { Count, Grade, Name, Parts, Period, Span, Year, grade_count, whole_pupils }
+import ./units { Count, Grade, Name, Period, Span, Year, grade_count }
 
 // `rooms` doesn't include the wings that a scenario adds.
 pub data School { name: Name, grades: Span, rooms: Count }
@@ -144,12 +144,6 @@ pub fn Zone.assigned_school(self, schools: [School], year: Year, grade: Grade) -
 pub fn Zone.move_in_effect(self, year: Year, grade: Grade) -> Assignment? {
   at = try position_in_effect(@assignments, year, grade)
   if position_in_effect(@assignments[..at], year, grade) is none { none } else { @assignments[at] }
-}
-
-// Who stays under a band's assignment. Returns none if it isn't phased for those grades.
-pub fn Zone.lowest_staying(self, year: Year, band: Span) -> Grade? {
-  lowest = try (try @move_in_effect(year, band.first)).lowest_staying
-  if lowest <= band.last { lowest } else { none }
 }
 
 // Choosing an assignment's own school in the year that it begins keeps who stays. Any other choice
@@ -448,220 +442,4 @@ pub proof fn letting_some_stay_moves_no_other_group(
       and Assignment { ..was[at], lowest_staying }.ruling(y, grade).stays
         != was[at].ruling(y, grade).stays
   }
-}
-
-// Where a school is in the list, once another has been removed from it.
-pub spec fn renumbered(school: Size, removed: Size) -> Size {
-  if school > removed { school - 1 } else { school }
-}
-
-// The assignments to the other schools, in their order.
-pub spec fn without_school(assignments: [Assignment], removed: Size) -> [Assignment] {
-  assignments
-    .filter(each => each.school != removed)
-    .map(each => Assignment { ..each, school: renumbered(each.school, removed) })
-}
-
-// A grade that's assigned to another school stays with it, and one that has none gets none.
-pub proof fn other_schools_keep_their_grades(
-  assignments: [Assignment],
-  removed: Size,
-  year: Year,
-  grade: Grade,
-) {
-  spec left = rulings(without_school(assignments, removed), year, grade)
-  claim if rulings(assignments, year, grade).last() is some(last) {
-    last.school == removed
-      or left.last() == Ruling { ..last, school: renumbered(last.school, removed) }
-  } else {
-    left.is_empty()
-  }
-}
-
-// The group was once assigned to this school, which doesn't teach its grade.
-pub spec fn is_turned_away(said: [Ruling], schools: [School], school: Size, grade: Grade) -> Bool {
-  said.any(each => each.school == school) and if_it_teaches(schools, school, grade) is none
-}
-
-pub proof fn other_schools_keep_their_groups(
-  assignments: [Assignment],
-  schools: [School],
-  removed: Size,
-  year: Year,
-  grade: Grade,
-) {
-  require removed < schools.size
-
-  spec was = settled(rulings(assignments, year, grade), schools, grade)
-  spec left = rulings(without_school(assignments, removed), year, grade)
-  claim is_turned_away(rulings(assignments, year, grade), schools, removed, grade)
-    or if was is some(school) {
-      school == removed
-        or settled(left, schools.without(removed), grade) == renumbered(school, removed)
-    } else {
-      settled(left, schools.without(removed), grade) is none
-    }
-}
-
-// Follows the removal of a school from the district's list.
-pub fn Zone.forget_school(edit self, school: Size) {
-  claim @assignments == without_school(old @assignments, school)
-
-  @assignments.retain(each => each.school != school)
-  for edit each in @assignments {
-    if each.school > school { each.school -= 1 }
-  }
-}
-
-spec fn is_one_band(zone: Zone, schools: [School], band: Span) -> Bool {
-  (every school in schools { is_undivided(band, school.grades) })
-    and every each in zone.assignments { is_undivided(band, each.grades) }
-}
-
-// The band is all inside the span, or all outside it.
-spec fn is_undivided(band: Span, span: Span) -> Bool {
-  not (band.first < span.first <= band.last) and not (band.first <= span.last < band.last)
-}
-
-proof fn band_is_assigned_together(
-  assignments: [Assignment],
-  band: Span,
-  year: Year,
-  grade: Grade,
-) {
-  require band.has(grade) and every each in assignments { is_undivided(band, each.grades) }
-  claim in_effect(assignments, year, grade) == in_effect(assignments, year, band.first)
-  claim assigned(assignments, year, grade) == assigned(assignments, year, band.first)
-}
-
-// Splits the grades into the longest runs that no school and no assignment divides, such as K-5,
-// 6-8 and 9-12. All the grades of a run have the same assignment in any year.
-pub fn Zone.bands(self, schools: [School], last_grade: Grade) -> List<Span> {
-  // Each grade is in one band.
-  claim result.size > 0 and result[0].first == 0 and result[result.size - 1].last == last_grade
-  claim every at in 1..result.size { result[at].first == result[at - 1].last + 1 }
-  claim every band in result { is_one_band(self, schools, band) }
-
-  spans = schools.map(school => school.grades) + @assignments.map(each => each.grades)
-  var bands = List<Span>(), first = 0
-  for grade in 0..last_grade + 1 {
-    invariant if bands.last() is some(band) {
-      bands[0].first == 0 and first == band.last + 1
-    } else {
-      first == 0
-    }
-
-    invariant every span in spans {
-      not (first < span.first <= grade) and not (first <= span.last < grade)
-    }
-
-    if grade == last_grade or spans.any(span => span.last == grade or span.first == grade + 1) {
-      bands.push(Span { first, last: grade })
-      first = grade + 1
-    }
-  }
-
-  bands
-}
-
-// Zones shows the school that a band's first grade is assigned to. Unless it marks that as phased,
-// all of the band's grades are there.
-pub proof fn a_band_goes_to_one_school(
-  zone: Zone,
-  schools: [School],
-  last_grade: Grade,
-  at: Size,
-  year: Year,
-  grade: Grade,
-) {
-  claim if zone.bands(schools, last_grade).get(at) is some(band)
-      and band.has(grade)
-      and zone.lowest_staying(year, band) is none {
-    attended(zone, schools, year, grade) == zone.assigned_school(schools, year, band.first)
-  }
-
-  if zone.bands(schools, last_grade).get(at) is some(band) and band.has(grade) {
-    band_is_assigned_together(zone.assignments, band, year, grade)
-    if position_in_effect(zone.assignments, year, grade) is some(move) {
-      band_is_assigned_together(zone.assignments[..move], band, year, grade)
-    }
-  }
-}
-
-// Grades that are together in a year, at one school or at none.
-pub data Seating { grades: Span, school: Size? }
-
-// Where a band's grades are taught in a year, lowest first.
-pub fn Zone.seatings(self, schools: [School], year: Year, band: Span) -> List<Seating> {
-  // Each grade is in one of them, which names its own school.
-  claim result.size > 0
-    and result[0].grades.first == band.first
-    and result[result.size - 1].grades.last == band.last
-  claim every at in 1..result.size { result[at].grades.first == result[at - 1].grades.last + 1 }
-  claim every each in result {
-    every grade in each.grades.first..=each.grades.last {
-      attended(self, schools, year, grade) == each.school
-    }
-  }
-
-  var found = List<Seating>(), first: Int = band.first
-  for grade in band.first..band.last + 1 {
-    invariant if found.last() is some(done) {
-      found[0].grades.first == band.first and first == done.grades.last + 1
-    } else {
-      first == band.first
-    }
-
-    invariant every same in first..grade {
-      attended(self, schools, year, same) == attended(self, schools, year, grade)
-    }
-
-    school = @school_for(schools, year, grade)
-    if grade == band.last or @school_for(schools, year, grade + 1) != school {
-      found.push(Seating { grades: Span { first, last: grade }, school })
-      first = grade + 1
-    }
-  }
-
-  found
-}
-
-// One neighborhood's pupils in one grade and year.
-pub data Group { parts: Parts, school: Size? }
-
-// Where the district's pupils are, in one grade and year. It holds thousandths of a pupil, and each
-// of its methods rounds one sum of those.
-pub data Placement { school_parts: List<Size>, unplaced_parts: Size }
-
-pub fn Placement.at_school(self, school: Size) -> Size { whole_pupils(@school_parts[school]) }
-
-pub fn Placement.unplaced(self) -> Size { whole_pupils(@unplaced_parts) }
-
-pub fn Placement.total(self) -> Size { whole_pupils(@school_parts.sum() + @unplaced_parts) }
-
-pub fn place(groups: [Group], school_count: Size) -> Placement {
-  require every group in groups {
-    if group.school is some(school) { school < school_count }
-  }
-
-  // Every pupil is counted once, and at their own school.
-  claim result.school_parts.sum() + result.unplaced_parts == groups.sum(group => group.parts)
-  claim result.unplaced_parts
-    == groups.sum(group => if group.school is none { group.parts } else { 0 })
-  claim result.school_parts.size == school_count
-  claim every school in 0..school_count {
-    result.school_parts[school]
-      == groups.sum(group => if group.school == some(school) { group.parts } else { 0 })
-  }
-
-  var at_school: List<Size> = List.filled(school_count, 0), unplaced: Size = 0
-  for group in groups {
-    if group.school is some(school) {
-      at_school[school] += group.parts
-    } else {
-      unplaced += group.parts
-    }
-  }
-
-  Placement { school_parts: at_school, unplaced_parts: unplaced }
 }

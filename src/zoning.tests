@@ -126,12 +126,3 @@ test "bands break where a school or an assignment does" {
   zone = zone_of([(2027, Span { first: 0, last: 0 }, 1)])
   expect zone.bands(schools, 7).map(band => band.name()) == ["K", "1-5", "6-7"]
 }
-
-test "pupils with no school are still counted" {
-  groups = [
-    Group { parts: 5, school: 1 },
-    Group { parts: 7, school: none },
-    Group { parts: 9, school: 1 },
-  ]
-  expect place(groups, 2) == Placement { school_parts: [0, 14], unplaced_parts: 7 }
-}
