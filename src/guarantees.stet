@@ -51,8 +51,8 @@ pub proof fn a_grade_is_rounded_once(
 }
 
 // Reassigning a neighborhood takes its pupils from their old school and gives them to the new one.
-// No other school's pupils change, and nor do earlier years or other grades. zoning.stet has the
-// rule for a group that it lets stay.
+// No other school's pupils change, and nor do earlier years or other grades. assigning.stet has
+// the rule for a group that it lets stay.
 pub proof fn a_reassignment_moves_just_its_pupils(
   district: District,
   a: Scenario,
