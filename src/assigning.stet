@@ -145,14 +145,14 @@ pub fn Zone.drop_overruled(edit self) {
   self = remade
 }
 
-// Those grades go where they would if the assignment that was in effect had never been made. The
-// other grades stay put.
-pub spec fn Zone.is_canceled(self, before: Zone, year: Year, grades: Span) -> Bool {
-  at = in_effect(before.assignments, year, grades.first) else return identical(self, before)
+// The band goes where it would if the assignment that was in effect had never been made. The other
+// grades stay put.
+pub spec fn Zone.is_canceled(self, before: Zone, year: Year, band: Span) -> Bool {
+  at = in_effect(before.assignments, year, band.first) else return identical(self, before)
   every y: Year {
     every grade: Grade {
       rulings(@assignments, y, grade)
-        == if grades.first <= grade <= grades.last {
+        == if band.first <= grade <= band.last {
           rulings(before.assignments.without(at), y, grade)
         } else {
           rulings(before.assignments, y, grade)
@@ -161,14 +161,14 @@ pub spec fn Zone.is_canceled(self, before: Zone, year: Year, grades: Span) -> Bo
   }
 }
 
-// Cancels the assignment that's in effect, for these grades alone, so that the one before it
-// carries on.
-pub fn Zone.cancel(edit self, year: Year, grades: Span) {
-  claim @is_canceled(old self, year, grades)
+// Cancels the assignment that's in effect, for this band alone, so that the one before it carries
+// on.
+pub fn Zone.cancel(edit self, year: Year, band: Span) {
+  claim @is_canceled(old self, year, band)
 
-  at = position_in_effect(@assignments, year, grades.first) else return
+  at = position_in_effect(@assignments, year, band.first) else return
   prove @assignments == @assignments[..at] + [@assignments[at]] + @assignments[at + 1..]
-  @assignments = @assignments[..at] + @assignments[at].apart_from(grades) + @assignments[at + 1..]
+  @assignments = @assignments[..at] + @assignments[at].apart_from(band) + @assignments[at + 1..]
 }
 
 // A staying group is taught just where it would be after Del, if that gives it a school. Any other
@@ -201,13 +201,13 @@ pub proof fn a_staying_group_goes_as_if_canceled(
   }
 }
 
-// Those grades go as if `amended` had been made in this assignment's place. The others stay put.
-spec fn Zone.is_amended(self, before: Zone, at: Int, grades: Span, amended: Assignment) -> Bool {
+// The band goes as if `amended` had been made in this assignment's place. Other grades stay put.
+spec fn Zone.is_amended(self, before: Zone, at: Int, band: Span, amended: Assignment) -> Bool {
   was = before.assignments
   0 <= at < was.size and every year: Year {
     every grade: Grade {
       rulings(@assignments, year, grade)
-        == if grades.first <= grade <= grades.last {
+        == if band.first <= grade <= band.last {
           rulings(was[..at] + [amended] + was[at + 1..], year, grade)
         } else {
           rulings(was, year, grade)
@@ -216,60 +216,60 @@ spec fn Zone.is_amended(self, before: Zone, at: Int, grades: Span, amended: Assi
   }
 }
 
-// Puts `amended` in an assignment's place for these grades, and keeps the original for its others.
-fn Zone.amend(edit self, at: Size, grades: Span, amended: Assignment) {
-  require at < @assignments.size and @assignments[at].grades.has(grades.first)
+// Puts `amended` in an assignment's place for this band, and keeps the original for other grades.
+fn Zone.amend(edit self, at: Size, band: Span, amended: Assignment) {
+  require at < @assignments.size and @assignments[at].grades.has(band.first)
   require amended.grades == @assignments[at].grades
 
-  claim @is_amended(old self, at, grades, amended)
+  claim @is_amended(old self, at, band, amended)
 
   prove @assignments == @assignments[..at] + [@assignments[at]] + @assignments[at + 1..]
   whole = @assignments[at]
-  own = Span { first: grades.first, last: min(grades.last, whole.grades.last) }
-  parts = whole.apart_from(grades) + [Assignment { ..amended, grades: own }]
+  own = Span { first: band.first, last: min(band.last, whole.grades.last) }
+  parts = whole.apart_from(band) + [Assignment { ..amended, grades: own }]
   @assignments = @assignments[..at] + parts + @assignments[at + 1..]
 }
 
-// For those grades, the assignment that was in effect now lets these groups stay. The other grades
+// For this band, the assignment that was in effect now lets these groups stay. The other grades
 // stay put.
 pub spec fn Zone.is_phased(
   self,
   before: Zone,
   year: Year,
-  grades: Span,
+  band: Span,
   lowest_staying: Grade?,
 ) -> Bool {
   was = before.assignments
-  at = in_effect(was, year, grades.first) else return identical(self, before)
-  @is_amended(before, at, grades, Assignment { ..was[at], lowest_staying })
+  at = in_effect(was, year, band.first) else return identical(self, before)
+  @is_amended(before, at, band, Assignment { ..was[at], lowest_staying })
 }
 
-// Sets who stays under the assignment that `cancel` would cancel, for these grades alone.
-pub fn Zone.let_stay(edit self, year: Year, grades: Span, lowest_staying: Grade?) {
-  claim @is_phased(old self, year, grades, lowest_staying)
+// Sets who stays under the assignment that `cancel` would cancel, for this band alone.
+pub fn Zone.let_stay(edit self, year: Year, band: Span, lowest_staying: Grade?) {
+  claim @is_phased(old self, year, band, lowest_staying)
 
-  at = position_in_effect(@assignments, year, grades.first) else return
-  @amend(at, grades, Assignment { ..@assignments[at], lowest_staying })
+  at = position_in_effect(@assignments, year, band.first) else return
+  @amend(at, band, Assignment { ..@assignments[at], lowest_staying })
 }
 
 // Changing who stays changes the school of no group but those that start or stop staying, and only
-// while they're in those grades.
+// while they're in that band.
 pub proof fn letting_some_stay_moves_no_other_group(
   before: Zone,
   after: Zone,
   schools: [School],
   year: Year,
-  grades: Span,
+  band: Span,
   lowest_staying: Grade?,
   y: Year,
   grade: Grade,
 ) {
-  require after.is_phased(before, year, grades, lowest_staying)
+  require after.is_phased(before, year, band, lowest_staying)
 
   spec was = before.assignments
   claim if attended(after, schools, y, grade) != attended(before, schools, y, grade) {
-    in_effect(was, year, grades.first) is some(at)
-      and grades.has(grade)
+    in_effect(was, year, band.first) is some(at)
+      and band.has(grade)
       and was[at].applies(y, grade)
       and Assignment { ..was[at], lowest_staying }.ruling(y, grade).stays
         != was[at].ruling(y, grade).stays

@@ -17,19 +17,19 @@ pub spec fn Zone.can_delay(self, period: Period, year: Year, grade: Grade, delay
     }
 }
 
-// For those grades, the assignment that was in effect now begins in `from`, which is `delay` later.
+// For this band, the assignment that was in effect now begins in `from`, which is `delay` later.
 // It has the same school, and the same grades stay. The other grades stay put.
 pub spec fn Zone.is_delayed(
   self,
   before: Zone,
   year: Year,
-  grades: Span,
+  band: Span,
   delay: Delay,
   from: Year,
 ) -> Bool {
-  at = in_effect(before.assignments, year, grades.first) else return false
+  at = in_effect(before.assignments, year, band.first) else return false
   from == before.assignments[at].from + delay
-    and @is_amended(before, at, grades, Assignment { ..before.assignments[at], from })
+    and @is_amended(before, at, band, Assignment { ..before.assignments[at], from })
 }
 
 // Each grade's assignments begin in ever later years, so every one of them has a year in effect.
@@ -43,24 +43,23 @@ spec fn has_none_overruled(assignments: [Assignment]) -> Bool {
   }
 }
 
-// Delays the assignment that `cancel` would cancel, for these grades alone, and returns its new
-// year.
-pub fn Zone.delay(edit self, period: Period, year: Year, grades: Span, delay: Delay) -> Year {
-  claim succeeds == (old self).can_delay(period, year, grades.first, delay)
+// Delays the assignment that `cancel` would cancel, for this band alone, and returns its new year.
+pub fn Zone.delay(edit self, period: Period, year: Year, band: Span, delay: Delay) -> Year {
+  claim succeeds == (old self).can_delay(period, year, band.first, delay)
   claim if succeeds {
-    @is_delayed(old self, year, grades, delay, result)
+    @is_delayed(old self, year, band, delay, result)
   } else {
     identical(self, old self)
   }
 
   // Delaying a row's assignment never costs the planner that one, or another.
-  claim if has_none_overruled(old @assignments) and is_one_band(old self, [], grades) {
+  claim if has_none_overruled(old @assignments) and is_one_band(old self, [], band) {
     has_none_overruled(@assignments)
   }
 
-  at = position_in_effect(@assignments, year, grades.first)
+  at = position_in_effect(@assignments, year, band.first)
     else fail Refusal { message: "This row has no assignment in {year}." }
-  move = @move_in_effect(year, grades.first)
+  move = @move_in_effect(year, band.first)
     else fail Refusal { message: "This row has no assignment before this one." }
   if not period.projects(move.from) {
     fail Refusal { message: "This move has already happened, in {move.from}." }
@@ -72,11 +71,11 @@ pub fn Zone.delay(edit self, period: Period, year: Year, grades: Span, delay: De
   }
 
   // Of two that began together, one would be overruled, and so lost.
-  if @assignments.any(each => each.from == from and each.grades.has(grades.first)) {
+  if @assignments.any(each => each.from == from and each.grades.has(band.first)) {
     fail Refusal { message: "This row has another assignment from {from}." }
   }
 
-  @amend(at, grades, Assignment { ..move, from })
+  @amend(at, band, Assignment { ..move, from })
   from
 }
 
@@ -86,14 +85,14 @@ pub proof fn a_delay_keeps_other_rows_and_earlier_years(
   after: Zone,
   schools: [School],
   year: Year,
-  grades: Span,
+  band: Span,
   delay: Delay,
   from: Year,
   y: Year,
   grade: Grade,
 ) {
-  require after.is_delayed(before, year, grades, delay, from)
-  require not grades.has(grade) or y < min(from - delay, from)
+  require after.is_delayed(before, year, band, delay, from)
+  require not band.has(grade) or y < min(from - delay, from)
 
   claim attended(after, schools, y, grade) == attended(before, schools, y, grade)
   claim assigned(after.assignments, y, grade) == assigned(before.assignments, y, grade)

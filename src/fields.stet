@@ -25,8 +25,8 @@ pub fn Field.next_cell(self) -> (Int, Int) {
   }
 }
 
-// The school that some of a neighborhood's grades attend in a year. It's chosen, and not typed.
-pub data ZoneCell { neighborhood: Size, grades: Span, year: Year }
+// The school that a band of a neighborhood's grades attends in a year. It's chosen, and not typed.
+pub data ZoneCell { neighborhood: Size, band: Span, year: Year }
 
 // Something in one of the plan's lists. A wing is in the current scenario's.
 pub type Item = neighborhood(Size) | school(Size) | wing(Size) | scenario(Size)

@@ -317,7 +317,7 @@ fn expect_same_zones(model: Model, figures: Figures, scenario: Size, page: Str) 
   // Every grade of a row of Zones goes to the school that the row shows, unless that has a ».
   zones = pages.main_sheet(figures, Focus { scenario, page: :zones })
   expect zones.rows.sum(row => if row.cells[0].zone is some(place) {
-    place.grades.last - place.grades.first + 1
+    place.band.last - place.band.first + 1
   } else {
     0
   }) == model.areas.size * model.grades().size
@@ -328,7 +328,7 @@ fn expect_same_zones(model: Model, figures: Figures, scenario: Size, page: Str) 
       place = row.cells[step].zone else panic("a cell of Zones has no place")
       area = model.areas[place.neighborhood]
       expect row.label.ends_with(area) and place.year == year
-      (shown, grades) = (row.cells[step].shown(), grades_of(place.grades))
+      (shown, grades) = (row.cells[step].shown(), grades_of(place.band))
       expect shown == model.zone_cell(future, area, year, grades)
       if model.who_is_where(future, area, year, grades) is some(text) {
         whereabouts.push("{area} in {year}: {text}")

@@ -2,6 +2,9 @@ import extra/term_ui as ui
 import ./fields { ZoneCell }
 import ./units { Span }
 
+// Cells that have a zone are merged with their like.
+const zone = ZoneCell { neighborhood: 0, band: Span { first: 0, last: 5 }, year: 2027 }
+
 // Each cell holds its row and its column, as in 3.1.
 fn numbered(rows: Size, columns: Size) -> Sheet {
   Sheet {
@@ -55,7 +58,6 @@ test "a sheet of any size can be drawn on a screen of any size" (
 
 test "merged cells show their text once, and a long one is cut to fit" {
   var sheet = numbered(1, 4)
-  zone = ZoneCell { neighborhood: 0, grades: Span { first: 0, last: 5 }, year: 2027 }
   sheet.rows[0].cells =
     ["Oakwood", "Oakwood", "Oakwood", "Lincoln"].map(text => Cell { text, zone })
   frame = drawn(sheet, Cursor { column: 1 }, (40, 3))
@@ -65,7 +67,6 @@ test "merged cells show their text once, and a long one is cut to fit" {
 
 test "a phased cell keeps its mark, isn't merged with a plain one, and is told from other names" {
   var sheet = numbered(1, 3)
-  zone = ZoneCell { neighborhood: 0, grades: Span { first: 0, last: 5 }, year: 2027 }
   sheet.rows[0].cells = ["School 11", "School 12", "School 12"].map(text => Cell { text, zone })
   sheet.rows[0].cells[1].is_phased = true
   expect drawn(sheet, Cursor {}, (40, 3)).text().lines()[2] == "Row 0        Sc…11 »S…12 Sc…12"
@@ -79,7 +80,6 @@ test "names that end differently look different, in labels and in merged cells" 
   spare: u8,
 ) {
   start = picks.map(pick => letters[pick % letters.size]).join("")
-  zone = ZoneCell { neighborhood: 0, grades: Span { first: 0, last: 5 }, year: 2027 }
   var sheet = numbered(2, 2)
   for at, edit row in sheet.rows {
     row.label = "{start}{at}"
@@ -119,7 +119,6 @@ test "merged cells only look alike if there's no room left for their names, and 
   [start, end] = [ends.0, ends.1].map(
     picks => picks.first_items(12).map(pick => letters[pick % letters.size]).join("")
   ) else panic("there are two ends")
-  zone = ZoneCell { neighborhood: 0, grades: Span { first: 0, last: 5 }, year: 2027 }
   var sheet = numbered(2, 4)
   for at, edit row in sheet.rows {
     row.cells =
@@ -144,7 +143,6 @@ test "merged cells only look alike if there's no room left for their names, and 
 
 test "a wide letter that lies across two merged cells is drawn, wherever the cursor is" {
   var sheet = numbered(1, 4)
-  zone = ZoneCell { neighborhood: 0, grades: Span { first: 0, last: 5 }, year: 2027 }
   sheet.rows[0].cells =
     ["北京东小学", "北京东小学", "北京西小学", "北京西小学"].map(text => Cell { text, zone })
   (column, highlighted) = each((0, "北京"), (1, "小学"))

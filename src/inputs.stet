@@ -108,20 +108,20 @@ pub fn pupils_sheet(district: District, scenario: Scenario, forecast: Forecast, 
 pub fn zones_sheet(district: District, scenario: Scenario) -> Sheet {
   var by_grade: List<List<Row>> = List.filled(grade_count, [])
   for at, zone in scenario.zones {
-    for grades in zone.bands(district.schools, district.last_grade) {
+    for band in zone.bands(district.schools, district.last_grade) {
       cells = List.filled_by(horizon, step => {
-        place = ZoneCell { neighborhood: at, grades, year: district.period.year_at(step) }
-        is_phased = zone.lowest_staying(place.year, grades) is not none
-        school = zone.assigned_school(district.schools, place.year, grades.first)
+        place = ZoneCell { neighborhood: at, band, year: district.period.year_at(step) }
+        is_phased = zone.lowest_staying(place.year, band) is not none
+        school = zone.assigned_school(district.schools, place.year, band.first)
           else return Cell { text: "(no school)", tone: :short, zone: place, is_phased }
         Cell { text: district.schools[school].name, zone: place, is_phased }
       })
 
-      band = "{grades.name().pad_end(4)} "
-      label = "{band}{district.neighborhoods[at].name}"
-      by_grade[grades.first].push(Row {
+      prefix = "{band.name().pad_end(4)} "
+      label = "{prefix}{district.neighborhoods[at].name}"
+      by_grade[band.first].push(Row {
         label,
-        name_start: band.size,
+        name_start: prefix.size,
         cells,
         item: :neighborhood(at),
       })
@@ -136,8 +136,8 @@ pub fn zones_sheet(district: District, scenario: Scenario) -> Sheet {
 // As in "K-2 at Elm, 3-5 at Oak". Returns none if they're all at the school that the cell shows.
 pub fn who_is_where(district: District, scenario: Scenario, place: ZoneCell) -> Text? {
   zone = scenario.zones[place.neighborhood]
-  shown = zone.assigned_school(district.schools, place.year, place.grades.first)
-  seatings = zone.seatings(district.schools, place.year, place.grades)
+  shown = zone.assigned_school(district.schools, place.year, place.band.first)
+  seatings = zone.seatings(district.schools, place.year, place.band)
   if seatings.all(each => each.school == shown) { return none }
 
   seatings
@@ -196,7 +196,7 @@ pub fn grades_sheet(district: District, scenario: Scenario) -> Sheet {
 
 pub fn district_sheet(district: District) -> Sheet {
   Sheet {
-    title: "The district's years and grades",
+    title: "The district's years and band",
     corner: "",
     columns: ["Value"],
     rows: [

@@ -209,7 +209,7 @@ pub fn Plan.cancel_assignment(
   scenario: Size,
   neighborhood: Size,
   year: Year,
-  grades: Span,
+  band: Span,
 ) {
   require scenario < @scenarios.size and neighborhood < @district.neighborhoods.size
 
@@ -217,10 +217,10 @@ pub fn Plan.cancel_assignment(
   claim @scenarios[scenario].zones[neighborhood].is_canceled(
     (old @scenarios)[scenario].zones[neighborhood],
     year,
-    grades,
+    band,
   )
 
-  @scenarios[scenario].zones[neighborhood].cancel(year, grades)
+  @scenarios[scenario].zones[neighborhood].cancel(year, band)
 }
 
 pub fn Plan.let_stay(
@@ -228,7 +228,7 @@ pub fn Plan.let_stay(
   scenario: Size,
   neighborhood: Size,
   year: Year,
-  grades: Span,
+  band: Span,
   lowest_staying: Grade?,
 ) {
   require scenario < @scenarios.size and neighborhood < @district.neighborhoods.size
@@ -237,11 +237,11 @@ pub fn Plan.let_stay(
   claim @scenarios[scenario].zones[neighborhood].is_phased(
     (old @scenarios)[scenario].zones[neighborhood],
     year,
-    grades,
+    band,
     lowest_staying,
   )
 
-  @scenarios[scenario].zones[neighborhood].let_stay(year, grades, lowest_staying)
+  @scenarios[scenario].zones[neighborhood].let_stay(year, band, lowest_staying)
 }
 
 // Returns the assignment's new year.
@@ -250,21 +250,21 @@ pub fn Plan.delay_assignment(
   scenario: Size,
   neighborhood: Size,
   year: Year,
-  grades: Span,
+  band: Span,
   delay: Delay,
 ) -> Year {
   require scenario < @scenarios.size and neighborhood < @district.neighborhoods.size
 
   spec was = (old @scenarios)[scenario].zones[neighborhood]
-  claim succeeds == was.can_delay(@district.period, year, grades.first, delay)
+  claim succeeds == was.can_delay(@district.period, year, band.first, delay)
   claim @differs_only_in_zone(old self, scenario, neighborhood)
   claim if succeeds {
-    @scenarios[scenario].zones[neighborhood].is_delayed(was, year, grades, delay, result)
+    @scenarios[scenario].zones[neighborhood].is_delayed(was, year, band, delay, result)
   } else {
     identical(self, old self)
   }
 
-  @scenarios[scenario].zones[neighborhood].delay(@district.period, year, grades, delay)
+  @scenarios[scenario].zones[neighborhood].delay(@district.period, year, band, delay)
 }
 
 // A file can hold assignments that are overruled, which would come back when another was canceled.

@@ -6,22 +6,22 @@ const max_choice_name_columns = 28
 
 fn App.assignment_title(self, place: ZoneCell, from: Year) -> Text {
   name = tui.truncate(@name_of(:neighborhood(place.neighborhood)), max_choice_name_columns)
-  "{name} {place.grades.name()}, from {from}"
+  "{name} {place.band.name()}, from {from}"
 }
 
 fn App.choose_school(edit self, place: ZoneCell) {
   district = @figures.plan.district
   zone = @figures.plan.scenarios[@focus.scenario].zones[place.neighborhood]
-  current = zone.assigned_school(district.schools, place.year, place.grades.first)
+  current = zone.assigned_school(district.schools, place.year, place.band.first)
   var options = List<Option>(), selected: Size = 0
   for at, school in district.schools {
-    if not school.grades.covers(place.grades) { continue }
+    if not school.grades.covers(place.band) { continue }
     if some(at) == current { selected = options.size }
     options.push(school_option(school, :reassign(place, at)))
   }
 
   if options.is_empty() {
-    return @warn("No school teaches {place.grades.name()}. Add one under Buildings.")
+    return @warn("No school teaches {place.band.name()}. Add one under Buildings.")
   }
 
   @mode = :choosing(Choice { title: @assignment_title(place, place.year), options, selected })
@@ -32,7 +32,7 @@ fn App.reassign(edit self, place: ZoneCell, school: Size) {
   claim @figures.plan.scenarios[old @focus.scenario].zones[place.neighborhood].keeps_years_before(
     old @figures.plan.scenarios[@focus.scenario].zones[place.neighborhood],
     place.year,
-    place.grades.first,
+    place.band.first,
   )
 
   zone = @figures.plan.scenarios[@focus.scenario].zones[place.neighborhood]
@@ -40,10 +40,10 @@ fn App.reassign(edit self, place: ZoneCell, school: Size) {
   // Grades that get their first school in the first column keep it if the projection later begins
   // sooner.
   starts_out = place.year == @figures.plan.district.period.year_at(0)
-    and not zone.is_assigned(place.year, place.grades.first)
+    and not zone.is_assigned(place.year, place.band.first)
   from = if starts_out { units.min_year } else { place.year }
-  lowest_staying = zone.staying_kept(from, place.grades.first, school)
-  assignment = Assignment { from, grades: place.grades, school, lowest_staying }
+  lowest_staying = zone.staying_kept(from, place.band.first, school)
+  assignment = Assignment { from, grades: place.band, school, lowest_staying }
   if not zone.is_changed_by(assignment, @figures.plan.district.schools) { return }
 
   scenario = @focus.scenario
@@ -54,8 +54,8 @@ fn App.reassign(edit self, place: ZoneCell, school: Size) {
 // Nobody, and then ever longer runs of the row's top grades. Its lowest grade always moves.
 fn staying_options(place: ZoneCell) -> List<Option> {
   var options: List<Option> = [Option { label: "Nobody", action: :let_stay(place, none) }]
-  for lowest in reverse place.grades.first + 1..place.grades.last + 1 {
-    run = Span { first: lowest, last: place.grades.last }
+  for lowest in reverse place.band.first + 1..place.band.last + 1 {
+    run = Span { first: lowest, last: place.band.last }
     label = if run.first == run.last { units.grade_title(lowest) } else { "Grades {run.name()}" }
     options.push(Option { label, action: :let_stay(place, lowest) })
   }
@@ -65,22 +65,22 @@ fn staying_options(place: ZoneCell) -> List<Option> {
 
 pub fn App.choose_who_stays(edit self) {
   place = @current_cell()?.zone else return @warn("There's no assignment here.")
-  grades = place.grades
-  if grades.first == grades.last {
+  band = place.band
+  if band.first == band.last {
     return @warn("Nobody can stay: this row has one grade, and the lowest grade always moves.")
   }
 
   zone = @figures.plan.scenarios[@focus.scenario].zones[place.neighborhood]
-  if not zone.is_assigned(place.year, grades.first) {
+  if not zone.is_assigned(place.year, band.first) {
     return @warn("Nobody can stay: this row has no assignment in {place.year}.")
   }
 
-  move = zone.move_in_effect(place.year, grades.first)
+  move = zone.move_in_effect(place.year, band.first)
     else return @warn("Nobody can stay: this row has no assignment before this one.")
 
   // The upper part of a row that was split can have more grades staying than are offered.
-  selected = if zone.lowest_staying(place.year, grades) is some(lowest) {
-    grades.last + 1 - max(lowest, grades.first + 1)
+  selected = if zone.lowest_staying(place.year, band) is some(lowest) {
+    band.last + 1 - max(lowest, band.first + 1)
   } else {
     0
   }
@@ -96,9 +96,9 @@ pub fn App.choose_who_stays(edit self) {
 fn App.let_stay(edit self, place: ZoneCell, lowest: Grade?) {
   scenario = @focus.scenario
   zone = @figures.plan.scenarios[scenario].zones[place.neighborhood]
-  if zone.lowest_staying(place.year, place.grades) == lowest { return }
+  if zone.lowest_staying(place.year, place.band) == lowest { return }
   @attempt(
-    (edit plan) => plan.let_stay(scenario, place.neighborhood, place.year, place.grades, lowest)
+    (edit plan) => plan.let_stay(scenario, place.neighborhood, place.year, place.band, lowest)
   )
 }
 
@@ -108,7 +108,7 @@ pub fn App.delay_assignment(edit self, delay: Delay) {
   scenario = @focus.scenario
   var from = place.year
   @change((edit plan) => {
-    from = plan.delay_assignment(scenario, place.neighborhood, place.year, place.grades, delay)
+    from = plan.delay_assignment(scenario, place.neighborhood, place.year, place.band, delay)
   }) catch e {
     return @warn(e.message)
   }
@@ -119,7 +119,7 @@ pub fn App.delay_assignment(edit self, delay: Delay) {
 fn App.cancel_assignment(edit self, place: ZoneCell) {
   scenario = @focus.scenario
   @attempt(
-    (edit plan) => plan.cancel_assignment(scenario, place.neighborhood, place.year, place.grades)
+    (edit plan) => plan.cancel_assignment(scenario, place.neighborhood, place.year, place.band)
   )
   @move(0, 0)
 }

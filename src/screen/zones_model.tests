@@ -51,7 +51,7 @@ const three_schools: List<Text> = ["Oak", "Elm", "Ash"]
 // Presses a key on one of North's rows, and does the same to the model.
 fn visit_both(edit app: App, plain: Model, edit future: Future, visit: ZoneVisit) {
   (row, year) = (if visit.is_upper { app.sheet().rows.size - 2 } else { 0 }, visit.year)
-  band = app.sheet().rows[row].cells[0].zone?.grades else panic("that isn't Zones")
+  band = app.sheet().rows[row].cells[0].zone?.band else panic("that isn't Zones")
   grades = plain.grades().filter(grade => band.first <= grade <= band.last)
   match visit.key {
     :enter(at) => {
