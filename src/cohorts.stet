@@ -43,8 +43,8 @@ fn move_up(group: Parts, rate: Rate, arrivals: Size) -> Parts? {
   claim if result is some(parts) { parts == group * rate.after / rate.before + arrivals }
   claim (result is none) == (group * rate.after / rate.before + arrivals > max_count * 1000)
 
-  moved = try Parts.of(try group.mul_div(rate.after, rate.before, :down))
-  Parts.of(moved + arrivals)
+  promoted = try Parts.of(try group.mul_div(rate.after, rate.before, :down))
+  Parts.of(promoted + arrivals)
 }
 
 fn next_year(

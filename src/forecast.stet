@@ -16,7 +16,7 @@ pub data YearForecast {
   grades: List<Placement>,
   schools: List<Balance>,
   // The thousandths of a pupil in each grade that this year's assignments uproot.
-  moved_parts: List<Size>,
+  uprooted_parts: List<Size>,
 }
 
 // It has rates and a projection for each neighborhood, and a year for each step.
@@ -48,7 +48,7 @@ pub fn Forecast.of(district: District, scenario: Scenario) -> Forecast {
 
   claim if succeeds {
     every step in 0..horizon {
-      counts_the_moved(result.years[step], district, scenario.zones, result.projections, step)
+      counts_the_uprooted(result.years[step], district, scenario.zones, result.projections, step)
     }
   }
 
@@ -104,7 +104,7 @@ pub fn Forecast.of(district: District, scenario: Scenario) -> Forecast {
     }
 
     invariant every done in 0..step {
-      counts_the_moved(years[done], district, scenario.zones, projections, done)
+      counts_the_uprooted(years[done], district, scenario.zones, projections, done)
     }
 
     years.push(house(district, scenario, projections, step))
@@ -319,7 +319,7 @@ fn place_grade(
 }
 
 // The groups of one grade that are uprooted in this year, added up.
-spec fn parts_uprooted(
+spec fn uprooted_parts_in(
   district: District,
   zones: [Zone],
   projections: [Projection],
@@ -336,19 +336,19 @@ spec fn parts_uprooted(
   })
 }
 
-spec fn counts_the_moved(
+spec fn counts_the_uprooted(
   year: YearForecast,
   district: District,
   zones: [Zone],
   projections: [Projection],
   step: Step,
 ) -> Bool {
-  year.moved_parts.size == grade_count and every grade in 0..grade_count {
-    year.moved_parts[grade] == parts_uprooted(district, zones, projections, step, grade)
+  year.uprooted_parts.size == grade_count and every grade in 0..grade_count {
+    year.uprooted_parts[grade] == uprooted_parts_in(district, zones, projections, step, grade)
   }
 }
 
-fn count_moved(
+fn count_uprooted(
   district: District,
   zones: [Zone],
   projections: [Projection],
@@ -357,7 +357,7 @@ fn count_moved(
 ) -> Size {
   require projections.size == zones.size
 
-  claim result == parts_uprooted(district, zones, projections, step, grade)
+  claim result == uprooted_parts_in(district, zones, projections, step, grade)
 
   year = district.period.year_at(step)
   var parts: Size = 0
@@ -378,7 +378,7 @@ fn house(
 
   claim is_housed(result, district, scenario, projections, step)
   claim counts_everyone_once(result, projections, step)
-  claim counts_the_moved(result, district, scenario.zones, projections, step)
+  claim counts_the_uprooted(result, district, scenario.zones, projections, step)
 
   grades =
     List.filled_by(grade_count, grade => place_grade(district, scenario, projections, step, grade))
@@ -391,11 +391,11 @@ fn house(
     }
   })
 
-  moved_parts = List.filled_by(
+  uprooted_parts = List.filled_by(
     grade_count,
-    grade => count_moved(district, scenario.zones, projections, step, grade),
+    grade => count_uprooted(district, scenario.zones, projections, step, grade),
   )
-  YearForecast { grades, schools, moved_parts }
+  YearForecast { grades, schools, uprooted_parts }
 }
 
 pub fn YearForecast.pupils(self) -> Int {
@@ -407,10 +407,11 @@ pub fn YearForecast.pupils(self) -> Int {
 
 pub fn YearForecast.unplaced(self) -> Int { @grades.sum(grade => grade.unplaced()) }
 
-pub fn YearForecast.moved(self) -> Int {
-  claim result == @moved_parts.sum(parts => (parts + 500) / 1000)
+// The screen calls these "Pupils moved".
+pub fn YearForecast.uprooted(self) -> Int {
+  claim result == @uprooted_parts.sum(parts => (parts + 500) / 1000)
 
-  @moved_parts.sum(parts => whole_pupils(parts))
+  @uprooted_parts.sum(parts => whole_pupils(parts))
 }
 
 pub fn YearForecast.shortage(self) -> Int {

@@ -40,7 +40,7 @@ spec fn count_in(history: Counts, year: Int, grade: Int) -> Int? {
   count
 }
 
-spec fn moved_from(past: Past, terms: Terms, grade: Grade) -> Int {
+spec fn promoted_from(past: Past, terms: Terms, grade: Grade) -> Int {
   range_list(terms.period.first, terms.period.last).sum(year => {
     if was_followed(past.history, terms.last_grade, year, grade) {
       (count_in(past.history, year, grade - 1) else 0) * 1000
@@ -58,23 +58,23 @@ spec fn became(past: Past, terms: Terms, year: Int, grade: Grade) -> Int {
   max((count_in(past.history, year + 1, grade) else 0) * 1000 - brought, 0)
 }
 
-spec fn moved_into(past: Past, terms: Terms, grade: Grade) -> Int {
+spec fn promoted_into(past: Past, terms: Terms, grade: Grade) -> Int {
   range_list(terms.period.first, terms.period.last).sum(year => became(past, terms, year, grade))
 }
 
 // A neighborhood whose own rate rests on no pupils adds nothing to the district's.
 spec fn added_to_district(past: Past, terms: Terms, grade: Grade) -> Int {
-  if moved_from(past, terms, grade) == 0 { 0 } else { moved_into(past, terms, grade) }
+  if promoted_from(past, terms, grade) == 0 { 0 } else { promoted_into(past, terms, grade) }
 }
 
 // The rate is the neighborhood's own once that rests on 30 pupils, and until then the district's.
 // With nothing to learn from, it's 100%.
 pub spec fn is_learned(rate: Rate, own: Past, pasts: [Past], terms: Terms, grade: Grade) -> Bool {
-  district = pasts.sum(past => moved_from(past, terms, grade))
-  if moved_from(own, terms, grade) >= 30_000 {
+  district = pasts.sum(past => promoted_from(past, terms, grade))
+  if promoted_from(own, terms, grade) >= 30_000 {
     rate.source is :neighborhood
-      and rate.before == moved_from(own, terms, grade)
-      and rate.after == moved_into(own, terms, grade)
+      and rate.before == promoted_from(own, terms, grade)
+      and rate.after == promoted_into(own, terms, grade)
   } else if district > 0 {
     rate.source is :district
       and rate.before == district
@@ -89,8 +89,8 @@ fn has_pupils(grades: [Count?]) -> Bool { grades.any(cell => cell is some(count)
 // Adds up the groups that were counted both in `grade` and, a year earlier, in the grade below.
 // Pupils who came with new homes, or to an empty neighborhood, aren't growth.
 fn evidence(past: Past, terms: Terms, grade: Grade) -> Evidence {
-  claim result.before == moved_from(past, terms, grade)
-  claim result.after == moved_into(past, terms, grade)
+  claim result.before == promoted_from(past, terms, grade)
+  claim result.after == promoted_into(past, terms, grade)
 
   var total = Evidence {}
   if grade == 0 { return total }
@@ -140,7 +140,7 @@ pub fn learn(pasts: [Past], terms: Terms) -> List<Rates> {
       after: found.sum(own => if own.before > 0 { own.after } else { 0 }),
     }
 
-    prove district.before == pasts.sum(past => moved_from(past, terms, grade))
+    prove district.before == pasts.sum(past => promoted_from(past, terms, grade))
     prove district.after == pasts.sum(past => added_to_district(past, terms, grade))
     for index, own in found { rates[index][grade] = choose(own, district) }
   }
@@ -152,8 +152,8 @@ pub fn learn(pasts: [Past], terms: Terms) -> List<Rates> {
 pub proof fn no_growth_is_made_up(pasts: [Past], terms: Terms, at: Size, grade: Grade) {
   require at < pasts.size and grade > 0
   require every past in pasts {
-    moved_from(past, terms, grade) == 0
-      or moved_into(past, terms, grade) <= moved_from(past, terms, grade)
+    promoted_from(past, terms, grade) == 0
+      or promoted_into(past, terms, grade) <= promoted_from(past, terms, grade)
   }
 
   claim if learn(pasts, terms) returns rates { rates[at][grade].after <= rates[at][grade].before }

@@ -76,19 +76,19 @@ pub proof fn a_reassignment_moves_just_its_pupils(
   require not (assignment.applies(year, grade) and assignment.ruling(year, grade).stays)
 
   claim if Forecast.of(district, a) returns before and Forecast.of(district, b) returns after {
-    moved = if year >= assignment.from and assignment.grades.has(grade) {
+    reassigned = if year >= assignment.from and assignment.grades.has(grade) {
       before.projections[at][step][grade]
     } else {
       0
     }
 
     left = if zoning.attended(a.zones[at], district.schools, year, grade) == school {
-      moved
+      reassigned
     } else {
       0
     }
 
-    came = if assignment.school == school { moved } else { 0 }
+    came = if assignment.school == school { reassigned } else { 0 }
     after.years[step].grades[grade].school_parts[school]
       == before.years[step].grades[grade].school_parts[school] - left + came
   }

@@ -108,7 +108,7 @@ fn Future.new_homes(self, area: Text, year: Int) -> Int {
 
 // The thousandths that there were before and after moving up into this grade, without those whom
 // new homes brought to it.
-fn Model.moved(self, future: Future, areas: [Text], grade: Int) -> (Int, Int) {
+fn Model.promoted(self, future: Future, areas: [Text], grade: Int) -> (Int, Int) {
   var before = 0, after = 0
   for area in areas {
     for year in @first_year..@last_year {
@@ -138,9 +138,9 @@ pub fn Model.thousandths(self, future: Future, area: Text, year: Int, grade: Int
     return 1000 * intake + homes * future.yields[0]
   }
 
-  var rate = @moved(future, [area], grade)
+  var rate = @promoted(future, [area], grade)
   if rate.0 < 30_000 {
-    rate = @moved(future, @areas.filter(each => @moved(future, [each], grade).0 > 0), grade)
+    rate = @promoted(future, @areas.filter(each => @promoted(future, [each], grade).0 > 0), grade)
   }
 
   if rate.0 == 0 { rate = (1, 1) }

@@ -89,10 +89,10 @@ pub fn rooms_sheet(district: District, forecast: Forecast) -> Sheet {
   rows.push(pupils.followed_by(Cell { text: "" }))
 
   if unplaced_row("No school", forecast) is some(unplaced) { rows.push(unplaced) }
-  has_moves = forecast.years.any(year => year.moved() > 0)
-  if has_moves {
-    moved = yearly_row("Pupils moved", forecast, year => number(year.moved(), :total))
-    rows.push(moved.followed_by(Cell { text: "" }))
+  uproots_any = forecast.years.any(year => year.uprooted() > 0)
+  if uproots_any {
+    uprooted = yearly_row("Pupils moved", forecast, year => number(year.uprooted(), :total))
+    rows.push(uprooted.followed_by(Cell { text: "" }))
   }
 
   Sheet {
@@ -100,7 +100,7 @@ pub fn rooms_sheet(district: District, forecast: Forecast) -> Sheet {
     corner: "School",
     columns: year_columns(district) + ["Short"],
     rows,
-    has_footer: has_moves,
+    has_footer: uproots_any,
   }
 }
 
