@@ -6,7 +6,7 @@ import extra/tui
 const max_columns_in_message = 50
 
 // Keeps as much of a name's start and end as fits.
-pub fn cut_middle(name: Str, width: Size) -> Text {
+fn cut_middle(name: Str, width: Size) -> Text {
   if unicode.display_width(name) <= width { return name }
   start = unicode.truncate(name, (width - 1) / 2, ellipsis: "")
   start + unicode.truncate_start(name, width - unicode.display_width(start))

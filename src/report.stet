@@ -10,6 +10,7 @@ import ./results
 import ./scenario { Scenario }
 import ./sheet { Cell, Row, Sheet }
 import ./units { horizon }
+import ./warnings
 
 const style: Html = embed "report_style.html"
 
@@ -98,9 +99,9 @@ pub fn page(figures: Figures, index: Size, today: time.Date) -> Html {
   forecast = figures.forecasts[index]
   verdict = results.verdict(district, forecast)
 
-  var warnings = List<Html>()
-  for warning in results.warnings(district, scenario, forecast) {
-    warnings.push("<p class='short'>Caution: {warning}</p>")
+  var cautions = List<Html>()
+  for warning in warnings.of(district, scenario, forecast, :export) {
+    cautions.push("<p class='short'>Caution: {warning}</p>")
   }
 
   wings: Html = if scenario.wings.is_empty() {
@@ -128,7 +129,7 @@ pub fn page(figures: Figures, index: Size, today: time.Date) -> Html {
     <p class="muted">School years beginning {period.year_at(0)} to {period.year_at(horizon - 1)}, projected
     from the enrollment of {period.first} to {period.last}. Prepared {today} (UTC).</p>
     <p class="verdict {verdict.tone.name}">{verdict.text}</p>
-    {warnings}
+    {cautions}
     {table_html(results.rooms_sheet(district, forecast))}
     <p>Rooms are counted separately for each grade, rounding up under its class size limit. Spare rooms
     at one school aren't set against a shortage at another.</p>

@@ -1,8 +1,7 @@
-// The sheets that show a scenario's classrooms. Nothing is typed into these.
+// A scenario's results: the sheets that show its classrooms, and the verdict that sums them up.
+// Nothing is typed into these.
 import ./district { District }
-import ./entering
 import ./forecast { Forecast, YearForecast, is_short }
-import ./names
 import ./rooms { Balance }
 import ./scenario { Scenario }
 import ./sheet { Cell, Row, Sheet, Tone }
@@ -210,73 +209,4 @@ pub fn verdict(district: District, forecast: Forecast) -> Cell {
     text: "First short in {district.period.year_at(step)}: {places.join(", ")}.",
     tone: :short,
   }
-}
-
-fn entering_warning(
-  district: District,
-  scenario: Scenario,
-  forecast: Forecast,
-  max_name_columns: Size?,
-) -> Text? {
-  var gaps = List<(Size, entering.Gap)>()
-  for at, neighborhood in district.neighborhoods {
-    gap = entering.first_gap(
-      neighborhood.history,
-      district.period,
-      district.last_grade,
-      scenario.outlooks[at].overtypes,
-      forecast.projections[at],
-    ) else continue
-    gaps.push((at, gap))
-  }
-
-  (first, gap) = try gaps.first()
-  var name: Text = district.neighborhoods[first].name
-  if max_name_columns is some(columns) { name = names.cut_middle(name, columns) }
-  place = "grade {gap.grade} in {name} in {district.period.year_at(gap.step)}"
-  warning = "Nobody enters {place}. Type that grade under Pupils."
-  if gaps.size == 1 { return warning }
-  others = (gaps.size - 1).with_noun("other neighborhood needs", "other neighborhoods need")
-  "{warning} {others} this too."
-}
-
-// What would make the verdict too hopeful. `max_name_columns` keeps a name from pushing the words
-// after it off the screen.
-pub fn warnings(
-  district: District,
-  scenario: Scenario,
-  forecast: Forecast,
-  max_name_columns: Size? = none,
-) -> List<Text> {
-  // Pupils with no school need no rooms, so they mustn't go unmentioned.
-  claim if forecast.years.find_where(year => year.grades.any(grade => grade.unplaced_parts >= 500))
-      is some(step) {
-    result.size > 0 and result[0].ends_with(" no school in {district.period.last + 1 + step}.")
-  }
-
-  var found = List<Text>()
-  if forecast.years.find_where(year => year.unplaced() > 0) is some(step) {
-    pupils = forecast.years[step].unplaced().with_noun("pupil has", "pupils have")
-    found.push("{pupils} no school in {district.period.year_at(step)}.")
-  }
-
-  var blanks = 0, first: Text? = none
-  for neighborhood in district.neighborhoods {
-    for grade in 0..=district.last_grade {
-      if neighborhood.history.get(district.period.last, grade) is not none { continue }
-      blanks += 1
-      if first is none { first = neighborhood.name }
-    }
-  }
-
-  if first is some(name) {
-    counts = blanks.with_noun("blank count", "blank counts")
-    found.push("{counts} for {district.period.last} taken as 0, first in {name}.")
-  }
-
-  if entering_warning(district, scenario, forecast, max_name_columns) is some(warning) {
-    found.push(warning)
-  }
-
-  found
 }

@@ -3,6 +3,7 @@ import ./helpers { row_text, steady_plan }
 import ./plan { Plan }
 import ./scenario { Wing }
 import ./units { Count, Span }
+import ./warnings
 import ./zoning { Assignment, School }
 
 // Kindergarten has 30 and grade 1 has 10, so Ash needs 3 rooms now and 4 from next year. It has 3.
@@ -23,7 +24,7 @@ test "the sheets show when and where rooms run out" {
   district = District { ..plan.district, last_grade: 1 }
   forecast = Forecast.of(district, plan.scenarios[0])
   expect verdict(district, forecast).text == "First short in 2027: Ash by 1 room."
-  expect warnings(district, plan.scenarios[0], forecast).is_empty()
+  expect warnings.of(district, plan.scenarios[0], forecast, :export).is_empty()
 
   overview = rooms_sheet(district, forecast)
   expect row_text(overview, "Ash") == "-1 -1 -1 1 1 1 1 1 1 1 2027"
@@ -42,7 +43,7 @@ test "pupils with no school, and blank counts, are pointed out" {
   plan = one_school()
   forecast = Forecast.of(plan.district, plan.scenarios[0])
   expect row_text(rooms_sheet(plan.district, forecast), "No school").starts_with("10 40 70")
-  expect warnings(plan.district, plan.scenarios[0], forecast)
+  expect warnings.of(plan.district, plan.scenarios[0], forecast, :export)
     == ["10 pupils have no school in 2027.", "11 blank counts for 2026 taken as 0, first in North."]
 }
 

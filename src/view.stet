@@ -9,13 +9,13 @@ import ./names
 import ./pages { Page }
 import ./results
 import ./sheet { Cursor, Sheet }
+import ./warnings
 
 const rows_per_page = 10
 const max_message_lines = 3
 
-// On a screen of 80 columns, these leave room for the verdict, a warning's advice and what's typed.
-const max_name_columns = 78
-const max_warning_name_columns = 50
+// On a screen of 80 columns, these leave room for the verdict, and for what's typed.
+const max_scenario_name_columns = 78
 const max_prompt_columns = 50
 
 // This runs again after every key, so it changes the state only inside a handler.
@@ -260,17 +260,17 @@ fn headline(app: App) {
   scenario = plan.scenarios[app.focus.scenario]
   forecast = app.figures.forecasts[app.focus.scenario]
   verdict = results.verdict(plan.district, forecast)
-  name = tui.truncate(scenario.name, max_name_columns)
+  name = tui.truncate(scenario.name, max_scenario_name_columns)
   message([
     Run { text: "{name}  ", style: Style { bold: true } },
     Run { text: verdict.text, style: tone_style(verdict.tone) },
   ])
 
-  warnings = results.warnings(plan.district, scenario, forecast, max_warning_name_columns)
-  for text in warnings { message([Run { text, style: tone_style(:tight) }]) }
+  cautions = warnings.of(plan.district, scenario, forecast, :screen)
+  for text in cautions { message([Run { text, style: tone_style(:tight) }]) }
 
   // A line is kept for a warning, so that the table doesn't jump.
-  if warnings.is_empty() { ui.label("") }
+  if cautions.is_empty() { ui.label("") }
   if app.save_problem is some(problem) {
     message([Run { text: problem, style: tone_style(:short) }])
   }

@@ -8,6 +8,7 @@ import ../pages { Page }
 import ../plan { Plan }
 import ../results
 import ../sample
+import ../warnings
 import ./driver { cell, every_year, exported, press, rooms_row, shows }
 import ./starts { app_of, before_an_estate, north_history, sample_app }
 
@@ -22,12 +23,16 @@ pub fn app_with(take plan: Plan, troubles: Troubles) -> App {
   app
 }
 
+// The screen has every message whole, and each warning as the export words it.
 pub fn expect_every_message(app: App, screen: Str) {
   district = app.figures.plan.district
   forecast = app.figures.forecasts[app.focus.scenario]
   expect shows(screen, results.verdict(district, forecast).text)
   scenario = app.figures.plan.scenarios[app.focus.scenario]
-  for warning in results.warnings(district, scenario, forecast) { expect shows(screen, warning) }
+  for warning in warnings.of(district, scenario, forecast, :export) {
+    expect shows(screen, warning)
+  }
+
   if app.save_problem is some(problem) { expect shows(screen, problem) }
   for notice in app.notices { expect shows(screen, notice.text) }
 }
