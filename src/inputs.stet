@@ -196,7 +196,7 @@ pub fn grades_sheet(district: District, scenario: Scenario) -> Sheet {
 
 pub fn district_sheet(district: District) -> Sheet {
   Sheet {
-    title: "The district's years and band",
+    title: "The district's years and grades",
     corner: "",
     columns: ["Value"],
     rows: [

@@ -35,6 +35,22 @@ test "Pupils and History show one neighborhood at a time, and t shows them all" 
   expect press(edit app, "h").contains("Past enrollment in Mill Pond")
 }
 
+test "each page says what it shows" {
+  var app = sample_app()
+  expect Page.all.map(page => "{press(edit app, "{page.key}").lines()[3].cut_text("  ").0}") == [
+    "Spare classrooms (a minus is a shortage)",
+    "Classes at Oakwood",
+    "Projected pupils in Eastfield",
+    "Past enrollment in Eastfield",
+    "Each neighborhood's schools",
+    "Planned wings",
+    "Schools, without their planned wings",
+    "Class sizes and new housing",
+    "The district's years and grades",
+    "Rooms short in each scenario",
+  ]
+}
+
 test "every page of the sample fits a screen of 80 by 24" {
   var app = sample_app()
   page = each(Page.all)
