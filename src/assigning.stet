@@ -112,6 +112,8 @@ pub fn Zone.is_changed_by(self, assignment: Assignment, schools: [School]) -> Bo
   not after.places_like(self, schools)
 }
 
+// It compares every year, and not just the ten that are projected, since changing the last counted
+// year brings others into view. That's quick enough, as it runs once for each school that's chosen.
 fn Zone.places_like(self, other: Zone, schools: [School]) -> Bool {
   claim result == every year in units.min_year..=units.max_year {
     every grade in 0..grade_count {

@@ -1,6 +1,6 @@
 // Moves one neighborhood's pupils up through the grades, a year at a time.
 import ./growth { Rate, Rates }
-import ./units { Count, Grade, Parts, Step, grade_count, horizon, max_count, parts_per_pupil }
+import ./units { Count, Grade, Parts, Step, grade_count, horizon, parts_per_pupil }
 
 // These are indexed by the year's step, and then by grade.
 pub type Projection = [[Parts; grade_count]; horizon]
@@ -33,15 +33,18 @@ pub spec fn exact(drivers: Drivers, overtypes: Overtypes, step: Int, grade: Int)
     + drivers.arrivals[step][grade]
 }
 
+// The limit is written out, so that a slip in `units.max_count` fails a proof.
+pub spec fn is_too_many(parts: Int) -> Bool { parts > 99_999 * 1000 }
+
 pub spec fn runs_away(drivers: Drivers, overtypes: Overtypes) -> Bool {
   any s in 0..horizon {
-    any g in 0..grade_count { exact(drivers, overtypes, s, g) > 99_999_000 }
+    any g in 0..grade_count { is_too_many(exact(drivers, overtypes, s, g)) }
   }
 }
 
 fn move_up(group: Parts, rate: Rate, arrivals: Size) -> Parts? {
   claim if result is some(parts) { parts == group * rate.after / rate.before + arrivals }
-  claim (result is none) == (group * rate.after / rate.before + arrivals > max_count * 1000)
+  claim (result is none) == is_too_many(group * rate.after / rate.before + arrivals)
 
   promoted = try Parts.of(try group.mul_div(rate.after, rate.before, :down))
   Parts.of(promoted + arrivals)
@@ -62,7 +65,7 @@ fn next_year(
   }
 
   claim if fails {
-    any g in 0..grade_count { exact(drivers, overtypes, step, g) > max_count * 1000 }
+    any g in 0..grade_count { is_too_many(exact(drivers, overtypes, step, g)) }
   }
 
   var groups: [Parts; grade_count] = [0; grade_count]

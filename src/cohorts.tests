@@ -44,6 +44,6 @@ test "an overtype grows with its group until the next one, and earlier years sta
 }
 
 test "a projection that outgrows a count is refused, and not capped" {
-  expect project(even_drivers(max_count, 0), no_overtypes)[9][12] == max_count * 1000
+  expect project(even_drivers(units.max_count, 0), no_overtypes)[9][12] == units.max_count * 1000
   expect project(even_drivers(10_000, 200), no_overtypes) fails Runaway { step: 2, grade: 3 }
 }

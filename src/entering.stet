@@ -14,7 +14,8 @@ spec fn was_counted(history: Counts, period: Period, grade: Grade) -> Bool {
   any year in period.first..=period.last { history.get(year, grade) is some(count) and count > 0 }
 }
 
-// Its entering grade is this one, which is above K, and it has 30 pupils or more.
+// Its entering grade is this one, which is above K, and it has 30 pupils or more. The 30 is written
+// out, so that a slip in `min_pupils` fails a proof.
 spec fn enters_late(history: Counts, period: Period, last_grade: Grade, grade: Grade) -> Bool {
   0 < grade <= last_grade
     and was_counted(history, period, grade)

@@ -52,15 +52,6 @@ pub fn Forecast.of(district: District, scenario: Scenario) -> Forecast {
     }
   }
 
-  claim if succeeds {
-    result.projections == project(
-      district,
-      learn_rates(district, scenario.outlooks, scenario.yields),
-      scenario.outlooks,
-      scenario.yields,
-    )
-  }
-
   // Each neighborhood is projected from its own counts, rates and outlook.
   claim if succeeds {
     result.rates == learn_rates(district, scenario.outlooks, scenario.yields)
@@ -78,6 +69,17 @@ pub fn Forecast.of(district: District, scenario: Scenario) -> Forecast {
           scenario.yields,
         )
       }
+  }
+
+  // The claim above says what each projection is. This one says what they depend on, which
+  // guarantees.stet needs to compare scenarios that differ only in their zones or their wings.
+  claim if succeeds {
+    result.projections == project(
+      district,
+      learn_rates(district, scenario.outlooks, scenario.yields),
+      scenario.outlooks,
+      scenario.yields,
+    )
   }
 
   // It's only refused if a grade would pass the largest count.

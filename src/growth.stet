@@ -68,10 +68,11 @@ spec fn added_to_district(past: Past, terms: Terms, grade: Grade) -> Int {
 }
 
 // The rate is the neighborhood's own once that rests on 30 pupils, and until then the district's.
-// With nothing to learn from, it's 100%.
+// With nothing to learn from, it's 100%. The 30 is written out, so that a slip in
+// `min_own_evidence` fails a proof.
 pub spec fn is_learned(rate: Rate, own: Past, pasts: [Past], terms: Terms, grade: Grade) -> Bool {
   district = pasts.sum(past => promoted_from(past, terms, grade))
-  if promoted_from(own, terms, grade) >= 30_000 {
+  if promoted_from(own, terms, grade) >= 30 * 1000 {
     rate.source is :neighborhood
       and rate.before == promoted_from(own, terms, grade)
       and rate.after == promoted_into(own, terms, grade)

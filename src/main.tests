@@ -127,7 +127,7 @@ test "the sample doesn't replace a plan" with scenarios {
   })
 }
 
-test "it says so if there's no terminal" with scenarios {
+test "with no terminal, the program says so and saves nothing" with scenarios {
   scenarios.run(main, autostart: false, () => {
     ran = run_command("plan.json --sample")
     expect ran.exit_code == 1 and ran.stderr.contains("can't use the terminal")

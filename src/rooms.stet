@@ -41,8 +41,9 @@ pub fn Balance.shortage(self) -> Int {
 // The rooms that the district lacks. A spare room can't be carried to another school.
 pub fn total_shortage(schools: [Balance]) -> Int {
   claim result == schools.sum(school => max(school.needed - school.available, 0))
+
+  // That sum restates the code, and could share a slip with it. No school's shortage may be hidden.
   claim every school in schools { result >= school.needed - school.available }
-  claim (result == 0) == every school in schools { school.needed <= school.available }
 
   schools.sum(school => school.shortage())
 }
