@@ -5,7 +5,7 @@ import server/scenarios {
   HostProcess, becomes_true, main_host, read_file, run_command, start_command, write_file,
 }
 import ./helpers { line_of, north_and_south }
-import ./keyboard { delete, down, left, right }
+import ./keyboard { delete, down, left, page_up, right }
 
 fn screen(program: HostProcess) -> Text {
   var pane = tui.Pane.new(80, 24, 0)
@@ -40,6 +40,27 @@ test "the sample is saved, and comes back as it was" with scenarios {
   scenarios.run(main, autostart: false, () => {
     expect quit(start("plan.json --sample")) == 0 and plan_in("plan.json") == sample.plan()
     press(start(), "", "First short in 2029: Oakwood by 3 rooms.")
+  })
+}
+
+test "README.md's example goes from an empty file to a shortage, a remedy and the export"
+    with scenarios {
+  scenarios.run(main, autostart: false, () => {
+    program = start("district.json")
+    press(program, "d2025{down}2026{down}2\r", "Last grade")
+    press(program, "baOak\rK-2\r7\r", "K-2")
+    press(program, "haNorth\r40\r40\r40\r{page_up}{right}50\r44\r42\r", "151 pupils have no school")
+    press(program, "z\r\r", "Baseline  First short in 2028: Oak by 1 room.")
+    expect line_of(screen(program), "Oak") == "0 -1 -1 -1 -1 -1 -1 -1 -1 -1 2028"
+    expect line_of(screen(program), "Rooms short") == "0 1 1 1 1 1 1 1 1 1 2028"
+    expect line_of(screen(program), "All pupils") == "151{" 163".repeat(9)}"
+
+    press(program, "saOak wing\rwa\r1\r2028\r", "Oak wing  No school runs short through 2036.")
+    press(program, ">", "First short in 2028")
+    press(program, "<e", "Exported to exports/Oak-wing.html")
+    expect read_file("exports/Oak-wing.html") is some(page)
+      and page.contains("No school runs short through 2036.")
+    expect quit(program) == 0 and neighborhoods_in("district.json") == "North"
   })
 }
 
